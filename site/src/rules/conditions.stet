@@ -93,7 +93,11 @@ const summer_vapor = 100.0
 // Past this, the windows run with water, which dries the air.
 const most_room_humidity = 0.9
 
-pub fn Setting.conditions(self, month: Month, has_condensation: Bool) -> Conditions {
+pub fn Setting.year(self, has_condensation: Bool) -> List<Conditions> {
+  Month.all.map(month => @conditions(month, has_condensation))
+}
+
+fn Setting.conditions(self, month: Month, has_condensation: Bool) -> Conditions {
   celsius = F64(temperatures(@climate)[Int(month)])
   humidity = F64(humidities(@climate)[Int(month)]) / 100.0
   outside = Air { celsius, vapor: humidity * saturation(celsius) }
