@@ -1,0 +1,39 @@
+const stone: List<Layer> = [layer(:sandstone, 500), layer(:lime_plaster, 20)]
+const anywhere = Space { may_change_outside: true }
+
+test "coats and boards count toward the space, to the millimeter" {
+  foam = Choice { system: :foam, mm: 50 }
+  expect foam.space_mm() == 69
+  expect foam.fits(Space { inside_mm: 69 }) and not foam.fits(Space { inside_mm: 68 })
+}
+
+test "space on one side is no use on the other" {
+  jacket = Choice { system: :outer_wood_fiber, mm: 60 }
+  expect jacket.fits(Space { inside_mm: 0, outside_mm: 85, may_change_outside: true })
+  expect not jacket.fits(Space { inside_mm: 200, outside_mm: 84, may_change_outside: true })
+  expect not jacket.fits(Space { outside_mm: 200 })
+}
+
+test "new layers go on their own side, with the finish outermost" {
+  expect Choice { system: :cork, mm: 40 }.on(stone).map(it => it.material)
+    == [:sandstone, :lime_plaster, :lime_coat, :cork, :lime_plaster]
+  expect Choice { system: :outer_polystyrene, mm: 60 }.on(stone).map(it => it.material)
+    == [:acrylic_render, :polystyrene, :adhesive, :sandstone, :lime_plaster]
+}
+
+test "an earth wall is never sealed" (system: System) {
+  expect (system.objection([layer(:cob, 500)], anywhere) == :seals_earth)
+    == (system is :foam | :mineral_wool | :outer_polystyrene)
+}
+
+test "a lining doesn't go over vinyl or a gap, but a painted outside is no bar" {
+  expect System.cork.objection(stone + [layer(:vinyl, 1)], anywhere) == :covers(:vinyl)
+  dry_lined = stone + [layer(:air_gap, 25), layer(:plasterboard, 13)]
+  expect System.cork.objection(dry_lined, anywhere) == :covers(:air_gap)
+  expect System.outer_wood_fiber.objection(dry_lined, anywhere) is none
+  expect System.cork.objection([layer(:paint, 1)] + stone, anywhere) is none
+}
+
+test "sizes are listed thinnest first" (system: System) {
+  expect sizes(system) == sizes(system).sorted()
+}
