@@ -1,0 +1,141 @@
+// Turns a survey into advice: repairs first, then whatever is still in doubt, and only then
+// insulation.
+import ./damp { Check, Repair, shows_leak_or_rising_damp }
+import ./drying { History, is_never_wet_for_a_year }
+import ./estimate { estimate, heat_loss }
+import ./insulation { Choice, Objection, System, sizes }
+import ./layers { masonry_mm, total_mm }
+import ./survey { Survey }
+
+// Past this U-value, more insulation saves little heat and only makes an old wall colder.
+pub const target_heat_loss = 0.45
+
+// The estimate is made for solid walls, and not for a frame or a sheet of plaster.
+pub const least_masonry_mm = 100
+
+pub type Verdict = dries_out | too_wet | stays_wet | too_thick
+
+// One thickness of one system, tried on the family's wall.
+pub data Trial { choice: Choice, heat_loss: F64, history: History, verdict: Verdict }
+
+// `pick` is the thickness to use, if there's one that passes.
+pub data Candidate { system: System, trials: List<Trial>, pick: Trial? }
+
+pub data Comparison {
+  candidates: List<Candidate>,
+  ruled_out: List<(System, Objection)>,
+  best: Trial?,
+}
+
+pub type Advice =
+  | repair_first(List<Repair>)
+  | look_further(List<Check>)
+  | no_masonry
+  | compare(Comparison)
+
+// What has to be true of anything that's recommended, in terms of the survey alone.
+spec fn is_safe(choice: Choice, survey: Survey) -> Bool {
+  wall = survey.wall.layers()
+  history = estimate(choice.on(wall), survey.year()).history
+  growth = total_mm(choice.on(wall)) - total_mm(wall)
+  has_room = match choice.system.side {
+    :inside => growth <= survey.space.inside_mm
+    :outside => survey.space.may_change_outside and growth <= survey.space.outside_mm
+  }
+
+  has_room
+    and history.dries_out()
+    and is_never_wet_for_a_year(history)
+    and history.peak() <= choice.system.most_grams
+}
+
+spec fn suits(system: System, survey: Survey) -> Bool {
+  system.objection(survey.wall.layers(), survey.space) is none
+}
+
+spec fn has_safe_size(system: System, survey: Survey) -> Bool {
+  any mm in sizes(system) { is_safe(Choice { system, mm }, survey) }
+}
+
+// Every thickness that's put forward is safe. Refusing everything would be safe too, so this also
+// says that nothing is recommended only when nothing would do.
+spec fn is_sound(comparison: Comparison, survey: Survey) -> Bool {
+  are_picks_safe = every candidate in comparison.candidates {
+    if candidate.pick is some(pick) { is_safe(pick.choice, survey) }
+  }
+
+  are_picks_safe and match comparison.best {
+    some(best) => is_safe(best.choice, survey) and suits(best.choice.system, survey)
+    none => every system in System.all {
+      not (suits(system, survey) and has_safe_size(system, survey))
+    }
+  }
+}
+
+pub fn advise(survey: Survey) -> Advice {
+  claim (result is :repair_first(_)) == shows_leak_or_rising_damp(survey.signs)
+  claim if result is :compare(_) {
+    survey.signs.has_tide_line == :no
+      and survey.signs.has_outside_fault == :no
+      and survey.signs.stain_cause() != :unknown
+  }
+
+  claim if result is :compare(comparison) { is_sound(comparison, survey) }
+
+  repairs = survey.signs.repairs()
+  if not repairs.is_empty() { return :repair_first(repairs) }
+  checks = survey.signs.open_checks()
+  if not checks.is_empty() { return :look_further(checks) }
+  if masonry_mm(survey.wall.layers()) < least_masonry_mm { return :no_masonry }
+  :compare(compare(survey))
+}
+
+fn compare(survey: Survey) -> Comparison {
+  claim is_sound(result, survey)
+
+  wall = survey.wall.layers()
+  ruled_out = System.all.filter_map(system => (system, try system.objection(wall, survey.space)))
+  suitable = System.all.filter(system => system.objection(wall, survey.space) is none)
+  candidates = suitable.map(system => try_system(system, survey))
+  best = candidates.filter_map(candidate => candidate.pick).min_by(rank)
+  Comparison { candidates, ruled_out, best }
+}
+
+fn try_system(system: System, survey: Survey) -> Candidate {
+  claim result.system == system
+  claim (result.pick is none) == not has_safe_size(system, survey)
+  claim if result.pick is some(pick) {
+    pick.choice.system == system and is_safe(pick.choice, survey)
+  }
+
+  trials = sizes(system).map(mm => try_choice(Choice { system, mm }, survey))
+  passes = trials.filter(trial => trial.verdict == :dries_out)
+  enough = passes.first_where(trial => trial.heat_loss <= target_heat_loss)
+  Candidate { system, trials, pick: if enough is none { passes.last() } else { enough } }
+}
+
+fn try_choice(choice: Choice, survey: Survey) -> Trial {
+  claim result.choice == choice
+  claim (result.verdict == :dries_out) == is_safe(choice, survey)
+
+  layers = choice.on(survey.wall.layers())
+  history = estimate(layers, survey.year()).history
+  verdict: Verdict = if not choice.fits(survey.space) {
+    :too_thick
+  } else if not history.dries_out() {
+    :stays_wet
+  } else if history.peak() > choice.system.most_grams {
+    :too_wet
+  } else {
+    :dries_out
+  }
+
+  Trial { choice, heat_loss: heat_loss(layers), history, verdict }
+}
+
+// The warmest comes first. Among those that reach the target, one that lets the wall dry both ways
+// forgives more mistakes, and after that the driest wins.
+fn rank(trial: Trial) -> (Int, Bool, Int, Int) {
+  milliwatts = (max(trial.heat_loss, target_heat_loss) * 1000.0).round().to_int_clamped()
+  (milliwatts, not trial.choice.system.is_breathable, trial.history.peak(), trial.choice.space_mm())
+}

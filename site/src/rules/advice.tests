@@ -1,0 +1,84 @@
+import ./conditions { Month, Setting }
+import ./damp { Signs }
+import ./insulation { Space }
+import ./layers { Layer }
+import ./wall { Preset, Wall }
+
+const sound = Signs { has_tide_line: :no, has_outside_fault: :no, stain: :clean }
+
+fn compared(survey: Survey) -> Comparison {
+  :compare(comparison) = advise(survey) else panic("expected a comparison")
+  comparison
+}
+
+fn picks(survey: Survey) -> List<Int?> {
+  compared(survey).candidates.map(candidate => candidate.pick?.choice.mm)
+}
+
+// These figures come from a separate program, which solved each plane's balance by elimination.
+test "the example's water matches an independent calculation" {
+  comparison = compared(Survey.example())
+  expect comparison.candidates.map(it => it.trials.map(trial => trial.history.peak())) == [
+    [73, 801, 1089, 1154, 1132], [49, 299, 375, 395, 388], [0, 126, 362, 489],
+    [72, 668, 1057, 1116], [103, 144, 169], [60, 88, 100, 116],
+  ]
+  best = comparison.best else panic("something suits the example")
+  expect Month.all.map(month => best.history.held(month))
+    == [13, 84, 186, 297, 370, 395, 367, 281, 160, 0, 0, 0]
+}
+
+test "a pick is the thinnest that reaches the target, or else the thickest that passes" {
+  // Wood fiber and calcium silicate get too wet, and foam reaches the target at 40 mm.
+  expect picks(Survey.example()) == [40, 80, 90, 50, 75, 40]
+}
+
+test "among those that reach the target, a breathable one wins, and then the driest" {
+  expect compared(Survey.example()).best?.choice == Choice { system: :cork, mm: 80 }
+  roomy = Survey { ..Survey.example(), space: Space { may_change_outside: true } }
+  expect compared(roomy).best?.choice.system == :outer_wood_fiber
+}
+
+test "a millimeter less room changes the advice" {
+  tight = Survey { ..Survey.example(), space: Space { inside_mm: 99 } }
+  expect picks(tight) == [40, 60, 90, 50, 75, 40]
+  expect compared(tight).best?.choice == Choice { system: :foam, mm: 40 }
+}
+
+test "sealed linings trap the rain in an exposed wall" {
+  setting = Setting { climate: :upland, exposure: :exposed }
+  for candidate in compared(Survey { ..Survey.blank(), setting, signs: sound }).candidates {
+    expect (candidate.pick is not none) == candidate.system.is_breathable
+  }
+}
+
+test "nothing is recommended for a wet room behind granite, or with no room to spare" {
+  bathroom = Survey {
+    wall: Preset.granite.wall(),
+    setting: Setting { room: :bathroom },
+    signs: sound,
+  }
+
+  expect compared(bathroom).best is none
+  expect compared(Survey { ..Survey.example(), space: Space { inside_mm: 0 } }).best is none
+}
+
+test "repairs come before open questions, and those before the wall's layers" {
+  plaster = Wall(Layer { material: :lime_plaster, mm: 200 })
+  expect advise(Survey { wall: plaster, signs: Signs { has_tide_line: :yes } })
+    == :repair_first([:rising_damp])
+  expect advise(Survey { wall: plaster }) == :look_further([:tide_line, :outside, :stain])
+  expect advise(Survey { wall: plaster, signs: sound }) == :no_masonry
+}
+
+// The advice looks at two years. This checks that a pick is no wetter when its second year ends
+// than when its first did, so that the years after it bring no surprise.
+test "no pick gains water from year to year" (preset: Preset, setting: Setting, space: Space) {
+  for candidate in compared(Survey {
+    wall: preset.wall(),
+    setting,
+    signs: sound,
+    space,
+  }).candidates {
+    if candidate.pick is some(pick) { expect pick.history.yearly_gain() == 0 }
+  }
+}
