@@ -1,0 +1,104 @@
+// The first step: what the wall is made of.
+import icons { Icon }
+import extra/sortable { Sortable }
+import ../answers
+import ../rules/estimate { heat_loss }
+import ../rules/layers { Layer, Thickness, total_mm }
+import ../rules/materials { Material }
+import ../rules/wall { Preset, Row, max_layers }
+
+pub view WallStep() {
+  live wall = answers.survey.wall
+
+  <hgroup>
+    <h2>"What is the wall made of?"</h2>
+    <p>"Start from the nearest match. A doorway or a window is the easiest place to measure."</p>
+  </hgroup>
+  <div class="presets" role="group" aria-label="Common walls">
+    for preset in Preset.all {
+      <button
+        aria-pressed={@wall.layers() == preset.wall().layers()}
+        on.click={answers.use_preset(preset)}
+      >
+        {preset.label}
+      </button>
+    }
+  </div>
+  <div class="layers">
+    <p class="side">"Outside"</p>
+    <Sortable
+      items={@wall.rows}
+      id={row => row.id}
+      name={row => row.layer.material.label}
+      label="Layers, from the outside in"
+      by_handle_only={true}
+      on.move={answers.change(it => it.wall.move(value.id, value.to.index))}
+    >
+      view row(row) { <LayerRow row={row}/> }
+    </Sortable>
+    <p class="side">"The room"</p>
+  </div>
+  <div class="row">
+    <button disabled={@wall.is_full()} on.click={add_layer()}>
+      <Icon name={icons.plus}/>"Add a layer"
+    </button>
+    if @wall.is_full() {
+      <small class="muted">"{max_layers} layers is the most."</small>
+    }
+    <p class="end wall-total">
+      <strong>"{total_mm(@wall.layers())} mm"</strong>
+      " thick, losing {heat_loss(@wall.layers()).to_fixed(2)} W/m²K"
+    </p>
+  </div>
+}
+
+fn usual_layer(material: Material) -> Layer { Layer { material, mm: material.usual_mm } }
+
+fn add_layer() {
+  answers.change(it => it.wall.insert(max_layers, usual_layer(:lime_plaster)))
+}
+
+view LayerRow(row: Row) {
+  live number = (answers.survey.wall.rows.find_where(it => it.id == row.id) else 0) + 1
+
+  // A measurement is kept when one stone is swapped for another, but wallpaper isn't 450 mm thick.
+  fn set_material(material: Material) {
+    is_alike = material.kind == row.layer.material.kind and material.kind != :sealed
+    set(if is_alike { Layer { ..row.layer, material } } else { usual_layer(material) })
+  }
+
+  fn set(layer: Layer) {
+    id = row.id
+    answers.change(it => it.wall.set(id, layer))
+  }
+
+  <div class="layer">
+    <span class="swatch" data-material={row.layer.material}></span>
+    <select
+      aria-label="Material of layer {@number}"
+      value={row.layer.material}
+      on.change={set_material(value)}
+    >
+      for material in Material.all if material.kind != :added {
+        <option value={material.name}>{material.label}</option>
+      }
+    </select>
+    <span class="input">
+      <input
+        inputmode="numeric"
+        aria-label="Thickness of layer {@number}"
+        value={row.layer.mm}
+        on.change={set(Layer { ..row.layer, mm: value })}
+      />
+      <span>"mm"</span>
+    </span>
+    <button
+      class="icon ghost"
+      aria-label="Remove layer {@number}"
+      disabled={answers.survey.wall.rows.size == 1}
+      on.click={answers.remove_layer(row.id)}
+    >
+      <Icon name={icons.x}/>
+    </button>
+  </div>
+}

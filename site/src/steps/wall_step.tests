@@ -1,0 +1,81 @@
+import test_tabs { BrowserTab, css, open_tab }
+
+with test_tabs
+
+fn set_thickness(tab: BrowserTab, layer: Int, typed: Str) {
+  tab.type("Thickness of layer {layer}", typed)
+  tab.press("enter")
+}
+
+fn drawn(tab: BrowserTab) -> List<Text> { tab.texts(css(".scene .ruler text")) }
+
+fn total(tab: BrowserTab) -> Text { tab.texts(css(".wall-total strong")).join("") }
+
+test "the total, the heat loss and the drawing follow a new thickness" {
+  tab = open_tab("/")
+  expect tab.texts(css(".wall-total")) == ["520 mm thick, losing 1.75 W/m²K"]
+  set_thickness(tab, 2, "87")
+
+  // The resistance is 0.17 + 0.380 / 1.5 + 0.087 / 1.0 + 0.020 / 0.7 = 0.539.
+  expect tab.texts(css(".wall-total")) == ["487 mm thick, losing 1.86 W/m²K"]
+  expect drawn(tab) == ["200", "87", "180", "487 mm in all"]
+
+  // The drawing has 0.46 pixels to the millimeter.
+  width = tab.attribute(css(".band[data-material=rubble] rect"), "width")?.to_float() else 0.0
+  expect width.is_near(40.02, 0.001)
+}
+
+test "a thickness that isn't from 1 to 1500 whole millimeters is turned down" {
+  tab = open_tab("/")
+  set_thickness(tab, 1, each("", "0", "-5", "1501", "12.5", "thick"))
+  tab.focus("Add a layer")
+  expect total(tab) == "520 mm" and tab.value("Thickness of layer 1") == "200"
+}
+
+test "another stone keeps its measurement, but wallpaper doesn't" {
+  tab = open_tab("/")
+  tab.type("Material of layer 1", "Granite")
+  expect tab.value("Thickness of layer 1") == "200"
+  tab.type("Material of layer 4", "Vinyl wallpaper")
+  expect tab.value("Thickness of layer 4") == "1" and total(tab) == "501 mm"
+}
+
+test "a removed layer can be put back in its place" {
+  tab = open_tab("/")
+  tab.click("Remove layer 2")
+  expect total(tab) == "400 mm"
+  tab.click("Undo")
+  expect drawn(tab) == ["200", "120", "180", "520 mm in all"]
+}
+
+test "a common wall replaces the layers, which can be undone" {
+  tab = open_tab("/")
+  set_thickness(tab, 1, "210")
+  tab.click("Solid brick")
+  expect total(tab) == "345 mm" and tab.attribute("Solid brick", "aria-pressed") == "true"
+  tab.click("Undo")
+  expect total(tab) == "530 mm"
+}
+
+test "there's always one layer, and never more than eight" {
+  tab = open_tab("/")
+  for _ in 0..3 { tab.click("Remove layer 1") }
+  expect tab.is_disabled("Remove layer 1")
+  for _ in 0..7 { tab.click("Add a layer") }
+  expect tab.is_disabled("Add a layer") and total(tab) == "160 mm"
+}
+
+test "layers are reordered from the keyboard" {
+  tab = open_tab("/")
+  tab.focus(css(".layers li:first-child > button"))
+  for key in ["space", "down", "space"] { tab.press(key) }
+  expect drawn(tab) == ["120", "200", "180", "520 mm in all"]
+}
+
+test "two tabs edit the same wall, and it's kept after a reload" {
+  (first, second) = (open_tab("/"), open_tab("/"))
+  set_thickness(first, 1, "210")
+  set_thickness(second, 3, "185")
+  first.reload()
+  expect total(first) == "535 mm" and total(second) == "535 mm"
+}

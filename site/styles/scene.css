@@ -1,0 +1,17 @@
+.scene { border: 1px solid var(--rule); border-radius: 14px }
+.scene .sky { fill: light-dark(#d9e7ec, #24323c) }
+.scene .far-hill { fill: light-dark(#bccfc4, #2b4040) }
+.scene .hill { fill: light-dark(#9fb993, #33503d) }
+.scene .turf { fill: light-dark(#6e9160, #47693f) }
+.scene .soil { fill: light-dark(#e4d9c3, #332d25) }
+.scene .room { fill: light-dark(#f9e8c8, #4a3b28) }
+.scene .loft { fill: light-dark(#dccbac, #352c21) }
+.scene .timber { fill: #8c6640 }
+.scene .rafter { stroke: #74522f; stroke-width: 12 }
+.scene .slates { stroke: #566069; stroke-width: 9; stroke-dasharray: 26 1.5 }
+.scene .gutter { fill: light-dark(#3d454c, #7b868f) }
+.scene .furniture { fill: none; stroke: #8c6640; stroke-width: 5; stroke-linecap: round }
+.scene .furniture :first-child { stroke-width: 2 }
+.scene .lamp { fill: #3f7565; stroke: none }
+.scene .jug { fill: #6f94b3; stroke: none }
+.scene .place { font-family: var(--font-heading); font-size: 1.25em; font-style: italic }
