@@ -1,25 +1,72 @@
-// The page's frame.
+// The page's frame, and the steps that it leads through.
+import icons { Icon }
+import widgets/tabs
 import widgets/toasts
 import ./answers
 import ./drawing/scene { Scene }
+import ./navigation { Step }
+import ./steps/setting_steps { RoomStep, WeatherStep }
 import ./steps/wall_step { WallStep }
 
 view Page() {
   <div class="page">
-    <header class="masthead">
-      <hgroup>
-        <h1>"Insulating an Old Wall"</h1>
-        <p>
-          "Will insulation trap damp in your farmhouse? Describe one wall, and see where the water would go."
-        </p>
-      </hgroup>
-    </header>
+    <Masthead/>
     <main>
-      <div class="asking">
-        <section class="questions"><WallStep/></section>
-        <figure><Scene survey={answers.survey}/></figure>
-      </div>
+      <tabs.Tabs
+        id="steps"
+        aria-label="Steps"
+        items={Step.all}
+        selected={navigation.step}
+        on.select={navigation.select(value)}
+      >
+        view label(step) { {step.label} }
+      </tabs.Tabs>
+      <tabs.Panel id="steps">
+        <div id="content" tabindex="-1">
+          match navigation.step {
+            :wall => <Asking><WallStep/></Asking>
+            :room => <Asking><RoomStep/></Asking>
+            :weather => <Asking><WeatherStep/></Asking>
+          }
+        </div>
+      </tabs.Panel>
     </main>
     <toasts.ToastList/>
   </div>
+}
+
+view Masthead() {
+  <header id="masthead" class="masthead">
+    <hgroup>
+      <h1>"Insulating an Old Wall"</h1>
+      <p>
+        "Will insulation trap damp in your farmhouse? Describe one wall, and see where the water would go."
+      </p>
+    </hgroup>
+  </header>
+}
+
+view Asking(children: view()) {
+  <div class="asking">
+    <section class="questions">
+      children()
+      <StepButtons/>
+    </section>
+    <figure><Scene survey={answers.survey}/></figure>
+  </div>
+}
+
+view StepButtons() {
+  <footer class="step-buttons">
+    if navigation.step.previous() is some(previous) {
+      <button class="ghost" on.click={navigation.go_to(previous)}>
+        <Icon name={icons.arrow_left}/>"Back"
+      </button>
+    }
+    if navigation.step.next() is some(next) {
+      <button class="primary" on.click={navigation.go_to(next)}>
+        "Next: {next.label}"<Icon name={icons.arrow_right}/>
+      </button>
+    }
+  </footer>
 }

@@ -22,3 +22,26 @@
   .layer { grid-template-columns: minmax(0, 1fr) 5.75rem auto; gap: 0.25rem }
   .layer .swatch { display: none }
 }
+
+.options { display: block; min-width: 0; margin: 0; padding: 0; border: 0 }
+.options legend { margin: 0 0 0.5rem; padding: 0; font-size: 1rem; font-weight: 600 }
+.help { margin: -0.25rem 0 0.6rem; color: var(--muted-foreground); font-size: 0.9rem }
+.options > div { display: flex; flex-wrap: wrap; gap: 0.5rem }
+.options > div:has(small) { display: grid; grid-template-columns: repeat(auto-fill, minmax(10rem, 1fr)) }
+
+.options label {
+  display: grid;
+  grid-template-columns: auto 1fr;
+  gap: 0.1rem 0.55rem;
+  align-content: start;
+  align-items: center;
+  padding: 0.55rem 0.8rem;
+  border: 1px solid var(--rule);
+  border-radius: var(--radius);
+  background: var(--sheet);
+  cursor: pointer;
+}
+
+.options small { grid-column: 2; line-height: 1.3 }
+.options label:hover { border-color: var(--primary) }
+.options label:has(:checked) { border-color: var(--primary); background: color-mix(in srgb, var(--primary) 9%, var(--sheet)) }

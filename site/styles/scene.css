@@ -15,3 +15,12 @@
 .scene .lamp { fill: #3f7565; stroke: none }
 .scene .jug { fill: #6f94b3; stroke: none }
 .scene .place { font-family: var(--font-heading); font-size: 1.25em; font-style: italic }
+
+.rain { stroke: var(--water); stroke-width: 1.5; stroke-linecap: round; opacity: 0.55 }
+.vapor { fill: var(--water); opacity: 0.28 }
+
+@media (prefers-reduced-motion: no-preference) {
+  .vapor circle { animation: drift 3.5s ease-in-out 4 alternate }
+}
+
+@keyframes drift { to { translate: -6px -9px } }

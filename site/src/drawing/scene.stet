@@ -3,6 +3,7 @@ import ../rules/layers { total_mm }
 import ../rules/survey { Survey }
 import ./path
 import ./section { Ruler, Scale, Section }
+import ./weather { Rain, Vapor }
 
 const middle = 300.0
 pub const wall_top = 112.0
@@ -25,6 +26,8 @@ pub view Scene(survey: Survey) {
     aria-label="A cross section of your wall, {@total} mm thick"
   >
     <Surroundings faces={@faces}/>
+    <Rain setting={survey.setting} faces={@faces}/>
+    <Vapor setting={survey.setting} faces={@faces}/>
     <Section layers={@layers} scale={@scale} top={wall_top} height={floor - wall_top + 14.0}/>
     <Roof faces={@faces}/>
     <Ruler layers={@layers} scale={@scale} y={floor + 48.0}/>
