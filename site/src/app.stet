@@ -5,6 +5,7 @@ import widgets/toasts
 import ./answers
 import ./drawing/scene { Scene }
 import ./navigation { Step }
+import ./steps/damp_step { DampStep }
 import ./steps/setting_steps { RoomStep, WeatherStep }
 import ./steps/wall_step { WallStep }
 
@@ -27,6 +28,7 @@ view Page() {
             :wall => <Asking><WallStep/></Asking>
             :room => <Asking><RoomStep/></Asking>
             :weather => <Asking><WeatherStep/></Asking>
+            :damp => <Asking><DampStep/></Asking>
           }
         </div>
       </tabs.Panel>

@@ -5,6 +5,7 @@ pub table Step | label: Str {
   wall         | "Wall"
   room         | "Room"
   weather      | "Weather"
+  damp         | "Damp"
 }
 
 pub live step = Step.from_name(router.query("step") else "") else Step.wall

@@ -45,3 +45,8 @@
 .options small { grid-column: 2; line-height: 1.3 }
 .options label:hover { border-color: var(--primary) }
 .options label:has(:checked) { border-color: var(--primary); background: color-mix(in srgb, var(--primary) 9%, var(--sheet)) }
+
+.follow-up { display: grid; gap: 1.1rem; margin-inline-start: 0.4rem; padding-inline-start: 1.1rem; border-inline-start: 3px solid var(--rule) }
+.finding { --tone: var(--muted-foreground); padding: 0.7rem 0.9rem; border-radius: var(--radius); background: color-mix(in srgb, var(--tone) 12%, var(--sheet)); font-weight: 500 }
+.finding:is([data-cause="rain"], [data-cause="plumbing"], [data-cause="within_wall"]) { --tone: var(--bad) }
+.finding[data-cause="condensation"] { --tone: var(--water) }

@@ -1,6 +1,7 @@
 // The farmhouse wall between the weather and the room, which is redrawn as the answers change.
 import ../rules/layers { total_mm }
 import ../rules/survey { Survey }
+import ./marks { Marks }
 import ./path
 import ./section { Ruler, Scale, Section }
 import ./weather { Rain, Vapor }
@@ -30,6 +31,7 @@ pub view Scene(survey: Survey) {
     <Vapor setting={survey.setting} faces={@faces}/>
     <Section layers={@layers} scale={@scale} top={wall_top} height={floor - wall_top + 14.0}/>
     <Roof faces={@faces}/>
+    <Marks signs={survey.signs} faces={@faces}/>
     <Ruler layers={@layers} scale={@scale} y={floor + 48.0}/>
     <text class="place" x="18" y="510">"Outside"</text>
     <text class="place" x="582" y="510" text-anchor="end">{survey.setting.room.label}</text>

@@ -1,0 +1,50 @@
+import test_tabs { BrowserTab, css, open_tab }
+import ../helpers { choose, chosen }
+
+with test_tabs
+
+fn follow_ups(tab: BrowserTab) -> List<Text> { tab.texts(css(".follow-up legend")) }
+
+fn marks(tab: BrowserTab) -> List<Text> { tab.texts(css(".marks text")) }
+
+test "nothing is answered for the family, and nothing is drawn" {
+  tab = open_tab("/?step=damp")
+  expect tab.count(css("input:checked")) == 0 and follow_ups(tab) == [] and marks(tab) == []
+}
+
+test "mold in cold corners is named as condensation" {
+  tab = open_tab("/?step=damp")
+  choose(tab, "stain", "Black mold")
+  expect follow_ups(tab) == ["When is it at its worst?"] and marks(tab) == ["Cause unknown"]
+  choose(tab, "timing", "In cold weather, even when it's dry")
+  choose(tab, "place", "In corners, by windows or behind furniture")
+  expect follow_ups(tab) == ["When is it at its worst?", "Where is it?"]
+  expect tab.has_text(css(".finding"), "looks like condensation") and marks(tab) == ["Condensation"]
+}
+
+test "a patch that's always damp is traced through the pipes to the foil test" {
+  tab = open_tab("/?step=damp")
+  choose(tab, "stain", "A damp or brown patch")
+  choose(tab, "timing", "It's always damp")
+  choose(tab, "pipe", "Yes")
+  expect marks(tab) == ["Leaking pipe"] and follow_ups(tab).size == 2
+  choose(tab, "pipe", "No")
+  choose(tab, "foil", "The wall side")
+  expect tab.has_text(css(".finding"), "looks like a leak") and marks(tab) == ["Leak"]
+
+  // The wet foil stays in sight, and still counts, when an earlier answer changes.
+  choose(tab, "timing", "In cold weather, even when it's dry")
+  expect chosen(tab, "foil") == ["The wall side"] and marks(tab) == ["Leak"]
+  choose(tab, "stain", "Nothing")
+  expect follow_ups(tab) == [] and marks(tab) == []
+}
+
+test "a tide line brings a question about the ground" {
+  tab = open_tab("/?step=damp")
+  choose(tab, "outside", "Yes")
+  choose(tab, "tide", "Yes")
+  choose(tab, "ground", "Yes")
+  expect marks(tab) == ["Water gets in", "Rising damp"] and tab.count(css(".bank")) == 1
+  choose(tab, "tide", "No")
+  expect marks(tab) == ["Water gets in"] and tab.count(css(".bank")) == 0
+}
