@@ -7,6 +7,7 @@ import ./drawing/scene { Scene }
 import ./navigation { Step }
 import ./steps/damp_step { DampStep }
 import ./steps/setting_steps { RoomStep, WeatherStep }
+import ./steps/space_step { SpaceStep }
 import ./steps/wall_step { WallStep }
 
 view Page() {
@@ -29,6 +30,7 @@ view Page() {
             :room => <Asking><RoomStep/></Asking>
             :weather => <Asking><WeatherStep/></Asking>
             :damp => <Asking><DampStep/></Asking>
+            :space => <Asking><SpaceStep/></Asking>
           }
         </div>
       </tabs.Panel>
@@ -54,7 +56,7 @@ view Asking(children: view()) {
       children()
       <StepButtons/>
     </section>
-    <figure><Scene survey={answers.survey}/></figure>
+    <figure><Scene survey={answers.survey} shows_space={navigation.step == :space}/></figure>
   </div>
 }
 

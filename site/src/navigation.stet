@@ -6,6 +6,7 @@ pub table Step | label: Str {
   room         | "Room"
   weather      | "Weather"
   damp         | "Damp"
+  space        | "Space"
 }
 
 pub live step = Step.from_name(router.query("step") else "") else Step.wall

@@ -50,3 +50,6 @@
 .finding { --tone: var(--muted-foreground); padding: 0.7rem 0.9rem; border-radius: var(--radius); background: color-mix(in srgb, var(--tone) 12%, var(--sheet)); font-weight: 500 }
 .finding:is([data-cause="rain"], [data-cause="plumbing"], [data-cause="within_wall"]) { --tone: var(--bad) }
 .finding[data-cause="condensation"] { --tone: var(--water) }
+
+.spare > div { display: grid; grid-template-columns: minmax(0, 1fr) 6.5rem; gap: 1rem; align-items: center }
+.spare input { width: 100%; min-width: 0; text-align: end }

@@ -13,7 +13,7 @@ pub const floor = 452.0
 // Where the wall's two faces are in the drawing.
 pub data Faces { outer: F64, inner: F64 }
 
-pub view Scene(survey: Survey) {
+pub view Scene(survey: Survey, shows_space: Bool = false) {
   live layers = survey.wall.layers()
   live total = total_mm(@layers)
   live px_per_mm = min(0.46, 250.0 / F64(@total))
@@ -30,12 +30,31 @@ pub view Scene(survey: Survey) {
     <Rain setting={survey.setting} faces={@faces}/>
     <Vapor setting={survey.setting} faces={@faces}/>
     <Section layers={@layers} scale={@scale} top={wall_top} height={floor - wall_top + 14.0}/>
+    if shows_space {
+      outside = survey.space.on(:outside)
+      <Zone scale={@scale} from={-outside} mm={outside}/>
+      <Zone scale={@scale} from={@total} mm={survey.space.on(:inside)}/>
+    }
     <Roof faces={@faces}/>
     <Marks signs={survey.signs} faces={@faces}/>
     <Ruler layers={@layers} scale={@scale} y={floor + 48.0}/>
     <text class="place" x="18" y="510">"Outside"</text>
     <text class="place" x="582" y="510" text-anchor="end">{survey.setting.room.label}</text>
   </svg>
+}
+
+// The space that can be spared on one side.
+view Zone(scale: Scale, from: Int, mm: Int) {
+  if mm > 0 {
+    <g class="zone">
+      <rect x={scale.x(from)} y={wall_top} width={scale.width(mm)} height={floor - wall_top}/>
+      if from < 0 {
+        <text x={scale.x(from) - 8.0} y="330" text-anchor="end">"{mm} mm"</text>
+      } else {
+        <text x={scale.x(from + mm) + 8.0} y="330">"{mm} mm"</text>
+      }
+    </g>
+  }
 }
 
 view Surroundings(faces: Faces) {

@@ -56,7 +56,7 @@ pub table Room | label: Str    | hint: Str           | vapor: F64 {
   bedroom      | "Bedroom"     | "Breath, all night" | 640.0
   kitchen      | "Kitchen"     | "Kettles and pans"  | 810.0
   laundry      | "Laundry"     | "Clothes drying"    | 950.0
-  bathroom     | "Bathroom"    | "Baths and showers" | 1080.0
+  bathroom     | "Bathroom"    | "Steam, every day"  | 1080.0
 }
 
 pub table Heating | label: Str | hint: Str     | celsius: F64 {
@@ -65,10 +65,10 @@ pub table Heating | label: Str | hint: Str     | celsius: F64 {
   warm            | "Well"     | "About 20 °C" | 20.0
 }
 
-pub table Airing | label: Str              | hint: Str                  | vapor_factor: F64 {
-  fan            | "A fan or an open flue" | "Air is always moving out" | 0.7
-  windows        | "Windows"               | "Opened most days"         | 1.0
-  seldom         | "Seldom"                | "Shut up all winter"       | 1.3
+pub table Airing | label: Str   | hint: Str            | vapor_factor: F64 {
+  fan            | "By a fan"   | "Or an open flue"    | 0.7
+  windows        | "By windows" | "Open most days"     | 1.0
+  seldom         | "Seldom"     | "Shut up all winter" | 1.3
 }
 
 pub data Setting {
