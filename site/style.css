@@ -3,6 +3,7 @@
 @import "./styles/questions.css";
 @import "./styles/materials.css";
 @import "./styles/scene.css";
+@import "./styles/advice.css";
 
 @palette { color: #2f6152; gray: warm }
 

@@ -1,6 +1,7 @@
 // The family's answers, which are kept in the browser.
 import storage
 import widgets/toasts
+import ./rules/advice { advise }
 import ./rules/layers { Layer }
 import ./rules/survey { Survey }
 import ./rules/wall { Preset }
@@ -8,6 +9,7 @@ import ./rules/wall { Preset }
 live saved = storage.slot("survey", Survey.blank())
 
 pub live survey = @saved.value
+pub live advice = advise(@survey)
 
 pub fn change(make_change: fn(edit Survey)) { @saved.change(it => make_change(edit it)) }
 

@@ -5,6 +5,7 @@ import widgets/toasts
 import ./answers
 import ./drawing/scene { Scene }
 import ./navigation { Step }
+import ./steps/advice_step { AdviceStep }
 import ./steps/damp_step { DampStep }
 import ./steps/setting_steps { RoomStep, WeatherStep }
 import ./steps/space_step { SpaceStep }
@@ -31,6 +32,7 @@ view Page() {
             :weather => <Asking><WeatherStep/></Asking>
             :damp => <Asking><DampStep/></Asking>
             :space => <Asking><SpaceStep/></Asking>
+            :advice => <div class="results"><AdviceStep/><StepButtons/></div>
           }
         </div>
       </tabs.Panel>

@@ -1,5 +1,7 @@
 // Steps that the page tests share.
-import test_tabs { BrowserTab, css }
+import json
+import test_tabs { BrowserTab, css, open_tab }
+import ./rules/survey { Survey }
 
 pub fn choose(tab: BrowserTab, question: Str, answer: Str) {
   tab.click(css("#{question} span", text: answer))
@@ -7,4 +9,12 @@ pub fn choose(tab: BrowserTab, question: Str, answer: Str) {
 
 pub fn chosen(tab: BrowserTab, question: Str) -> List<Text> {
   tab.texts(css("#{question} input:checked + span"))
+}
+
+// Opens a step with these answers already saved.
+pub fn open_with(survey: Survey, step: Str) -> BrowserTab {
+  tab = open_tab("/")
+  tab.store(:local, "survey", json.encode(survey))
+  tab.visit("/?step={step}")
+  tab
 }

@@ -7,6 +7,7 @@ pub table Step | label: Str {
   weather      | "Weather"
   damp         | "Damp"
   space        | "Space"
+  advice       | "Advice"
 }
 
 pub live step = Step.from_name(router.query("step") else "") else Step.wall

@@ -1,0 +1,41 @@
+// The insulated wall in cross section, with a list of its layers.
+import ../drawing/section { Ruler, Scale, Section }
+import ../rules/insulation { Choice }
+import ../rules/layers { Layer, total_mm }
+
+pub view BuildUp(wall: [Layer], choice: Choice) {
+  live layers = choice.on(wall)
+  live scale = Scale { left: 10.0, px_per_mm: 480.0 / F64(total_mm(@layers)) }
+  live first_old = if choice.system.side == :outside { choice.added().size } else { 0 }
+
+  <figure class="build-up">
+    <svg
+      class="drawing"
+      viewBox="0 0 500 246"
+      role="img"
+      aria-label="A cross section of the insulated wall"
+    >
+      <text x="10" y="16">"Outside"</text>
+      <text x="490" y="16" text-anchor="end">"Room"</text>
+      <Section layers={@layers} scale={@scale} top={26.0} height={160.0}/>
+      <Ruler layers={@layers} scale={@scale} y={214.0}/>
+    </svg>
+    <figcaption>
+      <ol aria-label="Layers, from the outside in">
+        for i, layer in @layers key i {
+          <li>
+            <span class="swatch" data-material={layer.material}></span>
+            <span>{layer.material.label}</span>
+            if not (@first_old <= i < @first_old + wall.size) {
+              <span class="badge success">"new"</span>
+            }
+            <span class="end number">"{layer.mm} mm"</span>
+          </li>
+        }
+      </ol>
+      <p class="sum">
+        "{total_mm(wall)} mm old + {choice.space_mm()} mm new = {total_mm(@layers)} mm"
+      </p>
+    </figcaption>
+  </figure>
+}

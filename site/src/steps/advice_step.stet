@@ -1,0 +1,114 @@
+// The advice. Insulation isn't shown at all while the wall may be leaking.
+import ../answers
+import ../drawing/scene { Scene }
+import ../navigation { Step }
+import ../parts/build_up { BuildUp }
+import ../parts/task_list { TaskList }
+import ../rules/advice { Comparison, Trial, least_masonry_mm, target_heat_loss }
+import ../rules/estimate { heat_loss }
+import ../words/choices { describe_drying, name_choice }
+import ../words/findings { describe_check, describe_repair }
+
+pub view AdviceStep() {
+  match answers.advice {
+    :repair_first(repairs) => {
+      <Halt heading="Repair first, insulate later" back_to={:damp}>
+        <p>
+          "There are signs of a leak or rising damp. Insulation would hide that water and slow its "
+          "drying, so none is recommended yet."
+        </p>
+        <TaskList tasks={repairs.map(describe_repair)}/>
+        <p>
+          "Then let the wall dry, which can take a year or more, and answer the questions again."
+        </p>
+      </Halt>
+    }
+    :look_further(checks) => {
+      heading = if answers.survey.signs.is_incomplete() {
+        "Answer the questions about damp first"
+      } else {
+        "Rule out a leak first"
+      }
+      <Halt heading={heading} back_to={:damp}>
+        <p>"No insulation is recommended until a leak and rising damp have been ruled out."</p>
+        <TaskList tasks={checks.map(describe_check)}/>
+      </Halt>
+    }
+    :no_masonry => {
+      <Halt heading="This isn't a solid wall yet" back_to={:wall}>
+        <p>
+          "The estimate needs at least {least_masonry_mm} mm of stone, brick or earth among the layers."
+        </p>
+      </Halt>
+    }
+    :compare(comparison) => <Results comparison={comparison}/>
+  }
+}
+
+view Halt(heading: Str, back_to: Step, children: view()) {
+  <div class="asking">
+    <section class="verdict halt">
+      <p class="eyebrow">"Before any insulation"</p>
+      <h2>{heading}</h2>
+      children()
+      <p>
+        <button on.click={navigation.go_to(back_to)}>
+          "Go to the {back_to.label.lower_ascii()} questions"
+        </button>
+      </p>
+    </section>
+    <figure><Scene survey={answers.survey}/></figure>
+  </div>
+}
+
+view Results(comparison: Comparison) {
+  if comparison.best is some(best) { <Recommendation best={best}/> } else { <NoRecommendation/> }
+}
+
+view Recommendation(best: Trial) {
+  live wall = answers.survey.wall.layers()
+  live before = heat_loss(@wall)
+  live spare = answers.survey.space.on(best.choice.system.side)
+
+  <section class="verdict recommended">
+    <div>
+      <p class="eyebrow">"Recommended"</p>
+      <h2>{name_choice(best.choice)}</h2>
+      <p class="drying">{describe_drying(best.history)}</p>
+      <dl class="figures">
+        <div>
+          <dt>"Heat lost through the wall"</dt>
+          <dd>"{(100.0 - 100.0 * best.heat_loss / @before).to_fixed(0)}% less"</dd>
+          <dd>"From {@before.to_fixed(2)} to {best.heat_loss.to_fixed(2)} W/m²K"</dd>
+        </div>
+        <div>
+          <dt>"Space it takes"</dt>
+          <dd>"{best.choice.space_mm()} mm"</dd>
+          <dd>"Of the {@spare} mm you can spare"</dd>
+        </div>
+      </dl>
+      <p class="reason">
+        if best.heat_loss <= target_heat_loss {
+          "It's the thinnest of its kind that stays dry enough and reaches {target_heat_loss} W/m²K, a sensible aim for an old wall."
+        } else {
+          "It's the warmest choice that fits and stays dry enough, though it misses the aim of {target_heat_loss} W/m²K."
+        }
+        if not best.choice.system.is_breathable {
+          " It seals the wall, so a torn joint or a new leak would be slow to dry."
+        }
+        if answers.survey.has_condensation() {
+          " Your room already has condensation, so the estimate takes its air to be damper than usual. Air it more too."
+        }
+      </p>
+    </div>
+    <BuildUp wall={@wall} choice={best.choice}/>
+  </section>
+}
+
+view NoRecommendation() {
+  <section class="verdict halt">
+    <p class="eyebrow">"Nothing is recommended"</p>
+    <h2>"Leave this wall as it is, for now"</h2>
+    <p>"No insulation suits this wall, fits your space and stays dry enough."</p>
+  </section>
+}
