@@ -4,6 +4,7 @@
 @import "./styles/materials.css";
 @import "./styles/scene.css";
 @import "./styles/advice.css";
+@import "./styles/comparison.css";
 
 @palette { color: #2f6152; gray: warm }
 

@@ -13,13 +13,28 @@ pub const target_heat_loss = 0.45
 // The estimate is made for solid walls, and not for a frame or a sheet of plaster.
 pub const least_masonry_mm = 100
 
-pub type Verdict = dries_out | too_wet | stays_wet | too_thick
+pub table Verdict | label: Str {
+  dries_out       | "Dries out"
+  too_wet         | "Gets too wet"
+  stays_wet       | "Never dries"
+  too_thick       | "Doesn't fit"
+}
 
-// One thickness of one system, tried on the family's wall.
-pub data Trial { choice: Choice, heat_loss: F64, history: History, verdict: Verdict }
+// One thickness of one system, tried on the family's wall. `wettest_mm` is the depth at which the
+// most water collects.
+pub data Trial {
+  choice: Choice,
+  heat_loss: F64,
+  history: History,
+  wettest_mm: Int?,
+  verdict: Verdict,
+}
 
 // `pick` is the thickness to use, if there's one that passes.
 pub data Candidate { system: System, trials: List<Trial>, pick: Trial? }
+
+// Where no thickness passes, the thinnest shows why.
+pub fn Candidate.leading(self) -> Trial { @pick else @trials[0] }
 
 pub data Comparison {
   candidates: List<Candidate>,
@@ -119,7 +134,8 @@ fn try_choice(choice: Choice, survey: Survey) -> Trial {
   claim (result.verdict == :dries_out) == is_safe(choice, survey)
 
   layers = choice.on(survey.wall.layers())
-  history = estimate(layers, survey.year()).history
+  found = estimate(layers, survey.year())
+  history = found.history
   verdict: Verdict = if not choice.fits(survey.space) {
     :too_thick
   } else if not history.dries_out() {
@@ -130,7 +146,7 @@ fn try_choice(choice: Choice, survey: Survey) -> Trial {
     :dries_out
   }
 
-  Trial { choice, heat_loss: heat_loss(layers), history, verdict }
+  Trial { choice, heat_loss: heat_loss(layers), history, wettest_mm: found.wettest_mm(), verdict }
 }
 
 // The warmest comes first. Among those that reach the target, one that lets the wall dry both ways

@@ -114,6 +114,8 @@ fn pass_month(cuts: [Cut], water: [F64], conditions: Conditions) -> Snapshot {
 
 pub fn Estimate.in_month(self, month: Month) -> read Snapshot { @snapshots[Int(month)] }
 
+pub fn Estimate.wettest_mm(self) -> Int? { @in_month(try @history.wettest_month()).wettest()?.mm }
+
 // There's a reading at each face of every layer.
 pub fn Snapshot.at(self, mm: Int) -> Reading {
   @readings.first_where(reading => reading.mm == mm) else panic("no layer has a face here")

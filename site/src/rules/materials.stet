@@ -34,7 +34,7 @@ pub table Material | label: Str | kind: Kind | conductivity: F64 | vapor_factor:
   hemp_lime        | "Hemp-lime"         | :added   | 0.09  | 6.0     | 1.0 | 50
   calcium_silicate | "Calcium silicate"  | :added   | 0.062 | 4.0     | 1.0 | 50
   mineral_wool     | "Mineral wool"      | :added   | 0.04  | 1.0     | 1.0 | 75
-  foam             | "PIR foam"          | :added   | 0.023 | 60.0    | 0.1 | 50
+  foam             | "Rigid foam"        | :added   | 0.023 | 60.0    | 0.1 | 50
   polystyrene      | "Polystyrene"       | :added   | 0.036 | 50.0    | 0.1 | 100
   membrane         | "Vapor membrane"    | :added   | 0.2   | 8000.0  | 0.1 | 1
   foil             | "Foil facing"       | :added   | 0.2   | 30000.0 | 0.1 | 1

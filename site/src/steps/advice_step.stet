@@ -3,6 +3,7 @@ import ../answers
 import ../drawing/scene { Scene }
 import ../navigation { Step }
 import ../parts/build_up { BuildUp }
+import ../parts/comparison_table { ComparisonTable }
 import ../parts/task_list { TaskList }
 import ../rules/advice { Comparison, Trial, least_masonry_mm, target_heat_loss }
 import ../rules/estimate { heat_loss }
@@ -63,6 +64,7 @@ view Halt(heading: Str, back_to: Step, children: view()) {
 
 view Results(comparison: Comparison) {
   if comparison.best is some(best) { <Recommendation best={best}/> } else { <NoRecommendation/> }
+  <ComparisonTable comparison={comparison}/>
 }
 
 view Recommendation(best: Trial) {

@@ -1,6 +1,7 @@
 // What the page says about insulation.
 import ../rules/drying { History }
 import ../rules/insulation { Choice, Objection }
+import ../rules/layers { Layer, bands }
 
 pub fn name_choice(choice: Choice) -> Text {
   "{choice.mm} mm of {choice.system.label.lower_ascii()}, {choice.system.side.name}"
@@ -16,6 +17,16 @@ pub fn describe_drying(history: History) -> Text {
     "{most}, and is gone by the end of {dry.label}."
   } else {
     "{most}."
+  }
+}
+
+// Names the place that's this far from the wall's outer face.
+pub fn describe_place(layers: [Layer], mm: Int) -> Text {
+  touching = bands(layers).filter(band => band.from <= mm <= band.to)
+  match touching.map(band => band.material.label.lower_ascii()) {
+    [outer, inner] => "between the {outer} and the {inner}"
+    [only] if touching[0].from < mm < touching[0].to => "inside the {only}"
+    else => if mm == 0 { "on the outer face" } else { "on the room's face" }
   }
 }
 

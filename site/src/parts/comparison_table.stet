@@ -1,0 +1,105 @@
+// The choices side by side, each at its best thickness.
+import fields
+import extra/data_table { column }
+import ../answers
+import ../drawing/sparkline { Sparkline }
+import ../rules/advice { Comparison, Trial }
+import ../words/choices { describe_place, explain_objection, grams }
+
+// What the table sorts by. `position` is the candidate's place in the comparison.
+data Line { position: Int, name: Text, mm: Int, heat_loss: F64, peak: Int }
+Line is fields.Fields
+
+pub view ComparisonTable(comparison: Comparison) {
+  live trials = comparison.candidates.map(candidate => candidate.leading())
+  live most = @trials.map(trial => trial.history.peak()).max() else 0
+  live lines = List.filled_by(@trials.size, i => Line {
+    position: i,
+    name: @trials[i].choice.system.label,
+    mm: @trials[i].choice.mm,
+    heat_loss: @trials[i].heat_loss,
+    peak: @trials[i].history.peak(),
+  })
+
+  live columns = [
+    column("name", "Insulation"),
+    column("mm", "Thickness"),
+    column("heat_loss", "Heat loss"),
+    column("peak", "Most water"),
+    column("place", "Where it collects", cell_class: "wrap", has_data: false),
+    column("years", "Over two years", cell_class: "wide-only", has_data: false),
+    column("verdict", "Verdict", cell_class: "card-top", has_data: false),
+  ]
+  live table = data_table.table(@lines, line => line.name, @columns)
+
+  <section id="comparison">
+    <hgroup>
+      <h2>"The choices, side by side"</h2>
+      <p>
+        "Each is shown at its best thickness for your wall, or at its thinnest if none will do."
+      </p>
+    </hgroup>
+    <data_table.Table
+      table={@table}
+      label="Insulation choices"
+      empty="None of the choices suits this wall."
+    >
+      view cell(line, field) {
+        if @trials.get(line.position) is some(trial) {
+          <Cell
+            trial={trial}
+            field={field}
+            most={@most}
+            is_best={comparison.best?.choice == trial.choice}
+          />
+        }
+      }
+    </data_table.Table>
+    <RuledOut comparison={comparison}/>
+  </section>
+}
+
+view Cell(trial: Trial, field: Str, most: Int, is_best: Bool) {
+  live system = trial.choice.system
+
+  match field {
+    "name" => {
+      <span class="system">
+        <span class="swatch" data-material={@system.core}></span>
+        <span>{@system.label}</span>
+      </span>
+      <small>
+        "{if @system.is_breathable { "Breathable" } else { "Sealed" }}, {@system.side.name}"
+      </small>
+    }
+    "mm" => {
+      "{trial.choice.mm} mm" <small>"takes {trial.choice.space_mm()} mm"</small>
+    }
+    "heat_loss" => "{trial.heat_loss.to_fixed(2)} W/m²K"
+    "peak" => {
+      {grams(trial.history.peak())} <small>"limit {@system.most_grams.with_commas()}"</small>
+    }
+    "place" => {
+      layers = trial.choice.on(answers.survey.wall.layers())
+      <span class="where">
+        {trial.wettest_mm.map(mm => describe_place(layers, mm)) else "nowhere"}
+      </span>
+    }
+    "years" => <Sparkline history={trial.history} most={most}/>
+    else => {
+      <span class="stamp" class.best={is_best} data-verdict={trial.verdict}>
+        if is_best { "Recommended" } else { {trial.verdict.label} }
+      </span>
+    }
+  }
+}
+
+view RuledOut(comparison: Comparison) {
+  if not comparison.ruled_out.is_empty() {
+    <ul class="ruled-out">
+      for (system, objection) in comparison.ruled_out key system {
+        <li>"{system.label} is left out, as {explain_objection(objection)}."</li>
+      }
+    </ul>
+  }
+}

@@ -1,0 +1,23 @@
+#comparison { display: grid; grid-template-columns: minmax(0, 1fr); gap: 0.9rem }
+.results table { --row-background: var(--sheet); font-size: 0.92rem }
+.results td small { display: block; color: var(--muted-foreground); font-size: 0.78rem; font-weight: 400 }
+#comparison td { padding-block: 0.45rem }
+#comparison tr:has(.best) { --row-background: color-mix(in srgb, var(--good) 10%, var(--sheet)) }
+
+.system { display: flex; gap: 0.5rem; align-items: center; font-weight: 600 }
+.system + small { margin-inline-start: 1.55rem }
+.where { display: inline-block; max-width: 13rem; font-size: 0.85rem; line-height: 1.3 }
+.where::first-letter { text-transform: uppercase }
+
+.sparkline { display: block; width: 120px; height: 34px }
+.sparkline .area { fill: var(--water); opacity: 0.2 }
+.sparkline .line { fill: none; stroke: var(--water); stroke-width: 1.5; stroke-linejoin: round }
+
+[data-verdict] { --tone: var(--bad) }
+[data-verdict="dries_out"] { --tone: var(--good) }
+[data-verdict="too_thick"] { --tone: var(--muted-foreground) }
+
+.stamp { padding: 0.2rem 0.6rem; border-radius: 1rem; background: color-mix(in srgb, var(--tone) 13%, var(--sheet)); color: var(--tone); font-size: 0.82rem; font-weight: 600; white-space: nowrap }
+.stamp.best { background: var(--tone); color: var(--sheet) }
+
+.ruled-out { margin: 0; padding: 0; color: var(--muted-foreground); font-size: 0.85rem; list-style: none }
