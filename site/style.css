@@ -5,6 +5,7 @@
 @import "./styles/scene.css";
 @import "./styles/advice.css";
 @import "./styles/comparison.css";
+@import "./styles/explorer.css";
 
 @palette { color: #2f6152; gray: warm }
 

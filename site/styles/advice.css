@@ -11,7 +11,7 @@
   background: var(--sheet);
 }
 
-.verdict h2 { font-size: clamp(1.6rem, 3vw, 2.1rem) }
+.verdict h2 { margin: 0; font-size: clamp(1.6rem, 3vw, 2.1rem) }
 .halt { --tone: var(--bad) }
 .recommended { grid-template-columns: minmax(0, 1fr) minmax(0, 1.5fr); gap: 2.5rem }
 .recommended > div { display: grid; gap: 0.75rem; align-content: start }
@@ -27,6 +27,7 @@
 .build-up figcaption { margin: 0; color: var(--ink); font-size: 0.88rem }
 .build-up ol { margin: 0; padding: 0; list-style: none }
 .build-up li { display: flex; gap: 0.45rem; align-items: center; margin: 0; padding: 0.3rem 0; border-bottom: 1px solid var(--rule) }
+.build-up .badge { height: auto; padding: 0 0.4rem; font-size: 0.72rem }
 .build-up .number { margin-inline-start: auto; white-space: nowrap }
 .sum { margin-top: 0.5rem; font-size: 0.85rem; font-weight: 600; text-align: end }
 

@@ -1,4 +1,5 @@
 #comparison { display: grid; grid-template-columns: minmax(0, 1fr); gap: 0.9rem }
+.sheet { padding: 0.4rem 1.5rem 0.6rem; border: 1px solid var(--rule); border-radius: 14px; background: var(--sheet) }
 .results table { --row-background: var(--sheet); font-size: 0.92rem }
 .results td small { display: block; color: var(--muted-foreground); font-size: 0.78rem; font-weight: 400 }
 #comparison td { padding-block: 0.45rem }

@@ -11,14 +11,14 @@ pub view BuildUp(wall: [Layer], choice: Choice) {
   <figure class="build-up">
     <svg
       class="drawing"
-      viewBox="0 0 500 246"
+      viewBox="0 0 500 366"
       role="img"
       aria-label="A cross section of the insulated wall"
     >
       <text x="10" y="16">"Outside"</text>
       <text x="490" y="16" text-anchor="end">"Room"</text>
-      <Section layers={@layers} scale={@scale} top={26.0} height={160.0}/>
-      <Ruler layers={@layers} scale={@scale} y={214.0}/>
+      <Section layers={@layers} scale={@scale} top={26.0} height={280.0}/>
+      <Ruler layers={@layers} scale={@scale} y={334.0}/>
     </svg>
     <figcaption>
       <ol aria-label="Layers, from the outside in">

@@ -4,13 +4,14 @@ import extra/data_table { column }
 import ../answers
 import ../drawing/sparkline { Sparkline }
 import ../rules/advice { Comparison, Trial }
+import ../rules/insulation { Choice }
 import ../words/choices { describe_place, explain_objection, grams }
 
 // What the table sorts by. `position` is the candidate's place in the comparison.
 data Line { position: Int, name: Text, mm: Int, heat_loss: F64, peak: Int }
 Line is fields.Fields
 
-pub view ComparisonTable(comparison: Comparison) {
+pub view ComparisonTable(comparison: Comparison, on.examine: Choice) {
   live trials = comparison.candidates.map(candidate => candidate.leading())
   live most = @trials.map(trial => trial.history.peak()).max() else 0
   live lines = List.filled_by(@trials.size, i => Line {
@@ -36,37 +37,41 @@ pub view ComparisonTable(comparison: Comparison) {
     <hgroup>
       <h2>"The choices, side by side"</h2>
       <p>
-        "Each is shown at its best thickness for your wall, or at its thinnest if none will do."
+        "Each is shown at its best thickness for your wall, or at its thinnest if none will do. "
+        "1,000 g/m² is a liter of water in each square meter of wall."
       </p>
     </hgroup>
-    <data_table.Table
-      table={@table}
-      label="Insulation choices"
-      empty="None of the choices suits this wall."
-    >
-      view cell(line, field) {
-        if @trials.get(line.position) is some(trial) {
-          <Cell
-            trial={trial}
-            field={field}
-            most={@most}
-            is_best={comparison.best?.choice == trial.choice}
-          />
+    <div class="sheet">
+      <data_table.Table
+        table={@table}
+        label="Insulation choices"
+        empty="None of the choices suits this wall."
+      >
+        view cell(line, field) {
+          if @trials.get(line.position) is some(trial) {
+            <Cell
+              trial={trial}
+              field={field}
+              most={@most}
+              is_best={comparison.best?.choice == trial.choice}
+              on.examine={on.examine(trial.choice)}
+            />
+          }
         }
-      }
-    </data_table.Table>
+      </data_table.Table>
+    </div>
     <RuledOut comparison={comparison}/>
   </section>
 }
 
-view Cell(trial: Trial, field: Str, most: Int, is_best: Bool) {
+view Cell(trial: Trial, field: Str, most: Int, is_best: Bool, on.examine) {
   live system = trial.choice.system
 
   match field {
     "name" => {
       <span class="system">
         <span class="swatch" data-material={@system.core}></span>
-        <span>{@system.label}</span>
+        <button class="link" on.click={on.examine()}>{@system.label}</button>
       </span>
       <small>
         "{if @system.is_breathable { "Breathable" } else { "Sealed" }}, {@system.side.name}"

@@ -42,6 +42,14 @@ pub data Comparison {
   best: Trial?,
 }
 
+pub fn Comparison.candidate(self, system: System) -> read Candidate? {
+  @candidates.first_where(candidate => candidate.system == system)
+}
+
+pub fn Comparison.trial(self, choice: Choice) -> Trial? {
+  (try @candidate(choice.system)).trials.first_where(trial => trial.choice == choice)
+}
+
 pub type Advice =
   | repair_first(List<Repair>)
   | look_further(List<Check>)

@@ -4,9 +4,11 @@ import ../drawing/scene { Scene }
 import ../navigation { Step }
 import ../parts/build_up { BuildUp }
 import ../parts/comparison_table { ComparisonTable }
+import ../parts/explorer { Explorer }
 import ../parts/task_list { TaskList }
 import ../rules/advice { Comparison, Trial, least_masonry_mm, target_heat_loss }
 import ../rules/estimate { heat_loss }
+import ../rules/insulation { Choice }
 import ../words/choices { describe_drying, name_choice }
 import ../words/findings { describe_check, describe_repair }
 
@@ -63,8 +65,27 @@ view Halt(heading: Str, back_to: Step, children: view()) {
 }
 
 view Results(comparison: Comparison) {
+  var examined: Choice? = none
+
+  // The answers can change in another tab, and take the examined choice away.
+  live trial = shown_trial(comparison, @examined)
+
+  fn open_explorer(choice: Choice) {
+    @examined = choice
+    Window.focus("explorer")
+    Window.scroll_into_view("explorer")
+  }
+
   if comparison.best is some(best) { <Recommendation best={best}/> } else { <NoRecommendation/> }
-  <ComparisonTable comparison={comparison}/>
+  <ComparisonTable comparison={comparison} on.examine={open_explorer(value)}/>
+  if @trial is some(trial) {
+    <Explorer comparison={comparison} trial={trial} on.examine={@examined = value}/>
+  }
+}
+
+fn shown_trial(comparison: Comparison, examined: Choice?) -> Trial? {
+  if examined is some(choice) and comparison.trial(choice) is some(trial) { return trial }
+  comparison.best else (try comparison.candidates.first()).leading()
 }
 
 view Recommendation(best: Trial) {

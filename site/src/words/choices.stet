@@ -1,6 +1,9 @@
 // What the page says about insulation.
+import ../rules/advice { Trial }
+import ../rules/conditions { Month }
 import ../rules/drying { History }
-import ../rules/insulation { Choice, Objection }
+import ../rules/estimate { Estimate }
+import ../rules/insulation { Choice, Objection, Space }
 import ../rules/layers { Layer, bands }
 
 pub fn name_choice(choice: Choice) -> Text {
@@ -36,4 +39,21 @@ pub fn explain_objection(objection: Objection) -> Text {
     :seals_earth => "an earth wall must never be sealed"
     :covers(material) => "the {material.label.lower_ascii()} would have to go first"
   }
+}
+
+pub fn explain_verdict(trial: Trial, space: Space) -> Text {
+  (choice, history) = (trial.choice, trial.history)
+  match trial.verdict {
+    :dries_out => describe_drying(history)
+    :too_wet => "It does dry, but its peak of {grams(history.peak())} is past the limit of {grams(choice.system.most_grams)}."
+    :stays_wet => "Water is left over at the end of summer, and the second year adds {grams(history.yearly_gain())} to it."
+    :too_thick => "With its finishes it takes {choice.space_mm()} mm, and you can spare {space.on(choice.system.side)} mm."
+  }
+}
+
+pub fn describe_month(layers: [Layer], estimate: Estimate, month: Month) -> Text {
+  wettest =
+    estimate.in_month(month).wettest() else return "At the end of {month.label}, the wall is dry."
+  held = grams(estimate.history.held(month))
+  "At the end of {month.label}, the wall holds {held}. It's wettest {describe_place(layers, wettest.mm)}."
 }

@@ -1,0 +1,121 @@
+// A close look at one choice, a month at a time.
+import icons { Icon }
+import ../answers
+import ../drawing/plot { Plot }
+import ../drawing/profile { Profile }
+import ../rules/advice { Candidate, Comparison, Trial }
+import ../rules/conditions { Month }
+import ../rules/estimate { estimate }
+import ../rules/insulation { Choice, System }
+import ../words/choices { describe_month, explain_verdict }
+import ./month_bars { MonthBars }
+
+pub view Explorer(comparison: Comparison, trial: Trial, on.examine: Choice) {
+  var month = trial.history.wettest_month() else Month.january
+  var plot = Plot.heat
+
+  live layers = trial.choice.on(answers.survey.wall.layers())
+  live found = estimate(@layers, answers.survey.year())
+
+  action play_year() {
+    skip if running
+
+    for each_month in Month.all {
+      @month = each_month
+      await sleep(900ms)
+    }
+  }
+
+  fn show_month(chosen: Month) {
+    play_year.stop()
+    @month = chosen
+  }
+
+  <section id="explorer" tabindex="-1">
+    <hgroup>
+      <h2>"A year inside the wall"</h2>
+      <p>"Water collects where the two lines meet. Try another month, thickness or material."</p>
+    </hgroup>
+    <Picker comparison={comparison} choice={trial.choice} on.examine={on.examine(value)}/>
+    <div class="viewer">
+      <figure>
+        <div class="row">
+          <h3>{@month.label}</h3>
+          <div class="segmented end" role="group" aria-label="What to plot">
+            for option in Plot.all {
+              <button aria-pressed={option == @plot} on.click={@plot = option}>
+                {option.label}
+              </button>
+            }
+          </div>
+        </div>
+        <Profile
+          layers={@layers}
+          snapshot={@found.in_month(@month)}
+          plot={@plot}
+          axis={@plot.axis(@found)}
+        />
+        <figcaption class="key">
+          <span class="upper">{@plot.upper_name}</span>
+          <span class="lower">{@plot.lower_name}</span>
+          <span class="water">"Water"</span>
+        </figcaption>
+      </figure>
+      <div class="year">
+        <div class="row">
+          <h3>"Water held"</h3>
+          <button
+            class="end"
+            on.click={if play_year.running { play_year.stop() } else { play_year() }}
+          >
+            if play_year.running {
+              <Icon name={icons.square}/> "Stop"
+            } else {
+              <Icon name={icons.play}/> "Play the year"
+            }
+          </button>
+        </div>
+        <MonthBars
+          history={trial.history}
+          limit={trial.choice.system.most_grams}
+          chosen={@month}
+          on.choose={show_month(value)}
+        />
+        <p class="month-note">{describe_month(@layers, @found, @month)}</p>
+        <p class="outcome" role="status" data-verdict={trial.verdict}>
+          <strong>"{trial.verdict.label}. "</strong>
+          {explain_verdict(trial, answers.survey.space)}
+        </p>
+      </div>
+    </div>
+  </section>
+}
+
+view Picker(comparison: Comparison, choice: Choice, on.examine: Choice) {
+  fn pick_system(system: System) {
+    if comparison.candidate(system) is some(candidate) { on.examine(candidate.leading().choice) }
+  }
+
+  <div class="picker">
+    <select aria-label="Insulation to look at" value={choice.system} on.change={pick_system(value)}>
+      for candidate in comparison.candidates key candidate.system {
+        <option value={candidate.system.name}>{candidate.system.label}</option>
+      }
+    </select>
+    if comparison.candidate(choice.system) is some(candidate) {
+      <div class="sizes" role="group" aria-label="Thickness to look at">
+        for trial in candidate.trials key trial.choice.mm {
+          <button
+            class="plain"
+            data-verdict={trial.verdict}
+            aria-pressed={trial.choice == choice}
+            on.click={on.examine(trial.choice)}
+          >
+            "{trial.choice.mm} mm"
+            <small>{trial.verdict.label}</small>
+          </button>
+        }
+      </div>
+    }
+  </div>
+}
