@@ -6,6 +6,7 @@
 @import "./styles/advice.css";
 @import "./styles/comparison.css";
 @import "./styles/explorer.css";
+@import "./styles/brief.css";
 
 @palette { color: #2f6152; gray: warm }
 

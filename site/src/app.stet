@@ -9,6 +9,7 @@ import ./steps/advice_step { AdviceStep }
 import ./steps/damp_step { DampStep }
 import ./steps/setting_steps { RoomStep, WeatherStep }
 import ./steps/space_step { SpaceStep }
+import ./steps/surveyor_step { SurveyorStep }
 import ./steps/wall_step { WallStep }
 
 view Page() {
@@ -33,6 +34,7 @@ view Page() {
             :damp => <Asking><DampStep/></Asking>
             :space => <Asking><SpaceStep/></Asking>
             :advice => <div class="results"><AdviceStep/><StepButtons/></div>
+            :surveyor => <div class="results"><SurveyorStep/><StepButtons/></div>
           }
         </div>
       </tabs.Panel>

@@ -8,6 +8,7 @@ pub table Step | label: Str {
   damp         | "Damp"
   space        | "Space"
   advice       | "Advice"
+  surveyor     | "Surveyor"
 }
 
 pub live step = Step.from_name(router.query("step") else "") else Step.wall

@@ -1,0 +1,50 @@
+// The last step: a sheet to print or copy, and take to a building surveyor.
+import icons { Icon }
+import widgets/toasts
+import ../answers
+import ../drawing/scene { Scene }
+import ../parts/build_up { BuildUp }
+import ../words/brief { as_plain_text, caveat, facts }
+import ../words/questions { surveyor_questions }
+
+action copy_brief() {
+  skip if running
+
+  if await Clipboard.write(as_plain_text(answers.survey, answers.advice)) {
+    toasts.show("Copied, ready to paste into an email.", kind: :success)
+  } else {
+    toasts.show("This browser wouldn't copy it. You can print it instead.", kind: :error)
+  }
+}
+
+pub view SurveyorStep() {
+  <article class="brief">
+    <header>
+      <h2>"Questions for your building surveyor"</h2>
+      <div class="row">
+        <button on.click={copy_brief()}><Icon name={icons.clipboard}/>"Copy as text"</button>
+        <button class="primary" on.click={Window.print()}>
+          <Icon name={icons.printer}/>"Print"
+        </button>
+      </div>
+    </header>
+    <ol class="to-ask">
+      for question in surveyor_questions(answers.survey, answers.advice) { <li>{question}</li> }
+    </ol>
+    <aside>
+      <h3>"About the wall"</h3>
+      <dl class="facts">
+        for fact in facts(answers.survey, answers.advice) key fact.topic {
+          <dt>{fact.topic}</dt>
+          <dd>{fact.text}</dd>
+        }
+      </dl>
+      if answers.advice is :compare(comparison) and comparison.best is some(best) {
+        <BuildUp wall={answers.survey.wall.layers()} choice={best.choice}/>
+      } else {
+        <Scene survey={answers.survey}/>
+      }
+      <p class="reason">{caveat}</p>
+    </aside>
+  </article>
+}

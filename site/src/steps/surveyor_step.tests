@@ -1,0 +1,60 @@
+import test_tabs { BrowserTab, css, open_tab }
+import ../helpers { open_with }
+import ../rules/conditions { Setting }
+import ../rules/damp { Signs }
+import ../rules/survey { Survey }
+import ../rules/wall { Preset }
+
+with test_tabs
+
+fn questions(tab: BrowserTab) -> List<Text> { tab.texts(css(".to-ask li")) }
+
+test "the sheet repeats the answers and the advice, and asks about them" {
+  tab = open_with(Survey.example(), "surveyor")
+  expect tab.texts(css(".facts dd")) == [
+    "From the outside in: sandstone 200 mm, rubble core 120 mm, sandstone 180 mm, lime plaster 20 mm.",
+    "Kitchen, at 20 °C, aired by a fan.",
+    "Temperate lowland. The wall is open.",
+    "Fault outside: no. Tide line: no. Black mold higher up. The stain looks like condensation: the room's own vapor, settling on a cold wall.",
+    "100 mm inside. The outside stays as it is.",
+    "80 mm of cork board, inside. Water peaks at 395 g/m² in March, and is gone by the end of July.",
+  ]
+  expect questions(tab).size == 7 and questions(tab)[0].ends_with("80 mm of cork board, inside?")
+  expect questions(tab)[1].contains("between the sandstone and the lime plaster")
+  expect questions(tab)[5].ends_with("What ventilation does the kitchen need?")
+  expect tab.count(css(".build-up .band")) == 7
+}
+
+test "a damp wall's sheet is about repairs, and names no insulation" {
+  survey = Survey {
+    wall: Preset.granite.wall(),
+    setting: Setting { room: :bathroom, exposure: :exposed },
+    signs: Signs { has_tide_line: :yes, has_outside_fault: :unsure, stain: :clean },
+  }
+
+  tab = open_with(survey, "surveyor")
+  expect questions(tab) == [
+    "Is the tide line from rising damp, a broken drain or old salts?",
+    "Are the gutters, sills and joints keeping the rain out?",
+    "After the repairs, how long should the wall dry, and how will we know that it has?",
+    "Should the bathroom have an extractor fan?",
+    "Should the cement render come off, to let the wall dry?",
+    "This wall takes the worst of the weather. Does it need more shelter from rain and frost?",
+    "Can you confirm what's inside the wall? We make it 585 mm thick.",
+  ]
+  expect tab.texts(css(".facts dd"))[5]
+    == "Repairs come before any insulation. Deal with the damp at the foot of the wall."
+  expect tab.count(css(".build-up .band")) == 0
+}
+
+test "a question that was skipped isn't reported as a no" {
+  expect open_tab("/?step=surveyor").texts(css(".facts dd"))[3]
+    == "Fault outside: not answered. Tide line: not answered. Stains: not answered."
+}
+
+test "the copied text has everything on the sheet" {
+  tab = open_with(Survey.example(), "surveyor")
+  tab.click("Copy as text")
+  copied = tab.copied() else panic("nothing was copied")
+  for line in questions(tab) + tab.texts(css(".facts dd")) { expect copied.contains(line) }
+}

@@ -1,0 +1,71 @@
+// A summary of the answers and the advice, for someone who hasn't seen the page.
+import ../rules/advice { Advice }
+import ../rules/damp { Reply, Signs }
+import ../rules/insulation { Space }
+import ../rules/survey { Survey }
+import ./choices { describe_drying, name_choice }
+import ./findings { describe_repair, explain_cause }
+import ./questions { surveyor_questions }
+
+pub const caveat = "This is a simple estimate from sample materials and weather, and not a survey."
+
+pub data Fact { topic: Str, text: Text }
+
+pub fn facts(survey: Survey, advice: Advice) -> List<Fact> {
+  setting = survey.setting
+  layers = survey.wall.layers().map(layer => "{layer.material.label} {layer.mm} mm")
+  [
+    Fact { topic: "Wall", text: "From the outside in: {layers.join(", ").lower_ascii()}." },
+    Fact {
+      topic: "Room",
+      text: "{setting.room.label}, at {setting.heating.celsius.to_fixed(0)} °C, aired {setting.airing.label.lower_ascii()}.",
+    },
+    Fact {
+      topic: "Weather",
+      text: "{setting.climate.label}. The wall is {setting.exposure.name}.",
+    },
+    Fact { topic: "Damp", text: describe_signs(survey.signs) },
+    Fact { topic: "Space", text: describe_space(survey.space) },
+    Fact { topic: "Advice", text: summarize(advice) },
+  ]
+}
+
+fn describe_signs(signs: Signs) -> Text {
+  seen = "Fault outside: {reply(signs.has_outside_fault)}. Tide line: {reply(signs.has_tide_line)}."
+  stain = signs.stain else return "{seen} Stains: not answered."
+  mark = if signs.has_stain() { " {stain.label} higher up." } else { "" }
+  "{seen}{mark} {explain_cause(signs.stain_cause())}"
+}
+
+fn reply(given: Reply?) -> Text { (given?.label else "not answered").lower_ascii() }
+
+fn describe_space(space: Space) -> Text {
+  if space.may_change_outside {
+    "{space.inside_mm} mm inside, or {space.outside_mm} mm outside."
+  } else {
+    "{space.inside_mm} mm inside. The outside stays as it is."
+  }
+}
+
+fn summarize(advice: Advice) -> Text {
+  match advice {
+    :repair_first(repairs) => {
+      steps = repairs.map(repair => "{describe_repair(repair).title}.").join(" ")
+      "Repairs come before any insulation. {steps}"
+    }
+    :look_further(_) => "No insulation until a leak and rising damp have been ruled out."
+    :no_masonry => "None, as these layers don't make a solid wall."
+    :compare(comparison) => {
+      best = comparison.best else return "No insulation suits the wall, fits and stays dry enough."
+      "{name_choice(best.choice)}. {describe_drying(best.history)}"
+    }
+  }
+}
+
+pub fn as_plain_text(survey: Survey, advice: Advice) -> Text {
+  var text = ""
+  for fact in facts(survey, advice) { text.add("{fact.topic}: {fact.text}\n") }
+  text.add("\nOur questions:\n")
+  for i, question in surveyor_questions(survey, advice) { text.add("{i + 1}. {question}\n") }
+  "{text}\n{caveat}\n"
+}
