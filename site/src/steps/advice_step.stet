@@ -9,6 +9,7 @@ import ../parts/task_list { TaskList }
 import ../rules/advice { Comparison, Trial, least_masonry_mm, target_heat_loss }
 import ../rules/estimate { heat_loss }
 import ../rules/insulation { Choice }
+import ../rules/remedies { remedies }
 import ../words/choices { describe_drying, name_choice }
 import ../words/findings { describe_check, describe_repair }
 
@@ -129,9 +130,21 @@ view Recommendation(best: Trial) {
 }
 
 view NoRecommendation() {
+  live helpful = remedies(answers.survey)
+
   <section class="verdict halt">
     <p class="eyebrow">"Nothing is recommended"</p>
     <h2>"Leave this wall as it is, for now"</h2>
     <p>"No insulation suits this wall, fits your space and stays dry enough."</p>
+    if not @helpful.is_empty() {
+      <h3>"What would change that"</h3>
+      <ul class="tasks">
+        for (remedy, choice) in @helpful key remedy {
+          <li>
+            <strong>{remedy.label}</strong><p>"The advice would then be {name_choice(choice)}."</p>
+          </li>
+        }
+      </ul>
+    }
   </section>
 }

@@ -73,4 +73,6 @@ test "a wall with no masonry is sent back" {
 test "with no room to spare, nothing is recommended" {
   tab = open_with(Survey { ..Survey.example(), space: Space { inside_mm: 34 } }, "advice")
   expect verdict(tab) == "Leave this wall as it is, for now"
+  expect tasks(tab) == ["Spare more space inside", "Cover the outside"]
+  expect tab.texts(css(".tasks p"))[0] == "The advice would then be 80 mm of cork board, inside."
 }

@@ -1,0 +1,33 @@
+import ./conditions { Setting }
+import ./insulation { Space }
+import ./layers { Layer }
+import ./wall { Preset }
+
+fn found(survey: Survey) -> List<Remedy> { remedies(survey).map(((remedy, _)) => remedy) }
+
+test "only the changes that would help are offered" {
+  example = Survey.example()
+  expect found(Survey { ..example, space: Space { inside_mm: 20 } })
+    == [:spare_more, :cover_outside]
+
+  var papered = Survey.example()
+  papered.wall.insert(4, Layer { material: :vinyl, mm: 1 })
+  expect found(papered) == [:strip_lining, :cover_outside]
+
+  // A fan is enough for this bathroom, unless it's so damp that it already has mold.
+  var bathroom = Survey {
+    ..example,
+    wall: Preset.granite.wall(),
+    setting: Setting { room: :bathroom },
+  }
+
+  expect found(bathroom) == [:cover_outside]
+  bathroom.signs.stain = :clean
+  expect found(bathroom) == [:add_fan, :cover_outside]
+}
+
+test "nothing gets round a leak" {
+  var leaking = Survey.example()
+  leaking.signs.timing = :after_rain
+  expect found(leaking) == []
+}
