@@ -5,6 +5,7 @@ import widgets/toasts
 import ./answers
 import ./drawing/scene { Scene }
 import ./navigation { Step }
+import ./rules/survey { Survey }
 import ./steps/advice_step { AdviceStep }
 import ./steps/damp_step { DampStep }
 import ./steps/setting_steps { RoomStep, WeatherStep }
@@ -44,6 +45,16 @@ view Page() {
 }
 
 view Masthead() {
+  fn show_example() {
+    answers.replace_all(Survey.example(), "The example has replaced your answers.")
+    navigation.go_to(:advice)
+  }
+
+  fn start_over() {
+    answers.replace_all(Survey.blank(), "Your answers were cleared.")
+    navigation.go_to(:wall)
+  }
+
   <header id="masthead" class="masthead">
     <hgroup>
       <h1>"Insulating an Old Wall"</h1>
@@ -51,6 +62,10 @@ view Masthead() {
         "Will insulation trap damp in your farmhouse? Describe one wall, and see where the water would go."
       </p>
     </hgroup>
+    <div class="row">
+      <button on.click={show_example()}>"See an example"</button>
+      <button class="ghost" on.click={start_over()}>"Start over"</button>
+    </div>
   </header>
 }
 

@@ -1,4 +1,5 @@
 import test_tabs { css, open_tab }
+import ./helpers { choose, chosen }
 
 with test_tabs
 
@@ -17,4 +18,74 @@ test "the buttons, the tabs and the browser's Back all move between steps" {
 
 test "an address with no such step opens the first" {
   expect open_tab("/?step=roof").is_visible("What is the wall made of?")
+}
+
+test "a family goes from the first question to the surveyor's sheet" {
+  tab = open_tab("/")
+  tab.click("Next: Room")
+  choose(tab, "room", "Kitchen")
+  choose(tab, "airing", "By a fan")
+  for step in ["Weather", "Damp"] { tab.click("Next: {step}") }
+  choose(tab, "outside", "No")
+  choose(tab, "tide", "No")
+  choose(tab, "stain", "Nothing")
+  tab.click("Next: Space")
+  tab.type("Space inside", "60")
+  tab.click("Next: Advice")
+  expect tab.texts(css(".verdict h2")) == ["40 mm of foil-faced foam board, inside"]
+  tab.click("Next: Surveyor")
+  expect tab.has_text(css(".to-ask"), "How will the joints and edges be sealed")
+}
+
+test "the example can be undone, even after a second click" {
+  tab = open_tab("/?step=damp")
+  choose(tab, "tide", "Yes")
+  tab.click("See an example")
+  tab.click("See an example")
+  expect tab.texts(css(".verdict h2")) == ["80 mm of cork board, inside"]
+  tab.click("Undo")
+  expect tab.texts(css(".verdict h2")) == ["Repair first, insulate later"]
+}
+
+test "starting over clears the answers, and Undo can't erase a leak that's reported after it" {
+  tab = open_tab("/")
+  tab.click("See an example")
+  tab.click("Start over")
+  tab.click("Damp")
+  expect chosen(tab, "stain") == [] and tab.is_visible("Undo")
+  choose(each(tab, open_tab("/?step=damp")), "outside", "Yes")
+  expect not tab.is_visible("Undo") and chosen(tab, "outside") == ["Yes"]
+}
+
+test "only the latest removal is offered back" {
+  tab = open_tab("/")
+  tab.click("Remove layer 4")
+  tab.click("Remove layer 2")
+  tab.click("Undo")
+  expect tab.texts(css(".wall-total strong")) == ["500 mm"] and not tab.is_visible("Undo")
+}
+
+test "saved answers that are damaged give a fresh start" {
+  tab = open_tab("/")
+  tab.store(:local, "survey", `{"wall":{"rows":[]}}`)
+  tab.reload()
+  expect tab.texts(css(".wall-total strong")) == ["520 mm"]
+}
+
+test "random use never breaks the page" {
+  set_time_limit(120s)
+  tab = open_tab("/")
+  if each(false, true) { tab.click("See an example") }
+  tab.run_random_steps(80)
+}
+
+test "every step fits a phone" {
+  set_time_limit(120s)
+  tab = open_tab("/")
+  tab.resize(360, 740)
+  tab.click("See an example")
+  for step in Step.all {
+    tab.click(step.label)
+    expect not tab.overflows_horizontally(css("html"))
+  }
 }
