@@ -12,6 +12,7 @@ import ./steps/setting_steps { RoomStep, WeatherStep }
 import ./steps/space_step { SpaceStep }
 import ./steps/surveyor_step { SurveyorStep }
 import ./steps/wall_step { WallStep }
+import ./words/brief { caveat }
 
 view Page() {
   <div class="page">
@@ -40,6 +41,7 @@ view Page() {
         </div>
       </tabs.Panel>
     </main>
+    <footer class="small-print">"{caveat} Your answers stay in this browser."</footer>
     <toasts.ToastList/>
   </div>
 }

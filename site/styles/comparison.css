@@ -22,3 +22,11 @@
 .stamp.best { background: var(--tone); color: var(--sheet) }
 
 .ruled-out { margin: 0; padding: 0; color: var(--muted-foreground); font-size: 0.85rem; list-style: none }
+
+details.sheet { padding-block: 0.2rem }
+details.sheet summary { padding-block: 0.6rem; font-weight: 600 }
+.method p { max-width: 46rem; margin-bottom: 0.8rem }
+
+@media (max-width: 600px) {
+  .sheet { padding-inline: 0.9rem }
+}

@@ -51,3 +51,5 @@ figure { margin: 0 }
 @media (max-width: 760px) {
   [role="tab"] { flex: auto; flex-direction: column; gap: 0.2rem; min-width: 0; padding-inline: 0; font-size: 0.72rem }
 }
+
+.small-print { margin-top: 2.5rem; color: var(--muted-foreground); font-size: 0.85rem; text-align: center }

@@ -8,7 +8,9 @@ import ../rules/conditions { Month }
 import ../rules/estimate { estimate }
 import ../rules/insulation { Choice, System }
 import ../words/choices { describe_month, explain_verdict }
+import ./method { Method }
 import ./month_bars { MonthBars }
+import ./month_table { MonthTable }
 
 pub view Explorer(comparison: Comparison, trial: Trial, on.examine: Choice) {
   var month = trial.history.wettest_month() else Month.january
@@ -88,6 +90,8 @@ pub view Explorer(comparison: Comparison, trial: Trial, on.examine: Choice) {
         </p>
       </div>
     </div>
+    <MonthTable layers={@layers} estimate={@found}/>
+    <Method/>
   </section>
 }
 

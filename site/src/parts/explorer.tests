@@ -86,3 +86,13 @@ test "a choice that's ruled out from another tab gives way to the recommendation
   open_tab("/?step=space").click("We'd be willing, and allowed, to cover the outside")
   expect tab.value("Insulation to look at") == "cork"
 }
+
+test "the year in figures matches an independent calculation" {
+  tab = open_with(Survey.example(), "advice")
+  tab.click("The year in figures")
+  expect tab.count(css("#months tbody tr")) == 12
+  expect tab.texts(css("#months tbody tr:nth-child(4) > *"))
+    == ["January", "4", "55", "6.6", "100", "297"]
+  expect tab.texts(css("#months tbody tr:nth-child(11) > *"))
+    == ["August", "17", "69", "17.5", "81", "0"]
+}

@@ -1,0 +1,23 @@
+import ../rules/advice { target_heat_loss }
+
+pub view Method() {
+  <details class="sheet method">
+    <summary>"How the estimate works, and what it leaves out"</summary>
+    <p>
+      "It uses Glaser's method. Heat and vapor flow steadily through the layers in each month's "
+      "average weather, and vapor condenses wherever the wall is too cold to carry it. A small share "
+      "of the driving rain is added at the masonry's inner face. The wall starts dry one October, "
+      "and the drawings show its second year."
+    </p>
+    <p>
+      "A thickness passes if it fits your space, stays under its limit for water, and leaves the wall "
+      "completely dry at some time in each year. The warmest that passes is recommended. Among those "
+      "that reach {target_heat_loss} W/m²K, breathable ones come first, and then the driest."
+    </p>
+    <p>
+      "It leaves out sunshine, drafts behind the insulation, salts, frost, timbers in the wall and "
+      "the way that real materials wick and store water. Your own stone may differ greatly from the "
+      "sample, so have a surveyor check the result before you build."
+    </p>
+  </details>
+}
