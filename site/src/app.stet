@@ -29,6 +29,11 @@ view Page() {
       </tabs.Tabs>
       <tabs.Panel id="steps">
         <div id="content" tabindex="-1">
+          if answers.survey == Survey.example() {
+            <p class="example-note">
+              "This is an example: a stone kitchen with a little mold in its corners. Start over to describe your own wall."
+            </p>
+          }
           match navigation.step {
             :wall => <Asking><WallStep/></Asking>
             :room => <Asking><RoomStep/></Asking>

@@ -43,8 +43,10 @@ test "the example can be undone, even after a second click" {
   tab.click("See an example")
   tab.click("See an example")
   expect tab.texts(css(".verdict h2")) == ["80 mm of cork board, inside"]
+  expect tab.is_visible(css(".example-note"))
   tab.click("Undo")
   expect tab.texts(css(".verdict h2")) == ["Repair first, insulate later"]
+  expect not tab.is_visible(css(".example-note"))
 }
 
 test "starting over clears the answers, and Undo can't erase a leak that's reported after it" {

@@ -22,7 +22,7 @@
 .figures dt, .figures dd { margin: 0; color: var(--muted-foreground); font-size: 0.85rem }
 .figures dt + dd { color: var(--ink); font-family: var(--font-heading); font-size: 1.7rem; font-weight: 600; line-height: 1.25 }
 
-.build-up { display: grid; grid-template-columns: minmax(0, 3fr) minmax(14.5rem, 2fr); gap: 1.25rem; align-items: center }
+.build-up { display: grid; grid-template-columns: minmax(0, 3fr) minmax(15.5rem, 2fr); gap: 1.25rem; align-items: center }
 .build-up .drawing { font-size: 17px }
 .build-up figcaption { margin: 0; color: var(--ink); font-size: 0.88rem }
 .build-up ol { margin: 0; padding: 0; list-style: none }

@@ -19,7 +19,7 @@
 @media print {
   :root { --paper: white; --sheet: white }
   .page { padding: 0 }
-  .masthead p, .masthead button, [role="tablist"], .step-buttons, .small-print, .brief button { display: none }
+  .masthead p, .masthead button, [role="tablist"], .step-buttons, .brief button { display: none }
   .brief { display: block; padding: 0; border: 0 }
   .brief aside { break-inside: avoid }
   .brief .scene { max-width: 18rem }

@@ -41,6 +41,7 @@
 .month-bars [aria-pressed="true"] { background: color-mix(in srgb, var(--water) 12%, transparent); font-weight: 700 }
 .month-bars [aria-pressed="true"] .bar { opacity: 1 }
 .month-bars .limit { position: absolute; inset-inline: 0; z-index: 1; border-bottom: 1px dashed var(--bad); color: var(--bad); font-size: 0.75rem; pointer-events: none }
+.month-bars .limit span { padding-inline: 0.25rem; border-radius: 4px; background: var(--sheet) }
 
 @media (prefers-reduced-motion: no-preference) {
   .profile > path { transition: d 0.35s }

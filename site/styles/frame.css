@@ -16,6 +16,7 @@ figure { margin: 0 }
   align-items: center;
   justify-content: space-between;
   margin-bottom: 1.25rem;
+  scroll-margin: 2rem;
 }
 
 .drawing { display: block; width: 100%; height: auto; font-size: 14px }
@@ -52,4 +53,5 @@ figure { margin: 0 }
   [role="tab"] { flex: auto; flex-direction: column; gap: 0.2rem; min-width: 0; padding-inline: 0; font-size: 0.72rem }
 }
 
+.example-note { margin: -0.75rem 0 1rem; color: var(--muted-foreground); font-size: 0.9rem; font-style: italic }
 .small-print { margin-top: 2.5rem; color: var(--muted-foreground); font-size: 0.85rem; text-align: center }

@@ -10,11 +10,12 @@
 .layers li { padding: 0.25rem 0; border: 0; background: var(--sheet); box-shadow: none }
 .layer { display: grid; flex: 1; grid-template-columns: auto minmax(0, 1fr) 6.5rem auto; gap: 0.5rem; align-items: center }
 .layer select, .layer input { width: 100%; min-width: 0 }
-.layer input { text-align: end }
+.layer input { padding-inline: 0.25rem 0; text-align: end }
 
 @media (max-width: 860px) {
   .asking { grid-template-columns: minmax(0, 1fr); gap: 1.25rem }
   .asking > figure { position: static; width: 100%; max-width: 520px; margin-inline: auto }
+  .asking > .questions + figure { order: -1; max-width: 300px }
 }
 
 @media (max-width: 600px) {

@@ -8,7 +8,7 @@ pub view MonthBars(history: History, limit: Int, chosen: Month, on.choose: Month
 
   <div class="month-bars" role="group" aria-label="Water held at the end of each month">
     <div class="limit" style.bottom="calc(1.5rem + {share(limit, @most)} * var(--bar-height))">
-      "Limit {grams(limit)}"
+      <span>"Limit {grams(limit)}"</span>
     </div>
     for month in Month.all {
       held = history.held(month)

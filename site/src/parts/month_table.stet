@@ -1,6 +1,6 @@
 // The estimate in figures, for those who'd rather read it than look at it.
-import extra/data_table { column }
 import fields
+import extra/data_table { column }
 import ../rules/conditions { Month }
 import ../rules/estimate { Estimate }
 import ../rules/layers { Layer, masonry_end, total_mm }
@@ -48,6 +48,11 @@ pub view MonthTable(layers: [Layer], estimate: Estimate) {
 
   <details id="months" class="sheet">
     <summary>"The year in figures"</summary>
-    <data_table.Table table={@table} label="The estimate for each month" cards={false} class="pin-first"/>
+    <data_table.Table
+      table={@table}
+      label="The estimate for each month"
+      cards={false}
+      class="pin-first"
+    />
   </details>
 }

@@ -64,7 +64,8 @@ pub fn Choice.on(self, wall: [Layer]) -> List<Layer> {
 
 pub const max_spare_mm = 200
 
-pub type Spare = Int where 0 <= it <= max_spare_mm, "Give a space from 0 to 200 mm."
+pub type Spare = Int
+  where 0 <= it <= max_spare_mm, "Give a space from 0 to 200 mm. No choice needs more."
 
 pub data Space { inside_mm: Spare = 100, outside_mm: Spare = 120, may_change_outside: Bool = false }
 pub Space is Json

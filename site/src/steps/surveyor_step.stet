@@ -4,7 +4,7 @@ import widgets/toasts
 import ../answers
 import ../drawing/scene { Scene }
 import ../parts/build_up { BuildUp }
-import ../words/brief { as_plain_text, caveat, facts }
+import ../words/brief { as_plain_text, facts }
 import ../words/questions { surveyor_questions }
 
 action copy_brief() {
@@ -44,7 +44,6 @@ pub view SurveyorStep() {
       } else {
         <Scene survey={answers.survey}/>
       }
-      <p class="reason">{caveat}</p>
     </aside>
   </article>
 }

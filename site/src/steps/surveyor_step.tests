@@ -14,7 +14,7 @@ test "the sheet repeats the answers and the advice, and asks about them" {
   expect tab.texts(css(".facts dd")) == [
     "From the outside in: sandstone 200 mm, rubble core 120 mm, sandstone 180 mm, lime plaster 20 mm.",
     "Kitchen, at 20 °C, aired by a fan.",
-    "Temperate lowland. The wall is open.",
+    "Temperate lowland. Exposure: open.",
     "Fault outside: no. Tide line: no. Black mold higher up. The stain looks like condensation: the room's own vapor, settling on a cold wall.",
     "100 mm inside. The outside stays as it is.",
     "80 mm of cork board, inside. Water peaks at 395 g/m² in March, and is gone by the end of July.",

@@ -20,10 +20,7 @@ pub fn facts(survey: Survey, advice: Advice) -> List<Fact> {
       topic: "Room",
       text: "{setting.room.label}, at {setting.heating.celsius.to_fixed(0)} °C, aired {setting.airing.label.lower_ascii()}.",
     },
-    Fact {
-      topic: "Weather",
-      text: "{setting.climate.label}. The wall is {setting.exposure.name}.",
-    },
+    Fact { topic: "Weather", text: "{setting.climate.label}. Exposure: {setting.exposure.name}." },
     Fact { topic: "Damp", text: describe_signs(survey.signs) },
     Fact { topic: "Space", text: describe_space(survey.space) },
     Fact { topic: "Advice", text: summarize(advice) },
