@@ -21,7 +21,7 @@ pub table Verdict | label: Str {
 }
 
 // One thickness of one system, tried on the family's wall. `wettest_mm` is the depth at which the
-// most water collects.
+// most water collects. `heat_loss` is rounded as it's shown, so that 0.45 never misses the target.
 pub data Trial {
   choice: Choice,
   heat_loss: F64,
@@ -154,7 +154,13 @@ fn try_choice(choice: Choice, survey: Survey) -> Trial {
     :dries_out
   }
 
-  Trial { choice, heat_loss: heat_loss(layers), history, wettest_mm: found.wettest_mm(), verdict }
+  Trial {
+    choice,
+    heat_loss: heat_loss(layers).round_to(2),
+    history,
+    wettest_mm: found.wettest_mm(),
+    verdict,
+  }
 }
 
 // The warmest comes first. Among those that reach the target, one that lets the wall dry both ways

@@ -44,6 +44,12 @@ test "a millimeter less room changes the advice" {
   expect compared(tight).best?.choice == Choice { system: :foam, mm: 40 }
 }
 
+test "a heat loss that's shown as the target reaches it" {
+  // 100 mm of calcium silicate gives this wall 0.4546 W/m²K.
+  survey = Survey { ..Survey.blank(), signs: sound, space: Space { inside_mm: 110 } }
+  expect compared(survey).candidate(:calcium_silicate)?.pick?.heat_loss == target_heat_loss
+}
+
 test "sealed linings trap the rain in an exposed wall" {
   setting = Setting { climate: :upland, exposure: :exposed }
   for candidate in compared(Survey { ..Survey.blank(), setting, signs: sound }).candidates {
