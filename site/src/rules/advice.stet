@@ -95,6 +95,14 @@ spec fn is_sound(comparison: Comparison, survey: Survey) -> Bool {
   }
 }
 
+spec fn is_dry_and_solid(survey: Survey) -> Bool {
+  signs = survey.signs
+  signs.has_tide_line == :no
+    and signs.has_outside_fault == :no
+    and signs.stain == :clean
+    and masonry_mm(survey.wall.layers()) >= least_masonry_mm
+}
+
 pub fn advise(survey: Survey) -> Advice {
   claim (result is :repair_first(_)) == shows_leak_or_rising_damp(survey.signs)
   claim if result is :compare(_) {
@@ -104,6 +112,7 @@ pub fn advise(survey: Survey) -> Advice {
   }
 
   claim if result is :compare(comparison) { is_sound(comparison, survey) }
+  claim if is_dry_and_solid(survey) { result is :compare(_) }
 
   repairs = survey.signs.repairs()
   if not repairs.is_empty() { return :repair_first(repairs) }

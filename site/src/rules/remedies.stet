@@ -21,8 +21,8 @@ pub fn remedies(survey: Survey) -> List<(Remedy, Choice)> {
   })
 }
 
-fn with_remedy(take survey: Survey, remedy: Remedy) -> Survey {
-  var changed = survey
+fn with_remedy(survey: Survey, remedy: Remedy) -> Survey {
+  var changed = copy survey
   match remedy {
     :strip_lining => {
       lining = changed.wall.rows[masonry_end(changed.wall.layers())..].map(row => row.id)

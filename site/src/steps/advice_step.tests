@@ -76,3 +76,13 @@ test "with no room to spare, nothing is recommended" {
   expect tasks(tab) == ["Spare more space inside", "Cover the outside"]
   expect tab.texts(css(".tasks p"))[0] == "The advice would then be 80 mm of cork board, inside."
 }
+
+test "the thickest and the thinnest walls both get advice that adds up" {
+  set_time_limit(120s)
+  (mm, sum) = each((1500, "12000 mm old"), (1, "107 mm old"))
+  var wall = Wall(Layer { material: :granite, mm: max(mm, 100) })
+  for _ in 0..7 { wall.insert(8, Layer { material: :boards, mm }) }
+  space = Space { may_change_outside: true }
+  tab = open_with(Survey { ..Survey.example(), wall, space }, "advice")
+  expect tab.has_text(css(".sum"), sum) and tab.count(css(".profile .band")) >= 10
+}
