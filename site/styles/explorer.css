@@ -13,6 +13,8 @@
 .outcome strong { color: var(--tone) }
 .month-note { min-height: 4.5em; font-size: 0.92rem }
 
+/* The padding keeps the zoom buttons off the ruler. */
+.profile { box-sizing: content-box; padding-bottom: 1.25rem }
 .profile .outdoors { fill: light-dark(#e6eff2, #24323c) }
 .profile .indoors { fill: light-dark(#fbf0da, #3d3222) }
 .profile .veil { fill: var(--sheet); opacity: 0.5 }
@@ -55,7 +57,7 @@
 
 @media (max-width: 600px) {
   .viewer { padding: 0.9rem 0.6rem }
-  .profile { font-size: 21px }
+  .profile { padding-bottom: 2.5rem; font-size: 21px }
   .picker select, .sizes { width: 100% }
   .sizes { flex-wrap: nowrap; gap: 0.25rem }
   .sizes button { flex: 1; padding-inline: 0; font-size: 0.9rem }

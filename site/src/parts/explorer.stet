@@ -1,5 +1,6 @@
 // A close look at one choice, a month at a time.
 import icons { Icon }
+import extra/zoomable { Zoomable }
 import ../answers
 import ../drawing/plot { Plot }
 import ../drawing/profile { Profile }
@@ -51,12 +52,14 @@ pub view Explorer(comparison: Comparison, trial: Trial, on.examine: Choice) {
             }
           </div>
         </div>
-        <Profile
-          layers={@layers}
-          snapshot={@found.in_month(@month)}
-          plot={@plot}
-          axis={@plot.axis(@found)}
-        />
+        <Zoomable label="The cross section" most={4.0}>
+          <Profile
+            layers={@layers}
+            snapshot={@found.in_month(@month)}
+            plot={@plot}
+            axis={@plot.axis(@found)}
+          />
+        </Zoomable>
         <figcaption class="key">
           <span class="upper">{@plot.upper_name}</span>
           <span class="lower">{@plot.lower_name}</span>
