@@ -15,18 +15,48 @@
 .halt { --tone: var(--bad) }
 .recommended { grid-template-columns: minmax(0, 1fr) minmax(0, 1.5fr); gap: 2.5rem }
 .recommended > div { display: grid; gap: 0.75rem; align-content: start }
-.eyebrow { color: var(--tone); font-size: 0.8rem; font-weight: 700; letter-spacing: 0.08em; text-transform: uppercase }
+
+.eyebrow {
+  color: var(--tone);
+  font-size: 0.8rem;
+  font-weight: 700;
+  letter-spacing: 0.08em;
+  text-transform: uppercase;
+}
+
 .reason { color: var(--muted-foreground); font-size: 0.92rem }
 
 .figures { display: flex; flex-wrap: wrap; gap: 0.75rem 2rem; margin: 0.25rem 0 }
 .figures dt, .figures dd { margin: 0; color: var(--muted-foreground); font-size: 0.85rem }
-.figures dt + dd { color: var(--ink); font-family: var(--font-heading); font-size: 1.7rem; font-weight: 600; line-height: 1.25 }
 
-.build-up { display: grid; grid-template-columns: minmax(0, 3fr) minmax(15.5rem, 2fr); gap: 1.25rem; align-items: center }
+.figures dt + dd {
+  color: var(--ink);
+  font-family: var(--font-heading);
+  font-size: 1.7rem;
+  font-weight: 600;
+  line-height: 1.25;
+}
+
+.build-up {
+  display: grid;
+  grid-template-columns: minmax(0, 3fr) minmax(15.5rem, 2fr);
+  gap: 1.25rem;
+  align-items: center;
+}
+
 .build-up .drawing { font-size: 17px }
 .build-up figcaption { margin: 0; color: var(--ink); font-size: 0.88rem }
 .build-up ol { margin: 0; padding: 0; list-style: none }
-.build-up li { display: flex; gap: 0.45rem; align-items: center; margin: 0; padding: 0.3rem 0; border-bottom: 1px solid var(--rule) }
+
+.build-up li {
+  display: flex;
+  gap: 0.45rem;
+  align-items: center;
+  margin: 0;
+  padding: 0.3rem 0;
+  border-bottom: 1px solid var(--rule);
+}
+
 .build-up .badge { height: auto; padding: 0 0.4rem; font-size: 0.72rem }
 .build-up .number { margin-inline-start: auto; white-space: nowrap }
 .sum { margin-top: 0.5rem; font-size: 0.85rem; font-weight: 600; text-align: end }

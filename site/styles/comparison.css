@@ -1,7 +1,21 @@
 #comparison { display: grid; grid-template-columns: minmax(0, 1fr); gap: 0.9rem }
-.sheet { padding: 0.4rem 1.5rem 0.6rem; border: 1px solid var(--rule); border-radius: 14px; background: var(--sheet) }
+
+.sheet {
+  padding: 0.4rem 1.5rem 0.6rem;
+  border: 1px solid var(--rule);
+  border-radius: 14px;
+  background: var(--sheet);
+}
+
 .results table { --row-background: var(--sheet); font-size: 0.92rem }
-.results td small { display: block; color: var(--muted-foreground); font-size: 0.78rem; font-weight: 400 }
+
+.results td small {
+  display: block;
+  color: var(--muted-foreground);
+  font-size: 0.78rem;
+  font-weight: 400;
+}
+
 #comparison td { padding-block: 0.45rem }
 #comparison tr:has(.best) { --row-background: color-mix(in srgb, var(--good) 10%, var(--sheet)) }
 
@@ -18,10 +32,25 @@
 [data-verdict="dries_out"] { --tone: var(--good) }
 [data-verdict="too_thick"] { --tone: var(--muted-foreground) }
 
-.stamp { padding: 0.2rem 0.6rem; border-radius: 1rem; background: color-mix(in srgb, var(--tone) 13%, var(--sheet)); color: var(--tone); font-size: 0.82rem; font-weight: 600; white-space: nowrap }
+.stamp {
+  padding: 0.2rem 0.6rem;
+  border-radius: 1rem;
+  background: color-mix(in srgb, var(--tone) 13%, var(--sheet));
+  color: var(--tone);
+  font-size: 0.82rem;
+  font-weight: 600;
+  white-space: nowrap;
+}
+
 .stamp.best { background: var(--tone); color: var(--sheet) }
 
-.ruled-out { margin: 0; padding: 0; color: var(--muted-foreground); font-size: 0.85rem; list-style: none }
+.ruled-out {
+  margin: 0;
+  padding: 0;
+  color: var(--muted-foreground);
+  font-size: 0.85rem;
+  list-style: none;
+}
 
 details.sheet { padding-block: 0.2rem }
 details.sheet summary { padding-block: 0.6rem; font-weight: 600 }

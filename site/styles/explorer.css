@@ -1,15 +1,60 @@
-#explorer { display: grid; grid-template-columns: minmax(0, 1fr); gap: 0.9rem; outline: none; scroll-margin: 1rem }
+#explorer {
+  display: grid;
+  grid-template-columns: minmax(0, 1fr);
+  gap: 0.9rem;
+  outline: none;
+  scroll-margin: 1rem;
+}
 
 .picker { display: flex; flex-wrap: wrap; gap: 0.6rem 1rem; align-items: center }
 .picker select { width: auto; height: 3.1rem; font-weight: 600 }
 .sizes { display: flex; flex-wrap: wrap; gap: 0.4rem }
-.sizes button { display: grid; gap: 0; width: auto; padding: 0.35rem 0.8rem; border: 1px solid var(--rule); border-radius: var(--radius); background: var(--sheet); font-weight: 600; line-height: 1.3; text-align: center }
-.sizes small { color: var(--tone); font-size: 0.75rem }
-.sizes [aria-pressed="true"] { border-color: var(--tone); box-shadow: 0 0 0 1px var(--tone); background: color-mix(in srgb, var(--tone) 10%, var(--sheet)) }
 
-.viewer { display: grid; grid-template-columns: minmax(0, 2fr) minmax(0, 1fr); gap: 2rem; padding: 1.25rem 1.5rem; border: 1px solid var(--rule); border-radius: 14px; background: var(--sheet) }
-.viewer > * { display: grid; grid-template-columns: minmax(0, 1fr); gap: 0.75rem; align-content: start }
-.outcome { padding: 0.7rem 0.9rem; border-radius: var(--radius); background: color-mix(in srgb, var(--tone) 11%, var(--sheet)); font-size: 0.92rem }
+.sizes button {
+  display: grid;
+  gap: 0;
+  width: auto;
+  padding: 0.35rem 0.8rem;
+  border: 1px solid var(--rule);
+  border-radius: var(--radius);
+  background: var(--sheet);
+  font-weight: 600;
+  line-height: 1.3;
+  text-align: center;
+}
+
+.sizes small { color: var(--tone); font-size: 0.75rem }
+
+.sizes [aria-pressed="true"] {
+  border-color: var(--tone);
+  box-shadow: 0 0 0 1px var(--tone);
+  background: color-mix(in srgb, var(--tone) 10%, var(--sheet));
+}
+
+.viewer {
+  display: grid;
+  grid-template-columns: minmax(0, 2fr) minmax(0, 1fr);
+  gap: 2rem;
+  padding: 1.25rem 1.5rem;
+  border: 1px solid var(--rule);
+  border-radius: 14px;
+  background: var(--sheet);
+}
+
+.viewer > * {
+  display: grid;
+  grid-template-columns: minmax(0, 1fr);
+  gap: 0.75rem;
+  align-content: start;
+}
+
+.outcome {
+  padding: 0.7rem 0.9rem;
+  border-radius: var(--radius);
+  background: color-mix(in srgb, var(--tone) 11%, var(--sheet));
+  font-size: 0.92rem;
+}
+
 .outcome strong { color: var(--tone) }
 .month-note { min-height: 4.5em; font-size: 0.92rem }
 
@@ -30,19 +75,74 @@
 .profile .air .upper { fill: var(--heat); font-weight: 700 }
 .profile .air .lower { fill: var(--water); font-weight: 700; dominant-baseline: hanging }
 
-.key { display: flex; flex-wrap: wrap; gap: 0.25rem 1.25rem; justify-content: center; margin: 0; font-size: 0.85rem }
-.key span::before { content: ""; display: inline-block; width: 1.4rem; margin-inline-end: 0.4rem; vertical-align: middle }
+.key {
+  display: flex;
+  flex-wrap: wrap;
+  gap: 0.25rem 1.25rem;
+  justify-content: center;
+  margin: 0;
+  font-size: 0.85rem;
+}
+
+.key span::before {
+  content: "";
+  display: inline-block;
+  width: 1.4rem;
+  margin-inline-end: 0.4rem;
+  vertical-align: middle;
+}
+
 .key .upper::before { border-top: 3px solid var(--heat) }
 .key .lower::before { border-top: 3px dashed var(--water) }
 .key .water::before { width: 0.6rem; height: 1rem; background: var(--water); opacity: 0.6 }
 
-.month-bars { --bar-height: 11rem; position: relative; display: grid; grid-template-columns: repeat(12, minmax(0, 1fr)); height: calc(var(--bar-height) + 3rem) }
-.month-bars button { display: flex; flex-direction: column; gap: 0; align-items: stretch; justify-content: end; height: 100%; padding: 0; border-radius: 6px }
-.month-bars .bar { flex: none; min-height: 1px; margin-inline: 3px; border-radius: 3px 3px 0 0; background: var(--water); opacity: 0.45 }
+.month-bars {
+  --bar-height: 11rem;
+  position: relative;
+  display: grid;
+  grid-template-columns: repeat(12, minmax(0, 1fr));
+  height: calc(var(--bar-height) + 3rem);
+}
+
+.month-bars button {
+  display: flex;
+  flex-direction: column;
+  gap: 0;
+  align-items: stretch;
+  justify-content: end;
+  height: 100%;
+  padding: 0;
+  border-radius: 6px;
+}
+
+.month-bars .bar {
+  flex: none;
+  min-height: 1px;
+  margin-inline: 3px;
+  border-radius: 3px 3px 0 0;
+  background: var(--water);
+  opacity: 0.45;
+}
+
 .month-bars .initial { height: 1.5rem; font-size: 0.8rem; line-height: 1.5rem; text-align: center }
-.month-bars [aria-pressed="true"] { background: color-mix(in srgb, var(--water) 12%, transparent); font-weight: 700 }
+
+.month-bars [aria-pressed="true"] {
+  background: color-mix(in srgb, var(--water) 12%, transparent);
+  font-weight: 700;
+}
+
 .month-bars [aria-pressed="true"] .bar { opacity: 1 }
-.month-bars .limit { position: absolute; inset-inline: 0; z-index: 1; border-bottom: 1px dashed var(--bad); color: var(--bad); font-size: 0.75rem; pointer-events: none }
+
+.month-bars .limit {
+  position: absolute;
+  inset-inline: 0;
+  z-index: 1;
+  border-bottom: 1px dashed var(--bad);
+  color: var(--bad);
+  font-size: 0.75rem;
+  pointer-events: none;
+}
+
 .month-bars .limit span { padding-inline: 0.25rem; border-radius: 4px; background: var(--sheet) }
 
 @media (prefers-reduced-motion: no-preference) {

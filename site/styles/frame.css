@@ -27,8 +27,21 @@ figure { margin: 0 }
   .drawing { font-size: 20px }
 }
 
-[role="tablist"] { gap: 0; margin-bottom: 1.75rem; border-bottom: 1px solid var(--rule); counter-reset: step }
-[role="tab"] { flex: 1; gap: 0.5rem; height: auto; padding: 0.7rem 0.5rem; font-size: 1rem; counter-increment: step }
+[role="tablist"] {
+  gap: 0;
+  margin-bottom: 1.75rem;
+  border-bottom: 1px solid var(--rule);
+  counter-reset: step;
+}
+
+[role="tab"] {
+  flex: 1;
+  gap: 0.5rem;
+  height: auto;
+  padding: 0.7rem 0.5rem;
+  font-size: 1rem;
+  counter-increment: step;
+}
 
 [role="tab"]::before {
   content: counter(step) / "";
@@ -42,16 +55,45 @@ figure { margin: 0 }
   font-size: 0.8rem;
 }
 
-[role="tab"][aria-selected="true"]::before { border-color: var(--primary); background: var(--primary); color: var(--primary-foreground) }
+[role="tab"][aria-selected="true"]::before {
+  border-color: var(--primary);
+  background: var(--primary);
+  color: var(--primary-foreground);
+}
+
 #content:focus { outline: none }
 
-.step-buttons { display: flex; gap: 0.75rem; padding-top: 1.25rem; border-top: 1px solid var(--rule) }
+.step-buttons {
+  display: flex;
+  gap: 0.75rem;
+  padding-top: 1.25rem;
+  border-top: 1px solid var(--rule);
+}
+
 .step-buttons button { height: 2.6rem; padding-inline: 1.1rem }
 .step-buttons .primary { margin-inline-start: auto }
 
 @media (max-width: 760px) {
-  [role="tab"] { flex: auto; flex-direction: column; gap: 0.2rem; min-width: 0; padding-inline: 0; font-size: 0.72rem }
+  [role="tab"] {
+    flex: auto;
+    flex-direction: column;
+    gap: 0.2rem;
+    min-width: 0;
+    padding-inline: 0;
+    font-size: 0.72rem;
+  }
 }
 
-.example-note { margin: -0.75rem 0 1rem; color: var(--muted-foreground); font-size: 0.9rem; font-style: italic }
-.small-print { margin-top: 2.5rem; color: var(--muted-foreground); font-size: 0.85rem; text-align: center }
+.example-note {
+  margin: -0.75rem 0 1rem;
+  color: var(--muted-foreground);
+  font-size: 0.9rem;
+  font-style: italic;
+}
+
+.small-print {
+  margin-top: 2.5rem;
+  color: var(--muted-foreground);
+  font-size: 0.85rem;
+  text-align: center;
+}

@@ -27,9 +27,31 @@
 
 .marks .wet { fill: #1769aa66 }
 .marks .bank { fill: light-dark(#8a7450, #5d4d35) }
-.marks .stream { fill: none; stroke: var(--water); stroke-width: 5; stroke-linecap: round; stroke-dasharray: 9 10 }
+
+.marks .stream {
+  fill: none;
+  stroke: var(--water);
+  stroke-width: 5;
+  stroke-linecap: round;
+  stroke-dasharray: 9 10;
+}
+
 .marks [data-stain="patch"] { fill: #8a5a22b3 }
 .marks [data-stain="mold"] { fill: #1f2a22 }
 .marks [data-stain="beads"] { fill: var(--water) }
-.zone rect { fill: color-mix(in srgb, var(--good) 25%, transparent); stroke: var(--good); stroke-width: 2; stroke-dasharray: 7 5 }
-:is(.marks, .zone) text { stroke: var(--sheet); stroke-width: 5; stroke-linejoin: round; paint-order: stroke; font-size: 1.1em; font-weight: 600 }
+
+.zone rect {
+  fill: color-mix(in srgb, var(--good) 25%, transparent);
+  stroke: var(--good);
+  stroke-width: 2;
+  stroke-dasharray: 7 5;
+}
+
+:is(.marks, .zone) text {
+  stroke: var(--sheet);
+  stroke-width: 5;
+  stroke-linejoin: round;
+  paint-order: stroke;
+  font-size: 1.1em;
+  font-weight: 600;
+}
