@@ -61,7 +61,7 @@
 }
 
 @media print {
-  :root { --paper: white; --sheet: white }
+  html, body, .brief { background: none }
   .page { padding: 0 }
   .masthead p, .masthead button, [role="tablist"], .step-buttons, .brief button { display: none }
   .brief { display: block; padding: 0; border: 0 }

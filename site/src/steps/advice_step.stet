@@ -74,7 +74,7 @@ view Results(comparison: Comparison) {
   fn open_explorer(choice: Choice) {
     @examined = choice
     Window.focus("explorer")
-    Window.scroll_into_view("explorer")
+    Window.scroll_to("explorer")
   }
 
   if comparison.best is some(best) { <Recommendation best={best}/> } else { <NoRecommendation/> }
