@@ -25,6 +25,7 @@ test "each suitable choice is listed at its best thickness" {
     "801 g/m² limit 1,000", "395 g/m² limit 500", "489 g/m² limit 1,000", "668 g/m² limit 1,000",
     "144 g/m² limit 500", "88 g/m² limit 500",
   ]
+  expect cells(tab, 5)[0] == "between the lime bonding coat and the wood fiber"
   expect cells(tab, 5)[1] == "between the sandstone and the lime plaster"
   expect cells(tab, 7)
     == ["Dries out", "Recommended", "Dries out", "Dries out", "Dries out", "Dries out"]

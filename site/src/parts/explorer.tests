@@ -61,6 +61,19 @@ test "each thickness says why it passes or not, and looking doesn't change the a
   expect tab.texts(css(".verdict h2")) == ["80 mm of cork board, inside"]
 }
 
+test "in a bathroom, the same cork gains water each year, far past its limit" {
+  var survey = Survey.example()
+  (survey.setting.room, survey.setting.airing) = (:bathroom, :windows)
+  tab = open_with(survey, "advice")
+  tab.type("Insulation to look at", "Cork board")
+  tab.click("80 mm Never dries")
+  expect outcome(tab)
+    == "Never dries. Water is left over at the end of summer, and the second year adds 875 g/m² to it."
+
+  // The limit is 500 g, and the chart goes up to the peak of 2,140 g.
+  expect tab.attribute(css(".limit"), "style")?.contains("0.234 *") == true
+}
+
 test "the year plays through, and stops for the button or a chosen month" {
   tab = open_with(Survey.example(), "advice")
   tab.click("Play the year")

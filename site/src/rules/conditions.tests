@@ -16,6 +16,12 @@ test "poor airing and signs of condensation each make the room damper" {
   expect setting.conditions(:january, true).inside.vapor.is_near(699.0 + 1073.0, 0.5)
 }
 
+test "a barely heated room is at 16 °C, until the summer warms it" {
+  setting = Setting { heating: :cool }
+  expect setting.conditions(:january, false).inside.celsius == 16.0
+  expect setting.conditions(:july, false).inside.celsius == 21.0
+}
+
 test "each climate's hint gives its January" (climate: Climate) {
   celsius = Setting { climate }.conditions(:january, false).outside.celsius
   expect climate.hint.replace("−", "-") == "{celsius.to_fixed(0)} °C in January"
