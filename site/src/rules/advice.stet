@@ -1,6 +1,6 @@
 // Turns a survey into advice: repairs first, then whatever is still in doubt, and only then
 // insulation.
-import ./damp { Check, Repair, shows_leak_or_rising_damp }
+import ./damp { Check, Repair, rules_out_leak_and_rising_damp, shows_leak_or_rising_damp }
 import ./drying { History, is_never_wet_for_a_year }
 import ./estimate { estimate, heat_loss }
 import ./insulation { Choice, Objection, System, sizes }
@@ -105,12 +105,7 @@ spec fn is_dry_and_solid(survey: Survey) -> Bool {
 
 pub fn advise(survey: Survey) -> Advice {
   claim (result is :repair_first(_)) == shows_leak_or_rising_damp(survey.signs)
-  claim if result is :compare(_) {
-    survey.signs.has_tide_line == :no
-      and survey.signs.has_outside_fault == :no
-      and survey.signs.stain_cause() != :unknown
-  }
-
+  claim (result is :no_masonry | :compare(_)) == rules_out_leak_and_rising_damp(survey.signs)
   claim if result is :compare(comparison) { is_sound(comparison, survey) }
   claim if is_dry_and_solid(survey) { result is :compare(_) }
 

@@ -1,7 +1,7 @@
 // Everything that the family has told the page.
 import json { Json }
 import ./conditions { Conditions, Setting }
-import ./damp { Signs }
+import ./damp { Signs, shows_condensation }
 import ./insulation { Space }
 import ./wall { Preset, Wall }
 
@@ -32,6 +32,10 @@ pub fn Survey.example() -> Survey {
   }
 }
 
-pub fn Survey.has_condensation(self) -> Bool { @signs.stain_cause() == :condensation }
+pub fn Survey.has_condensation(self) -> Bool {
+  claim result == shows_condensation(@signs)
+
+  @signs.stain_cause() == :condensation
+}
 
 pub fn Survey.year(self) -> List<Conditions> { @setting.year(@has_condensation()) }
