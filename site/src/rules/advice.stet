@@ -3,8 +3,8 @@
 import ./damp { Check, Repair, rules_out_leak_and_rising_damp, shows_leak_or_rising_damp }
 import ./drying { History, is_never_wet_for_a_year }
 import ./estimate { estimate, heat_loss }
-import ./insulation { Choice, Objection, System, sizes }
-import ./layers { masonry_mm, total_mm }
+import ./insulation { Choice, Objection, System, goes_outside, sizes, suits }
+import ./layers { is_masonry, masonry_mm, total_mm }
 import ./survey { Survey }
 
 // Past this U-value, more insulation saves little heat and only makes an old wall colder.
@@ -58,22 +58,34 @@ pub type Advice =
 
 // What has to be true of anything that's recommended, in terms of the survey alone.
 spec fn is_safe(choice: Choice, survey: Survey) -> Bool {
+  opaque
+
   wall = survey.wall.layers()
   history = estimate(choice.on(wall), survey.year()).history
   growth = total_mm(choice.on(wall)) - total_mm(wall)
-  has_room = match choice.system.side {
-    :inside => growth <= survey.space.inside_mm
-    :outside => survey.space.may_change_outside and growth <= survey.space.outside_mm
+  has_room = if goes_outside(choice.system) {
+    survey.space.may_change_outside and growth <= survey.space.outside_mm
+  } else {
+    growth <= survey.space.inside_mm
   }
 
   has_room
     and history.dries_out()
     and is_never_wet_for_a_year(history)
-    and history.peak() <= choice.system.most_grams
+    and history.peak() <= water_limit(choice.system)
 }
 
-spec fn suits(system: System, survey: Survey) -> Bool {
-  system.objection(survey.wall.layers(), survey.space) is none
+// These can soak water up. The limits are written out again here, to check the table.
+spec fn water_limit(system: System) -> Int {
+  if system is :wood_fiber | :outer_wood_fiber | :hemp_lime | :calcium_silicate {
+    1000
+  } else {
+    500
+  }
+}
+
+spec fn is_suitable(system: System, survey: Survey) -> Bool {
+  suits(system, survey.wall.layers(), survey.space)
 }
 
 spec fn has_safe_size(system: System, survey: Survey) -> Bool {
@@ -88,26 +100,24 @@ spec fn is_sound(comparison: Comparison, survey: Survey) -> Bool {
   }
 
   are_picks_safe and match comparison.best {
-    some(best) => is_safe(best.choice, survey) and suits(best.choice.system, survey)
+    some(best) => is_safe(best.choice, survey) and is_suitable(best.choice.system, survey)
     none => every system in System.all {
-      not (suits(system, survey) and has_safe_size(system, survey))
+      not (is_suitable(system, survey) and has_safe_size(system, survey))
     }
   }
 }
 
-spec fn is_dry_and_solid(survey: Survey) -> Bool {
-  signs = survey.signs
-  signs.has_tide_line == :no
-    and signs.has_outside_fault == :no
-    and signs.stain == :clean
-    and masonry_mm(survey.wall.layers()) >= least_masonry_mm
+// The limit is written out again here, to check `least_masonry_mm`.
+spec fn is_solid(survey: Survey) -> Bool {
+  survey.wall.layers().filter(is_masonry).sum(layer => layer.mm) >= 100
 }
 
 pub fn advise(survey: Survey) -> Advice {
   claim (result is :repair_first(_)) == shows_leak_or_rising_damp(survey.signs)
   claim (result is :no_masonry | :compare(_)) == rules_out_leak_and_rising_damp(survey.signs)
+  claim (result is :compare(_))
+    == (rules_out_leak_and_rising_damp(survey.signs) and is_solid(survey))
   claim if result is :compare(comparison) { is_sound(comparison, survey) }
-  claim if is_dry_and_solid(survey) { result is :compare(_) }
 
   repairs = survey.signs.repairs()
   if not repairs.is_empty() { return :repair_first(repairs) }

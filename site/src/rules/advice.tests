@@ -76,6 +76,15 @@ test "repairs come before open questions, and those before the wall's layers" {
   expect advise(Survey { wall: plaster, signs: sound }) == :no_masonry
 }
 
+test "a solid wall has 100 mm of masonry, over all of its layers" {
+  var wall = Wall(Layer { material: :brick, mm: 60 })
+  wall.insert(1, Layer { material: :lime_plaster, mm: 50 })
+  wall.insert(2, Layer { material: :cob, mm: 39 })
+  expect advise(Survey { wall, signs: sound }) == :no_masonry
+  wall.insert(0, Layer { material: :granite, mm: 1 })
+  expect advise(Survey { wall, signs: sound }) is :compare(_)
+}
+
 // The advice looks at two years. This checks that a pick is no wetter when its second year ends
 // than when its first did, so that the years after it bring no surprise.
 test "no pick gains water from year to year" (preset: Preset, setting: Setting, space: Space) {

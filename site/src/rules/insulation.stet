@@ -1,6 +1,6 @@
 // The ways to insulate, the layers that each adds, and which walls and spaces they suit.
 import json { Json }
-import ./layers { Layer, Thickness, masonry_end, total_mm }
+import ./layers { Layer, Thickness, is_masonry, masonry_end, total_mm }
 import ./materials { Material }
 
 pub type Side = inside | outside
@@ -36,6 +36,9 @@ fn layer(material: Material, mm: Thickness) -> Layer { Layer { material, mm } }
 
 // Returns the insulation with all its coats and boards.
 pub fn Choice.added(self) -> List<Layer> {
+  claim result.filter(it => it.material == @system.core)
+    == [Layer { material: @system.core, mm: @mm }]
+
   core = layer(@system.core, @mm)
   match @system {
     :wood_fiber | :cork => [layer(:lime_coat, 10), core, layer(:lime_plaster, 10)]
@@ -53,8 +56,7 @@ pub fn Choice.space_mm(self) -> Int { total_mm(@added()) }
 // Returns the whole wall, once it's insulated.
 pub fn Choice.on(self, wall: [Layer]) -> List<Layer> {
   claim total_mm(result) == total_mm(wall) + @space_mm()
-  claim if @system.side == :inside { result[..wall.size] == wall }
-  claim if @system.side == :outside { result[result.size - wall.size..] == wall }
+  claim result == if goes_outside(@system) { @added() + wall } else { wall + @added() }
 
   match @system.side {
     :inside => wall + @added()
@@ -83,6 +85,14 @@ pub fn Choice.fits(self, space: Space) -> Bool { @space_mm() <= space.on(@system
 pub type Objection = keeps_outside | seals_earth | covers(Material)
 
 pub fn System.objection(self, wall: [Layer], space: Space) -> Objection? {
+  claim (result is none) == suits(self, wall, space)
+  claim if result == :keeps_outside { goes_outside(self) and not space.may_change_outside }
+  claim if result == :seals_earth { seals(self) and has_earth(wall) }
+  claim if result is some(:covers(material)) {
+    not goes_outside(self)
+      and (any i, layer in wall { layer.material == material and is_bad_backing(wall, i) })
+  }
+
   if @side == :outside and not space.may_change_outside { return :keeps_outside }
   if not @is_breathable and wall.any(layer => layer.material == :cob) { return :seals_earth }
   if @side == :outside { return none }
@@ -90,4 +100,43 @@ pub fn System.objection(self, wall: [Layer], space: Space) -> Objection? {
   // Room air would get into a gap behind the lining, and a sealed finish there would go moldy.
   hidden = try wall[masonry_end(wall)..].first_where(it => it.material.kind is :hollow | :sealed)
   :covers(hidden.material)
+}
+
+// The rules in the family's terms. They name the systems and the materials, so that a slip in a
+// table can't change a rule along with the code.
+pub spec fn goes_outside(system: System) -> Bool {
+  system is :outer_wood_fiber | :outer_polystyrene
+}
+
+pub spec fn seals(system: System) -> Bool { system is :mineral_wool | :foam | :outer_polystyrene }
+
+spec fn has_earth(wall: [Layer]) -> Bool {
+  any layer in wall { layer.material == :cob }
+}
+
+// A gap or a sealed finish that lies on the room side of all the masonry.
+spec fn is_bad_backing(wall: [Layer], at: Int) -> Bool {
+  0 <= at < wall.size
+    and wall[at].material is :air_gap | :paint | :vinyl | :tiles
+    and wall.any(is_masonry)
+    and (every i in at..wall.size { not is_masonry(wall[i]) })
+}
+
+pub spec fn suits(system: System, wall: [Layer], space: Space) -> Bool {
+  opaque
+
+  may_go_there = if goes_outside(system) {
+    space.may_change_outside
+  } else {
+    every at in 0..wall.size { not is_bad_backing(wall, at) }
+  }
+
+  may_go_there and not (seals(system) and has_earth(wall))
+}
+
+// The harm, whatever a system is called: earth that's shut in by a layer that vapor can't cross.
+pub proof fn earth_stays_open(choice: Choice, wall: [Layer], space: Space) {
+  require has_earth(wall), choice.system.objection(wall, space) is none
+
+  claim every layer in choice.added() { layer.material.vapor_factor <= 25.0 }
 }

@@ -21,8 +21,10 @@ test "new layers go on their own side, with the finish outermost" {
     == [:acrylic_render, :polystyrene, :adhesive, :sandstone, :lime_plaster]
 }
 
-test "an earth wall is never sealed" (system: System) {
-  expect (system.objection([layer(:cob, 500)], anywhere) == :seals_earth)
+test "an earth wall is never sealed, even if most of it is stone" (system: System) {
+  cob = layer(:cob, 500)
+  wall = each(List.filled(1, cob), stone + [layer(:cob, 1)], [cob] + stone)
+  expect (system.objection(wall, anywhere) == :seals_earth)
     == (system is :foam | :mineral_wool | :outer_polystyrene)
 }
 

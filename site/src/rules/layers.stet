@@ -12,12 +12,27 @@ pub Layer is Json
 
 pub fn total_mm(layers: [Layer]) -> Int { layers.sum(layer => layer.mm) }
 
+// The claims name the materials, so that they don't rest on the table's `kind`.
+pub spec fn is_masonry(layer: Layer) -> Bool {
+  layer.material is :sandstone | :limestone | :granite | :rubble | :brick | :cob
+}
+
 pub fn masonry_mm(layers: [Layer]) -> Int {
+  claim result == layers.filter(is_masonry).sum(layer => layer.mm)
+
   total_mm(layers.filter(layer => layer.material.kind == :masonry))
 }
 
 // Returns how many layers there are up to the room side of the innermost masonry.
 pub fn masonry_end(layers: [Layer]) -> Size {
+  claim result <= layers.size
+  claim every i in result..layers.size { not is_masonry(layers[i]) }
+  claim if layers.any(is_masonry) {
+    result > 0 and is_masonry(layers[result - 1])
+  } else {
+    result == layers.size
+  }
+
   last = layers.find_last_where(layer => layer.material.kind == :masonry) else return layers.size
   last + 1
 }
