@@ -1,10 +1,14 @@
 // Turns a survey into advice: repairs first, then whatever is still in doubt, and only then
 // insulation.
 import ./damp { Check, Repair, rules_out_leak_and_rising_damp, shows_leak_or_rising_damp }
-import ./drying { History, is_never_wet_for_a_year }
+import ./drying { History }
 import ./estimate { estimate, heat_loss }
-import ./insulation { Choice, Objection, System, goes_outside, sizes, suits }
-import ./layers { is_masonry, masonry_mm, total_mm }
+import ./insulation { Choice, Objection, System, sizes }
+import ./layers { masonry_mm }
+import ./promises {
+  accounts_for_every_system, has_safe_choice, has_safe_size, is_fairly_tried, is_faithful,
+  is_fit_to_use, is_safe, is_solid, is_suitable,
+}
 import ./survey { Survey }
 
 // Past this U-value, more insulation saves little heat and only makes an old wall colder.
@@ -56,68 +60,28 @@ pub type Advice =
   | no_masonry
   | compare(Comparison)
 
-// What has to be true of anything that's recommended, in terms of the survey alone.
-spec fn is_safe(choice: Choice, survey: Survey) -> Bool {
-  opaque
-
-  wall = survey.wall.layers()
-  history = estimate(choice.on(wall), survey.year()).history
-  growth = total_mm(choice.on(wall)) - total_mm(wall)
-  has_room = if goes_outside(choice.system) {
-    survey.space.may_change_outside and growth <= survey.space.outside_mm
-  } else {
-    growth <= survey.space.inside_mm
-  }
-
-  has_room
-    and history.dries_out()
-    and is_never_wet_for_a_year(history)
-    and history.peak() <= water_limit(choice.system)
-}
-
-// These can soak water up. The limits are written out again here, to check the table.
-spec fn water_limit(system: System) -> Int {
-  if system is :wood_fiber | :outer_wood_fiber | :hemp_lime | :calcium_silicate {
-    1000
-  } else {
-    500
-  }
-}
-
-spec fn is_suitable(system: System, survey: Survey) -> Bool {
-  suits(system, survey.wall.layers(), survey.space)
-}
-
-spec fn has_safe_size(system: System, survey: Survey) -> Bool {
-  any mm in sizes(system) { is_safe(Choice { system, mm }, survey) }
-}
-
-// Every thickness that's put forward is safe. Refusing everything would be safe too, so this also
-// says that nothing is recommended only when nothing would do.
-spec fn is_sound(comparison: Comparison, survey: Survey) -> Bool {
-  are_picks_safe = every candidate in comparison.candidates {
-    if candidate.pick is some(pick) { is_safe(pick.choice, survey) }
-  }
-
-  are_picks_safe and match comparison.best {
-    some(best) => is_safe(best.choice, survey) and is_suitable(best.choice.system, survey)
-    none => every system in System.all {
-      not (is_suitable(system, survey) and has_safe_size(system, survey))
-    }
-  }
-}
-
-// The limit is written out again here, to check `least_masonry_mm`.
-spec fn is_solid(survey: Survey) -> Bool {
-  survey.wall.layers().filter(is_masonry).sum(layer => layer.mm) >= 100
-}
-
 pub fn advise(survey: Survey) -> Advice {
   claim (result is :repair_first(_)) == shows_leak_or_rising_damp(survey.signs)
   claim (result is :no_masonry | :compare(_)) == rules_out_leak_and_rising_damp(survey.signs)
   claim (result is :compare(_))
     == (rules_out_leak_and_rising_damp(survey.signs) and is_solid(survey))
-  claim if result is :compare(comparison) { is_sound(comparison, survey) }
+  claim if result is :repair_first(repairs) { repairs == survey.signs.repairs() }
+  claim if result is :look_further(checks) { checks == survey.signs.open_checks() }
+  claim if result is :compare(comparison) {
+    accounts_for_every_system(comparison, survey)
+      and every candidate in comparison.candidates { is_fairly_tried(candidate, survey) }
+  }
+
+  claim if result is :compare(comparison) and comparison.best is some(best) {
+    is_fit_to_use(best, survey)
+      and is_suitable(best.choice.system, survey)
+      and any candidate in comparison.candidates { identical(candidate.pick, some(best)) }
+  }
+
+  // Refusing everything would be safe too, so nothing is recommended only when nothing would do.
+  claim if result is :compare(comparison) {
+    (comparison.best is not none) == has_safe_choice(survey)
+  }
 
   repairs = survey.signs.repairs()
   if not repairs.is_empty() { return :repair_first(repairs) }
@@ -128,7 +92,15 @@ pub fn advise(survey: Survey) -> Advice {
 }
 
 fn compare(survey: Survey) -> Comparison {
-  claim is_sound(result, survey)
+  claim accounts_for_every_system(result, survey)
+  claim every candidate in result.candidates { is_fairly_tried(candidate, survey) }
+  claim if result.best is some(best) {
+    is_fit_to_use(best, survey)
+      and is_suitable(best.choice.system, survey)
+      and any candidate in result.candidates { identical(candidate.pick, some(best)) }
+  }
+
+  claim (result.best is not none) == has_safe_choice(survey)
 
   wall = survey.wall.layers()
   ruled_out = System.all.filter_map(system => (system, try system.objection(wall, survey.space)))
@@ -140,9 +112,10 @@ fn compare(survey: Survey) -> Comparison {
 
 fn try_system(system: System, survey: Survey) -> Candidate {
   claim result.system == system
+  claim is_fairly_tried(result, survey)
   claim (result.pick is none) == not has_safe_size(system, survey)
   claim if result.pick is some(pick) {
-    pick.choice.system == system and is_safe(pick.choice, survey)
+    pick.choice.system == system and is_fit_to_use(pick, survey)
   }
 
   trials = sizes(system).map(mm => try_choice(Choice { system, mm }, survey))
@@ -154,6 +127,7 @@ fn try_system(system: System, survey: Survey) -> Candidate {
 fn try_choice(choice: Choice, survey: Survey) -> Trial {
   claim result.choice == choice
   claim (result.verdict == :dries_out) == is_safe(choice, survey)
+  claim is_faithful(result, survey)
 
   layers = choice.on(survey.wall.layers())
   found = estimate(layers, survey.year())

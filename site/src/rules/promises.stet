@@ -1,0 +1,122 @@
+// What the advice promises, for the claims in advice.stet and remedies.stet. None of this runs.
+import ./advice { Candidate, Comparison, Trial }
+import ./drying { is_never_wet_for_a_year }
+import ./estimate { estimate, heat_loss }
+import ./insulation { Choice, System, goes_outside, sizes, suits }
+import ./layers { is_masonry, total_mm }
+import ./survey { Survey }
+
+spec fn has_room(choice: Choice, survey: Survey) -> Bool {
+  wall = survey.wall.layers()
+  growth = total_mm(choice.on(wall)) - total_mm(wall)
+  if goes_outside(choice.system) {
+    survey.space.may_change_outside and growth <= survey.space.outside_mm
+  } else {
+    growth <= survey.space.inside_mm
+  }
+}
+
+// What has to be true of anything that's recommended, in terms of the survey alone.
+pub spec fn is_safe(choice: Choice, survey: Survey) -> Bool {
+  opaque
+
+  history = estimate(choice.on(survey.wall.layers()), survey.year()).history
+  has_room(choice, survey)
+    and history.dries_out()
+    and is_never_wet_for_a_year(history)
+    and history.peak() <= water_limit(choice.system)
+}
+
+// These can soak water up. The limits are written out again here, to check the table.
+spec fn water_limit(system: System) -> Int {
+  if system is :wood_fiber | :outer_wood_fiber | :hemp_lime | :calcium_silicate {
+    1000
+  } else {
+    500
+  }
+}
+
+pub spec fn is_suitable(system: System, survey: Survey) -> Bool {
+  suits(system, survey.wall.layers(), survey.space)
+}
+
+pub spec fn has_safe_size(system: System, survey: Survey) -> Bool {
+  any mm in sizes(system) { is_safe(Choice { system, mm }, survey) }
+}
+
+pub spec fn has_safe_choice(survey: Survey) -> Bool {
+  any system in System.all {
+    is_suitable(system, survey) and has_safe_size(system, survey)
+  }
+}
+
+// A trial's figures are those of its own choice on this wall, and its verdict is true of them.
+pub spec fn is_faithful(trial: Trial, survey: Survey) -> Bool {
+  opaque
+
+  (choice, history) = (trial.choice, trial.history)
+  layers = choice.on(survey.wall.layers())
+  found = estimate(layers, survey.year())
+  is_verdict_true = match trial.verdict {
+    :dries_out => is_safe(choice, survey)
+    :too_wet => history.dries_out() and history.peak() > water_limit(choice.system)
+    :stays_wet => not history.dries_out()
+    :too_thick => not has_room(choice, survey)
+  }
+
+  history == found.history
+    and trial.wettest_mm == found.wettest_mm()
+    and identical(trial.heat_loss, heat_loss(layers).round_to(2))
+    and is_verdict_true
+}
+
+pub spec fn is_fit_to_use(trial: Trial, survey: Survey) -> Bool {
+  is_safe(trial.choice, survey) and is_faithful(trial, survey) and trial.verdict == :dries_out
+}
+
+// The thinnest safe size that reaches the aim is picked, or else the thickest safe one.
+pub spec fn is_size_preferred(pick: Trial, other: Trial) -> Bool {
+  if other.verdict != :dries_out { return true }
+  if other.heat_loss <= 0.45 {
+    pick.heat_loss <= 0.45 and pick.choice.mm <= other.choice.mm
+  } else {
+    pick.heat_loss <= 0.45 or pick.choice.mm >= other.choice.mm
+  }
+}
+
+// Every size is tried, and one is picked unless none is safe.
+pub spec fn is_fairly_tried(candidate: Candidate, survey: Survey) -> Bool {
+  opaque
+
+  system = candidate.system
+  are_all_tried = candidate.trials.size == sizes(system).size
+    and every i, trial in candidate.trials {
+      trial.choice == Choice { system, mm: sizes(system)[i] } and is_faithful(trial, survey)
+    }
+
+  are_all_tried and match candidate.pick {
+    some(pick) => pick.choice.system == system
+      and sizes(system).has(pick.choice.mm)
+      and is_fit_to_use(pick, survey)
+      and (every trial in candidate.trials { is_size_preferred(pick, trial) })
+    none => not has_safe_size(system, survey)
+  }
+}
+
+// Just the suitable systems are compared, and each of the others is given its own objection.
+pub spec fn accounts_for_every_system(comparison: Comparison, survey: Survey) -> Bool {
+  is_each_listed = every system in System.all {
+    is_compared = any candidate in comparison.candidates { candidate.system == system }
+    is_ruled_out = any entry in comparison.ruled_out { entry.0 == system }
+    is_compared == is_suitable(system, survey) and is_ruled_out != is_compared
+  }
+
+  is_each_listed and every entry in comparison.ruled_out {
+    entry.0.objection(survey.wall.layers(), survey.space) == entry.1
+  }
+}
+
+// The limit is written out again here, to check `least_masonry_mm`.
+pub spec fn is_solid(survey: Survey) -> Bool {
+  survey.wall.layers().filter(is_masonry).sum(layer => layer.mm) >= 100
+}
