@@ -1,8 +1,11 @@
 // What the family could change, when no insulation can be recommended. Each is tried on the wall,
 // so none is suggested on a hunch.
 import ./advice { advise }
-import ./insulation { Choice, max_spare_mm }
+import ./conditions { Setting }
+import ./damp { rules_out_leak_and_rising_damp }
+import ./insulation { Choice, Space, max_spare_mm }
 import ./layers { masonry_end }
+import ./promises { has_safe_choice, is_safe, is_solid, is_suitable }
 import ./survey { Survey }
 
 pub table Remedy | label: Str {
@@ -15,19 +18,53 @@ pub table Remedy | label: Str {
 
 // Returns each change that would be enough by itself, with what would then be recommended.
 pub fn remedies(survey: Survey) -> List<(Remedy, Choice)> {
-  Remedy.all.filter_map(remedy => {
-    :compare(comparison) = advise(with_remedy(survey, remedy)) else return none
-    (remedy, (try comparison.best).choice)
-  })
+  claim every entry in result { would_do(entry.1, with_remedy(survey, entry.0)) }
+  claim every entry in result { recommendation(with_remedy(survey, entry.0)) == entry.1 }
+  claim every remedy in Remedy.all {
+    (any entry in result { entry.0 == remedy }) == can_be_insulated(with_remedy(survey, remedy))
+  }
+
+  Remedy.all.filter_map(remedy => (remedy, try recommendation(with_remedy(survey, remedy))))
+}
+
+spec fn would_do(choice: Choice, survey: Survey) -> Bool {
+  rules_out_leak_and_rising_damp(survey.signs)
+    and is_solid(survey)
+    and is_suitable(choice.system, survey)
+    and is_safe(choice, survey)
+}
+
+spec fn can_be_insulated(survey: Survey) -> Bool {
+  rules_out_leak_and_rising_damp(survey.signs) and is_solid(survey) and has_safe_choice(survey)
+}
+
+fn recommendation(survey: Survey) -> Choice? {
+  claim if result is some(choice) { would_do(choice, survey) }
+  claim (result is not none) == can_be_insulated(survey)
+  claim if advise(survey) is :compare(comparison) { result == comparison.best?.choice }
+
+  :compare(comparison) = advise(survey) else return none
+  comparison.best?.choice
 }
 
 fn with_remedy(survey: Survey, remedy: Remedy) -> Survey {
+  // Each makes the one change that its label names, and leaves every other answer alone.
+  spec setting = survey.setting
+  spec space = survey.space
+  claim match remedy {
+    :strip_lining => result == Survey { ..survey, wall: result.wall }
+      and result.wall.rows == survey.wall.rows[..masonry_end(survey.wall.layers())]
+    :add_fan => result == Survey { ..survey, setting: Setting { ..setting, airing: :fan } }
+    :heat_more => result == Survey { ..survey, setting: Setting { ..setting, heating: :warm } }
+      and result.setting.heating.celsius == 20.0
+    :spare_more => result == Survey { ..survey, space: Space { ..space, inside_mm: 200 } }
+    :cover_outside => result
+      == Survey { ..survey, space: Space { ..space, may_change_outside: true } }
+  }
+
   var changed = copy survey
   match remedy {
-    :strip_lining => {
-      lining = changed.wall.rows[masonry_end(changed.wall.layers())..].map(row => row.id)
-      for id in lining { _ = changed.wall.remove(id) }
-    }
+    :strip_lining => changed.wall.keep_outermost(masonry_end(survey.wall.layers()))
     :add_fan => changed.setting.airing = :fan
     :heat_more => changed.setting.heating = :warm
     :spare_more => changed.space.inside_mm = max_spare_mm

@@ -31,3 +31,14 @@ test "nothing gets round a leak" {
   leaking.signs.timing = :after_rain
   expect found(leaking) == []
 }
+
+test "stripping takes off every layer inside the masonry, and none outside it" {
+  var survey = Survey { ..Survey.example(), wall: Preset.cob.wall() }
+  survey.wall.insert(3, Layer { material: :vinyl, mm: 1 })
+  expect with_remedy(survey, :strip_lining).wall.layers().map(layer => layer.material)
+    == [:lime_render, :cob]
+
+  // With no masonry to strip back to, the wall is left whole.
+  survey.wall.set(1, Layer { material: :boards, mm: 18 })
+  expect with_remedy(survey, :strip_lining) == survey
+}

@@ -20,7 +20,11 @@ pub Wall is Json
 
 pub fn Wall.new(first: Layer) -> Wall { Wall { rows: [Row { id: 0, layer: first }] } }
 
-pub fn Wall.layers(self) -> List<Layer> { @rows.map(row => row.layer) }
+pub fn Wall.layers(self) -> List<Layer> {
+  claim result.size == @rows.size and every i, row in @rows { result[i] == row.layer }
+
+  @rows.map(row => row.layer)
+}
 
 pub fn Wall.is_full(self) -> Bool { @rows.size == max_layers }
 
@@ -39,6 +43,14 @@ pub fn Wall.remove(edit self, id: u8) -> (Size, Layer)? {
   if @rows.size == 1 { return none }
   position = try @rows.find_where(row => row.id == id)
   (position, @rows.remove(position).layer)
+}
+
+pub fn Wall.keep_outermost(edit self, count: Size) {
+  require 1 <= count <= @rows.size
+
+  claim @rows == (old @rows)[..count]
+
+  @rows.truncate(count)
 }
 
 pub fn Wall.set(edit self, id: u8, layer: Layer) {
