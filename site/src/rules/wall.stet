@@ -30,16 +30,33 @@ pub fn Wall.is_full(self) -> Bool { @rows.size == max_layers }
 
 // Adds a layer at this position, or else on the room side. A full wall is left as it is.
 pub fn Wall.insert(edit self, position: Size, layer: Layer) {
+  spec before = old @layers()
+  spec at = min(position, before.size)
+  claim @layers()
+    == if before.size == max_layers { before } else { before[..at] + [layer] + before[at..] }
+
   if @is_full() { return }
   for id in 0..max_layers {
     if @rows.any(row => row.id == id) { continue }
     @rows.insert(min(position, @rows.size), Row { id: u8(id), layer })
     return
   }
+
+  // This is never reached, as seven rows can't have all eight ids.
+  proof pigeonhole(range_list(0, max_layers), id => id, @rows.map(row => Int(row.id)))
 }
 
 // Returns the layer and where it was. The only layer that's left can't be removed.
 pub fn Wall.remove(edit self, id: u8) -> (Size, Layer)? {
+  spec before = old @rows
+  claim (result is none) == (before.size == 1 or every row in before { row.id != id })
+  claim match result {
+    some((at, layer)) => at < before.size
+      and before[at] == Row { id, layer }
+      and @rows == before[..at] + before[at + 1..]
+    none => @rows == before
+  }
+
   if @rows.size == 1 { return none }
   position = try @rows.find_where(row => row.id == id)
   (position, @rows.remove(position).layer)
@@ -54,15 +71,25 @@ pub fn Wall.keep_outermost(edit self, count: Size) {
 }
 
 pub fn Wall.set(edit self, id: u8, layer: Layer) {
+  claim @rows == (old @rows).map(row => if row.id == id { Row { id, layer } } else { row })
+
   position = @rows.find_where(row => row.id == id) else return
   @rows[position].layer = layer
 }
 
 pub fn Wall.move(edit self, id: u8, to: Size) {
   claim is_permutation(@rows, old @rows)
+  claim every i, row in @rows {
+    if row.id == id { i == min(to, @rows.size - 1) }
+  }
+
+  claim @rows.filter(row => row.id != id) == (old @rows).filter(row => row.id != id)
 
   from = @rows.find_where(row => row.id == id) else return
   row = @rows.remove(from)
+  spec others = @rows
+  prove (old @rows) == others[..from] + [row] + others[from..]
+  prove (old @rows).filter(it => it.id != id) == others.filter(it => it.id != id)
   @rows.insert(min(to, @rows.size), row)
 }
 
