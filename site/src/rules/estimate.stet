@@ -5,6 +5,8 @@ import ./diffusion
 import ./drying { History }
 import ./layers { Layer, bands, masonry_end, masonry_mm }
 
+part proofs/estimate
+
 // The thin films of still air on each face resist heat, in m²K/W, and vapor, in meters of air.
 const outer_film = 0.04
 const inner_film = 0.13
@@ -22,8 +24,8 @@ const most_slice_mm = 100
 // meter at the end of the month.
 pub data Reading { mm: Int, air: Air, water: F64 }
 
-// The readings run from the wall's outer face to its inner one.
-pub data Snapshot { conditions: Conditions, readings: List<Reading> }
+// The readings run from the wall's outer face to its inner one. `grams` is all of their water.
+pub data Snapshot { conditions: Conditions, readings: List<Reading>, grams: Int }
 
 // The snapshots are of the second year, which starts with whatever the first one left.
 pub data Estimate { history: History, snapshots: List<Snapshot> }
@@ -39,18 +41,62 @@ pub fn heat_loss(layers: [Layer]) -> F64 {
 pub fn estimate(layers: [Layer], year: [Conditions]) -> Estimate {
   require year.size == 12
 
-  cuts = slice(layers)
-  var water = List.filled(cuts.size, 0.0), grams = [0; 24], snapshots = List<Snapshot>()
-  for month in 0..24 {
-    snapshot = pass_month(cuts, water, year[month % 12])
-    water = snapshot.readings.map(reading => reading.water)
+  spec run = follow(layers, year, 24)
+  claim every month in 0..24 { result.history.grams[month] == run[month].grams }
+  claim identical(result.snapshots, run[12..])
 
-    // Rounding up means that only a wall with no water at all counts as dry.
-    grams[month] = water.sum().ceil().to_int() else panic("the estimate isn't a number")
-    if month >= 12 { snapshots.push(snapshot) }
+  var snapshots = follow(layers, year, 24), grams = [0; 24]
+  for month in 0..24 { grams[month] = snapshots[month].grams }
+  snapshots.remove_range(0, 12)
+  Estimate { history: History { grams }, snapshots }
+}
+
+// Two years are enough: however long a wall that dries out is followed, each later year has just
+// the water of the second.
+pub proof fn later_years_repeat_the_second(layers: [Layer], year: [Conditions], months: Size) {
+  require year.size == 12, months >= 24
+  require estimate(layers, year) returns _, follow(layers, year, months) returns _
+
+  spec history = estimate(layers, year).history
+  spec run = follow(layers, year, months)
+  claim if history.dries_out() {
+    every month in 12..months { run[month].grams == history.grams[12 + month % 12] }
   }
 
-  Estimate { history: History { grams }, snapshots }
+  longer_run_repeats(run, follow(layers, year, 24), slice(layers), year)
+}
+
+// Returns the wall at the end of each of this many months, from dry.
+fn follow(layers: [Layer], year: [Conditions], months: Size) -> List<Snapshot> {
+  require year.size == 12
+
+  claim result.size == months and is_run(result, slice(layers), year)
+
+  cuts = slice(layers)
+  var snapshots = List<Snapshot>()
+  for month in 0..months {
+    invariant snapshots.size == month and is_run(snapshots, cuts, year)
+
+    water = if month == 0 { no_water(cuts) } else { water_left(cuts, snapshots[month - 1]) }
+    snapshots.push(pass_month(cuts, water, year[month % 12]))
+  }
+
+  snapshots
+}
+
+fn no_water(cuts: [Cut]) -> List<F64> { List.filled(cuts.size, 0.0) }
+
+// A wall that has dried carries nothing over, and so is just as it was at the start.
+fn water_left(cuts: [Cut], snapshot: Snapshot) -> List<F64> {
+  if snapshot.grams == 0 { no_water(cuts) } else { snapshot.readings.map(reading => reading.water) }
+}
+
+// Each month follows from the water that the one before it left, and from its own weather.
+spec fn is_run(run: [Snapshot], cuts: [Cut], year: [Conditions]) -> Bool {
+  year.size == 12 and every month, snapshot in run {
+    water = if month == 0 { no_water(cuts) } else { water_left(cuts, run[month - 1]) }
+    identical(snapshot, pass_month(cuts, water, year[month % 12]))
+  }
 }
 
 fn slice(layers: [Layer]) -> List<Cut> {
@@ -109,7 +155,9 @@ fn pass_month(cuts: [Cut], water: [F64], conditions: Conditions) -> Snapshot {
     water: settled[i].water,
   })
 
-  Snapshot { conditions, readings }
+  // Rounding up means that only a wall with no water at all counts as dry.
+  held = readings.sum(reading => reading.water).ceil()
+  Snapshot { conditions, readings, grams: held.to_int() else panic("the estimate isn't a number") }
 }
 
 pub fn Estimate.in_month(self, month: Month) -> read Snapshot { @snapshots[Int(month)] }

@@ -1,4 +1,6 @@
 import ./conditions { Setting }
+import ./insulation { Choice, System, sizes }
+import ./samples { drawn_survey }
 
 const lined: List<Layer> = [
   Layer { material: :sandstone, mm: 450 },
@@ -55,10 +57,24 @@ test "any wall gives sound readings at the faces of all its layers" (
   for month in Month.all {
     snapshot = found.in_month(month)
     expect (found.history.held(month) == 0) == (snapshot.wettest() is none)
+    expect (snapshot.grams == 0) == snapshot.readings.all(reading => reading.water == 0.0)
     for band in bands(layers) {
       air = snapshot.at(band.to).air
       expect 0.0 < air.humidity() < 100.001
       expect snapshot.conditions.outside.celsius < air.celsius < snapshot.conditions.inside.celsius
+    }
+  }
+}
+
+// The page gives the peak of both years as the peak of the second one's wettest month.
+test "no year is wetter than the second, if a wall dries out" (seed: u32, system: System) {
+  survey = drawn_survey(seed)
+  for mm in sizes(system) {
+    layers = Choice { system, mm }.on(survey.wall.layers())
+    history = estimate(layers, survey.year()).history
+    if not history.dries_out() { continue }
+    for month, snapshot in follow(layers, survey.year(), 5 * 12) {
+      expect snapshot.grams <= history.held(Month.all[month % 12])
     }
   }
 }

@@ -1,0 +1,54 @@
+// Surveys for the tests that try many. A generated Survey would seldom get as far as a comparison.
+import random
+import ./conditions { Airing, Climate, Exposure, Heating, Room, Setting }
+import ./damp { Signs }
+import ./insulation { Space }
+import ./layers { Layer, max_thickness }
+import ./materials { Material }
+import ./survey { Survey }
+import ./wall { Wall, max_layers }
+
+const clean = Signs { has_tide_line: :no, has_outside_fault: :no, stain: :clean }
+
+// No stain, each kind of condensation, and an old stain.
+const cleared: List<Signs> = [
+  clean,
+  Signs { ..clean, stain: :mold, timing: :cold_weather, place: :cold_spots },
+  Signs { ..clean, stain: :patch, timing: :always_damp, has_wet_pipe: :no, foil: :room_side },
+  Signs { ..clean, stain: :patch, timing: :unchanging, foil: :dry },
+]
+
+fn one_of<T: Copy>(edit rng: random.Rng, options: [T]) -> T { options[rng.below(options.size)] }
+
+// Most layers are near their usual thickness, but one in ten can have any.
+fn drawn_layer(edit rng: random.Rng) -> Layer {
+  material = one_of(edit rng, Material.all.filter(it => it.kind != :added))
+  most = if rng.below(10) == 0 { max_thickness } else { 2 * material.usual_mm }
+  Layer { material, mm: 1 + rng.below(most) }
+}
+
+// A solid wall of any layers, in any room and weather, with no sign of a leak.
+pub fn drawn_survey(seed: u32) -> Survey {
+  var rng = random.new(seed)
+  masonry = one_of(edit rng, Material.all.filter(it => it.kind == :masonry))
+  var wall = Wall(Layer { material: masonry, mm: 100 + rng.below(600) })
+  for _ in 0..rng.below(1 + rng.below(max_layers)) {
+    wall.insert(rng.below(wall.rows.size + 1), drawn_layer(edit rng))
+  }
+
+  setting = Setting {
+    climate: one_of(edit rng, Climate.all),
+    exposure: one_of(edit rng, Exposure.all),
+    room: one_of(edit rng, Room.all),
+    heating: one_of(edit rng, Heating.all),
+    airing: one_of(edit rng, Airing.all),
+  }
+
+  space = Space {
+    inside_mm: rng.below(151),
+    outside_mm: rng.below(161),
+    may_change_outside: rng.below(3) == 0,
+  }
+
+  Survey { wall, setting, signs: one_of(edit rng, cleared), space }
+}
