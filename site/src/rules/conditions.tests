@@ -1,3 +1,5 @@
+import ./model
+
 expect Month.all.sum(month => month.days) == 365
 expect Month.all.sum(month => month.rain_share) == 100
 
@@ -35,4 +37,30 @@ test "the room is warmer than outdoors, and never foggy" (
   conditions = setting.conditions(month, is_damp)
   expect conditions.inside.celsius > conditions.outside.celsius
   expect 0.0 < conditions.inside.humidity() <= 90.001
+}
+
+test "every month of every setting is the model's" {
+  setting = Setting {
+    climate: each(Climate.all),
+    exposure: each(Exposure.all),
+    room: each(Room.all),
+    heating: each(Heating.all),
+    airing: each(Airing.all),
+  }
+
+  for is_damp in [false, true] {
+    for month, found in setting.year(is_damp) {
+      plain = model.weather(setting, is_damp, month)
+      expect Int(found.month) == month and found.month.days == plain.days
+      expect found.outside.celsius == plain.outside_celsius
+      expect found.inside.celsius == plain.room_celsius
+      expect found.outside.vapor.is_near(plain.outside_vapor, 1e-9)
+      expect found.inside.vapor.is_near(plain.room_vapor, 1e-9)
+      expect found.rain.is_near(plain.rain_liters, 1e-9)
+    }
+  }
+}
+
+test "each kind of heating's hint gives its temperature" (heating: Heating) {
+  expect heating.hint == "About {heating.celsius.to_fixed(0)} °C"
 }

@@ -1,5 +1,6 @@
 import ./conditions { Setting }
 import ./insulation { Choice, System, sizes }
+import ./model
 import ./samples { drawn_survey }
 
 const lined: List<Layer> = [
@@ -76,5 +77,28 @@ test "no year is wetter than the second, if a wall dries out" (seed: u32, system
     for month, snapshot in follow(layers, survey.year(), 5 * 12) {
       expect snapshot.grams <= history.held(Month.all[month % 12])
     }
+  }
+}
+
+test "every reading of an insulated wall is the model's" (
+  seed: u32,
+  choice: Choice,
+  is_damp: Bool,
+) {
+  survey = drawn_survey(seed)
+  layers = choice.on(survey.wall.layers())
+  expect heat_loss(layers).is_near(model.u_value(layers), 1e-12)
+
+  plain = model.months_of(layers, survey.setting, is_damp, 2)
+  for month, snapshot in follow(layers, survey.setting.year(is_damp), 24) {
+    expect snapshot.readings.map(reading => reading.mm) == plain[month].map(node => node.mm)
+    for i, node in plain[month] {
+      reading = snapshot.readings[i]
+      expect reading.air.celsius.is_near(node.celsius, 1e-9)
+      expect reading.air.vapor.is_near(node.vapor, 0.001)
+        and reading.water.is_near(node.water, 0.001)
+    }
+
+    expect -0.001 < F64(snapshot.grams) - plain[month].sum(node => node.water) < 1.001
   }
 }
