@@ -1,7 +1,9 @@
-import ./conditions { Month, Setting }
+import ./conditions { Climate, Month, Room, Setting }
 import ./damp { Signs }
 import ./insulation { Space }
 import ./layers { Layer }
+import ./model_advice { plain_advice }
+import ./samples { drawn_survey }
 import ./wall { Preset, Wall }
 
 const sound = Signs { has_tide_line: :no, has_outside_fault: :no, stain: :clean }
@@ -15,7 +17,7 @@ fn picks(survey: Survey) -> List<Int?> {
   compared(survey).candidates.map(candidate => candidate.pick?.choice.mm)
 }
 
-// These figures come from a separate program, which solved each plane's balance by elimination.
+// These figures came from a third program, which was written before model.tests.
 test "the example's water matches an independent calculation" {
   comparison = compared(Survey.example())
   expect comparison.candidates.map(it => it.trials.map(trial => trial.history.peak())) == [
@@ -96,4 +98,33 @@ test "no pick gains water from year to year" (preset: Preset, setting: Setting, 
   }).candidates {
     if candidate.pick is some(pick) { expect pick.history.yearly_gain() == 0 }
   }
+}
+
+fn expect_plain_advice(survey: Survey) {
+  (comparison, plain) = (compared(survey), plain_advice(survey))
+  trials = comparison.candidates.flat_map(candidate => candidate.trials)
+  expect trials.map(trial => trial.choice) == plain.tried.map(outcome => outcome.choice)
+  for i, trial in trials {
+    outcome = plain.tried[i]
+    expect trial.choice.on(survey.wall.layers()) == outcome.layers
+    expect trial.heat_loss == F64(outcome.hundredths) / 100.0
+    expect trial.history.grams[..] == outcome.grams[..24]
+    expect trial.wettest_mm == outcome.wettest_mm and trial.verdict == outcome.verdict
+    if trial.verdict == :dries_out { expect trial.history.peak() == outcome.peak() }
+  }
+
+  expect comparison.candidates.filter_map(candidate => candidate.pick?.choice)
+    == plain.picks.map(outcome => outcome.choice)
+  expect comparison.best?.choice == plain.best?.choice
+}
+
+test "any solid wall gets the model's figures, verdicts and recommendation" (seed: u32) {
+  expect_plain_advice(drawn_survey(seed))
+}
+
+test "so does each common wall, in each climate and room" {
+  set_time_limit(120s)
+  setting = Setting { climate: each(Climate.all), room: each(Room.all) }
+  space = Space { inside_mm: 200, outside_mm: 200, may_change_outside: each(false, true) }
+  expect_plain_advice(Survey { wall: each(Preset.all).wall(), setting, signs: sound, space })
 }

@@ -1,0 +1,127 @@
+// The README's rules for what's recommended, written plainly on top of the model's estimate. It
+// judges four years, where the real advice looks at two. Never merge the two.
+import ./advice { Verdict }
+import ./insulation { Choice, Space, System }
+import ./layers { Layer }
+import ./materials { Material }
+import ./model { is_stone_brick_or_earth, months_of, u_value }
+import ./survey { Survey }
+
+const years = 4
+
+table thicknesses(system: System) -> List<Int> {
+  :wood_fiber        => [20, 40, 60, 80, 100]
+  :cork              => [20, 40, 60, 80, 100]
+  :hemp_lime         => [30, 50, 70, 90]
+  :calcium_silicate  => [30, 50, 80, 100]
+  :mineral_wool      => [50, 75, 100]
+  :foam              => [25, 40, 50, 70]
+  :outer_wood_fiber  => [60, 80, 100, 120]
+  :outer_polystyrene => [60, 80, 100, 120]
+}
+
+pub fn new_layers(choice: Choice) -> List<Layer> {
+  parts: List<(Material, Int)> = match choice.system {
+    :wood_fiber => [(:lime_coat, 10), (:wood_fiber, choice.mm), (:lime_plaster, 10)]
+    :cork => [(:lime_coat, 10), (:cork, choice.mm), (:lime_plaster, 10)]
+    :hemp_lime => [(:hemp_lime, choice.mm), (:lime_plaster, 5)]
+    :calcium_silicate => [(:adhesive, 5), (:calcium_silicate, choice.mm), (:lime_plaster, 5)]
+    :mineral_wool => [(:mineral_wool, choice.mm), (:membrane, 1), (:plasterboard, 13)]
+    :foam => [(:adhesive, 5), (:foam, choice.mm), (:foil, 1), (:plasterboard, 13)]
+    :outer_wood_fiber => [(:lime_render, 15), (:wood_fiber, choice.mm), (:lime_coat, 10)]
+    :outer_polystyrene => [(:acrylic_render, 8), (:polystyrene, choice.mm), (:adhesive, 10)]
+  }
+
+  parts.map(((material, mm)) => Layer { material, mm })
+}
+
+fn is_outside(system: System) -> Bool { system is :outer_wood_fiber | :outer_polystyrene }
+
+fn is_sealed(system: System) -> Bool { system is :mineral_wool | :foam | :outer_polystyrene }
+
+fn may_use(system: System, wall: [Layer], space: Space) -> Bool {
+  if is_sealed(system) and wall.any(layer => layer.material == :cob) { return false }
+  if is_outside(system) { return space.may_change_outside }
+  for layer in reverse wall {
+    if is_stone_brick_or_earth(layer) { break }
+    if layer.material is :air_gap | :paint | :vinyl | :tiles { return false }
+  }
+
+  true
+}
+
+// `hundredths` is the heat loss as it's shown, and `grams` has the water in each month.
+pub data Outcome {
+  choice: Choice,
+  layers: List<Layer>,
+  hundredths: Int,
+  grams: List<Int>,
+  wettest_mm: Int?,
+  verdict: Verdict,
+}
+
+pub fn Outcome.peak(self) -> Int { @grams.max() else 0 }
+
+fn outcome_of(choice: Choice, survey: Survey, has_condensation: Bool) -> Outcome {
+  (system, added, wall) =
+    (choice.system, new_layers(choice), survey.wall.rows.map(row => row.layer))
+  layers = if is_outside(system) { added + wall } else { wall + added }
+  spare = if is_outside(system) { survey.space.outside_mm } else { survey.space.inside_mm }
+  limit = if is_sealed(system) or system == :cork { 500 } else { 1000 }
+
+  months = months_of(layers, survey.setting, has_condensation, years)
+  grams = months.map(nodes => nodes.sum(node => node.water).ceil().to_int_clamped())
+  verdict: Verdict = if added.sum(layer => layer.mm) > spare {
+    :too_thick
+  } else if grams.chunks(12).any(year => not year.has(0)) {
+    :stays_wet
+  } else if grams.any(held => held > limit) {
+    :too_wet
+  } else {
+    :dries_out
+  }
+
+  wettest = List.filled_by(12, i => 12 + i).max_by(month => grams[month]) else 12
+  Outcome {
+    choice,
+    layers,
+    hundredths: (100.0 * u_value(layers)).round().to_int_clamped(),
+    grams,
+    wettest_mm: months[wettest].filter(node => node.water > 0.0).max_by(node => node.water)?.mm,
+    verdict,
+  }
+}
+
+fn beats(a: Outcome, b: Outcome) -> Bool {
+  if a.hundredths != b.hundredths and max(a.hundredths, b.hundredths) > 45 {
+    return a.hundredths < b.hundredths
+  }
+
+  if is_sealed(a.choice.system) != is_sealed(b.choice.system) { return is_sealed(b.choice.system) }
+  if a.peak() != b.peak() { return a.peak() < b.peak() }
+  a.layers.sum(layer => layer.mm) < b.layers.sum(layer => layer.mm)
+}
+
+pub data PlainAdvice { tried: List<Outcome> = [], picks: List<Outcome> = [], best: Outcome? = none }
+
+// Of the stains that the samples have, only the one that never changes isn't condensation.
+pub fn plain_advice(survey: Survey) -> PlainAdvice {
+  has_condensation = survey.signs.stain != :clean and survey.signs.timing != :unchanging
+  var advice = PlainAdvice {}
+  for system in System.all {
+    if not may_use(system, survey.wall.rows.map(row => row.layer), survey.space) { continue }
+    var pick: Outcome? = none
+    for mm in thicknesses(system) {
+      outcome = outcome_of(Choice { system, mm }, survey, has_condensation)
+      advice.tried.push(outcome)
+      has_enough = pick is some(thinner) and thinner.hundredths <= 45
+      if outcome.verdict == :dries_out and not has_enough { pick = outcome }
+    }
+
+    picked = pick else continue
+    advice.picks.push(picked)
+    if advice.best is not some(best) or beats(picked, best) { advice.best = picked }
+  }
+
+  advice
+}
