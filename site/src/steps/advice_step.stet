@@ -92,6 +92,9 @@ fn shown_trial(comparison: Comparison, examined: Choice?) -> Trial? {
 view Recommendation(best: Trial) {
   live wall = answers.survey.wall.layers()
   live before = heat_loss(@wall)
+
+  // The trial's own heat loss is rounded, which could make a thick wall's saving negative.
+  live percent_saved = 100.0 - 100.0 * heat_loss(best.choice.on(@wall)) / @before
   live spare = answers.survey.space.on(best.choice.system.side)
 
   <section class="verdict recommended">
@@ -102,7 +105,7 @@ view Recommendation(best: Trial) {
       <dl class="figures">
         <div>
           <dt>"Heat lost through the wall"</dt>
-          <dd>"{(100.0 - 100.0 * best.heat_loss / @before).to_fixed(0)}% less"</dd>
+          <dd>"{@percent_saved.to_fixed(0)}% less"</dd>
           <dd>"From {@before.to_fixed(2)} to {best.heat_loss.to_fixed(2)} W/m²K"</dd>
         </div>
         <div>

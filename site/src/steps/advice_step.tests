@@ -86,3 +86,13 @@ test "the thickest and the thinnest walls both get advice that adds up" {
   tab = open_with(Survey { ..Survey.example(), wall, space }, "advice")
   expect tab.has_text(css(".sum"), sum) and tab.count(css(".profile .band")) >= 10
 }
+
+// The resistance is 0.17 + 1.47 / 0.13 + 0.5 / 1.5 = 11.81, and the lining adds 0.03 / 0.09 +
+// 0.005 / 0.7 = 0.34. That saves 2.8%, though 0.08 is 5.5% less than 1 / 11.81.
+test "the heat that's saved isn't worked out from a rounded figure" {
+  var wall = Wall(Layer { material: :boards, mm: 1470 })
+  wall.insert(1, Layer { material: :sandstone, mm: 500 })
+  tab = open_with(Survey { ..Survey.example(), wall, space: Space { inside_mm: 35 } }, "advice")
+  expect verdict(tab) == "30 mm of hemp-lime plaster, inside"
+  expect tab.texts(css(".verdict dd"))[..2] == ["3% less", "From 0.08 to 0.08 W/m²K"]
+}
