@@ -1,6 +1,7 @@
 import ./conditions { Setting }
 import ./insulation { Space }
 import ./layers { Layer }
+import ./samples { drawn_survey }
 import ./wall { Preset }
 
 fn found(survey: Survey) -> List<Remedy> { remedies(survey).map(((remedy, _)) => remedy) }
@@ -41,4 +42,13 @@ test "stripping takes off every layer inside the masonry, and none outside it" {
   // With no masonry to strip back to, the wall is left whole.
   survey.wall.set(1, Layer { material: :boards, mm: 18 })
   expect with_remedy(survey, :strip_lining) == survey
+}
+
+// The remedy is tried with 200 mm, but the page names the space that its choice takes.
+test "sparing just the space that a choice takes is enough to get it" (seed: u32) {
+  var survey = drawn_survey(seed)
+  choice = recommendation(with_remedy(survey, :spare_more)) else return
+  if choice.system.side == :outside { return }
+  survey.space.inside_mm = choice.space_mm()
+  expect recommendation(survey) == choice
 }

@@ -1,9 +1,11 @@
 import test_tabs { BrowserTab, css, open_tab }
 import ../helpers { choose, open_with }
+import ../rules/conditions { Setting }
+import ../rules/damp { Signs }
 import ../rules/insulation { Space }
 import ../rules/layers { Layer }
 import ../rules/survey { Survey }
-import ../rules/wall { Wall }
+import ../rules/wall { Preset, Wall }
 
 with test_tabs
 
@@ -95,4 +97,51 @@ test "the heat that's saved isn't worked out from a rounded figure" {
   tab = open_with(Survey { ..Survey.example(), wall, space: Space { inside_mm: 35 } }, "advice")
   expect verdict(tab) == "30 mm of hemp-lime plaster, inside"
   expect tab.texts(css(".verdict dd"))[..2] == ["3% less", "From 0.08 to 0.08 W/m²K"]
+}
+
+// Checks that the one remedy with this label is offered, and returns the choice that it names.
+fn promised(tab: BrowserTab, label: Str) -> Text {
+  position = tasks(tab).find(label) else panic("{label} isn't offered")
+  sentence = tab.texts(css(".tasks li:nth-child({position + 1}) p"))[0]
+  sentence.strip_prefix("The advice would then be ")?.strip_suffix(".")
+    else panic("no choice is named")
+}
+
+test "sparing just the space that's named brings the choice that's named" {
+  tab = open_with(Survey { ..Survey.example(), space: Space { inside_mm: 34 } }, "advice")
+  choice = promised(tab, "Spare more space inside")
+  expect tab.is_visible("With its finishes, that takes 100 mm.")
+  tab.click("Space")
+  tab.type("Space inside", "100")
+  tab.click("Advice")
+  expect verdict(tab) == choice
+}
+
+test "a fan, or covering the outside, brings the choice that's named" {
+  signs = Signs { has_tide_line: :no, has_outside_fault: :no, stain: :clean }
+  survey = Survey { wall: Preset.granite.wall(), setting: Setting { room: :bathroom }, signs }
+  tab = open_with(survey, "advice")
+  has_fan = each(true, false)
+  choice = promised(tab, if has_fan { "Fit an extractor fan" } else { "Cover the outside" })
+  if has_fan {
+    tab.click("Room")
+    choose(tab, "airing", "By a fan")
+  } else {
+    tab.click("Space")
+    tab.click("We'd be willing, and allowed, to cover the outside")
+  }
+
+  tab.click("Advice")
+  expect verdict(tab) == choice
+}
+
+test "stripping the lining brings the choice that's named" {
+  var survey = Survey.example()
+  survey.wall.insert(4, Layer { material: :vinyl, mm: 1 })
+  tab = open_with(survey, "advice")
+  choice = promised(tab, "Strip the inside back to the masonry")
+  tab.click("Wall")
+  for layer in [5, 4] { tab.click("Remove layer {layer}") }
+  tab.click("Advice")
+  expect verdict(tab) == choice
 }
