@@ -46,6 +46,7 @@ pub fn explain_verdict(trial: Trial, space: Space) -> Text {
   match trial.verdict {
     :dries_out => describe_drying(history)
     :too_wet => "It does dry, but its peak of {grams(history.peak())} is past the limit of {grams(choice.system.most_grams)}."
+    :stays_wet if history.yearly_gain() == 0 => "Water is left over at the end of both summers."
     :stays_wet => "Water is left over at the end of summer, and the second year adds {grams(history.yearly_gain())} to it."
     :too_thick => "With its finishes it takes {choice.space_mm()} mm, and you can spare {space.on(choice.system.side)} mm."
   }
