@@ -1,0 +1,104 @@
+// No claim says what a view draws, so these read the page back, and compare it with the model.
+import test_tabs { BrowserTab, css }
+import ./helpers { open_with }
+import ./rules/conditions { Month }
+import ./rules/damp { Signs }
+import ./rules/model { u_value }
+import ./rules/model_advice { Outcome, plain_advice }
+import ./rules/samples { drawn_survey }
+import ./rules/survey { Survey }
+
+with test_tabs
+
+fn name(outcome: Outcome) -> Text {
+  choice = outcome.choice
+  "{choice.mm} mm of {choice.system.label.lower_ascii()}, {choice.system.side.name}"
+}
+
+fn heat(outcome: Outcome) -> Text { "{(F64(outcome.hundredths) / 100.0).to_fixed(2)} W/m²K" }
+
+fn grams(amount: Int) -> Text { "{amount.with_commas()} g/m²" }
+
+fn drying(outcome: Outcome) -> Text {
+  if outcome.peak() == 0 { return "No water collects in any month." }
+  wettest = outcome.grams[12..].find(outcome.peak()) else panic("the peak is in the first year")
+  dry = wettest + (outcome.grams[12 + wettest..].find(0) else panic("it never dries"))
+  peak = "Water peaks at {grams(outcome.peak())} in {Month.all[wettest].label}"
+  "{peak}, and is gone by the end of {Month.all[dry % 12].label}."
+}
+
+fn expect_layers(tab: BrowserTab, best: Outcome, old_mm: Int) {
+  total = best.layers.sum(layer => layer.mm)
+  expect tab.texts(css(".build-up li")).map(line => line.replace(" new ", " "))
+    == best.layers.map(layer => "{layer.material.label} {layer.mm} mm")
+  expect tab.texts(css(".sum")) == ["{old_mm} mm old + {total - old_mm} mm new = {total} mm"]
+}
+
+test "the recommendation and the sheet show the winning choice's own figures" {
+  set_time_limit(120s)
+  survey = drawn_survey(u32(each(0..24)))
+  tab = open_with(survey, "advice")
+  best = plain_advice(survey).best else {
+    expect tab.texts(css(".verdict h2")) == ["Leave this wall as it is, for now"]
+    expect tab.count(css(".build-up")) == 0 and not tab.is_visible("Recommended")
+    return
+  }
+
+  wall = survey.wall.layers()
+  (before, old_mm) = (u_value(wall), wall.sum(layer => layer.mm))
+  is_outside = best.choice.system.side == :outside
+  expect tab.texts(css(".verdict h2")) == [name(best)] and tab.is_visible("Recommended")
+  expect tab.texts(css(".verdict .drying")) == [drying(best)]
+  expect tab.texts(css(".verdict dd")) == [
+    "{(100.0 * (1.0 - u_value(best.layers) / before)).to_fixed(0)}% less",
+    "From {before.to_fixed(2)} to {heat(best)}",
+    "{best.layers.sum(layer => layer.mm) - old_mm} mm",
+    "Of the {if is_outside { survey.space.outside_mm } else { survey.space.inside_mm }} mm you can spare",
+  ]
+  expect tab.has_text(css(".reason"), "misses the aim") == (best.hundredths > 45)
+  expect_layers(tab, best, old_mm)
+  for i, month in Month.all {
+    expect tab.is_visible("{month.label}: {grams(best.grams[12 + i])}")
+  }
+
+  tab.click("Surveyor")
+  expect tab.texts(css(".facts dd"))[5] == "{name(best)}. {drying(best)}"
+  expect_layers(tab, best, old_mm)
+}
+
+test "each row of the table has its own choice's figures and verdict" {
+  set_time_limit(120s)
+  survey = drawn_survey(u32(each(24..40)))
+  plain = plain_advice(survey)
+  rows = plain.tried.filter(outcome => {
+    is_alike = plain.tried.filter(other => other.choice.system == outcome.choice.system)
+    pick = plain.picks.first_where(other => other.choice.system == outcome.choice.system)
+    outcome.choice == (pick?.choice else is_alike[0].choice)
+  })
+
+  tab = open_with(survey, "advice")
+  expect tab.texts(css(".system")) == rows.map(row => "{row.choice.system.label}")
+  for i, row in rows {
+    cells = tab.texts(css("#comparison tbody tr:nth-child({i + 1}) td"))
+    expect cells[1].starts_with("{row.choice.mm} mm takes") and cells[2] == heat(row)
+    expect cells[3].starts_with("{grams(row.grams[..24].max() else 0)} limit")
+    expect cells[6]
+      == if plain.best?.choice == row.choice { "Recommended" } else { row.verdict.label }
+  }
+}
+
+test "no step names any insulation while a leak is seen, or isn't ruled out" {
+  cleared = Signs { has_tide_line: :no, has_outside_fault: :no, stain: :patch, has_wet_pipe: :no }
+  (signs, is_cleared) = each(
+    (Signs { ..cleared, timing: :unchanging, foil: :dry }, true),
+    (Signs { ..cleared, timing: :unchanging, foil: :untried }, false),
+    (Signs { ..cleared, timing: :always_damp, foil: :dry }, false),
+    (Signs { ..cleared, timing: :always_damp, foil: :wall_side }, false),
+    (Signs { ..cleared, stain: :beads, timing: :unsure, foil: :dry }, false),
+    (Signs { ..cleared, stain: :clean, has_outside_fault: :unsure }, false),
+  )
+
+  tab = open_with(Survey { ..Survey.example(), signs }, each("advice", "surveyor"))
+  expect tab.screen().lower_ascii().contains("cork") == is_cleared
+  expect tab.is_visible(css(".build-up")) == is_cleared
+}
