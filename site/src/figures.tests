@@ -61,6 +61,14 @@ test "the recommendation and the sheet show the winning choice's own figures" {
     expect tab.is_visible("{month.label}: {grams(best.grams[12 + i])}")
   }
 
+  // The month view and its table come from an estimate of their own.
+  tab.click("January: {grams(best.grams[15])}")
+  held = if best.grams[15] == 0 { "is dry" } else { "holds {grams(best.grams[15])}" }
+  expect tab.has_text(css(".month-note"), "At the end of January, the wall {held}.")
+  tab.click("The year in figures")
+  expect tab.texts(css("#months tbody td:last-child"))
+    == best.grams[12..24].map(it => it.with_commas())
+
   tab.click("Surveyor")
   expect tab.texts(css(".facts dd"))[5] == "{name(best)}. {drying(best)}"
   expect_layers(tab, best, old_mm)

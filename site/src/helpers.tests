@@ -18,3 +18,7 @@ pub fn open_with(survey: Survey, step: Str) -> BrowserTab {
   tab.visit("/?step={step}")
   tab
 }
+
+pub fn saved_survey(tab: BrowserTab) -> Survey {
+  json.try_decode<Survey>(tab.stored(:local, "survey") else "") else panic("no answers are saved")
+}

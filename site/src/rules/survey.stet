@@ -38,4 +38,8 @@ pub fn Survey.has_condensation(self) -> Bool {
   @signs.stain_cause() == :condensation
 }
 
-pub fn Survey.year(self) -> List<Conditions> { @setting.year(@has_condensation()) }
+pub fn Survey.year(self) -> List<Conditions> {
+  claim identical(result, @setting.year(shows_condensation(@signs)))
+
+  @setting.year(@has_condensation())
+}

@@ -25,3 +25,15 @@ test "a saved wall with no layers, or with an id twice, isn't read" {
   expect json.try_decode<Wall>("\{\"rows\":[{row},{row}]}") is none
   expect json.try_decode<Wall>(`{"rows":[]}`) is none
 }
+
+test "the common walls" {
+  expect Preset.all.map(
+    preset => preset.wall().layers().map(it => "{it.material.name} {it.mm}").join(", ")
+  )
+    == [
+      "sandstone 200, rubble 120, sandstone 180, lime_plaster 20",
+      "cement_render 20, granite 550, gypsum_plaster 15",
+      "brick 330, lime_plaster 15",
+      "lime_render 25, cob 550, lime_plaster 20",
+    ]
+}

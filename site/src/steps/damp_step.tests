@@ -1,5 +1,7 @@
 import test_tabs { BrowserTab, css, open_tab }
-import ../helpers { choose, chosen }
+import ../helpers { choose, chosen, open_with, saved_survey }
+import ../rules/damp { Foil, Place, Reply, Signs, Stain, Timing }
+import ../rules/survey { Survey }
 
 with test_tabs
 
@@ -47,4 +49,34 @@ test "a tide line brings a question about the ground" {
   expect marks(tab) == ["Water gets in", "Rising damp"] and tab.count(css(".bank")) == 1
   choose(tab, "tide", "No")
   expect marks(tab) == ["Water gets in"] and tab.count(css(".bank")) == 0
+}
+
+// The claims are about the saved answers, so those have to be the ones that were given.
+test "each answer is saved as it's given, and changes no other" {
+  set_time_limit(120s)
+  start = Signs {
+    has_tide_line: :yes,
+    stain: :patch,
+    timing: :cold_weather,
+    has_wet_pipe: :no,
+    foil: :dry,
+  }
+
+  (question, choices) = each(
+    ("outside", Reply.all.map(it => (it.label, Signs { ..start, has_outside_fault: it }))),
+    ("tide", Reply.all.map(it => (it.label, Signs { ..start, has_tide_line: it }))),
+    ("ground", Reply.all.map(it => (it.label, Signs { ..start, has_high_ground: it }))),
+    ("stain", Stain.all.map(it => (it.label, Signs { ..start, stain: it }))),
+    ("timing", Timing.all.map(it => (it.label, Signs { ..start, timing: it }))),
+    ("place", Place.all.map(it => (it.label, Signs { ..start, place: it }))),
+    ("pipe", Reply.all.map(it => (it.label, Signs { ..start, has_wet_pipe: it }))),
+    ("foil", Foil.all.map(it => (it.label, Signs { ..start, foil: it }))),
+  )
+
+  tab = open_with(Survey { ..Survey.blank(), signs: start }, "damp")
+  for (label, expected) in choices {
+    choose(tab, question, label)
+    expect saved_survey(tab) == Survey { ..Survey.blank(), signs: expected }
+    expect chosen(tab, question) == [label]
+  }
 }

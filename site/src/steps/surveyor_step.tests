@@ -2,6 +2,7 @@ import test_tabs { BrowserTab, css, open_tab }
 import ../helpers { open_with }
 import ../rules/conditions { Setting }
 import ../rules/damp { Signs }
+import ../rules/insulation { Space }
 import ../rules/survey { Survey }
 import ../rules/wall { Preset }
 
@@ -57,4 +58,19 @@ test "the copied text has everything on the sheet" {
   tab.click("Copy as text")
   copied = tab.copied() else panic("nothing was copied")
   for line in questions(tab) + tab.texts(css(".facts dd")) { expect copied.contains(line) }
+}
+
+test "the sheet asks about each thing that's still in doubt, and gives the space on both sides" {
+  signs = Signs { has_outside_fault: :unsure, stain: :patch, timing: :unchanging, foil: :untried }
+  space = Space { inside_mm: 45, outside_mm: 130, may_change_outside: true }
+  tab = open_with(Survey { ..Survey.blank(), signs, space }, "surveyor")
+  expect questions(tab)[..3] == [
+    "Is there any damp at the foot of the wall?",
+    "Are the gutters, sills and joints keeping the rain out?",
+    "Is any stain on this wall from a leak, or from condensation?",
+  ]
+  expect tab.texts(css(".facts dd"))[4..] == [
+    "45 mm inside, or 130 mm outside.",
+    "No insulation until a leak and rising damp have been ruled out.",
+  ]
 }
