@@ -75,6 +75,7 @@ fn follow(layers: [Layer], year: [Conditions], months: Size) -> List<Snapshot> {
   cuts = slice(layers)
   var snapshots = List<Snapshot>()
   for month in 0..months {
+    // The months so far are a run too.
     invariant snapshots.size == month and is_run(snapshots, cuts, year)
 
     water = if month == 0 { no_water(cuts) } else { water_left(cuts, snapshots[month - 1]) }

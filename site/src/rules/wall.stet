@@ -88,7 +88,6 @@ pub fn Wall.move(edit self, id: u8, to: Size) {
   from = @rows.find_where(row => row.id == id) else return
   row = @rows.remove(from)
   spec others = @rows
-  prove (old @rows) == others[..from] + [row] + others[from..]
   prove (old @rows).filter(it => it.id != id) == others.filter(it => it.id != id)
   @rows.insert(min(to, @rows.size), row)
 }

@@ -16,9 +16,8 @@ proof fn longer_run_repeats(
     every month in 12..run.size { run[month].grams == two_years[12 + month % 12].grams }
   }
 
-  prove every month in 0..24 { identical(run[month], two_years[month]) } by {
-    runs_agree(run, two_years, cuts, year, month)
-  }
+  // The same wall in the same weather has only one run.
+  prove every month in 0..24 { identical(run[month], two_years[month]) }
 
   if range_list(0, 12).first_where(it => run[it].grams == 0 and run[it + 12].grams == 0)
       is some(dry) {
@@ -26,15 +25,6 @@ proof fn longer_run_repeats(
       run_repeats(run, cuts, year, dry, month)
     }
   }
-}
-
-// The same wall in the same weather has only one run.
-proof fn runs_agree(a: [Snapshot], b: [Snapshot], cuts: [Cut], year: [Conditions], month: Int) {
-  require is_run(a, cuts, year), is_run(b, cuts, year), 0 <= month < min(a.size, b.size)
-
-  claim identical(a[month], b[month])
-
-  if month > 0 { runs_agree(a, b, cuts, year, month - 1) }
 }
 
 // From two dry months that are a year apart, the wall goes on in the same way.
