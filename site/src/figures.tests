@@ -4,9 +4,10 @@ import ./helpers { open_with }
 import ./rules/conditions { Month }
 import ./rules/damp { Signs }
 import ./rules/model { u_value }
-import ./rules/model_advice { Outcome, plain_advice }
+import ./rules/model_advice { Outcome, is_sealed, plain_advice }
 import ./rules/samples { drawn_survey }
 import ./rules/survey { Survey }
+import ./words/choices { describe_place }
 
 with test_tabs
 
@@ -56,6 +57,7 @@ test "the recommendation and the sheet show the winning choice's own figures" {
     "Of the {if is_outside { survey.space.outside_mm } else { survey.space.inside_mm }} mm you can spare",
   ]
   expect tab.has_text(css(".reason"), "misses the aim") == (best.hundredths > 45)
+  expect tab.has_text(css(".reason"), "seals the wall") == is_sealed(best.choice.system)
   expect_layers(tab, best, old_mm)
   for i, month in Month.all {
     expect tab.is_visible("{month.label}: {grams(best.grams[12 + i])}")
@@ -90,6 +92,7 @@ test "each row of the table has its own choice's figures and verdict" {
     cells = tab.texts(css("#comparison tbody tr:nth-child({i + 1}) td"))
     expect cells[1].starts_with("{row.choice.mm} mm takes") and cells[2] == heat(row)
     expect cells[3].starts_with("{grams(row.grams[..24].max() else 0)} limit")
+    expect cells[4] == (row.wettest_mm.map(mm => describe_place(row.layers, mm)) else "nowhere")
     expect cells[6]
       == if plain.best?.choice == row.choice { "Recommended" } else { row.verdict.label }
   }

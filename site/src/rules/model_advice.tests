@@ -37,7 +37,7 @@ pub fn new_layers(choice: Choice) -> List<Layer> {
 
 fn is_outside(system: System) -> Bool { system is :outer_wood_fiber | :outer_polystyrene }
 
-fn is_sealed(system: System) -> Bool { system is :mineral_wool | :foam | :outer_polystyrene }
+pub fn is_sealed(system: System) -> Bool { system is :mineral_wool | :foam | :outer_polystyrene }
 
 fn may_use(system: System, wall: [Layer], space: Space) -> Bool {
   if is_sealed(system) and wall.any(layer => layer.material == :cob) { return false }

@@ -145,3 +145,17 @@ test "stripping the lining brings the choice that's named" {
   tab.click("Advice")
   expect verdict(tab) == choice
 }
+
+test "each sign of a leak brings its own repair" {
+  patch = Signs { has_tide_line: :no, has_outside_fault: :no, stain: :patch, timing: :always_damp }
+  (signs, repair) = each(
+    (Signs { ..patch, has_outside_fault: :yes }, "Mend the fault outside"),
+    (Signs { ..patch, has_wet_pipe: :yes }, "Stop the plumbing leak"),
+    (Signs { ..patch, foil: :both_sides }, "Trace the water inside the wall"),
+    (Signs { ..patch, has_tide_line: :yes, has_high_ground: :yes }, "Lower the ground outside"),
+  )
+
+  tab = open_with(Survey { ..Survey.example(), signs }, "advice")
+  expect verdict(tab) == "Repair first, insulate later" and not shows_insulation(tab)
+  expect tasks(tab).last() == repair
+}
