@@ -17,43 +17,81 @@ only been tried in Chromium.
 
 ## Open questions
 
-The brief leaves these open, and the page takes the cautious answer to each.
+The brief leaves these open. The page takes the cautious answer to all but the last two.
 
 - **May a family with a leak still see the comparison?** No. The estimate assumes a sound wall, so
   its figures would mislead.
 - **Does "Not sure" count as no leak?** No. Nor does a skipped question, or a stain whose cause isn't
   settled. The page says what to check instead.
 - **Is drying out enough?** No. A wall also mustn't hold more than 1,000 g/m² at its wettest, or 500
-  behind insulation that can't soak water up.
+  behind insulation that can't soak water up: cork, mineral wool, foam and polystyrene.
+- **May dry foil settle a stain, if the family isn't sure when it's worst?** Yes, once the pipes have
+  had a "No" too. That trusts them to have left the foil up in rainy weather.
+- **Is a wall with a gap between two leaves of masonry solid?** It's taken to be, and may be lined.
+  A gap or a sealed finish only bars a lining when it's on the room side of all the masonry.
 
 ## The rules that it keeps
 
-These are proved of the advice, for every set of answers, whenever the estimate finishes.
+### Proved
+
+These hold for every set of answers, whenever the estimate finishes. The claims name the answers,
+materials and limits themselves, and don't take them from the code that they check.
 
 - **Repairs come first.** The advice is to repair, with no insulation, exactly when there's a tide
   line, a fault outside, or a stain that follows rain, has a wet pipe near it or wets foil from
-  behind. Insulation is only compared once the tide line and the fault outside have each had a "No".
+  behind.
+- **Insulation is compared exactly when** the tide line and the fault outside have each had a "No",
+  there's no stain or it's settled, and the wall has 100 mm of stone, brick or earth.
+- **A stain is settled in just two ways.** It's condensation if foil gets wet on the room side only,
+  or if it's mold or beads on cold spots in cold weather. It's an old mark if foil stays dry over a
+  patch or mold that isn't known to get wet. Either way, it has no sign of a leak, the family has
+  answered when it's worst, and the pipes have had a "No" if they were asked about. Foil that wasn't
+  tried shows nothing.
+- **The follow-ups don't stop short.** If all are answered and the stain is still unsettled, the
+  pipes are in doubt, or the foil was dry or untried. An answer whose question is hidden doesn't count.
+- **Just the suitable materials are compared.** A wall with any earth in it is never sealed, the
+  outside is covered only if the family allows it, and no lining goes over an air gap, plastic paint,
+  vinyl or tiles on the room side of the masonry. Each material that's left out has a true reason.
 - **What doesn't dry out is never recommended.** In the estimate for the recommended choice, and for
   each material's best thickness, the wall is dry in the same month of both years, is never wet for
-  twelve months running, and stays within its limit for water.
+  twelve months running, and stays within its limit for water. Followed for any number of years in
+  the same weather, such a wall repeats its second year, gram for gram.
+- **Each choice's figures are its own.** Its water, its wettest place and its heat loss are the
+  estimate's for that choice on this wall, in this room and weather, and its verdict is true of them.
+- **Each material gets** its thinnest passing size that reaches 0.45 W/m²K, or else its thickest
+  passing one. The recommendation is one of those, and there's none only if no size of any suitable
+  material passes.
+- **"What would change that" can be relied on.** Each change alters just what it names, and the
+  choice that's named is then the recommendation, so it suits the wall, dries out and fits. Each of
+  the five changes is listed if it would be enough by itself. More space is tried as 200 mm.
 - **Thicknesses add up and fit.** They're whole millimeters. The insulated wall is exactly the old
   wall plus the new layers, coats and boards included, and a recommended choice adds no more than
-  can be spared on that side. The layers' positions have no gap or overlap.
-- **It doesn't just refuse.** A solid wall with no signs of damp always gets a comparison, and a
-  comparison recommends nothing only if no thickness of any suitable material passes.
+  can be spared on that side. The layers' positions have no gap or overlap. Adding, changing, moving
+  or removing a layer leaves the others as they were.
 
-These are only tested.
+The proofs stop at the estimate's numbers, which they take as given, and at the page: no claim says
+what's drawn, or that a click saves the right answer.
 
-- **The estimate itself.** The proofs take its figures as given. Tests check them against hand
-  calculations, the example's figures from a separately written solver, and the balance of water at
-  every plane of generated walls.
-- Which follow-up is asked, and when a stain is settled as condensation or an old mark.
-- Which materials suit a wall. Earth is never sealed, the outside is covered only if the family
-  allows it, and no lining goes over an air gap or a sealed finish.
-- Which of the passing choices wins. Each material gets its thinnest size that reaches 0.45 W/m²K,
-  or else its thickest. The warmest wins, and among those that reach 0.45, a breathable one and then
-  the driest.
-- All that the page says and draws, saving, and Undo, whose offer ends at the next change.
+### Only tested
+
+- **The estimate itself,** including that 0 g means no water at any plane. Tests check it against
+  hand calculations, the balance of water at every plane, and a separate solver in rules/model.tests,
+  on generated walls with and without stains.
+- **The sample figures.** That solver has its own copy of every material, climate and room, and
+  rules/model_advice.tests of every size and coat. So a slip in a later edit is caught, but not a
+  sample that was wrong from the start. To change a figure on purpose, change both copies.
+- **Which material wins.** The warmest does, and among those that reach 0.45, a breathable one and
+  then the driest. The whole advice is compared with a plain version that judges four years.
+- That the first year is no wetter than the second, and that sparing just the space that's named
+  under "What would change that" is enough.
+- The order of the follow-ups, and that no needless one is asked.
+- All that the page says and draws, saving, and Undo, whose offer ends at the next change. The
+  recommendation and the table are read back and compared with the plain version's.
+
+### Checked as it runs
+
+A typed thickness or space has to be in range. Saved answers that are out of range or damaged give a
+fresh start. An estimate that isn't a number stops with an error, and is never taken for a dry wall.
 
 ## The estimate, and its limits
 
@@ -70,7 +108,7 @@ stain at a time, so it asks for the one that's most like a leak.
 
 | In site/src | |
 |-|-|
-| rules/ | The wall, the damp questions, the estimate and the advice, with their claims. Start at advice.stet |
+| rules/ | The wall, the damp questions, the estimate and the advice, with their claims. Start at advice.stet, whose claims use promises.stet |
 | words/ | The sentences for findings, choices and the surveyor |
 | drawing/ | The cross sections, in SVG |
 | steps/, parts/ | The seven steps, and the views that they're made of |
