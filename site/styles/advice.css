@@ -63,8 +63,7 @@
 
 .tasks { display: grid; gap: 0.75rem; margin: 0; padding-inline-start: 1.4rem }
 .tasks li::marker { color: var(--tone); font-weight: 700 }
-.tasks p { color: var(--muted-foreground) }
-.tasks p + p { margin-top: 0 }
+.tasks p { margin-block: 0; color: var(--muted-foreground) }
 
 @media (max-width: 1000px) {
   .recommended { grid-template-columns: minmax(0, 1fr); gap: 1.25rem }

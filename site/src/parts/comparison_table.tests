@@ -2,7 +2,9 @@ import test_tabs { BrowserTab, css }
 import ../helpers { open_with }
 import ../rules/conditions { Setting }
 import ../rules/layers { Layer }
+import ../rules/model_advice { plain_advice }
 import ../rules/survey { Survey }
+import ../rules/wall { Preset }
 
 with test_tabs
 
@@ -55,4 +57,16 @@ test "vinyl wallpaper rules out every lining, and the page says why" {
   tab = open_with(survey, "advice")
   expect tab.is_visible("None of the choices suits this wall.")
   expect tab.is_visible("Cork board is left out, as the vinyl wallpaper would have to go first.")
+}
+
+test "water in an outer jacket is placed in the jacket, and not in the wall behind it" {
+  var survey = Survey.example()
+  survey.setting = Setting { climate: :inland, room: :bathroom, airing: :seldom }
+  (survey.wall, survey.space.may_change_outside) = (Preset.brick.wall(), true)
+
+  // The model finds the polystyrene's water just behind its 8 mm of render.
+  jacket = plain_advice(survey).picks.last() else panic("polystyrene passes")
+  expect jacket.choice.system == :outer_polystyrene and jacket.wettest_mm == 8
+  expect cells(open_with(survey, "advice"), 5)[6..]
+    == ["nowhere", "between the acrylic render and the polystyrene"]
 }
