@@ -159,3 +159,15 @@ test "each sign of a leak brings its own repair" {
   expect verdict(tab) == "Repair first, insulate later" and not shows_insulation(tab)
   expect tasks(tab).last() == repair
 }
+
+test "a dripping pipe is still to be mended when the stain also follows the rain" {
+  tab = open_tab("/?step=damp")
+  choose(tab, "stain", "A damp or brown patch")
+  choose(tab, "timing", "It's always damp")
+  choose(tab, "pipe", "Yes")
+  choose(tab, "timing", "After rain")
+  tab.click("Advice")
+  expect tasks(tab) == ["Find where the rain gets in", "Stop the plumbing leak"]
+  tab.click("Surveyor")
+  expect tab.is_visible("Has the leaking pipe rotted any timber nearby?")
+}
