@@ -181,11 +181,14 @@ pub type Repair = rising_damp | high_ground | outside_fault | rain | plumbing | 
 
 pub fn Signs.repairs(self) -> List<Repair> {
   claim result.is_empty() == not shows_leak_or_rising_damp(self)
+
+  // Each sign that the family reports brings its own repair, whatever else they've seen.
   claim result.has(:outside_fault) == (@has_outside_fault == :yes)
   claim result.has(:rising_damp) == (@has_tide_line == :yes)
   claim result.has(:high_ground) == (@has_tide_line == :yes and @has_high_ground == :yes)
-  claim (result.has(:rain) or result.has(:plumbing) or result.has(:within_wall))
-    == shows_leaking_stain(self)
+  claim result.has(:rain) == (is_stained(self) and @timing == :after_rain)
+  claim result.has(:plumbing) == (is_stained(self) and @has_wet_pipe == :yes)
+  claim result.has(:within_wall) == (is_stained(self) and @foil is some(:wall_side | :both_sides))
 
   var found = List<Repair>()
   if @has_outside_fault == :yes { found.push(:outside_fault) }
