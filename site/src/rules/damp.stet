@@ -192,11 +192,10 @@ pub fn Signs.repairs(self) -> List<Repair> {
 
   var found = List<Repair>()
   if @has_outside_fault == :yes { found.push(:outside_fault) }
-  match @stain_cause() {
-    :rain => found.push(:rain)
-    :plumbing => found.push(:plumbing)
-    :within_wall => found.push(:within_wall)
-    else => {}
+  if @has_stain() {
+    if @timing == :after_rain { found.push(:rain) }
+    if @has_wet_pipe == :yes { found.push(:plumbing) }
+    if @foil is some(:wall_side | :both_sides) { found.push(:within_wall) }
   }
 
   if @has_tide_line == :yes { found.push(:rising_damp) }
