@@ -70,3 +70,9 @@ test "every fault is listed" {
 
   expect signs.repairs() == [:outside_fault, :rain, :rising_damp, :high_ground]
 }
+
+test "dry foil doesn't settle a stain that may follow the rain, for all the family knows" {
+  stain: Stain = each(:patch, :mold)
+  signs = Signs { ..sound, stain, timing: :unsure, has_wet_pipe: :no, foil: :dry }
+  expect signs.open_checks() == [:stain]
+}
