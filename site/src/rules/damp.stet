@@ -175,6 +175,10 @@ pub proof fn no_leak_is_explained_away(signs: Signs) {
   }
 
   claim if signs.has_wet_pipe == :unsure { not is_harmless }
+
+  // A leak can stop for weeks, so if nobody knows when a stain is worst, only seeing where its
+  // water comes from can clear it.
+  claim if is_harmless and signs.timing == :unsure { signs.foil == :room_side }
 }
 
 pub type Repair = rising_damp | high_ground | outside_fault | rain | plumbing | within_wall
