@@ -17,7 +17,7 @@ only been tried in Chromium.
 
 ## Open questions
 
-The brief leaves these open. The page takes the cautious answer to all but the last two.
+The brief leaves these open. The page takes the cautious answer to all but the last.
 
 - **May a family with a leak still see the comparison?** No. The estimate assumes a sound wall, so
   its figures would mislead.
@@ -25,8 +25,8 @@ The brief leaves these open. The page takes the cautious answer to all but the l
   settled. The page says what to check instead.
 - **Is drying out enough?** No. A wall also mustn't hold more than 1,000 g/m² at its wettest, or 500
   behind insulation that can't soak water up: cork, mineral wool, foam and polystyrene.
-- **May dry foil settle a stain, if the family isn't sure when it's worst?** Yes, once the pipes have
-  had a "No" too. That trusts them to have left the foil up in rainy weather.
+- **May dry foil settle a stain, if the family isn't sure when it's worst?** No. A leak can stop
+  for longer than the foil is up, so the page asks them to watch the stain.
 - **Is a wall with a gap between two leaves of masonry solid?** It's taken to be, and may be lined.
   A gap or a sealed finish only bars a lining when it's on the room side of all the masonry.
 
@@ -44,7 +44,7 @@ materials and limits themselves, and don't take them from the code that they che
   there's no stain or it's settled, and the wall has 100 mm of stone, brick or earth.
 - **A stain is settled in just two ways.** It's condensation if foil gets wet on the room side only,
   or if it's mold or beads on cold spots in cold weather. It's an old mark if foil stays dry over a
-  patch or mold that isn't known to get wet. Either way, it has no sign of a leak, the family has
+  patch or mold that's dry and never changes. Either way, it has no sign of a leak, the family has
   answered when it's worst, and the pipes have had a "No" if they were asked about. Foil that wasn't
   tried shows nothing.
 - **The follow-ups don't stop short.** If all are answered and the stain is still unsettled, the

@@ -101,9 +101,9 @@ pub fn Signs.stain_cause(self) -> Cause {
   if @timing is none or (@asks_about_pipe() and @has_wet_pipe != :no) { return :unknown }
   if @is_plain_condensation() or @foil == :room_side { return :condensation }
 
-  // Dry foil contradicts a stain that's known to get wet, so it only settles one that isn't.
-  may_be_dry = @stain != :beads and @timing is some(:unchanging | :unsure)
-  if @foil == :dry and may_be_dry { :old_stain } else { :unknown }
+  // A few days of dry foil only confirm a stain that the family knows to stay dry.
+  stays_dry = @stain != :beads and @timing == :unchanging
+  if @foil == :dry and stays_dry { :old_stain } else { :unknown }
 }
 
 // The rules in the family's terms. They call none of the code above, which they check.
@@ -142,7 +142,7 @@ pub spec fn shows_condensation(signs: Signs) -> Bool {
 spec fn shows_old_stain(signs: Signs) -> Bool {
   is_stain_without_leak(signs)
     and signs.stain is some(:patch | :mold)
-    and signs.timing is some(:unchanging | :unsure)
+    and signs.timing == :unchanging
     and signs.foil == :dry
 }
 

@@ -35,12 +35,12 @@ test "a dry stain that stays dry under foil is an old one" {
 }
 
 test "foil that wasn't tried settles nothing, and nor does dry foil over a stain that's wet" {
-  settled = Signs { ..sound, stain: :patch, timing: :unsure, has_wet_pipe: :no, foil: :dry }
+  settled = Signs { ..sound, stain: :patch, timing: :unchanging, has_wet_pipe: :no, foil: :dry }
   expect settled.open_checks() == []
   expect Signs { ..settled, foil: :untried }.open_checks() == [:stain]
   expect Signs { ..settled, timing: :always_damp }.open_checks() == [:stain]
   expect Signs { ..settled, stain: :beads }.open_checks() == [:stain]
-  expect Signs { ..settled, stain: :beads, timing: :unchanging }.open_checks() == [:stain]
+  expect Signs { ..settled, stain: :beads, timing: :unsure }.open_checks() == [:stain]
 }
 
 test "wet foil still counts after the earlier answers change" {
