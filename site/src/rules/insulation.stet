@@ -140,3 +140,15 @@ pub proof fn earth_stays_open(choice: Choice, wall: [Layer], space: Space) {
 
   claim every layer in choice.added() { layer.material.vapor_factor <= 25.0 }
 }
+
+// The harm, whichever side it's on: a gap between the insulation and the innermost masonry, in
+// which air could get round it.
+pub proof fn no_draft_gets_behind(choice: Choice, wall: [Layer], space: Space) {
+  require wall.any(is_masonry), choice.system.objection(wall, space) is none
+
+  spec innermost = masonry_end(wall) - 1
+  claim every at, layer in wall {
+    is_between = if goes_outside(choice.system) { at < innermost } else { at > innermost }
+    if is_between { layer.material != :air_gap }
+  }
+}
