@@ -70,3 +70,14 @@ test "water in an outer jacket is placed in the jacket, and not in the wall behi
   expect cells(open_with(survey, "advice"), 5)[6..]
     == ["nowhere", "between the acrylic render and the polystyrene"]
 }
+
+test "a cavity rules out a jacket, and the surveyor is asked about it" {
+  var survey = Survey.example()
+  survey.wall.set(1, Layer { material: :air_gap, mm: 50 })
+  survey.space.may_change_outside = true
+  tab = open_with(survey, "advice")
+  expect tab.texts(css(".ruled-out li"))[0]
+    == "Rendered wood fiber is left out, as outdoor air could get behind it, through the gap in the wall."
+  tab.click("Surveyor")
+  expect tab.has_text(css(".to-ask"), "Is the gap in the wall open to the outdoor air")
+}

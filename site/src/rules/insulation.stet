@@ -82,12 +82,13 @@ pub fn Space.on(self, side: Side) -> Spare {
 pub fn Choice.fits(self, space: Space) -> Bool { @space_mm() <= space.on(@system.side) }
 
 // Why a system doesn't suit a wall, at any thickness.
-pub type Objection = keeps_outside | seals_earth | covers(Material)
+pub type Objection = keeps_outside | seals_earth | over_gap | covers(Material)
 
 pub fn System.objection(self, wall: [Layer], space: Space) -> Objection? {
   claim (result is none) == suits(self, wall, space)
   claim if result == :keeps_outside { goes_outside(self) and not space.may_change_outside }
   claim if result == :seals_earth { seals(self) and has_earth(wall) }
+  claim if result == :over_gap { goes_outside(self) and has_outer_gap(wall) }
   claim if result is some(:covers(material)) {
     not goes_outside(self)
       and (any i, layer in wall { layer.material == material and is_bad_backing(wall, i) })
@@ -95,7 +96,11 @@ pub fn System.objection(self, wall: [Layer], space: Space) -> Objection? {
 
   if @side == :outside and not space.may_change_outside { return :keeps_outside }
   if not @is_breathable and wall.any(layer => layer.material == :cob) { return :seals_earth }
-  if @side == :outside { return none }
+  if @side == :outside {
+    // Outdoor air gets into a cavity, or a gap behind cladding, and would pass behind the jacket.
+    has_gap = wall[..masonry_end(wall)].any(layer => layer.material.kind == :hollow)
+    return if has_gap { :over_gap } else { none }
+  }
 
   // Room air would get into a gap behind the lining, and a sealed finish there would go moldy.
   hidden = try wall[masonry_end(wall)..].first_where(it => it.material.kind is :hollow | :sealed)
@@ -114,6 +119,11 @@ spec fn has_earth(wall: [Layer]) -> Bool {
   any layer in wall { layer.material == :cob }
 }
 
+// A gap that isn't on the room side of all the masonry.
+spec fn has_outer_gap(wall: [Layer]) -> Bool {
+  any at, layer in wall { layer.material == :air_gap and not is_bad_backing(wall, at) }
+}
+
 // A gap or a sealed finish that lies on the room side of all the masonry.
 spec fn is_bad_backing(wall: [Layer], at: Int) -> Bool {
   0 <= at < wall.size
@@ -126,7 +136,7 @@ pub spec fn suits(system: System, wall: [Layer], space: Space) -> Bool {
   opaque
 
   may_go_there = if goes_outside(system) {
-    space.may_change_outside
+    space.may_change_outside and not has_outer_gap(wall)
   } else {
     every at in 0..wall.size { not is_bad_backing(wall, at) }
   }

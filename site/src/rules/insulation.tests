@@ -43,6 +43,6 @@ test "sizes are listed thinnest first" (system: System) {
 test "a jacket doesn't go over a cavity, or over cladding with a gap behind it" {
   outer_leaf = each(layer(:brick, 105), layer(:boards, 18))
   wall = [outer_leaf, layer(:air_gap, 50)] + stone
-  expect System.outer_wood_fiber.objection(wall, anywhere) is not none
+  expect System.outer_wood_fiber.objection(wall, anywhere) == :over_gap
   expect System.cork.objection(wall, anywhere) is none
 }

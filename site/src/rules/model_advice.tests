@@ -41,7 +41,16 @@ pub fn is_sealed(system: System) -> Bool { system is :mineral_wool | :foam | :ou
 
 fn may_use(system: System, wall: [Layer], space: Space) -> Bool {
   if is_sealed(system) and wall.any(layer => layer.material == :cob) { return false }
-  if is_outside(system) { return space.may_change_outside }
+  if is_outside(system) {
+    var is_past_gap = false
+    for layer in wall {
+      if layer.material == :air_gap { is_past_gap = true }
+      if is_past_gap and is_stone_brick_or_earth(layer) { return false }
+    }
+
+    return space.may_change_outside
+  }
+
   for layer in reverse wall {
     if is_stone_brick_or_earth(layer) { break }
     if layer.material is :air_gap | :paint | :vinyl | :tiles { return false }

@@ -90,6 +90,10 @@ fn about_wall(survey: Survey) -> List<Text> {
     }
   }
 
+  if layers.any(layer => layer.material == :air_gap) {
+    questions.push("Is the gap in the wall open to the outdoor air, and should it stay that way?")
+  }
+
   if survey.setting.exposure == :exposed {
     questions.push(
       "This wall takes the worst of the weather. Does it need more shelter from rain and frost?"
