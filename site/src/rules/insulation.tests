@@ -46,3 +46,10 @@ test "a jacket doesn't go over a cavity, or over cladding with a gap behind it" 
   expect System.outer_wood_fiber.objection(wall, anywhere) == :over_gap
   expect System.cork.objection(wall, anywhere) is none
 }
+
+test "a lining doesn't bury timber paneling, but a jacket keeps it warm" {
+  paneled = stone + [layer(:boards, 18)]
+  expect System.cork.objection(paneled, anywhere) == :covers(:boards)
+  expect System.outer_wood_fiber.objection(paneled, anywhere) is none
+  expect System.cork.objection([layer(:boards, 18)] + stone, anywhere) is none
+}
