@@ -151,6 +151,20 @@ pub proof fn earth_stays_open(choice: Choice, wall: [Layer], space: Space) {
   claim every layer in choice.added() { layer.material.vapor_factor <= 25.0 }
 }
 
+// The harm, whatever is barred by name: an old finish that rots or molds behind a lining. Only
+// render and plaster may be left there, so a finish that's added later has to be put on one list or
+// the other.
+pub proof fn nothing_perishable_is_buried(choice: Choice, wall: [Layer], space: Space) {
+  require wall.any(is_masonry), choice.system.objection(wall, space) is none
+  require not goes_outside(choice.system)
+
+  claim every layer in wall[masonry_end(wall)..] {
+    layer.material.kind == :added
+      or layer.material is :lime_render | :cement_render | :lime_plaster | :gypsum_plaster
+        | :plasterboard
+  }
+}
+
 // The harm, whichever side it's on: a gap between the insulation and the innermost masonry, in
 // which air could get round it.
 pub proof fn no_draft_gets_behind(choice: Choice, wall: [Layer], space: Space) {
