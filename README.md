@@ -27,6 +27,7 @@ The brief leaves these open. The page takes the cautious answer to all but the l
   behind insulation that can't soak water up: cork, mineral wool, foam and polystyrene.
 - **May dry foil settle a stain, if the family isn't sure when it's worst?** No. A leak can stop
   for longer than the foil is up, so the page asks them to watch the stain.
+- **May a lining go over timber paneling?** No. The boards would be shut in where the water collects.
 - **May a wall with a cavity, or a gap behind cladding, be insulated?** Not outside, where outdoor air
   could pass behind the jacket. It may be lined, with the gap taken as still air, and the surveyor is
   asked whether that's so.
@@ -52,8 +53,8 @@ materials and limits themselves, and don't take them from the code that they che
   pipes are in doubt, or the foil was dry or untried. An answer whose question is hidden doesn't count.
 - **Just the suitable materials are compared.** A wall with any earth in it is never sealed, the
   outside is covered only if the family allows it and there's no air gap outside the innermost
-  masonry, and no lining goes over an air gap, plastic paint, vinyl or tiles on the room side of all
-  the masonry. Each material that's left out has a true reason.
+  masonry, and no lining goes over an air gap, plastic paint, vinyl, tiles or timber boards on the
+  room side of all the masonry. Each material that's left out has a true reason.
 - **What doesn't dry out is never recommended.** In the estimate for the recommended choice, and for
   each material's best thickness, the wall is dry in the same month of both years, is never wet for
   twelve months running, and stays within its limit for water. Followed for any number of years in

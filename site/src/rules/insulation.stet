@@ -102,8 +102,12 @@ pub fn System.objection(self, wall: [Layer], space: Space) -> Objection? {
     return if has_gap { :over_gap } else { none }
   }
 
-  // Room air would get into a gap behind the lining, and a sealed finish there would go moldy.
-  hidden = try wall[masonry_end(wall)..].first_where(it => it.material.kind is :hollow | :sealed)
+  // Room air would get into a gap behind the lining, a sealed finish there would go moldy, and
+  // timber would rot.
+  hidden = try wall[masonry_end(wall)..].first_where(it => {
+    it.material.kind is :hollow | :sealed or it.material == :boards
+  })
+
   :covers(hidden.material)
 }
 
@@ -124,10 +128,10 @@ spec fn has_outer_gap(wall: [Layer]) -> Bool {
   any at, layer in wall { layer.material == :air_gap and not is_bad_backing(wall, at) }
 }
 
-// A gap or a sealed finish that lies on the room side of all the masonry.
+// A gap, a sealed finish or timber that lies on the room side of all the masonry.
 spec fn is_bad_backing(wall: [Layer], at: Int) -> Bool {
   0 <= at < wall.size
-    and wall[at].material is :air_gap | :paint | :vinyl | :tiles
+    and wall[at].material is :air_gap | :paint | :vinyl | :tiles | :boards
     and wall.any(is_masonry)
     and (every i in at..wall.size { not is_masonry(wall[i]) })
 }

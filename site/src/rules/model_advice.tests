@@ -53,7 +53,7 @@ fn may_use(system: System, wall: [Layer], space: Space) -> Bool {
 
   for layer in reverse wall {
     if is_stone_brick_or_earth(layer) { break }
-    if layer.material is :air_gap | :paint | :vinyl | :tiles { return false }
+    if layer.material is :air_gap | :paint | :vinyl | :tiles | :boards { return false }
   }
 
   true
