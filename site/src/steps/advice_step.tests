@@ -117,6 +117,12 @@ test "sparing just the space that's named brings the choice that's named" {
   expect verdict(tab) == choice
 }
 
+test "covering the outside says how much space it takes, as the family hasn't been asked" {
+  tab = open_with(Survey { ..Survey.example(), space: Space { inside_mm: 34 } }, "advice")
+  expect promised(tab, "Cover the outside") == "80 mm of rendered wood fiber, outside"
+  expect tab.is_visible("With its finishes, that takes 105 mm.")
+}
+
 test "a fan, or covering the outside, brings the choice that's named" {
   signs = Signs { has_tide_line: :no, has_outside_fault: :no, stain: :clean }
   survey = Survey { wall: Preset.granite.wall(), setting: Setting { room: :bathroom }, signs }
