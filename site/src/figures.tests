@@ -4,10 +4,11 @@ import ./helpers { open_with }
 import ./rules/conditions { Month }
 import ./rules/damp { Signs }
 import ./rules/model { u_value }
-import ./rules/model_advice { Outcome, is_sealed, plain_advice }
+import ./rules/model_advice { Outcome, is_sealed, new_layers, plain_advice }
+import ./rules/remedies { remedies }
 import ./rules/samples { drawn_survey }
 import ./rules/survey { Survey }
-import ./words/choices { describe_place }
+import ./words/choices { describe_place, name_choice }
 
 with test_tabs
 
@@ -96,6 +97,18 @@ test "each row of the table has its own choice's figures and verdict" {
     expect cells[6]
       == if plain.best?.choice == row.choice { "Recommended" } else { row.verdict.label }
   }
+}
+
+// The space outside may be one that nobody has been asked about, so no promise leaves its own out.
+test "each remedy names its choice, and the space that it takes" {
+  set_time_limit(120s)
+  survey = drawn_survey(u32(each(0..24)))
+  if plain_advice(survey).best is not none { return }
+  expect open_with(survey, "advice").texts(css(".tasks p"))
+    == remedies(survey).flat_map(((_, choice)) => [
+      "The advice would then be {name_choice(choice)}.",
+      "With its finishes, that takes {new_layers(choice).sum(layer => layer.mm)} mm.",
+    ])
 }
 
 test "no step names any insulation while a leak is seen, or isn't ruled out" {
