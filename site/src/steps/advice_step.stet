@@ -145,9 +145,7 @@ view NoRecommendation() {
         for (remedy, choice) in @helpful key remedy {
           <li>
             <strong>{remedy.label}</strong><p>"The advice would then be {name_choice(choice)}."</p>
-            if remedy == :spare_more {
-              <p>"With its finishes, that takes {choice.space_mm()} mm."</p>
-            }
+            <p>"With its finishes, that takes {choice.space_mm()} mm."</p>
           </li>
         }
       </ul>
