@@ -49,6 +49,21 @@ test "the example can be undone, even after a second click" {
   expect not tab.is_visible(css(".example-note"))
 }
 
+test "the example's \"No\" to leaks doesn't pass for the family's own, once the wall is changed" {
+  tab = open_tab("/")
+  for label in ["See an example", "Wall", "Solid brick", "Surveyor"] { tab.click(label) }
+  expect tab.has_text(css(".facts"), "Fault outside: no. Tide line: no.")
+  expect tab.is_visible(css(".example-note"))
+}
+
+test "looking at the example doesn't erase the family's answers" {
+  tab = open_tab("/?step=damp")
+  choose(tab, "tide", "Yes")
+  tab.click("See an example")
+  tab.close()
+  expect chosen(open_tab("/?step=damp"), "tide") == ["Yes"]
+}
+
 test "starting over clears the answers, and Undo can't erase a leak that's reported after it" {
   tab = open_tab("/")
   tab.click("See an example")
