@@ -1,5 +1,6 @@
 import test_tabs { css, open_tab }
-import ./helpers { choose, chosen }
+import ./helpers { choose, chosen, open_with, saved_survey }
+import ./rules/samples { drawn_survey }
 
 with test_tabs
 
@@ -62,6 +63,31 @@ test "looking at the example doesn't erase the family's answers" {
   tab.click("See an example")
   tab.close()
   expect chosen(open_tab("/?step=damp"), "tide") == ["Yes"]
+}
+
+test "whatever is done in the example, it's marked as one and the family's answers are kept" {
+  set_time_limit(120s)
+  own = drawn_survey(1)
+  tab = open_with(own, "wall")
+  tab.click("See an example")
+  (step, control) = each(
+    ("Wall", css("button", text: "Solid brick")),
+    ("Wall", css("[aria-label='Remove layer 2']")),
+    ("Wall", css("button", text: "Add a layer")),
+    ("Room", css("#room span", text: "Bedroom")),
+    ("Weather", css("#exposure span", text: "Sheltered")),
+    ("Damp", css("#stain span", text: "Nothing")),
+    ("Space", css("[role=switch]")),
+  )
+
+  tab.click(step)
+  tab.click(control)
+  if each(false, true) { tab.reload() }
+  expect tab.is_visible(css(".example-note")) and saved_survey(tab) == own
+  tab.click("Surveyor")
+  tab.click("Copy as text")
+  expect tab.is_visible(css(".example-note"))
+  expect tab.copied()?.starts_with("This is an example") == true
 }
 
 test "starting over clears the answers, and Undo can't erase a leak that's reported after it" {
