@@ -5,7 +5,8 @@ ways to insulate it by where moisture would collect.
 
 Describe the wall's layers, the room, the weather, any damp and the space you can spare, or press
 **See an example**. You get a recommended thickness, a cross section that you can follow through the
-year, and a sheet of questions to print for a building surveyor. Answers stay in your browser.
+year, and a sheet of questions to print for a building surveyor. Answers stay in your browser. The
+example is kept apart from them, in its own tab, and is marked as one however it's changed.
 
 It's a web page with no server, written in Stet. **Stet's pages are experimental,** and this one has
 only been tried in Chromium.

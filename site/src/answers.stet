@@ -2,51 +2,59 @@
 import storage
 import widgets/toasts
 import ./rules/advice { advise }
-import ./rules/layers { Layer }
 import ./rules/survey { Survey }
-import ./rules/wall { Preset, Wall }
+import ./rules/wall { Preset }
 
 // Undo would erase what another tab has just saved, so its offer ends then.
-live saved = storage.slot("survey", Survey.blank(), on.outside_change: offer_undo.stop())
+live own = storage.slot("survey", Survey.blank(), on.outside_change: offer_undo.stop())
 
-pub live survey = @saved.value
+// The example is kept apart, so that it can neither erase the family's answers nor pass for them.
+live example = storage.slot<Survey?>("example", none, area: :session)
+
+pub live is_example = @example.value is not none
+pub live survey = @example.value else @own.value
 pub live advice = advise(@survey)
 
-// What a change took away.
-type Lost = layer(position: Size, layer: Layer) | wall(Wall) | survey(Survey)
+pub fn show_example() { @example.set(Survey.example()) }
 
-// Any later change ends the offer to undo, which would otherwise erase that too.
+pub fn leave_example() { @example.set(none) }
+
 pub fn change(make_change: fn(edit Survey)) {
+  if @is_example {
+    @example.change(it => if edit it is some(shown) { make_change(edit shown) })
+    return
+  }
+
+  // Undo would erase this change too.
   offer_undo.stop()
-  @saved.change(it => make_change(edit it))
+  @own.change(it => make_change(edit it))
 }
 
-pub fn replace_all(take replacement: Survey, notice: Str) {
-  before = copy @survey
-  if before == replacement { return }
-  change(it => it = copy replacement)
-  if before != Survey.blank() { offer_undo(notice, :survey(before)) }
+pub fn start_over() {
+  if @survey == Survey.blank() { return }
+  change_with_undo("Your answers were cleared.", it => it = Survey.blank())
 }
 
 pub fn use_preset(preset: Preset) {
-  before = copy @survey.wall
-  if before.layers() == preset.wall().layers() { return }
-  change(it => it.wall = preset.wall())
-  offer_undo("Your layers were replaced.", :wall(before))
+  if @survey.wall.layers() == preset.wall().layers() { return }
+  change_with_undo("Your layers were replaced.", it => it.wall = preset.wall())
 }
 
 pub fn remove_layer(id: u8) {
-  (position, layer) = @saved.change(it => it.wall.remove(id)) else return
-  offer_undo("{layer.material.label} was removed.", :layer(position, layer))
+  row = @survey.wall.rows.first_where(it => it.id == id) else return
+  change_with_undo("{row.layer.material.label} was removed.", it => _ = it.wall.remove(id))
 }
 
-action offer_undo(notice: Text, lost: Lost) {
+fn change_with_undo(notice: Str, make_change: fn(edit Survey)) {
+  before = copy @own.value
+  change(make_change)
+  if @own.value != before { offer_undo(notice, before) }
+}
+
+action offer_undo(notice: Text, before: Survey) {
   restart if running
 
   if not await toasts.show_with_button(notice, "Undo") { return }
-  @saved.change(it => match lost {
-    :layer(position, layer) => it.wall.insert(position, layer)
-    :wall(wall) => it.wall = copy wall
-    :survey(whole) => it = copy whole
-  })
+  @own.set(before)
+  leave_example()
 }

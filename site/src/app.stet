@@ -5,14 +5,13 @@ import widgets/toasts
 import ./answers
 import ./drawing/scene { Scene }
 import ./navigation { Step }
-import ./rules/survey { Survey }
 import ./steps/advice_step { AdviceStep }
 import ./steps/damp_step { DampStep }
 import ./steps/setting_steps { RoomStep, WeatherStep }
 import ./steps/space_step { SpaceStep }
 import ./steps/surveyor_step { SurveyorStep }
 import ./steps/wall_step { WallStep }
-import ./words/brief { caveat }
+import ./words/brief { caveat, example_note }
 
 view Page() {
   <div class="page">
@@ -29,11 +28,7 @@ view Page() {
       </tabs.Tabs>
       <tabs.Panel id="steps">
         <div id="content" tabindex="-1">
-          if answers.survey == Survey.example() {
-            <p class="example-note">
-              "This is an example: a stone kitchen with a little mold in its corners. Start over to describe your own wall."
-            </p>
-          }
+          if answers.is_example { <p class="example-note">{example_note}</p> }
           match navigation.step {
             :wall => <Asking><WallStep/></Asking>
             :room => <Asking><RoomStep/></Asking>
@@ -53,12 +48,17 @@ view Page() {
 
 view Masthead() {
   fn show_example() {
-    answers.replace_all(Survey.example(), "The example has replaced your answers.")
+    answers.show_example()
     navigation.go_to(:advice)
   }
 
+  fn leave_example() {
+    answers.leave_example()
+    navigation.go_to(:wall)
+  }
+
   fn start_over() {
-    answers.replace_all(Survey.blank(), "Your answers were cleared.")
+    answers.start_over()
     navigation.go_to(:wall)
   }
 
@@ -71,7 +71,11 @@ view Masthead() {
     </hgroup>
     <div class="row">
       <button on.click={show_example()}>"See an example"</button>
-      <button class="ghost" on.click={start_over()}>"Start over"</button>
+      if answers.is_example {
+        <button class="primary" on.click={leave_example()}>"Go to your own wall"</button>
+      } else {
+        <button class="ghost" on.click={start_over()}>"Start over"</button>
+      }
     </div>
   </header>
 }

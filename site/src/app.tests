@@ -1,6 +1,7 @@
 import test_tabs { css, open_tab }
 import ./helpers { choose, chosen, open_with, saved_survey }
 import ./rules/samples { drawn_survey }
+import ./rules/survey { Survey }
 
 with test_tabs
 
@@ -38,14 +39,15 @@ test "a family goes from the first question to the surveyor's sheet" {
   expect tab.has_text(css(".to-ask"), "How will the joints and edges be sealed")
 }
 
-test "the example can be undone, even after a second click" {
+test "the family can go back from the example, even after a second click" {
   tab = open_tab("/?step=damp")
   choose(tab, "tide", "Yes")
   tab.click("See an example")
   tab.click("See an example")
   expect tab.texts(css(".verdict h2")) == ["80 mm of cork board, inside"]
   expect tab.is_visible(css(".example-note"))
-  tab.click("Undo")
+  tab.click("Go to your own wall")
+  tab.click("Advice")
   expect tab.texts(css(".verdict h2")) == ["Repair first, insulate later"]
   expect not tab.is_visible(css(".example-note"))
 }
@@ -90,9 +92,16 @@ test "whatever is done in the example, it's marked as one and the family's answe
   expect tab.copied()?.starts_with("This is an example") == true
 }
 
-test "starting over clears the answers, and Undo can't erase a leak that's reported after it" {
+test "the example can be changed, and starts afresh when it's asked for again" {
   tab = open_tab("/")
-  tab.click("See an example")
+  for label in ["See an example", "Wall", "Remove layer 2"] { tab.click(label) }
+  expect tab.texts(css(".wall-total strong")) == ["400 mm"]
+  for label in ["See an example", "Wall"] { tab.click(label) }
+  expect tab.texts(css(".wall-total strong")) == ["520 mm"]
+}
+
+test "starting over clears the answers, and Undo can't erase a leak that's reported after it" {
+  tab = open_with(Survey.example(), "wall")
   tab.click("Start over")
   tab.click("Damp")
   expect chosen(tab, "stain") == [] and tab.is_visible("Undo")

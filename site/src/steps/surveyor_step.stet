@@ -4,13 +4,14 @@ import widgets/toasts
 import ../answers
 import ../drawing/scene { Scene }
 import ../parts/build_up { BuildUp }
-import ../words/brief { as_plain_text, facts }
+import ../words/brief { as_plain_text, example_note, facts }
 import ../words/questions { surveyor_questions }
 
 action copy_brief() {
   skip if running
 
-  if await Clipboard.write(as_plain_text(answers.survey, answers.advice)) {
+  sheet = as_plain_text(answers.survey, answers.advice)
+  if await Clipboard.write(if answers.is_example { "{example_note}\n\n{sheet}" } else { sheet }) {
     toasts.show("Copied, ready to paste into an email.", kind: :success)
   } else {
     toasts.show("This browser wouldn't copy it. You can print it instead.", kind: :error)

@@ -58,6 +58,7 @@ test "the copied text has everything on the sheet" {
   tab.click("Copy as text")
   copied = tab.copied() else panic("nothing was copied")
   for line in questions(tab) + tab.texts(css(".facts dd")) { expect copied.contains(line) }
+  expect copied.starts_with("Wall: ")
 }
 
 test "the sheet asks about each thing that's still in doubt, and gives the space on both sides" {

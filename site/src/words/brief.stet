@@ -9,6 +9,8 @@ import ./questions { surveyor_questions }
 
 pub const caveat = "This is a simple estimate from sample materials and weather, and not a survey."
 
+pub const example_note = "This is an example, which starts as a stone kitchen with a little mold in its corners. It isn't your wall, and changes to it aren't kept."
+
 pub data Fact { topic: Str, text: Text }
 
 pub fn facts(survey: Survey, advice: Advice) -> List<Fact> {
