@@ -57,6 +57,13 @@ test "a common wall replaces the layers, which can be undone" {
   expect total(tab) == "530 mm"
 }
 
+test "the family's layers can be had back after a look at two common walls" {
+  tab = open_tab("/")
+  set_thickness(tab, 1, "210")
+  for label in ["Solid brick", "Rendered cob", "Undo"] { tab.click(label) }
+  expect total(tab) == "530 mm"
+}
+
 test "there's always one layer, and never more than eight" {
   tab = open_tab("/")
   for _ in 0..3 { tab.click("Remove layer 1") }
