@@ -1,4 +1,4 @@
-import test_tabs { css, open_tab }
+import test_tabs { css, open_tab, wait }
 import ./helpers { choose, chosen, open_with, saved_survey }
 import ./rules/samples { drawn_survey }
 import ./rules/survey { Survey }
@@ -107,6 +107,20 @@ test "starting over clears the answers, and Undo can't erase a leak that's repor
   expect chosen(tab, "stain") == [] and tab.is_visible("Undo")
   choose(each(tab, open_tab("/?step=damp")), "outside", "Yes")
   expect not tab.is_visible("Undo") and chosen(tab, "outside") == ["Yes"]
+}
+
+test "however many buttons replace the answers, and however slowly, Undo brings back the family's" {
+  set_time_limit(120s)
+  buttons = ["Solid brick", "Rubble stone", "Start over"]
+  own = drawn_survey(1)
+  tab = open_with(own, "wall")
+  for _ in 0..each(1..=3) {
+    tab.click(each(buttons))
+    wait(1m)
+  }
+
+  tab.click("Undo")
+  expect saved_survey(tab) == own and not tab.is_visible("Undo")
 }
 
 test "only the latest removal is offered back" {
