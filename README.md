@@ -89,8 +89,10 @@ what's drawn, or that a click saves the right answer.
 - That the first year is no wetter than the second, and that sparing just the space that's named
   under "What would change that" is enough.
 - The order of the follow-ups, and that no needless one is asked.
-- All that the page says and draws, saving, and Undo, whose offer ends at the next change. The
-  recommendation and the table are read back and compared with the plain version's.
+- All that the page says and draws, and saving. The recommendation and the table are read back and
+  compared with the plain version's.
+- That the example is kept apart, and Undo. Its offer lasts until the family's next change or a
+  reload, and after several common walls or **Start over** it goes back to before them all.
 
 ### Checked as it runs
 

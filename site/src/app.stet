@@ -42,7 +42,7 @@ view Page() {
       </tabs.Panel>
     </main>
     <footer class="small-print">"{caveat} Your answers stay in this browser."</footer>
-    <toasts.ToastList/>
+    <toasts.ToastList class="notices"/>
   </div>
 }
 

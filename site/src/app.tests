@@ -123,6 +123,25 @@ test "however many buttons replace the answers, and however slowly, Undo brings 
   expect saved_survey(tab) == own and not tab.is_visible("Undo")
 }
 
+test "Undo goes back no further than the family's last change, or an offer that they dismissed" {
+  tab = open_with(drawn_survey(1), "wall")
+  tab.click("Rendered cob")
+  tab.click(each("Add a layer", "Remove layer 1", "Dismiss"))
+  latest = saved_survey(tab)
+  for label in ["Solid brick", "Undo"] { tab.click(label) }
+  expect saved_survey(tab) == latest
+}
+
+test "Undo outlasts a visit to the example, and never brings back any of it" {
+  own = drawn_survey(1)
+  tab = open_with(own, "wall")
+  for label in ["Start over", "See an example", "Wall", "Solid brick", "Remove layer 2", "Undo"] {
+    tab.click(label)
+  }
+
+  expect saved_survey(tab) == own and not tab.is_visible(css(".example-note"))
+}
+
 test "only the latest removal is offered back" {
   tab = open_tab("/")
   tab.click("Remove layer 4")

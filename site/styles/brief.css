@@ -64,6 +64,7 @@
   html, body, .brief { background: none }
   .page { padding: 0 }
   .masthead p, .masthead button, [role="tablist"], .step-buttons, .brief button { display: none }
+  .page .notices { display: none }
   .brief { display: block; padding: 0; border: 0 }
   .brief aside { break-inside: avoid }
   .brief .scene { max-width: 18rem }
