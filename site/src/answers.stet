@@ -47,7 +47,9 @@ pub fn remove_layer(id: u8) {
   row = @survey.wall.rows.first_where(it => it.id == id) else return
   before = copy @own.value
   change(it => _ = it.wall.remove(id))
-  if @own.value != before { offer_undo("{row.layer.material.label} was removed.", before) }
+  if @own.value != before {
+    offer_undo("{row.layer.material.label} was removed.", before)
+  }
 }
 
 // A second replacement only takes away the first, so Undo goes back to before them both.

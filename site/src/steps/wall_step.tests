@@ -40,6 +40,16 @@ test "another stone keeps its measurement, but wallpaper doesn't" {
   expect tab.value("Thickness of layer 4") == "1" and total(tab) == "501 mm"
 }
 
+test "a measurement is kept when the arrow keys overshoot in the list of materials" {
+  tab = open_tab("/")
+  set_thickness(tab, 1, "310")
+  for material in ["Cob (earth)", "Lime render", "Cob (earth)"] {
+    tab.type("Material of layer 1", material)
+  }
+
+  expect tab.value("Thickness of layer 1") == "310"
+}
+
 test "a removed layer can be put back in its place" {
   tab = open_tab("/")
   tab.click("Remove layer 2")
