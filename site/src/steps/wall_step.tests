@@ -1,4 +1,7 @@
+import random
 import test_tabs { BrowserTab, css, open_tab }
+import ../helpers { open_with, saved_survey }
+import ../rules/samples { drawn_survey }
 
 with test_tabs
 
@@ -48,6 +51,23 @@ test "a measurement is kept when the arrow keys overshoot in the list of materia
   }
 
   expect tab.value("Thickness of layer 1") == "310"
+}
+
+test "any trip through the materials and back leaves the wall as it was measured" {
+  set_time_limit(120s)
+  seed = u32(each(0..20))
+  var rng = random.new(seed)
+  survey = drawn_survey(seed)
+  tab = open_with(survey, "wall")
+  offered = Material.all.filter(material => material.kind != :added)
+  for i, layer in survey.wall.layers() {
+    trip = List.filled_by(1 + rng.below(4), _ => offered[rng.below(offered.size)])
+    for material in trip + [layer.material] {
+      tab.type("Material of layer {i + 1}", material.label)
+    }
+  }
+
+  expect saved_survey(tab) == survey
 }
 
 test "a removed layer can be put back in its place" {
