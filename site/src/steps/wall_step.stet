@@ -54,6 +54,16 @@ pub view WallStep() {
 
 fn usual_layer(material: Material) -> Layer { Layer { material, mm: material.usual_mm } }
 
+// A measurement is kept when one stone is swapped for another, but wallpaper isn't 450 mm thick.
+fn with_material(measured: Layer, material: Material) -> Layer {
+  is_alike = material == measured.material
+    or (material.kind == measured.material.kind and material.kind != :sealed)
+  if is_alike { Layer { ..measured, material } } else { usual_layer(material) }
+}
+
+// A layer as the family gave it, and as their latest pick of a material left it.
+data Swap { measured: Layer, picked: Layer }
+
 fn add_layer() {
   answers.change(it => it.wall.insert(max_layers, usual_layer(:lime_plaster)))
 }
@@ -61,10 +71,19 @@ fn add_layer() {
 view LayerRow(row: Row) {
   live number = (answers.survey.wall.rows.find_where(it => it.id == row.id) else 0) + 1
 
-  // A measurement is kept when one stone is swapped for another, but wallpaper isn't 450 mm thick.
+  var swap: Swap? = none
+
+  // The arrow keys pick each material that they pass, so a run of picks starts from the same layer.
   fn set_material(material: Material) {
-    is_alike = material.kind == row.layer.material.kind and material.kind != :sealed
-    set(if is_alike { Layer { ..row.layer, material } } else { usual_layer(material) })
+    measured = if @swap is some(swap) and swap.picked == row.layer {
+      swap.measured
+    } else {
+      row.layer
+    }
+
+    picked = with_material(measured, material)
+    @swap = Swap { measured, picked }
+    set(picked)
   }
 
   fn set(layer: Layer) {

@@ -53,6 +53,14 @@ test "a measurement is kept when the arrow keys overshoot in the list of materia
   expect tab.value("Thickness of layer 1") == "310"
 }
 
+test "a thickness that's typed after a change of material is the new measurement" {
+  tab = open_tab("/")
+  tab.type("Material of layer 1", "Lime render")
+  set_thickness(tab, 1, "32")
+  tab.type("Material of layer 1", "Cement render")
+  expect tab.value("Thickness of layer 1") == "32"
+}
+
 test "any trip through the materials and back leaves the wall as it was measured" {
   set_time_limit(120s)
   seed = u32(each(0..20))
