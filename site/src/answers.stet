@@ -46,7 +46,7 @@ pub fn use_preset(preset: Preset) {
 pub fn remove_layer(id: u8) {
   row = @survey.wall.rows.first_where(it => it.id == id) else return
   before = copy @own.value
-  change(it => _ = it.wall.remove(id))
+  change(it => it.wall.remove(id))
   if @own.value != before {
     offer_undo("{row.layer.material.label} was removed.", before)
   }

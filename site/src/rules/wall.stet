@@ -46,20 +46,18 @@ pub fn Wall.insert(edit self, position: Size, layer: Layer) {
   proof pigeonhole(range_list(0, max_layers), id => id, @rows.map(row => Int(row.id)))
 }
 
-// Returns the layer and where it was. The only layer that's left can't be removed.
-pub fn Wall.remove(edit self, id: u8) -> (Size, Layer)? {
+// The only layer that's left can't be removed.
+pub fn Wall.remove(edit self, id: u8) {
   spec before = old @rows
-  claim (result is none) == (before.size == 1 or every row in before { row.id != id })
-  claim match result {
-    some((at, layer)) => at < before.size
-      and before[at] == Row { id, layer }
-      and @rows == before[..at] + before[at + 1..]
-    none => @rows == before
+  claim if before.size == 1 or (every row in before { row.id != id }) {
+    @rows == before
+  } else {
+    any at, row in before { row.id == id and @rows == before[..at] + before[at + 1..] }
   }
 
-  if @rows.size == 1 { return none }
-  position = try @rows.find_where(row => row.id == id)
-  (position, @rows.remove(position).layer)
+  if @rows.size == 1 { return }
+  position = @rows.find_where(row => row.id == id) else return
+  _ = @rows.remove(position)
 }
 
 pub fn Wall.keep_outermost(edit self, count: Size) {

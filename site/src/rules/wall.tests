@@ -6,15 +6,17 @@ test "a layer can be moved, changed, removed and put back" {
   expect thicknesses(wall) == [120, 180, 200, 20]
   wall.set(0, Layer { material: :brick, mm: 110 })
   expect thicknesses(wall) == [120, 180, 110, 20]
-  (position, layer) = wall.remove(2) else panic("the layer is there")
+  layer = copy wall.rows[1].layer
+  wall.remove(2)
   expect thicknesses(wall) == [120, 110, 20]
-  wall.insert(position, layer)
+  wall.insert(1, layer)
   expect thicknesses(wall) == [120, 180, 110, 20]
 }
 
 test "a wall has from one to eight layers" (layer: Layer) {
   var wall = Wall(layer)
-  expect wall.remove(0) is none
+  wall.remove(0)
+  expect wall.layers() == [layer]
   for _ in 0..20 { wall.insert(0, layer) }
   expect wall.rows.size == 8
 }
