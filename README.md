@@ -18,7 +18,7 @@ only been tried in Chromium.
 
 ## Open questions
 
-The brief leaves these open. The page takes the cautious answer to all but the last.
+The brief leaves these open. The page takes the cautious answer to all but the last three.
 
 - **May a family with a leak still see the comparison?** No. The estimate assumes a sound wall, so
   its figures would mislead.
@@ -32,6 +32,12 @@ The brief leaves these open. The page takes the cautious answer to all but the l
 - **May a wall with a cavity, or a gap behind cladding, be insulated?** Not outside, where outdoor air
   could pass behind the jacket. It may be lined, with the gap taken as still air, and the surveyor is
   asked whether that's so.
+- **Should the risk of mold count against a choice?** It doesn't: only liquid water does. In a
+  bathroom that's seldom aired, the recommended wall's face can be at 95% humidity in January, where
+  mold needs about 80%. The other way is to ask for ventilation before any insulation.
+- **Must the family give its space?** No. It starts at 100 mm inside and 120 outside, and stays there
+  if the step is skipped or an entry such as 62.5 is turned down. The advice says what it took. The
+  other way is to give no advice until it's answered, as with damp.
 
 ## The rules that it keeps
 
@@ -42,7 +48,7 @@ materials and limits themselves, and don't take them from the code that they che
 
 - **Repairs come first.** The advice is to repair, with no insulation, exactly when there's a tide
   line, a fault outside, or a stain that follows rain, has a wet pipe near it or wets foil from
-  behind.
+  behind. Each of those that the family reports gets its own repair.
 - **Insulation is compared exactly when** the tide line and the fault outside have each had a "No",
   there's no stain or it's settled, and the wall has 100 mm of stone, brick or earth.
 - **A stain is settled in just two ways.** It's condensation if foil gets wet on the room side only,
@@ -67,7 +73,8 @@ materials and limits themselves, and don't take them from the code that they che
   material passes.
 - **"What would change that" can be relied on.** Each change alters just what it names, and the
   choice that's named is then the recommendation, so it suits the wall, dries out and fits. Each of
-  the five changes is listed if it would be enough by itself. More space is tried as 200 mm.
+  the five changes is listed if it would be enough by itself. More space inside is tried as
+  200 mm, and covering the outside with the space that's saved for it. More space outside isn't tried.
 - **Thicknesses add up and fit.** They're whole millimeters. The insulated wall is exactly the old
   wall plus the new layers, coats and boards included, and a recommended choice adds no more than
   can be spared on that side. The layers' positions have no gap or overlap. Adding, changing, moving
@@ -105,7 +112,7 @@ It's Glaser's method, as in ISO 13788, run for two years from a dry October, wit
 the driving rain added at the masonry's inner face. A room that already has condensation is taken to
 be a quarter damper than usual. The materials, the four climates and the share of rain are samples,
 and **nothing here has been checked against a real wall.** The method leaves out sunshine, drafts,
-salts, frost, timbers and the wicking and storing of water. It's a way to prepare for a survey.
+salts, frost, timbers, mold and the wicking and storing of water. It's a way to prepare for a survey.
 
 A wall has up to eight layers of 1 to 1,500 mm, and needs 100 mm of masonry. The page follows up one
 stain at a time, so it asks for the one that's most like a leak.

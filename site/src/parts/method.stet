@@ -15,9 +15,9 @@ pub view Method() {
       "that reach {target_heat_loss} W/m²K, breathable ones come first, and then the driest."
     </p>
     <p>
-      "It leaves out sunshine, drafts behind the insulation, salts, frost, timbers in the wall and "
-      "the way that real materials wick and store water. Your own stone may differ greatly from the "
-      "sample, so have a surveyor check the result before you build."
+      "It leaves out sunshine, drafts behind the insulation, salts, frost, timbers in the wall, "
+      "mold in a damp room and the way that real materials wick and store water. Your own stone may "
+      "differ greatly from the sample, so have a surveyor check the result before you build."
     </p>
   </details>
 }
