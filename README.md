@@ -16,28 +16,40 @@ only been tried in Chromium.
     stet test --thorough --scripts      # runs the tests, some of them in Chromium
     stet release                        # writes the site to site/dist
 
-## Open questions
+## Settled rules
 
-The brief leaves these open. The page takes the cautious answer to all but the last three.
+The brief doesn't give these. The owner has settled them.
 
-- **May a family with a leak still see the comparison?** No. The estimate assumes a sound wall, so
-  its figures would mislead.
-- **Does "Not sure" count as no leak?** No. Nor does a skipped question, or a stain whose cause isn't
+- **A family with a leak doesn't see the comparison.** The estimate assumes a sound wall, so its
+  figures would mislead.
+- **"Not sure" doesn't count as no leak.** Nor does a skipped question, or a stain whose cause isn't
   settled. The page says what to check instead.
-- **Is drying out enough?** No. A wall also mustn't hold more than 1,000 g/m² at its wettest, or 500
+- **Drying out isn't enough.** A wall also mustn't hold more than 1,000 g/m² at its wettest, or 500
   behind insulation that can't soak water up: cork, mineral wool, foam and polystyrene.
-- **May dry foil settle a stain, if the family isn't sure when it's worst?** No. A leak can stop
-  for longer than the foil is up, so the page asks them to watch the stain.
-- **May a lining go over timber paneling?** No. The boards would be shut in where the water collects.
-- **May a wall with a cavity, or a gap behind cladding, be insulated?** Not outside, where outdoor air
-  could pass behind the jacket. It may be lined, with the gap taken as still air, and the surveyor is
-  asked whether that's so.
-- **Should the risk of mold count against a choice?** It doesn't: only liquid water does. In a
-  bathroom that's seldom aired, the recommended wall's face can be at 95% humidity in January, where
-  mold needs about 80%. The other way is to ask for ventilation before any insulation.
-- **Must the family give its space?** No. It starts at 100 mm inside and 120 outside, and stays there
-  if the step is skipped or an entry such as 62.5 is turned down. The advice says what it took. The
-  other way is to give no advice until it's answered, as with damp.
+- **Dry foil doesn't settle a stain, if the family isn't sure when it's worst.** A leak can stop for
+  longer than the foil is up, so the page asks them to watch the stain.
+- **No lining goes over timber paneling.** The boards would be shut in where the water collects.
+- **A wall with a cavity, or a gap behind cladding, isn't insulated outside,** where outdoor air could
+  pass behind the jacket. It may be lined, with the gap taken as still air, and the surveyor is asked
+  whether that's so.
+- **Mold doesn't count against a choice, but it's warned of.** Insulation only warms the room's face.
+  That face's humidity is the room's vapor pressure over the saturation pressure at the face's
+  temperature, to the nearest whole percent. If it's 80% or more in any month for the recommended
+  wall, the recommendation, the sheet and its copied text name those months and the highest figure,
+  and say to air and heat the room more.
+- **The family has to give its space.** Both spaces start as not given, and 0 is an answer. Nothing is
+  compared until the space inside is given, and the space outside too if they would cover it. Until
+  then Advice asks for it, and the sheet says "not answered". Repairs, doubts about damp and too
+  little masonry are told first. The example has 100 mm inside and 120 outside, and answers that were
+  saved when every wall started with those figures keep the ones that they have.
+- **A typed space or thickness may have a decimal point, and "mm" after it.** A space is rounded down,
+  and a thickness goes to the nearest millimeter, halves up. The range applies after rounding, and
+  the field shows what was taken. Anything else is refused, with a sentence that says what to type.
+  A refused or emptied space counts as not given. A refused thickness leaves the layer as it was, and
+  the sentence gives that figure.
+- **"What would change that" tries each side with 200 mm,** whatever is saved. The outside is called
+  "Cover the outside" if the family hasn't allowed it, and "Spare more space outside" if they have.
+- **The month-by-month cross section names its layers,** in order and with their thicknesses.
 
 ## The rules that it keeps
 
