@@ -11,6 +11,13 @@ pub fn chosen(tab: BrowserTab, question: Str) -> List<Text> {
   tab.texts(css("#{question} input:checked + span"))
 }
 
+// Answers the Damp step for a wall with no fault outside, tide line or stain.
+pub fn rule_out_damp(tab: BrowserTab) {
+  choose(tab, "outside", "No")
+  choose(tab, "tide", "No")
+  choose(tab, "stain", "Nothing")
+}
+
 // Opens a step with these answers already saved.
 pub fn open_with(survey: Survey, step: Str) -> BrowserTab {
   tab = open_tab("/")

@@ -1,5 +1,5 @@
 import test_tabs { BrowserTab, css, open_tab }
-import ../helpers { open_with }
+import ../helpers { open_with, rule_out_damp }
 import ../rules/conditions { Setting }
 import ../rules/damp { Signs }
 import ../rules/insulation { Space }
@@ -74,4 +74,12 @@ test "the sheet asks about each thing that's still in doubt, and gives the space
     "45 mm inside, or 130 mm outside.",
     "No insulation until a leak and rising damp have been ruled out.",
   ]
+}
+
+test "a space that was skipped isn't reported as one that the family can spare" {
+  tab = open_tab("/?step=damp")
+  rule_out_damp(tab)
+  tab.click("Surveyor")
+  expect tab.texts(css(".facts dd"))[4] == "Inside: not answered. The outside stays as it is."
+  expect not tab.is_visible(css(".build-up"))
 }
