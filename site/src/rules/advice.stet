@@ -3,7 +3,7 @@
 import ./damp { Check, Repair, rules_out_leak_and_rising_damp, shows_leak_or_rising_damp }
 import ./drying { History }
 import ./estimate { estimate, heat_loss }
-import ./insulation { Choice, Objection, System, sizes }
+import ./insulation { Choice, Objection, Space, System, sizes }
 import ./layers { masonry_mm }
 import ./promises {
   accounts_for_every_system, has_safe_choice, has_safe_size, is_fairly_tried, is_faithful,
@@ -89,6 +89,16 @@ pub fn advise(survey: Survey) -> Advice {
   if not checks.is_empty() { return :look_further(checks) }
   if masonry_mm(survey.wall.layers()) < least_masonry_mm { return :no_masonry }
   :compare(compare(survey))
+}
+
+// The harm, wherever a figure might come from: advice for a space that the family never gave. They
+// start from a blank survey and answer all but the space inside, or all but the space outside.
+pub proof fn no_space_is_assumed(given: Survey) {
+  spec blank = Survey.blank().space
+  spec no_inside = Space { ..given.space, inside_mm: blank.inside_mm }
+  spec no_outside = Space { ..given.space, outside_mm: blank.outside_mm, may_change_outside: true }
+  claim advise(Survey { ..given, space: no_inside }) is not :compare(_)
+  claim advise(Survey { ..given, space: no_outside }) is not :compare(_)
 }
 
 fn compare(survey: Survey) -> Comparison {
