@@ -157,6 +157,40 @@ test "saved answers that are damaged give a fresh start" {
   expect tab.texts(css(".wall-total strong")) == ["520 mm"]
 }
 
+test "answers that were saved when the spaces started with figures keep theirs" {
+  saved = [
+    `{"wall":{"rows":[{"id":0,"layer":{"material":"brick","mm":330}}]},"setting":{"climate":`,
+    `"coast","exposure":"open","room":"bedroom","heating":"warm","airing":"windows"},"signs":`,
+    `{"has_tide_line":"no","has_outside_fault":"no","stain":"clean"},"space":{"inside_mm":100,`,
+    `"outside_mm":120,"may_change_outside":true}}`,
+  ].join("")
+  tab = open_tab("/?step=surveyor")
+  if each(false, true) {
+    tab.store(:session, "example", saved)
+  } else {
+    tab.store(:local, "survey", saved)
+  }
+
+  tab.reload()
+  expect tab.texts(css(".facts dd"))[..5] == [
+    "From the outside in: old brick 330 mm.",
+    "Bedroom, at 20 °C, aired by windows.",
+    "Mild, wet coast. Exposure: open.",
+    "Fault outside: no. Tide line: no. There's no stain higher up the wall.",
+    "100 mm inside, or 120 mm outside.",
+  ]
+  expect tab.is_visible(css(".build-up"))
+}
+
+test "a space that wasn't given isn't filled in by saving" {
+  tab = open_tab("/?step=damp")
+  choose(tab, "tide", "No")
+  tab.reload()
+  tab.click("Surveyor")
+  expect tab.has_text(css(".facts"), "Tide line: no.")
+  expect tab.has_text(css(".facts"), "Inside: not answered.")
+}
+
 test "random use never breaks the page" {
   set_time_limit(120s)
   tab = open_tab("/")

@@ -49,13 +49,14 @@ test "the recommendation and the sheet show the winning choice's own figures" {
   wall = survey.wall.layers()
   (before, old_mm) = (u_value(wall), wall.sum(layer => layer.mm))
   is_outside = best.choice.system.side == :outside
+  spare = if is_outside { survey.space.outside_mm } else { survey.space.inside_mm }
   expect tab.texts(css(".verdict h2")) == [name(best)] and tab.is_visible("Recommended")
   expect tab.texts(css(".verdict .drying")) == [drying(best)]
   expect tab.texts(css(".verdict dd")) == [
     "{(100.0 * (1.0 - u_value(best.layers) / before)).to_fixed(0)}% less",
     "From {before.to_fixed(2)} to {heat(best)}",
     "{best.layers.sum(layer => layer.mm) - old_mm} mm",
-    "Of the {if is_outside { survey.space.outside_mm } else { survey.space.inside_mm }} mm you can spare",
+    "Of the {spare else panic("no space was given")} mm you can spare",
   ]
   expect tab.has_text(css(".reason"), "misses the aim") == (best.hundredths > 45)
   expect tab.has_text(css(".reason"), "seals the wall") == is_sealed(best.choice.system)

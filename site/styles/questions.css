@@ -112,3 +112,4 @@
 }
 
 .spare input { width: 100%; min-width: 0; text-align: end }
+.spare .unset { opacity: 0.45 }

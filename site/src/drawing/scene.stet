@@ -31,9 +31,8 @@ pub view Scene(survey: Survey, shows_space: Bool = false) {
     <Vapor setting={survey.setting} faces={@faces}/>
     <Section layers={@layers} scale={@scale} top={wall_top} height={floor - wall_top + 14.0}/>
     if shows_space {
-      outside = survey.space.on(:outside)
-      <Zone scale={@scale} from={-outside} mm={outside}/>
-      <Zone scale={@scale} from={@total} mm={survey.space.on(:inside)}/>
+      if survey.space.on(:outside) is some(mm) { <Zone scale={@scale} from={-mm} mm={mm}/> }
+      if survey.space.on(:inside) is some(mm) { <Zone scale={@scale} from={@total} mm={mm}/> }
     }
     <Roof faces={@faces}/>
     <Marks signs={survey.signs} faces={@faces}/>

@@ -3,11 +3,11 @@
 import ./damp { Check, Repair, rules_out_leak_and_rising_damp, shows_leak_or_rising_damp }
 import ./drying { History }
 import ./estimate { estimate, heat_loss }
-import ./insulation { Choice, Objection, Space, System, sizes }
+import ./insulation { Choice, Objection, Side, Space, System, sizes }
 import ./layers { masonry_mm }
 import ./promises {
   accounts_for_every_system, has_safe_choice, has_safe_size, is_fairly_tried, is_faithful,
-  is_fit_to_use, is_safe, is_solid, is_suitable,
+  is_fit_to_use, is_safe, is_solid, is_space_given, is_suitable,
 }
 import ./survey { Survey }
 
@@ -58,15 +58,22 @@ pub type Advice =
   | repair_first(List<Repair>)
   | look_further(List<Check>)
   | no_masonry
+  | needs_space(List<Side>)
   | compare(Comparison)
 
 pub fn advise(survey: Survey) -> Advice {
   claim (result is :repair_first(_)) == shows_leak_or_rising_damp(survey.signs)
-  claim (result is :no_masonry | :compare(_)) == rules_out_leak_and_rising_damp(survey.signs)
-  claim (result is :compare(_))
+  claim (result is :no_masonry | :needs_space(_) | :compare(_))
+    == rules_out_leak_and_rising_damp(survey.signs)
+  claim (result is :needs_space(_) | :compare(_))
     == (rules_out_leak_and_rising_damp(survey.signs) and is_solid(survey))
+  claim (result is :compare(_))
+    == (rules_out_leak_and_rising_damp(survey.signs)
+      and is_solid(survey)
+      and is_space_given(survey))
   claim if result is :repair_first(repairs) { repairs == survey.signs.repairs() }
   claim if result is :look_further(checks) { checks == survey.signs.open_checks() }
+  claim if result is :needs_space(sides) { sides == survey.space.missing() }
   claim if result is :compare(comparison) {
     accounts_for_every_system(comparison, survey)
       and every candidate in comparison.candidates { is_fairly_tried(candidate, survey) }
@@ -88,6 +95,8 @@ pub fn advise(survey: Survey) -> Advice {
   checks = survey.signs.open_checks()
   if not checks.is_empty() { return :look_further(checks) }
   if masonry_mm(survey.wall.layers()) < least_masonry_mm { return :no_masonry }
+  sides = survey.space.missing()
+  if not sides.is_empty() { return :needs_space(sides) }
   :compare(compare(survey))
 }
 

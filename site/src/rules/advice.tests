@@ -1,6 +1,6 @@
 import ./conditions { Climate, Month, Room, Setting }
 import ./damp { Signs }
-import ./insulation { Space }
+import ./insulation { Space, Spare }
 import ./layers { Layer }
 import ./model_advice { plain_advice }
 import ./samples { drawn_survey }
@@ -36,7 +36,11 @@ test "a pick is the thinnest that reaches the target, or else the thickest that 
 
 test "among those that reach the target, a breathable one wins, and then the driest" {
   expect compared(Survey.example()).best?.choice == Choice { system: :cork, mm: 80 }
-  roomy = Survey { ..Survey.example(), space: Space { may_change_outside: true } }
+  roomy = Survey {
+    ..Survey.example(),
+    space: Space { inside_mm: 100, outside_mm: 120, may_change_outside: true },
+  }
+
   expect compared(roomy).best?.choice.system == :outer_wood_fiber
 }
 
@@ -54,7 +58,7 @@ test "a heat loss that's shown as the target reaches it" {
 
 test "sealed linings trap the rain in an exposed wall" {
   setting = Setting { climate: :upland, exposure: :exposed }
-  for candidate in compared(Survey { ..Survey.blank(), setting, signs: sound }).candidates {
+  for candidate in compared(Survey { ..Survey.example(), setting, signs: sound }).candidates {
     expect (candidate.pick is not none) == candidate.system.is_breathable
   }
 }
@@ -64,32 +68,55 @@ test "nothing is recommended for a wet room behind granite, or with no room to s
     wall: Preset.granite.wall(),
     setting: Setting { room: :bathroom },
     signs: sound,
+    space: Space { inside_mm: 100 },
   }
 
   expect compared(bathroom).best is none
   expect compared(Survey { ..Survey.example(), space: Space { inside_mm: 0 } }).best is none
 }
 
-test "repairs come before open questions, and those before the wall's layers" {
+test "repairs come first, then open questions, then the wall's layers, and then the space" {
   plaster = Wall(Layer { material: :lime_plaster, mm: 200 })
   expect advise(Survey { wall: plaster, signs: Signs { has_tide_line: :yes } })
     == :repair_first([:rising_damp])
   expect advise(Survey { wall: plaster }) == :look_further([:tide_line, :outside, :stain])
   expect advise(Survey { wall: plaster, signs: sound }) == :no_masonry
+  expect advise(Survey { ..Survey.blank(), signs: sound }) == :needs_space([:inside])
+}
+
+test "the space outside is only needed if the family would cover it, and 0 is an answer" {
+  (space, missing) = each<(Space, List<Side>)>(
+    (Space { outside_mm: 120 }, [:inside]),
+    (Space { may_change_outside: true }, [:inside, :outside]),
+    (Space { outside_mm: 120, may_change_outside: true }, [:inside]),
+    (Space { inside_mm: 100, may_change_outside: true }, [:outside]),
+    (Space { inside_mm: 0 }, []),
+    (Space { inside_mm: 0, outside_mm: 0, may_change_outside: true }, []),
+  )
+
+  advice = advise(Survey { ..Survey.example(), space })
+  expect if missing.is_empty() { advice is :compare(_) } else { advice == :needs_space(missing) }
 }
 
 test "a solid wall has 100 mm of masonry, over all of its layers" {
   var wall = Wall(Layer { material: :brick, mm: 60 })
   wall.insert(1, Layer { material: :lime_plaster, mm: 50 })
   wall.insert(2, Layer { material: :cob, mm: 39 })
-  expect advise(Survey { wall, signs: sound }) == :no_masonry
+  expect advise(Survey { ..Survey.example(), wall }) == :no_masonry
   wall.insert(0, Layer { material: :granite, mm: 1 })
-  expect advise(Survey { wall, signs: sound }) is :compare(_)
+  expect advise(Survey { ..Survey.example(), wall }) is :compare(_)
 }
 
 // The advice looks at two years. This checks that a pick is no wetter when its second year ends
 // than when its first did, so that the years after it bring no surprise.
-test "no pick gains water from year to year" (preset: Preset, setting: Setting, space: Space) {
+test "no pick gains water from year to year" (
+  preset: Preset,
+  setting: Setting,
+  inside_mm: Spare,
+  outside_mm: Spare,
+  may_change_outside: Bool,
+) {
+  space = Space { inside_mm, outside_mm, may_change_outside }
   for candidate in compared(Survey {
     wall: preset.wall(),
     setting,

@@ -69,17 +69,33 @@ pub const max_spare_mm = 200
 pub type Spare = Int
   where 0 <= it <= max_spare_mm, "Give a space from 0 to 200 mm. No choice needs more."
 
-pub data Space { inside_mm: Spare = 100, outside_mm: Spare = 120, may_change_outside: Bool = false }
+// A space is none until the family gives it.
+pub data Space {
+  inside_mm: Spare? = none,
+  outside_mm: Spare? = none,
+  may_change_outside: Bool = false,
+}
+
 pub Space is Json
 
-pub fn Space.on(self, side: Side) -> Spare {
+// Returns the sides whose space has to be given before anything is compared.
+pub fn Space.missing(self) -> List<Side> {
+  claim result.has(:inside) == (@inside_mm is none)
+  claim result.has(:outside) == (@may_change_outside and @outside_mm is none)
+
+  Side.all.filter(side => @on(side) is none)
+}
+
+pub fn Space.on(self, side: Side) -> Spare? {
   match side {
     :inside => @inside_mm
     :outside => if @may_change_outside { @outside_mm } else { 0 }
   }
 }
 
-pub fn Choice.fits(self, space: Space) -> Bool { @space_mm() <= space.on(@system.side) }
+pub fn Choice.fits(self, space: Space) -> Bool {
+  space.on(@system.side) is some(spare) and @space_mm() <= spare
+}
 
 // Why a system doesn't suit a wall, at any thickness.
 pub type Objection = keeps_outside | seals_earth | over_gap | covers(Material)

@@ -80,7 +80,7 @@ fn outcome_of(choice: Choice, survey: Survey, has_condensation: Bool) -> Outcome
 
   months = months_of(layers, survey.setting, has_condensation, years)
   grams = months.map(nodes => nodes.sum(node => node.water).ceil().to_int_clamped())
-  verdict: Verdict = if added.sum(layer => layer.mm) > spare {
+  verdict: Verdict = if added.sum(layer => layer.mm) > (spare else panic("no space was given")) {
     :too_thick
   } else if grams.chunks(12).any(year => not year.has(0)) {
     :stays_wet

@@ -10,10 +10,15 @@ spec fn has_room(choice: Choice, survey: Survey) -> Bool {
   wall = survey.wall.layers()
   growth = total_mm(choice.on(wall)) - total_mm(wall)
   if goes_outside(choice.system) {
-    survey.space.may_change_outside and growth <= survey.space.outside_mm
+    survey.space.may_change_outside and survey.space.outside_mm is some(spare) and growth <= spare
   } else {
-    growth <= survey.space.inside_mm
+    survey.space.inside_mm is some(spare) and growth <= spare
   }
+}
+
+pub spec fn is_space_given(survey: Survey) -> Bool {
+  space = survey.space
+  space.inside_mm is not none and (space.outside_mm is not none or not space.may_change_outside)
 }
 
 // What has to be true of anything that's recommended, in terms of the survey alone.

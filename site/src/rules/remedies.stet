@@ -5,7 +5,7 @@ import ./conditions { Setting }
 import ./damp { rules_out_leak_and_rising_damp }
 import ./insulation { Choice, Space, max_spare_mm }
 import ./layers { masonry_end }
-import ./promises { has_safe_choice, is_safe, is_solid, is_suitable }
+import ./promises { has_safe_choice, is_safe, is_solid, is_space_given, is_suitable }
 import ./survey { Survey }
 
 pub table Remedy | label: Str {
@@ -30,12 +30,16 @@ pub fn remedies(survey: Survey) -> List<(Remedy, Choice)> {
 spec fn would_do(choice: Choice, survey: Survey) -> Bool {
   rules_out_leak_and_rising_damp(survey.signs)
     and is_solid(survey)
+    and is_space_given(survey)
     and is_suitable(choice.system, survey)
     and is_safe(choice, survey)
 }
 
 spec fn can_be_insulated(survey: Survey) -> Bool {
-  rules_out_leak_and_rising_damp(survey.signs) and is_solid(survey) and has_safe_choice(survey)
+  rules_out_leak_and_rising_damp(survey.signs)
+    and is_solid(survey)
+    and is_space_given(survey)
+    and has_safe_choice(survey)
 }
 
 fn recommendation(survey: Survey) -> Choice? {
@@ -58,8 +62,10 @@ fn with_remedy(survey: Survey, remedy: Remedy) -> Survey {
     :heat_more => result == Survey { ..survey, setting: Setting { ..setting, heating: :warm } }
       and result.setting.heating.celsius == 20.0
     :spare_more => result == Survey { ..survey, space: Space { ..space, inside_mm: 200 } }
-    :cover_outside => result
-      == Survey { ..survey, space: Space { ..space, may_change_outside: true } }
+    :cover_outside => result == Survey {
+      ..survey,
+      space: Space { ..space, outside_mm: space.outside_mm else 120, may_change_outside: true },
+    }
   }
 
   var changed = copy survey
@@ -68,7 +74,10 @@ fn with_remedy(survey: Survey, remedy: Remedy) -> Survey {
     :add_fan => changed.setting.airing = :fan
     :heat_more => changed.setting.heating = :warm
     :spare_more => changed.space.inside_mm = max_spare_mm
-    :cover_outside => changed.space.may_change_outside = true
+    :cover_outside => {
+      changed.space.outside_mm = survey.space.outside_mm else 120
+      changed.space.may_change_outside = true
+    }
   }
 
   changed

@@ -2,7 +2,7 @@
 import json { Json }
 import ./conditions { Conditions, Setting }
 import ./damp { Signs, shows_condensation }
-import ./insulation { Space }
+import ./insulation { Space, Spare }
 import ./wall { Preset, Wall }
 
 pub data Survey {
@@ -12,9 +12,34 @@ pub data Survey {
   space: Space = Space {},
 }
 
-pub Survey is Json
+pub Survey is Json {
+  is_saved = true
+  version = 2
 
-// The questions about damp start unanswered, so nothing is recommended until they've been read.
+  fn upgrade(take old: SurveyV1) -> Survey {
+    space = Space {
+      inside_mm: old.space.inside_mm,
+      outside_mm: old.space.outside_mm,
+      may_change_outside: old.space.may_change_outside,
+    }
+
+    Survey { wall: old.wall, setting: old.setting, signs: old.signs, space }
+  }
+}
+
+// Answers as they were first saved, when both spaces started with a figure.
+data SurveyV1 {
+  wall: Wall,
+  setting: Setting = Setting {},
+  signs: Signs = Signs {},
+  space: SpaceV1 = SpaceV1 {},
+}
+
+data SpaceV1 { inside_mm: Spare = 100, outside_mm: Spare = 120, may_change_outside: Bool = false }
+pub SurveyV1 is Json
+pub SpaceV1 is Json
+
+// The damp and the space start unanswered, so nothing is recommended until they've been read.
 pub fn Survey.blank() -> Survey { Survey { wall: Preset.rubble_stone.wall() } }
 
 // A stone kitchen with a little mold in its corners.
@@ -29,6 +54,7 @@ pub fn Survey.example() -> Survey {
       timing: :cold_weather,
       place: :cold_spots,
     },
+    space: Space { inside_mm: 100, outside_mm: 120 },
   }
 }
 

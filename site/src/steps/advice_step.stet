@@ -10,7 +10,7 @@ import ../rules/advice { Comparison, Trial, least_masonry_mm, target_heat_loss }
 import ../rules/estimate { heat_loss }
 import ../rules/insulation { Choice }
 import ../rules/remedies { remedies }
-import ../words/choices { describe_drying, name_choice }
+import ../words/choices { describe_drying, name_choice, name_sides, spare_for }
 import ../words/findings { describe_check, describe_repair }
 
 pub view AdviceStep() {
@@ -42,6 +42,14 @@ pub view AdviceStep() {
       <Halt heading="This isn't a solid wall yet" back_to={:wall}>
         <p>
           "The estimate needs at least {least_masonry_mm} mm of stone, brick or earth among the layers."
+        </p>
+      </Halt>
+    }
+    :needs_space(sides) => {
+      <Halt heading="Give the space {name_sides(sides)} first" back_to={:space}>
+        <p>
+          "Insulation has to fit, so none is compared until you've said how many millimeters you can "
+          "spare. If there's no room at all, give 0."
         </p>
       </Halt>
     }
@@ -95,7 +103,7 @@ view Recommendation(best: Trial) {
 
   // The trial's own heat loss is rounded, which could make a thick wall's saving negative.
   live percent_saved = 100.0 - 100.0 * heat_loss(best.choice.on(@wall)) / @before
-  live spare = answers.survey.space.on(best.choice.system.side)
+  live spare = spare_for(best.choice, answers.survey.space)
 
   <section class="verdict recommended">
     <div>

@@ -1,5 +1,5 @@
 import test_tabs { BrowserTab, css, open_tab }
-import ../helpers { choose, open_with }
+import ../helpers { choose, open_with, rule_out_damp }
 import ../rules/conditions { Setting }
 import ../rules/damp { Signs }
 import ../rules/insulation { Space }
@@ -51,8 +51,36 @@ test "skipping to the advice gives none, until the damp questions are answered" 
   expect tasks(tab) == ["Look along the foot of the wall"]
   tab.click("Damp")
   choose(tab, "tide", "No")
+  tab.click("Space")
+  tab.type("Space inside", "100")
   tab.click("Advice")
   expect verdict(tab) == "80 mm of cork board, inside"
+}
+
+test "the advice asks for each space that it needs, but tells of repairs first" {
+  tab = open_tab("/?step=damp")
+  rule_out_damp(tab)
+  tab.click("Advice")
+  expect verdict(tab) == "Give the space inside first" and not shows_insulation(tab)
+  for (tide, heading) in [
+    ("Yes", "Repair first, insulate later"),
+    ("No", "Give the space inside first"),
+  ] {
+    tab.click("Damp")
+    choose(tab, "tide", tide)
+    tab.click("Advice")
+    expect verdict(tab) == heading
+  }
+
+  tab.click("Go to the space questions")
+  tab.type("Space inside, in millimeters", "0")
+  tab.click("Next: Advice")
+  expect verdict(tab) == "Leave this wall as it is, for now"
+  tab.click("Space")
+  tab.type("Space inside, in millimeters", "100")
+  tab.click("We'd be willing, and allowed, to cover the outside")
+  tab.click("Next: Advice")
+  expect verdict(tab) == "Give the space outside first" and not shows_insulation(tab)
 }
 
 test "a leak that's reported in another tab takes the recommendation away" {
@@ -84,7 +112,7 @@ test "the thickest and the thinnest walls both get advice that adds up" {
   (mm, sum) = each((1500, "12000 mm old"), (1, "107 mm old"))
   var wall = Wall(Layer { material: :granite, mm: max(mm, 100) })
   for _ in 0..7 { wall.insert(8, Layer { material: :boards, mm }) }
-  space = Space { may_change_outside: true }
+  space = Space { inside_mm: 100, outside_mm: 120, may_change_outside: true }
   tab = open_with(Survey { ..Survey.example(), wall, space }, "advice")
   expect tab.has_text(css(".sum"), sum) and tab.count(css(".profile .band")) >= 10
 }
@@ -125,7 +153,8 @@ test "covering the outside says how much space it takes, as the family hasn't be
 
 test "a fan, or covering the outside, brings the choice that's named" {
   signs = Signs { has_tide_line: :no, has_outside_fault: :no, stain: :clean }
-  survey = Survey { wall: Preset.granite.wall(), setting: Setting { room: :bathroom }, signs }
+  setting = Setting { room: :bathroom }
+  survey = Survey { ..Survey.example(), wall: Preset.granite.wall(), setting, signs }
   tab = open_with(survey, "advice")
   has_fan = each(true, false)
   choice = promised(tab, if has_fan { "Fit an extractor fan" } else { "Cover the outside" })

@@ -34,7 +34,7 @@ pub view SpaceStep() {
   }
 }
 
-view SpareField(name: Str, help: Str, mm: Spare, on.change: Spare) {
+view SpareField(name: Str, help: Str, mm: Spare?, on.change: Spare?) {
   <fieldset class="options spare">
     <legend>{name}</legend>
     <p class="help">{help}</p>
@@ -44,7 +44,9 @@ view SpareField(name: Str, help: Str, mm: Spare, on.change: Spare) {
         aria-label={name}
         min="0"
         max={max_spare_mm}
-        value={mm}
+        aria-valuetext={mm.map(it => "{it} mm") else "Not given"}
+        class.unset={mm is none}
+        value={mm else 0}
         on.input={on.change(value)}
       />
       <span class="input">

@@ -4,6 +4,17 @@ with test_tabs
 
 fn zones(tab: BrowserTab) -> List<Text> { tab.texts(css(".zone text")) }
 
+test "neither space is filled in for the family, or drawn" {
+  tab = open_tab("/?step=space")
+  tab.click("We'd be willing, and allowed, to cover the outside")
+  for name in ["Space inside", "Space outside"] {
+    expect tab.value("{name}, in millimeters") == ""
+    expect tab.attribute(name, "aria-valuetext") == "Not given"
+  }
+
+  expect zones(tab) == []
+}
+
 test "the slider, the field and the drawing agree" {
   tab = open_tab("/?step=space")
   tab.type("Space inside", "60")
@@ -17,7 +28,7 @@ test "a space that's out of range is turned down" {
   tab = open_tab("/?step=space")
   tab.type("Space inside, in millimeters", each("", "-1", "201", "7.5"))
   tab.focus("Back")
-  expect tab.value("Space inside, in millimeters") == "100" and zones(tab) == ["100 mm"]
+  expect tab.value("Space inside, in millimeters") == "" and zones(tab) == []
 }
 
 test "space outside is only asked about if the outside may change" {
@@ -26,5 +37,6 @@ test "space outside is only asked about if the outside may change" {
   tab.click("We'd be willing, and allowed, to cover the outside")
   expect tab.is_visible("Space outside, in millimeters")
   tab.type("Space outside", "90")
+  tab.type("Space inside", "100")
   expect zones(tab) == ["90 mm", "100 mm"]
 }

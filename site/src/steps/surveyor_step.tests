@@ -2,7 +2,7 @@ import test_tabs { BrowserTab, css, open_tab }
 import ../helpers { open_with, rule_out_damp }
 import ../rules/conditions { Setting }
 import ../rules/damp { Signs }
-import ../rules/insulation { Space }
+import ../rules/insulation { Space, Spare }
 import ../rules/survey { Survey }
 import ../rules/wall { Preset }
 
@@ -82,4 +82,17 @@ test "a space that was skipped isn't reported as one that the family can spare" 
   tab.click("Surveyor")
   expect tab.texts(css(".facts dd"))[4] == "Inside: not answered. The outside stays as it is."
   expect not tab.is_visible(css(".build-up"))
+}
+
+test "the sheet says which space is still to be given, and asks about it" {
+  (inside_mm, outside_mm, fact, sides) = each<(Spare?, Spare?, Str, Str)>(
+    (none, none, "Inside: not answered. Outside: not answered.", "inside and outside"),
+    (none, 60, "Inside: not answered. 60 mm outside.", "inside"),
+    (0, none, "0 mm inside. Outside: not answered.", "outside"),
+  )
+
+  space = Space { inside_mm, outside_mm, may_change_outside: true }
+  tab = open_with(Survey { ..Survey.example(), space }, "surveyor")
+  expect tab.texts(css(".facts dd"))[4..] == [fact, "None until the space {sides} has been given."]
+  expect questions(tab)[0] == "How much space could we spare {sides}?"
 }

@@ -3,7 +3,7 @@ import ../rules/advice { Advice }
 import ../rules/damp { Reply, Signs }
 import ../rules/insulation { Space }
 import ../rules/survey { Survey }
-import ./choices { describe_drying, name_choice }
+import ./choices { describe_drying, name_choice, name_sides }
 import ./findings { describe_repair, explain_cause }
 import ./questions { surveyor_questions }
 
@@ -39,11 +39,10 @@ fn describe_signs(signs: Signs) -> Text {
 fn reply(given: Reply?) -> Text { (given?.label else "not answered").lower_ascii() }
 
 fn describe_space(space: Space) -> Text {
-  if space.may_change_outside {
-    "{space.inside_mm} mm inside, or {space.outside_mm} mm outside."
-  } else {
-    "{space.inside_mm} mm inside. The outside stays as it is."
-  }
+  inside = space.inside_mm.map(mm => "{mm} mm inside") else "Inside: not answered"
+  if not space.may_change_outside { return "{inside}. The outside stays as it is." }
+  outside = space.outside_mm.map(mm => "{mm} mm outside") else "Outside: not answered"
+  if space.missing().is_empty() { "{inside}, or {outside}." } else { "{inside}. {outside}." }
 }
 
 fn summarize(advice: Advice) -> Text {
@@ -54,6 +53,7 @@ fn summarize(advice: Advice) -> Text {
     }
     :look_further(_) => "No insulation until a leak and rising damp have been ruled out."
     :no_masonry => "None, as these layers don't make a solid wall."
+    :needs_space(sides) => "None until the space {name_sides(sides)} has been given."
     :compare(comparison) => {
       best = comparison.best else return "No insulation suits the wall, fits and stays dry enough."
       "{name_choice(best.choice)}. {describe_drying(best.history)}"

@@ -3,12 +3,14 @@ import ../rules/advice { Trial }
 import ../rules/conditions { Month }
 import ../rules/drying { History }
 import ../rules/estimate { Estimate }
-import ../rules/insulation { Choice, Objection, Space }
+import ../rules/insulation { Choice, Objection, Side, Space }
 import ../rules/layers { Layer, bands }
 
 pub fn name_choice(choice: Choice) -> Text {
   "{choice.mm} mm of {choice.system.label.lower_ascii()}, {choice.system.side.name}"
 }
+
+pub fn name_sides(sides: [Side]) -> Text { sides.map(side => side.name).join(" and ") }
 
 pub fn grams(amount: Int) -> Text { "{amount.with_commas()} g/m²" }
 
@@ -42,6 +44,11 @@ pub fn explain_objection(objection: Objection) -> Text {
   }
 }
 
+// For a choice that has been compared.
+pub fn spare_for(choice: Choice, space: Space) -> Int {
+  space.on(choice.system.side) else panic("nothing is compared until the space is given")
+}
+
 pub fn explain_verdict(trial: Trial, space: Space) -> Text {
   (choice, history) = (trial.choice, trial.history)
   match trial.verdict {
@@ -49,7 +56,7 @@ pub fn explain_verdict(trial: Trial, space: Space) -> Text {
     :too_wet => "It does dry, but its peak of {grams(history.peak())} is past the limit of {grams(choice.system.most_grams)}."
     :stays_wet if history.yearly_gain() == 0 => "Water is left over at the end of both summers."
     :stays_wet => "Water is left over at the end of summer, and the second year adds {grams(history.yearly_gain())} to it."
-    :too_thick => "With its finishes it takes {choice.space_mm()} mm, and you can spare {space.on(choice.system.side)} mm."
+    :too_thick => "With its finishes it takes {choice.space_mm()} mm, and you can spare {spare_for(choice, space)} mm."
   }
 }
 

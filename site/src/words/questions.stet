@@ -4,7 +4,7 @@ import ../rules/damp { Check, Repair }
 import ../rules/layers { total_mm }
 import ../rules/materials { Material }
 import ../rules/survey { Survey }
-import ./choices { describe_place, name_choice }
+import ./choices { describe_place, name_choice, name_sides }
 
 // The most pressing come first.
 pub fn surveyor_questions(survey: Survey, advice: Advice) -> List<Text> {
@@ -14,6 +14,7 @@ pub fn surveyor_questions(survey: Survey, advice: Advice) -> List<Text> {
       + ["After the repairs, how long should the wall dry, and how will we know that it has?"]
     :look_further(checks) => checks.map(about_check)
     :no_masonry => ["Is this a solid wall, or is there a frame in it?"]
+    :needs_space(sides) => ["How much space could we spare {name_sides(sides)}?"]
     :compare(comparison) => comparison.best.map(best => about_choice(best, survey)) else [
       "Would we do better to insulate the roof and stop the drafts, and leave this wall alone?",
     ]
