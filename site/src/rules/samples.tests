@@ -1,8 +1,8 @@
-// Surveys for the tests that try many. A generated Survey would seldom get as far as a comparison.
+// Surveys for the tests. A generated Survey would seldom get as far as a comparison.
 import random
 import ./conditions { Airing, Climate, Exposure, Heating, Room, Setting }
 import ./damp { Signs }
-import ./insulation { Space }
+import ./insulation { Space, Spare }
 import ./layers { Layer, max_thickness }
 import ./materials { Material }
 import ./survey { Survey }
@@ -17,6 +17,11 @@ const cleared: List<Signs> = [
   Signs { ..clean, stain: :patch, timing: :always_damp, has_wet_pipe: :no, foil: :room_side },
   Signs { ..clean, stain: :patch, timing: :unchanging, foil: :dry },
 ]
+
+// The wall and the room that a family starts with, once they've ruled out damp.
+pub fn living_room(inside_mm: Spare) -> Survey {
+  Survey { ..Survey.blank(), signs: clean, space: Space { inside_mm } }
+}
 
 fn one_of<T: Copy>(edit rng: random.Rng, options: [T]) -> T { options[rng.below(options.size)] }
 

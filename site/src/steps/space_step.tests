@@ -1,8 +1,17 @@
 import test_tabs { BrowserTab, css, open_tab }
+import ../helpers { open_with }
+import ../rules/samples { living_room }
 
 with test_tabs
 
 fn zones(tab: BrowserTab) -> List<Text> { tab.texts(css(".zone text")) }
+
+fn advice_for(tab: BrowserTab, typed: Str) -> List<Text> {
+  tab.click("Space")
+  tab.type("Space inside, in millimeters", typed)
+  tab.click("Next: Advice")
+  tab.texts(css(".verdict h2"))
+}
 
 test "neither space is filled in for the family, or drawn" {
   tab = open_tab("/?step=space")
@@ -39,4 +48,25 @@ test "space outside is only asked about if the outside may change" {
   tab.type("Space outside", "90")
   tab.type("Space inside", "100")
   expect zones(tab) == ["90 mm", "100 mm"]
+}
+
+test "a space may be typed with its unit, or with a decimal point" {
+  tab = open_with(living_room(100), "space")
+  expect advice_for(tab, "60 mm") == ["40 mm of foil-faced foam board, inside"]
+  expect tab.texts(css(".verdict dd"))[2..] == ["59 mm", "Of the 60 mm you can spare"]
+  expect advice_for(tab, "58.9") == ["25 mm of foil-faced foam board, inside"]
+  expect tab.texts(css(".verdict dd"))[2..] == ["44 mm", "Of the 58 mm you can spare"]
+  tab.click("Space")
+  expect tab.value("Space inside, in millimeters") == "58"
+}
+
+test "a refused space takes the advice away, and the family is told what to type" {
+  tab = open_with(living_room(100), "advice")
+  expect tab.texts(css(".verdict h2")) == ["80 mm of cork board, inside"]
+  expect advice_for(tab, each("6 cm", "250")) == ["Give the space inside first"]
+  expect tab.has_text(css(".notices"), "Type a number of millimeters from 0 to 200")
+  if each(false, true) { tab.reload() }
+  expect tab.is_visible("Give the space inside first") and not tab.screen().contains("cork")
+  tab.click("Surveyor")
+  expect tab.has_text(css(".facts"), "Inside: not answered.") and not tab.screen().contains("cork")
 }

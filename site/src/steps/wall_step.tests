@@ -28,6 +28,15 @@ test "the total, the heat loss and the drawing follow a new thickness" {
   expect width.is_near(40.02, 0.001)
 }
 
+test "a thickness is rounded, and one that's refused leaves the layer as it was" {
+  tab = open_tab("/")
+  set_thickness(tab, 4, "12.5")
+  expect tab.value("Thickness of layer 4") == "13" and total(tab) == "513 mm"
+  set_thickness(tab, 4, each("0.4", "thin"))
+  expect tab.value("Thickness of layer 4") == "13" and total(tab) == "513 mm"
+  expect tab.has_text(css(".notices"), "layer 4 stays at 13 mm")
+}
+
 test "a thickness that isn't from 1 to 1500 whole millimeters is turned down" {
   tab = open_tab("/")
   set_thickness(tab, 1, each("", "0", "-5", "1501", "12.5", "thick"))
