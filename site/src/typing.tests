@@ -1,0 +1,65 @@
+// Whatever is typed as a measurement is either taken or refused aloud, however the field is left.
+import random
+import test_tabs { BrowserTab, css }
+import ./helpers { open_with, saved_survey }
+import ./rules/insulation { Space, Spare }
+import ./rules/layers { Layer, Thickness }
+import ./rules/survey { Survey }
+
+with test_tabs
+
+table Field | step: Str | label: Str                      | most: Int {
+  inside    | "space"   | "Space inside, in millimeters"  | 200
+  outside   | "space"   | "Space outside, in millimeters" | 200
+  thickness | "wall"    | "Thickness of layer 2"          | 1500
+}
+
+type Exit = enter | tab_key | next_step
+
+// `taken` is what the text rounds to, or none if it isn't a number of millimeters.
+fn expect_entry(field: Field, typed: Str, taken: Int?, exit: Exit) {
+  space = Space { inside_mm: 71, outside_mm: 93, may_change_outside: true }
+  var expected = Survey { ..Survey.example(), space }
+  tab = open_with(expected, field.step)
+  tab.type(field.label, typed)
+  match exit {
+    :enter => tab.press("enter")
+    :tab_key => tab.press("tab")
+    :next_step => tab.click(css(".step-buttons .primary"))
+  }
+
+  spare = if taken is some(mm) { Spare.of(mm) } else { none }
+  thickness = if taken is some(mm) { Thickness.of(mm) } else { none }
+  match field {
+    :inside => expected.space.inside_mm = spare
+    :outside => expected.space.outside_mm = spare
+    :thickness => expected.wall.set(1, Layer { material: :rubble, mm: thickness else 120 })
+  }
+
+  expect saved_survey(tab) == expected
+  is_refused = if field == :thickness { thickness is none } else { spare is none and typed != "" }
+  expect tab.has_text(css(".notices"), "to {field.most}, such as") == is_refused
+  expect tab.has_text(css(".notices"), "stays at 120 mm") == (is_refused and field == :thickness)
+  if exit == :next_step { tab.click("Back") }
+  shown = if field == :thickness { "{thickness else 120}" } else { spare.map(mm => "{mm}") else "" }
+  expect tab.value(field.label) == shown
+}
+
+test "a drawn measurement is rounded, and then taken if it's in range" {
+  set_time_limit(120s)
+  field = each(Field.all)
+  var rng = random.new(each(0..12))
+
+  // Half of them are at the ends of the range.
+  whole = if rng.below(2) == 0 { rng.below(field.most) } else { [0, field.most][rng.below(2)] }
+  hundredths = rng.below(100)
+  unit = ["", "mm", " mm"][rng.below(3)]
+  is_rounded_up = field == :thickness and hundredths >= 50
+  taken = if is_rounded_up { whole + 1 } else { whole }
+  expect_entry(field, "{whole}.{hundredths.zero_pad(2)}{unit}", taken, Exit.all[rng.below(3)])
+}
+
+test "anything else is refused, and an empty space is just not given" {
+  set_time_limit(120s)
+  expect_entry(each(Field.all), each("", "6 cm", "-1", "1501"), none, each(Exit.all))
+}
