@@ -1,6 +1,6 @@
 // Whatever is typed as a measurement is either taken or refused aloud, however the field is left.
 import random
-import test_tabs { BrowserTab, css }
+import test_tabs { css, wait }
 import ./helpers { open_with, saved_survey }
 import ./rules/insulation { Space, Spare }
 import ./rules/layers { Layer, Thickness }
@@ -38,7 +38,9 @@ fn expect_entry(field: Field, typed: Str, taken: Int?, exit: Exit) {
 
   expect saved_survey(tab) == expected
   is_refused = if field == :thickness { thickness is none } else { spare is none and typed != "" }
-  expect tab.has_text(css(".notices"), "to {field.most}, such as") == is_refused
+  least = if field == :thickness { 1 } else { 0 }
+  what_to_type = "Type a number of millimeters from {least} to {field.most}."
+  expect tab.has_text(css(".notices"), what_to_type) == is_refused
   expect tab.has_text(css(".notices"), "stays at 120 mm") == (is_refused and field == :thickness)
   if exit == :next_step { tab.click("Back") }
   shown = if field == :thickness { "{thickness else 120}" } else { spare.map(mm => "{mm}") else "" }
@@ -62,4 +64,15 @@ test "a drawn measurement is rounded, and then taken if it's in range" {
 test "anything else is refused, and an empty space is just not given" {
   set_time_limit(120s)
   expect_entry(each(Field.all), each("", "6 cm", "-1", "1501"), none, each(Exit.all))
+}
+
+test "on a phone, a refusal doesn't land on the Next that brought it" {
+  tab = open_with(Survey.example(), each("wall", "space"))
+  tab.resize(360, 740)
+  is_wall = tab.is_visible("Thickness of layer 4")
+  tab.type(if is_wall { "Thickness of layer 4" } else { "Space inside, in millimeters" }, "6 cm")
+  tab.click(css(".step-buttons .primary"))
+  expect tab.address().ends_with(if is_wall { "room" } else { "advice" })
+  wait(1s)
+  expect 0.0 <= tab.bounding_box(css(".toast")).y < 100.0
 }

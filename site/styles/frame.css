@@ -84,6 +84,11 @@ figure { margin: 0 }
   }
 }
 
+/* Along the bottom of a phone, a refused entry's notice would be under the keyboard, or over Next. */
+@media (max-width: 860px) {
+  .notices:has([data-kind="error"]) { --toasts-inset: 1rem 1rem auto auto }
+}
+
 .example-note {
   margin: -0.75rem 0 1rem;
   color: var(--muted-foreground);

@@ -1,6 +1,8 @@
 // The last of the questions: how much thicker the wall may get.
 import ../answers
+import ../parts/refusal
 import ../rules/insulation { Spare, max_spare_mm }
+import ../rules/measurements { read_space }
 
 live space = answers.survey.space
 
@@ -35,6 +37,22 @@ pub view SpaceStep() {
 }
 
 view SpareField(name: Str, help: Str, mm: Spare?, on.change: Spare?) {
+  fn set(spare: Spare?) {
+    refusal.withdraw(name)
+    if spare != mm { on.change(spare) }
+  }
+
+  fn enter(typed: Str) {
+    spare = read_space(typed)
+    set(spare)
+    if spare is none and not typed.is_blank() {
+      refusal.show(
+        name,
+        "The {name.lower_ascii()} wasn't taken. Type a number of millimeters from 0 to {max_spare_mm}. No choice needs more.",
+      )
+    }
+  }
+
   <fieldset class="options spare">
     <legend>{name}</legend>
     <p class="help">{help}</p>
@@ -47,14 +65,14 @@ view SpareField(name: Str, help: Str, mm: Spare?, on.change: Spare?) {
         aria-valuetext={mm.map(it => "{it} mm") else "Not given"}
         class.unset={mm is none}
         value={mm else 0}
-        on.input={on.change(value)}
+        on.input={set(value)}
       />
       <span class="input">
         <input
-          inputmode="numeric"
+          inputmode="decimal"
           aria-label="{name}, in millimeters"
-          value={mm}
-          on.change={on.change(value)}
+          value={mm.map(it => "{it}") else ""}
+          on.change={enter(value)}
         />
         <span>"mm"</span>
       </span>

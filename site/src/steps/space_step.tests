@@ -34,10 +34,21 @@ test "the slider, the field and the drawing agree" {
 }
 
 test "a space that's out of range is turned down" {
-  tab = open_tab("/?step=space")
-  tab.type("Space inside, in millimeters", each("", "-1", "201", "7.5"))
+  tab = open_with(living_room(100), "space")
+  tab.type("Space inside, in millimeters", each("", "-1", "201", "-0.5"))
   tab.focus("Back")
   expect tab.value("Space inside, in millimeters") == "" and zones(tab) == []
+}
+
+test "a refusal goes when the space is given, and takes no Undo away meanwhile" {
+  tab = open_with(living_room(100), "wall")
+  for label in ["Start over", "Space"] { tab.click(label) }
+  tab.type("Space inside, in millimeters", "6 cm")
+  tab.press("enter")
+  expect tab.has_text(css(".notices"), "wasn't taken") and tab.is_visible("Undo")
+  expect tab.value("Space inside, in millimeters") == ""
+  tab.type("Space inside", "60")
+  expect not tab.has_text(css(".notices"), "wasn't taken")
 }
 
 test "space outside is only asked about if the outside may change" {

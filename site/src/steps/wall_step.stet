@@ -2,9 +2,11 @@
 import icons { Icon }
 import extra/sortable { Sortable }
 import ../answers
+import ../parts/refusal
 import ../rules/estimate { heat_loss }
-import ../rules/layers { Layer, Thickness, total_mm }
+import ../rules/layers { Layer, max_thickness, total_mm }
 import ../rules/materials { Material }
+import ../rules/measurements { read_thickness }
 import ../rules/wall { Preset, Row, max_layers }
 
 pub view WallStep() {
@@ -86,8 +88,17 @@ view LayerRow(row: Row) {
     set(picked)
   }
 
+  fn enter_thickness(typed: Str) {
+    if read_thickness(typed) is some(mm) { return set(Layer { ..row.layer, mm }) }
+    refusal.show(
+      "layer {row.id}",
+      "That wasn't taken, so layer {@number} stays at {row.layer.mm} mm. Type a number of millimeters from 1 to {max_thickness}.",
+    )
+  }
+
   fn set(layer: Layer) {
     id = row.id
+    refusal.withdraw("layer {id}")
     answers.change(it => it.wall.set(id, layer))
   }
 
@@ -104,10 +115,10 @@ view LayerRow(row: Row) {
     </select>
     <span class="input">
       <input
-        inputmode="numeric"
+        inputmode="decimal"
         aria-label="Thickness of layer {@number}"
-        value={row.layer.mm}
-        on.change={set(Layer { ..row.layer, mm: value })}
+        value="{row.layer.mm}"
+        on.change={enter_thickness(value)}
       />
       <span>"mm"</span>
     </span>

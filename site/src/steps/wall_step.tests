@@ -37,11 +37,20 @@ test "a thickness is rounded, and one that's refused leaves the layer as it was"
   expect tab.has_text(css(".notices"), "layer 4 stays at 13 mm")
 }
 
-test "a thickness that isn't from 1 to 1500 whole millimeters is turned down" {
+test "a thickness that isn't from 1 to 1500 millimeters is turned down" {
   tab = open_tab("/")
-  set_thickness(tab, 1, each("", "0", "-5", "1501", "12.5", "thick"))
+  set_thickness(tab, 1, each("", "0", "-5", "1501", "1500.5", "thick"))
   tab.focus("Add a layer")
   expect total(tab) == "520 mm" and tab.value("Thickness of layer 1") == "200"
+}
+
+test "a refusal goes when that thickness is put right, and not when another is typed" {
+  tab = open_tab("/")
+  set_thickness(tab, 4, "thin")
+  set_thickness(tab, 1, "210")
+  expect tab.has_text(css(".notices"), "layer 4 stays at 20 mm")
+  set_thickness(tab, 4, "20.2 mm")
+  expect not tab.has_text(css(".notices"), "layer 4") and tab.value("Thickness of layer 4") == "20"
 }
 
 test "another stone keeps its measurement, but wallpaper doesn't" {
