@@ -4,6 +4,7 @@ import ../rules/conditions { Setting }
 import ../rules/damp { Signs }
 import ../rules/insulation { Space }
 import ../rules/layers { Layer }
+import ../rules/samples { living_room }
 import ../rules/survey { Survey }
 import ../rules/wall { Preset, Wall }
 
@@ -149,6 +150,24 @@ test "covering the outside says how much space it takes, as the family hasn't be
   tab = open_with(Survey { ..Survey.example(), space: Space { inside_mm: 34 } }, "advice")
   expect promised(tab, "Cover the outside") == "80 mm of rendered wood fiber, outside"
   expect tab.is_visible("With its finishes, that takes 105 mm.")
+}
+
+test "more space outside is offered, whether or not the outside has been allowed" {
+  space = Space { inside_mm: 20, outside_mm: 60, may_change_outside: true }
+  tab = open_with(Survey { ..living_room(20), space }, "advice")
+  for outside in ["Spare more space outside", "Cover the outside"] {
+    expect verdict(tab) == "Leave this wall as it is, for now"
+    expect tasks(tab) == ["Spare more space inside", outside]
+    expect tab.texts(css(".tasks p")) == [
+      "The advice would then be 80 mm of cork board, inside.",
+      "With its finishes, that takes 100 mm.",
+      "The advice would then be 80 mm of rendered wood fiber, outside.",
+      "With its finishes, that takes 105 mm.",
+    ]
+    for label in ["Space", "We'd be willing, and allowed, to cover the outside", "Advice"] {
+      tab.click(label)
+    }
+  }
 }
 
 test "a fan, or covering the outside, brings the choice that's named" {
