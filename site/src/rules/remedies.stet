@@ -3,7 +3,7 @@
 import ./advice { advise }
 import ./conditions { Setting }
 import ./damp { rules_out_leak_and_rising_damp }
-import ./insulation { Choice, Space, max_spare_mm }
+import ./insulation { Choice, Side, Space, Spare, System, max_spare_mm }
 import ./layers { masonry_end }
 import ./promises { has_safe_choice, is_safe, is_solid, is_space_given, is_suitable }
 import ./survey { Survey }
@@ -25,6 +25,48 @@ pub fn remedies(survey: Survey) -> List<(Remedy, Choice)> {
   }
 
   Remedy.all.filter_map(remedy => (remedy, try recommendation(with_remedy(survey, remedy))))
+}
+
+// The harm, whatever figure is tried: a family leaves its wall cold, and is never told that some
+// amount of space on one side would have done.
+pub proof fn no_space_inside_is_overlooked(survey: Survey, mm: Spare) {
+  require remedies(survey) returns _
+  require can_be_insulated(Survey { ..survey, space: Space { ..survey.space, inside_mm: mm } })
+
+  claim any entry in remedies(survey) { entry.0 == :spare_more }
+
+  more_space_does_too(
+    Survey { ..survey, space: Space { ..survey.space, inside_mm: mm } },
+    with_remedy(survey, :spare_more).space,
+  )
+}
+
+pub proof fn no_space_outside_is_overlooked(survey: Survey, mm: Spare) {
+  require remedies(survey) returns _
+  require can_be_insulated(Survey {
+    ..survey,
+    space: Space { ..survey.space, outside_mm: mm, may_change_outside: true },
+  })
+
+  claim any entry in remedies(survey) { entry.0 == :cover_outside }
+
+  more_space_does_too(
+    Survey { ..survey, space: Space { ..survey.space, outside_mm: mm, may_change_outside: true } },
+    with_remedy(survey, :cover_outside).space,
+  )
+}
+
+proof fn more_space_does_too(survey: Survey, space: Space) {
+  require can_be_insulated(survey), space.may_change_outside == survey.space.may_change_outside
+  require every side: Side { (space.on(side) else -1) >= (survey.space.on(side) else 0) }
+
+  spec roomier = Survey { ..survey, space }
+  claim can_be_insulated(roomier)
+
+  prove every system: System { is_suitable(system, survey) == is_suitable(system, roomier) }
+  prove every choice: Choice {
+    if is_safe(choice, survey) { is_safe(choice, roomier) }
+  }
 }
 
 spec fn would_do(choice: Choice, survey: Survey) -> Bool {
