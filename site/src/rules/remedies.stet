@@ -8,13 +8,7 @@ import ./layers { masonry_end }
 import ./promises { has_safe_choice, is_safe, is_solid, is_space_given, is_suitable }
 import ./survey { Survey }
 
-pub table Remedy | label: Str {
-  strip_lining   | "Strip the inside back to the masonry"
-  add_fan        | "Fit an extractor fan"
-  heat_more      | "Keep the room at 20 °C"
-  spare_more     | "Spare more space inside"
-  cover_outside  | "Cover the outside"
-}
+pub type Remedy = strip_lining | add_fan | heat_more | spare_more | cover_outside
 
 // Returns each change that would be enough by itself, with what would then be recommended.
 pub fn remedies(survey: Survey) -> List<(Remedy, Choice)> {
@@ -94,7 +88,7 @@ fn recommendation(survey: Survey) -> Choice? {
 }
 
 fn with_remedy(survey: Survey, remedy: Remedy) -> Survey {
-  // Each makes the one change that its label names, and leaves every other answer alone.
+  // Each makes the one change that it names, and leaves every other answer alone.
   spec setting = survey.setting
   spec space = survey.space
   claim match remedy {
@@ -104,10 +98,8 @@ fn with_remedy(survey: Survey, remedy: Remedy) -> Survey {
     :heat_more => result == Survey { ..survey, setting: Setting { ..setting, heating: :warm } }
       and result.setting.heating.celsius == 20.0
     :spare_more => result == Survey { ..survey, space: Space { ..space, inside_mm: 200 } }
-    :cover_outside => result == Survey {
-      ..survey,
-      space: Space { ..space, outside_mm: space.outside_mm else 120, may_change_outside: true },
-    }
+    :cover_outside => result
+      == Survey { ..survey, space: Space { ..space, outside_mm: 200, may_change_outside: true } }
   }
 
   var changed = copy survey
@@ -117,7 +109,7 @@ fn with_remedy(survey: Survey, remedy: Remedy) -> Survey {
     :heat_more => changed.setting.heating = :warm
     :spare_more => changed.space.inside_mm = max_spare_mm
     :cover_outside => {
-      changed.space.outside_mm = survey.space.outside_mm else 120
+      changed.space.outside_mm = max_spare_mm
       changed.space.may_change_outside = true
     }
   }

@@ -1,5 +1,5 @@
 import ./conditions { Setting }
-import ./insulation { Space }
+import ./insulation { Side, Space }
 import ./layers { Layer }
 import ./samples { drawn_survey }
 import ./wall { Preset }
@@ -45,10 +45,15 @@ test "stripping takes off every layer inside the masonry, and none outside it" {
 }
 
 // The remedy is tried with 200 mm, but the page names the space that its choice takes.
-test "sparing just the space that a choice takes is enough to get it" (seed: u32) {
-  var survey = drawn_survey(seed)
-  choice = recommendation(with_remedy(survey, :spare_more)) else return
-  if choice.system.side == :outside { return }
-  survey.space.inside_mm = choice.space_mm()
+test "sparing just the space that a choice takes is enough to get it" (seed: u32, side: Side) {
+  var survey =
+    with_remedy(drawn_survey(seed), if side == :inside { :spare_more } else { :cover_outside })
+  choice = recommendation(survey) else return
+  if choice.system.side != side { return }
+  match side {
+    :inside => survey.space.inside_mm = choice.space_mm()
+    :outside => survey.space.outside_mm = choice.space_mm()
+  }
+
   expect recommendation(survey) == choice
 }

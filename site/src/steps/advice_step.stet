@@ -10,7 +10,7 @@ import ../rules/advice { Comparison, Trial, least_masonry_mm, target_heat_loss }
 import ../rules/estimate { heat_loss }
 import ../rules/insulation { Choice }
 import ../rules/remedies { remedies }
-import ../words/choices { describe_drying, name_choice, name_sides, spare_for }
+import ../words/choices { describe_drying, name_choice, name_remedy, name_sides, spare_for }
 import ../words/findings { describe_check, describe_repair }
 
 pub view AdviceStep() {
@@ -152,7 +152,8 @@ view NoRecommendation() {
       <ul class="tasks">
         for (remedy, choice) in @helpful key remedy {
           <li>
-            <strong>{remedy.label}</strong><p>"The advice would then be {name_choice(choice)}."</p>
+            <strong>{name_remedy(remedy, answers.survey.space.may_change_outside)}</strong>
+            <p>"The advice would then be {name_choice(choice)}."</p>
             <p>"With its finishes, that takes {choice.space_mm()} mm."</p>
           </li>
         }

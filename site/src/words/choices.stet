@@ -5,9 +5,19 @@ import ../rules/drying { History }
 import ../rules/estimate { Estimate }
 import ../rules/insulation { Choice, Objection, Side, Space }
 import ../rules/layers { Layer, bands }
+import ../rules/remedies { Remedy }
 
 pub fn name_choice(choice: Choice) -> Text {
   "{choice.mm} mm of {choice.system.label.lower_ascii()}, {choice.system.side.name}"
+}
+
+pub table name_remedy(remedy: Remedy, may_change_outside: Bool) -> Str {
+  :strip_lining  | _     => "Strip the inside back to the masonry"
+  :add_fan       | _     => "Fit an extractor fan"
+  :heat_more     | _     => "Keep the room at 20 °C"
+  :spare_more    | _     => "Spare more space inside"
+  :cover_outside | true  => "Spare more space outside"
+  :cover_outside | false => "Cover the outside"
 }
 
 pub fn name_sides(sides: [Side]) -> Text { sides.map(side => side.name).join(" and ") }
