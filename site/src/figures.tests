@@ -29,6 +29,17 @@ fn drying(outcome: Outcome) -> Text {
   "{peak}, and is gone by the end of {Month.all[dry % 12].label}."
 }
 
+fn mold_warnings(outcome: Outcome) -> List<Text> {
+  var months =
+    Month.all.filter(month => outcome.face_percents[Int(month)] >= 80).map(month => month.label)
+  last = months.pop() else return []
+  named = if months.is_empty() { "{last}" } else { "{months.join(", ")} and {last}" }
+  highest = outcome.face_percents.max() else 0
+  [
+    "Mold may still grow on this wall in {named}, when the humidity at its face is up to {highest}%. Air and heat the room more.",
+  ]
+}
+
 fn expect_layers(tab: BrowserTab, best: Outcome, old_mm: Int) {
   total = best.layers.sum(layer => layer.mm)
   expect tab.texts(css(".build-up li")).map(line => line.replace(" new ", " "))
@@ -43,6 +54,7 @@ test "the recommendation and the sheet show the winning choice's own figures" {
   best = plain_advice(survey).best else {
     expect tab.texts(css(".verdict h2")) == ["Leave this wall as it is, for now"]
     expect tab.count(css(".build-up")) == 0 and not tab.is_visible("Recommended")
+    expect not tab.is_visible(css(".mold"))
     return
   }
 
@@ -52,6 +64,7 @@ test "the recommendation and the sheet show the winning choice's own figures" {
   spare = if is_outside { survey.space.outside_mm } else { survey.space.inside_mm }
   expect tab.texts(css(".verdict h2")) == [name(best)] and tab.is_visible("Recommended")
   expect tab.texts(css(".verdict .drying")) == [drying(best)]
+  expect tab.texts(css(".verdict .mold")) == mold_warnings(best)
   expect tab.texts(css(".verdict dd")) == [
     "{(100.0 * (1.0 - u_value(best.layers) / before)).to_fixed(0)}% less",
     "From {before.to_fixed(2)} to {heat(best)}",
@@ -75,6 +88,7 @@ test "the recommendation and the sheet show the winning choice's own figures" {
 
   tab.click("Surveyor")
   expect tab.texts(css(".facts dd"))[5] == "{name(best)}. {drying(best)}"
+  expect tab.texts(css(".facts dd"))[6..] == mold_warnings(best)
   expect_layers(tab, best, old_mm)
 }
 

@@ -1,4 +1,5 @@
 import ../rules/advice { target_heat_loss }
+import ../rules/mold { least_humidity }
 
 pub view Method() {
   <details class="sheet method">
@@ -15,8 +16,12 @@ pub view Method() {
       "that reach {target_heat_loss} W/m²K, breathable ones come first, and then the driest."
     </p>
     <p>
-      "It leaves out sunshine, drafts behind the insulation, salts, frost, timbers in the wall, "
-      "mold in a damp room and the way that real materials wick and store water. Your own stone may "
+      "Mold doesn't count against a choice, since insulation only warms the wall's face. You're warned "
+      "of it if the humidity there reaches {least_humidity}% in any month."
+    </p>
+    <p>
+      "The estimate leaves out sunshine, drafts behind the insulation, salts, frost, timbers in the "
+      "wall and the way that real materials wick and store water. Your own stone may "
       "differ greatly from the sample, so have a surveyor check the result before you build."
     </p>
   </details>

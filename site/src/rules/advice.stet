@@ -5,6 +5,7 @@ import ./drying { History }
 import ./estimate { estimate, heat_loss }
 import ./insulation { Choice, Objection, Side, Space, System, sizes }
 import ./layers { masonry_mm }
+import ./mold { Face, room_face }
 import ./promises {
   accounts_for_every_system, has_safe_choice, has_safe_size, is_fairly_tried, is_faithful,
   is_fit_to_use, is_safe, is_solid, is_space_given, is_suitable,
@@ -31,6 +32,7 @@ pub data Trial {
   heat_loss: F64,
   history: History,
   wettest_mm: Int?,
+  face: Face,
   verdict: Verdict,
 }
 
@@ -166,6 +168,7 @@ fn try_choice(choice: Choice, survey: Survey) -> Trial {
     heat_loss: heat_loss(layers).round_to(2),
     history,
     wettest_mm: found.wettest_mm(),
+    face: room_face(found),
     verdict,
   }
 }

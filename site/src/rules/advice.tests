@@ -137,6 +137,7 @@ fn expect_plain_advice(survey: Survey) {
     expect trial.heat_loss == F64(outcome.hundredths) / 100.0
     expect trial.history.grams[..] == outcome.grams[..24]
     expect trial.wettest_mm == outcome.wettest_mm and trial.verdict == outcome.verdict
+    expect trial.face.percents[..] == outcome.face_percents[..]
     if trial.verdict == :dries_out { expect trial.history.peak() == outcome.peak() }
   }
 

@@ -135,6 +135,12 @@ fn resistance(layer: Layer) -> F64 {
 
 pub fn u_value(layers: [Layer]) -> F64 { 1.0 / (0.04 + layers.sum(resistance) + 0.13) }
 
+// The face is colder than the room by the heat that crosses the film of air on it.
+pub fn face_percent(layers: [Layer], air: Weather) -> Int {
+  celsius = air.room_celsius - 0.13 * u_value(layers) * (air.room_celsius - air.outside_celsius)
+  (100.0 * air.room_vapor / saturated(celsius) + 0.5).floor().to_int_clamped()
+}
+
 // One plane of the wall. `heat` and `air` are the resistances between it and the plane outside it,
 // and `seepage` is the share of the rain that arrives there.
 pub data Node {

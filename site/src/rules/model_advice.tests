@@ -4,7 +4,7 @@ import ./advice { Verdict }
 import ./insulation { Choice, Space, System }
 import ./layers { Layer }
 import ./materials { Material }
-import ./model { is_stone_brick_or_earth, months_of, u_value }
+import ./model { face_percent, is_stone_brick_or_earth, months_of, u_value, weather }
 import ./survey { Survey }
 
 const years = 4
@@ -59,13 +59,15 @@ fn may_use(system: System, wall: [Layer], space: Space) -> Bool {
   true
 }
 
-// `hundredths` is the heat loss as it's shown, and `grams` has the water in each month.
+// `hundredths` is the heat loss as it's shown, `grams` has the water in each month, and
+// `face_percents` has the humidity at the room's face in each month of a year.
 pub data Outcome {
   choice: Choice,
   layers: List<Layer>,
   hundredths: Int,
   grams: List<Int>,
   wettest_mm: Int?,
+  face_percents: List<Int>,
   verdict: Verdict,
 }
 
@@ -97,6 +99,10 @@ fn outcome_of(choice: Choice, survey: Survey, has_condensation: Bool) -> Outcome
     hundredths: (100.0 * u_value(layers)).round().to_int_clamped(),
     grams,
     wettest_mm: months[wettest].filter(node => node.water > 0.0).max_by(node => node.water)?.mm,
+    face_percents: List.filled_by(
+      12,
+      month => face_percent(layers, weather(survey.setting, has_condensation, month)),
+    ),
     verdict,
   }
 }

@@ -4,6 +4,7 @@ import ./drying { is_never_wet_for_a_year }
 import ./estimate { estimate, heat_loss }
 import ./insulation { Choice, System, goes_outside, sizes, suits }
 import ./layers { is_masonry, total_mm }
+import ./mold { room_face }
 import ./survey { Survey }
 
 spec fn has_room(choice: Choice, survey: Survey) -> Bool {
@@ -71,6 +72,7 @@ pub spec fn is_faithful(trial: Trial, survey: Survey) -> Bool {
 
   history == found.history
     and trial.wettest_mm == found.wettest_mm()
+    and trial.face == room_face(found)
     and identical(trial.heat_loss, heat_loss(layers).round_to(2))
     and is_verdict_true
 }

@@ -10,7 +10,9 @@ import ../rules/advice { Comparison, Trial, least_masonry_mm, target_heat_loss }
 import ../rules/estimate { heat_loss }
 import ../rules/insulation { Choice }
 import ../rules/remedies { remedies }
-import ../words/choices { describe_drying, name_choice, name_remedy, name_sides, spare_for }
+import ../words/choices {
+  describe_drying, name_choice, name_remedy, name_sides, spare_for, warn_of_mold,
+}
 import ../words/findings { describe_check, describe_repair }
 
 pub view AdviceStep() {
@@ -110,6 +112,9 @@ view Recommendation(best: Trial) {
       <p class="eyebrow">"Recommended"</p>
       <h2>{name_choice(best.choice)}</h2>
       <p class="drying">{describe_drying(best.history)}</p>
+      if best.face.mold_risk() is some(risk) {
+        <p class="alert warning mold">{warn_of_mold(risk)}</p>
+      }
       <dl class="figures">
         <div>
           <dt>"Heat lost through the wall"</dt>

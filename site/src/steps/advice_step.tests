@@ -4,6 +4,7 @@ import ../rules/conditions { Setting }
 import ../rules/damp { Signs }
 import ../rules/insulation { Space }
 import ../rules/layers { Layer }
+import ../rules/model_advice { plain_advice }
 import ../rules/samples { living_room }
 import ../rules/survey { Survey }
 import ../rules/wall { Preset, Wall }
@@ -224,4 +225,32 @@ test "a dripping pipe is still to be mended when the stain also follows the rain
   expect tasks(tab) == ["Find where the rain gets in", "Stop the plumbing leak"]
   tab.click("Surveyor")
   expect tab.is_visible("Has the leaking pipe rotted any timber nearby?")
+}
+
+test "the recommendation, the sheet and its copy warn of mold when the face reaches 80%" {
+  winter = "November, December, January and February"
+  (setting, choice, months, highest) = each<(Setting, Str, Str?, Int)>(
+    (Setting { room: :bathroom, airing: :seldom }, "40 mm of foil-faced foam board", winter, 83),
+    (Setting { room: :bathroom }, "40 mm of foil-faced foam board", none, 72),
+    (Setting { room: :bedroom, heating: :cool }, "80 mm of cork board", "October", 80),
+    (Setting { heating: :cool }, "80 mm of cork board", none, 78),
+  )
+
+  survey = Survey { ..living_room(100), setting }
+  best = plain_advice(survey).best else panic("something suits the wall")
+  expect best.face_percents.max() == highest
+  var warnings = List<Text>()
+  if months is some(named) {
+    warnings.push(
+      "Mold may still grow on this wall in {named}, when the humidity at its face is up to {highest}%. Air and heat the room more."
+    )
+  }
+
+  tab = open_with(survey, "advice")
+  expect verdict(tab) == "{choice}, inside" and tab.texts(css(".verdict .mold")) == warnings
+  for label in ["Surveyor", "Copy as text"] { tab.click(label) }
+  expect tab.texts(css(".facts dd"))[6..] == warnings
+  copied = tab.copied() else panic("nothing was copied")
+  expect copied.lines().filter_map(line => line.strip_prefix("Mold: ")).join("\n")
+    == warnings.join("\n")
 }

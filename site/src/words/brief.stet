@@ -3,7 +3,7 @@ import ../rules/advice { Advice }
 import ../rules/damp { Reply, Signs }
 import ../rules/insulation { Space }
 import ../rules/survey { Survey }
-import ./choices { describe_drying, name_choice, name_sides }
+import ./choices { describe_drying, name_choice, name_sides, warn_of_mold }
 import ./findings { describe_repair, explain_cause }
 import ./questions { surveyor_questions }
 
@@ -16,7 +16,7 @@ pub data Fact { topic: Str, text: Text }
 pub fn facts(survey: Survey, advice: Advice) -> List<Fact> {
   setting = survey.setting
   layers = survey.wall.layers().map(layer => "{layer.material.label} {layer.mm} mm")
-  [
+  var found: List<Fact> = [
     Fact { topic: "Wall", text: "From the outside in: {layers.join(", ").lower_ascii()}." },
     Fact {
       topic: "Room",
@@ -27,6 +27,11 @@ pub fn facts(survey: Survey, advice: Advice) -> List<Fact> {
     Fact { topic: "Space", text: describe_space(survey.space) },
     Fact { topic: "Advice", text: summarize(advice) },
   ]
+  if advice is :compare(comparison) and comparison.best?.face.mold_risk() is some(risk) {
+    found.push(Fact { topic: "Mold", text: warn_of_mold(risk) })
+  }
+
+  found
 }
 
 fn describe_signs(signs: Signs) -> Text {

@@ -5,6 +5,7 @@ import ../rules/drying { History }
 import ../rules/estimate { Estimate }
 import ../rules/insulation { Choice, Objection, Side, Space }
 import ../rules/layers { Layer, bands }
+import ../rules/mold { MoldRisk }
 import ../rules/remedies { Remedy }
 
 pub fn name_choice(choice: Choice) -> Text {
@@ -20,7 +21,12 @@ pub table name_remedy(remedy: Remedy, may_change_outside: Bool) -> Str {
   :cover_outside | false => "Cover the outside"
 }
 
-pub fn name_sides(sides: [Side]) -> Text { sides.map(side => side.name).join(" and ") }
+pub fn name_sides(sides: [Side]) -> Text { listed(sides.map(side => side.name)) }
+
+fn listed(names: [Str]) -> Text {
+  if names.size <= 2 { return names.join(" and ") }
+  "{names[..names.size - 1].join(", ")} and {names[names.size - 1]}"
+}
 
 pub fn grams(amount: Int) -> Text { "{amount.with_commas()} g/m²" }
 
@@ -33,6 +39,11 @@ pub fn describe_drying(history: History) -> Text {
   } else {
     "{most}."
   }
+}
+
+pub fn warn_of_mold(risk: MoldRisk) -> Text {
+  months = listed(risk.months.map(month => month.label))
+  "Mold may still grow on this wall in {months}, when the humidity at its face is up to {risk.highest}%. Air and heat the room more."
 }
 
 // Names the place that's this far from the wall's outer face.
