@@ -46,9 +46,9 @@
 
 .build-up .drawing { font-size: 17px }
 .build-up figcaption { margin: 0; color: var(--ink); font-size: 0.88rem }
-.build-up ol { margin: 0; padding: 0; list-style: none }
+.layer-list { margin: 0; padding: 0; list-style: none }
 
-.build-up li {
+.layer-list li {
   display: flex;
   gap: 0.45rem;
   align-items: center;
@@ -57,8 +57,8 @@
   border-bottom: 1px solid var(--rule);
 }
 
-.build-up .badge { height: auto; padding: 0 0.4rem; font-size: 0.72rem }
-.build-up .number { margin-inline-start: auto; white-space: nowrap }
+.layer-list .badge { height: auto; padding: 0 0.4rem; font-size: 0.72rem }
+.layer-list .number { margin-inline-start: auto; white-space: nowrap }
 .sum { margin-top: 0.5rem; font-size: 0.85rem; font-weight: 600; text-align: end }
 
 .tasks { display: grid; gap: 0.75rem; margin: 0; padding-inline-start: 1.4rem }

@@ -75,6 +75,21 @@
 .profile .air .upper { fill: var(--heat); font-weight: 700 }
 .profile .air .lower { fill: var(--water); font-weight: 700; dominant-baseline: hanging }
 
+.viewer figcaption { margin: 0 }
+.viewer h4 { margin: 0.9rem 0 0.2rem; font-size: 0.88rem }
+
+/* The numbers give the order when the list runs to two columns. */
+.viewer .layer-list {
+  columns: 17rem;
+  column-gap: 2rem;
+  color: var(--ink);
+  font-size: 0.88rem;
+  counter-reset: layer;
+}
+
+.viewer .layer-list li { break-inside: avoid; counter-increment: layer }
+.viewer .layer-list li::before { content: counter(layer); width: 2ch; color: var(--muted-foreground) }
+
 .key {
   display: flex;
   flex-wrap: wrap;

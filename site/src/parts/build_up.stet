@@ -2,11 +2,11 @@
 import ../drawing/section { Ruler, Scale, Section }
 import ../rules/insulation { Choice }
 import ../rules/layers { Layer, total_mm }
+import ./layer_list { LayerList }
 
 pub view BuildUp(wall: [Layer], choice: Choice) {
   live layers = choice.on(wall)
   live scale = Scale { left: 10.0, px_per_mm: 480.0 / F64(total_mm(@layers)) }
-  live first_old = if choice.system.side == :outside { choice.added().size } else { 0 }
 
   <figure class="build-up">
     <svg
@@ -21,18 +21,7 @@ pub view BuildUp(wall: [Layer], choice: Choice) {
       <Ruler layers={@layers} scale={@scale} y={334.0}/>
     </svg>
     <figcaption>
-      <ol aria-label="Layers, from the outside in">
-        for i, layer in @layers key i {
-          <li>
-            <span class="swatch" data-material={layer.material}></span>
-            <span>{layer.material.label}</span>
-            if not (@first_old <= i < @first_old + wall.size) {
-              <span class="badge success">"new"</span>
-            }
-            <span class="end number">"{layer.mm} mm"</span>
-          </li>
-        }
-      </ol>
+      <LayerList wall={wall} choice={choice}/>
       <p class="sum">
         "{total_mm(wall)} mm old + {choice.space_mm()} mm new = {total_mm(@layers)} mm"
       </p>

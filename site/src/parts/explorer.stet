@@ -9,6 +9,7 @@ import ../rules/conditions { Month }
 import ../rules/estimate { estimate }
 import ../rules/insulation { Choice, System }
 import ../words/choices { describe_month, explain_verdict }
+import ./layer_list { LayerList }
 import ./method { Method }
 import ./month_bars { MonthBars }
 import ./month_table { MonthTable }
@@ -60,10 +61,14 @@ pub view Explorer(comparison: Comparison, trial: Trial, on.examine: Choice) {
             axis={@plot.axis(@found)}
           />
         </Zoomable>
-        <figcaption class="key">
-          <span class="upper">{@plot.upper_name}</span>
-          <span class="lower">{@plot.lower_name}</span>
-          <span class="water">"Water"</span>
+        <figcaption>
+          <p class="key">
+            <span class="upper">{@plot.upper_name}</span>
+            <span class="lower">{@plot.lower_name}</span>
+            <span class="water">"Water"</span>
+          </p>
+          <h4>"Layers, from the outside in"</h4>
+          <LayerList wall={answers.survey.wall.layers()} choice={trial.choice}/>
         </figcaption>
       </figure>
       <div class="year">

@@ -1,5 +1,7 @@
 import test_tabs { BrowserTab, css, open_tab, wait }
 import ../helpers { open_with }
+import ../rules/insulation { Space }
+import ../rules/samples { living_room }
 import ../rules/survey { Survey }
 
 with test_tabs
@@ -7,6 +9,8 @@ with test_tabs
 fn month(tab: BrowserTab) -> Text { tab.texts(css(".viewer figure h3")).join("") }
 
 fn outcome(tab: BrowserTab) -> Text { tab.texts(css(".outcome")).join("") }
+
+fn named_layers(tab: BrowserTab) -> List<Text> { tab.texts(css(".viewer figure li")) }
 
 fn passes_through(tab: BrowserTab, curve: Str, point: Str) -> Bool {
   tab.attribute(css(".profile > .{curve}"), "d")?.contains("L{point}L") == true
@@ -22,6 +26,30 @@ test "it opens on the recommendation, in its wettest month" {
 
   // 395 g of the 500 g limit, which is the top of the chart.
   expect tab.attribute(css("[aria-pressed=true] .bar"), "style")?.contains("0.79 *") == true
+}
+
+test "the cross section names each layer in order, on a phone too" {
+  tab = open_with(living_room(100), "advice")
+  width = each(1280, 360)
+  tab.resize(width, 740)
+  expect named_layers(tab) == [
+    "Sandstone 200 mm", "Rubble core 120 mm", "Sandstone 180 mm", "Lime plaster 20 mm",
+    "Lime bonding coat new 10 mm", "Cork new 80 mm", "Lime plaster new 10 mm",
+  ]
+  for box in tab.bounding_boxes(css(".viewer figure li > span")) {
+    expect 0.0 <= box.x and box.x + box.width <= F64(width)
+  }
+}
+
+test "the layers that are named are those of the choice that's being looked at" {
+  space = Space { inside_mm: 100, outside_mm: 120, may_change_outside: true }
+  tab = open_with(Survey { ..living_room(100), space }, "advice")
+  tab.type("Insulation to look at", "Rendered polystyrene")
+  tab.click("100 mm Dries out")
+  expect named_layers(tab) == [
+    "Acrylic render new 8 mm", "Polystyrene new 100 mm", "Adhesive new 10 mm", "Sandstone 200 mm",
+    "Rubble core 120 mm", "Sandstone 180 mm", "Lime plaster 20 mm",
+  ]
 }
 
 test "January's curves meet at the back of the stone, and water is drawn there" {
