@@ -8,6 +8,8 @@ import ../rules/wall { Preset }
 
 with test_tabs
 
+const sheet_styles: [u8] = embed "../../styles/brief.css"
+
 fn questions(tab: BrowserTab) -> List<Text> { tab.texts(css(".to-ask li")) }
 
 test "the sheet repeats the answers and the advice, and asks about them" {
@@ -95,4 +97,38 @@ test "the sheet says which space is still to be given, and asks about it" {
   tab = open_with(Survey { ..Survey.example(), space }, "surveyor")
   expect tab.texts(css(".facts dd"))[4..] == [fact, "None until the space {sides} has been given."]
   expect questions(tab)[0] == "How much space could we spare {sides}?"
+}
+
+// Switches to the print styles, and checks that they keep the sheet and leave out the controls.
+fn expect_printout(tab: BrowserTab) {
+  (asked, facts) = (questions(tab), tab.texts(css(".facts > *")))
+  controls = [css("button"), css("[role=tab]")]
+  expect asked.size >= 5 and facts.size >= 12 and controls.all(it => tab.is_visible(it))
+  tab.set_printing(true)
+  expect questions(tab) == asked and tab.texts(css(".facts > *")) == facts
+  for control in controls { expect tab.texts(control) == [] }
+}
+
+test "the printout has the questions and the facts, and no Undo, tabs or buttons" {
+  tab = open_tab("/?step=damp")
+  rule_out_damp(tab)
+  tab.click("Space")
+  tab.type("Space inside, in millimeters", "100")
+  for label in ["Wall", "Solid brick", "Surveyor"] { tab.click(label) }
+  expect tab.is_visible("Undo") and tab.is_visible(css(".toast"))
+  expect_printout(tab)
+  expect tab.texts(css(".sum")) == ["345 mm old + 100 mm new = 445 mm"]
+  expect not tab.is_visible("Undo") and not tab.is_visible(css(".toast"))
+  expect not tab.is_visible(css(".example-note"))
+
+  // Stet's look hides notices on paper too, so no printout would show that our own rule had gone.
+  print_rules = sheet_styles.cut_bytes("@media print").1 else panic("there are no print rules")
+  expect print_rules.contains(".notices \{ display: none")
+}
+
+test "a printout of the example says that it's one" {
+  tab = open_tab("/")
+  for label in ["See an example", "Surveyor"] { tab.click(label) }
+  expect_printout(tab)
+  expect tab.texts(css(".example-note")).any(note => note.starts_with("This is an example"))
 }
