@@ -58,11 +58,13 @@ The brief doesn't give these. The owner has settled them.
 These hold for every set of answers, whenever the estimate finishes. The claims name the answers,
 materials and limits themselves, and don't take them from the code that they check.
 
-- **Repairs come first.** The advice is to repair, with no insulation, exactly when there's a tide
+- **Repairs come first,** whether or not the space is given. The advice is to repair, with no insulation, exactly when there's a tide
   line, a fault outside, or a stain that follows rain, has a wet pipe near it or wets foil from
   behind. Each of those that the family reports gets its own repair.
 - **Insulation is compared exactly when** the tide line and the fault outside have each had a "No",
-  there's no stain or it's settled, and the wall has 100 mm of stone, brick or earth.
+  there's no stain or it's settled, the wall has 100 mm of stone, brick or earth, and the space is
+  given: inside, and outside too if it may be covered. If only the space is lacking, the advice asks
+  for the sides that are missing. A fresh start has neither space.
 - **A stain is settled in just two ways.** It's condensation if foil gets wet on the room side only,
   or if it's mold or beads on cold spots in cold weather. It's an old mark if foil stays dry over a
   patch or mold that's dry and never changes. Either way, it has no sign of a leak, the family has
@@ -78,15 +80,19 @@ materials and limits themselves, and don't take them from the code that they che
   each material's best thickness, the wall is dry in the same month of both years, is never wet for
   twelve months running, and stays within its limit for water. Followed for any number of years in
   the same weather, such a wall repeats its second year, gram for gram.
-- **Each choice's figures are its own.** Its water, its wettest place and its heat loss are the
-  estimate's for that choice on this wall, in this room and weather, and its verdict is true of them.
+- **Each choice's figures are its own.** Its water, its wettest place, its heat loss and its face's
+  humidity are the estimate's for that choice on this wall, in this room and weather, and its verdict
+  is true of them.
+- **A choice has a risk of mold exactly when** its face's humidity is 80% or more in some month. The
+  risk has just those months, and the highest figure. Working out that humidity, and showing the
+  warning, are only tested.
 - **Each material gets** its thinnest passing size that reaches 0.45 W/m²K, or else its thickest
   passing one. The recommendation is one of those, and there's none only if no size of any suitable
   material passes.
 - **"What would change that" can be relied on.** Each change alters just what it names, and the
   choice that's named is then the recommendation, so it suits the wall, dries out and fits. Each of
-  the five changes is listed if it would be enough by itself. More space inside is tried as
-  200 mm, and covering the outside with the space that's saved for it. More space outside isn't tried.
+  the five changes is listed if it would be enough by itself. Each side is tried with 200 mm, and is
+  listed if any amount of space there would do.
 - **Thicknesses add up and fit.** They're whole millimeters. The insulated wall is exactly the old
   wall plus the new layers, coats and boards included, and a recommended choice adds no more than
   can be spared on that side. The layers' positions have no gap or overlap. Adding, changing, moving
@@ -107,6 +113,10 @@ what's drawn, or that a click saves the right answer.
   then the driest. The whole advice is compared with a plain version that judges four years.
 - That the first year is no wetter than the second, and that sparing just the space that's named
   under "What would change that" is enough.
+- **The face's humidity,** against the solver's, for every size of every suitable material.
+- **Reading a typed measurement:** its rounding, its refusal, and what the field then shows.
+- That answers which were saved before the spaces could be left out keep their figures.
+- The printed sheet, in Chromium with its print styles. It isn't split into sheets of paper there.
 - The order of the follow-ups, and that no needless one is asked.
 - All that the page says and draws, and saving. The recommendation and the table are read back and
   compared with the plain version's.
@@ -124,7 +134,8 @@ It's Glaser's method, as in ISO 13788, run for two years from a dry October, wit
 the driving rain added at the masonry's inner face. A room that already has condensation is taken to
 be a quarter damper than usual. The materials, the four climates and the share of rain are samples,
 and **nothing here has been checked against a real wall.** The method leaves out sunshine, drafts,
-salts, frost, timbers, mold and the wicking and storing of water. It's a way to prepare for a survey.
+salts, frost, timbers and the wicking and storing of water. Mold is judged only by the humidity at
+the open face, and not in corners or behind furniture. It's a way to prepare for a survey.
 
 A wall has up to eight layers of 1 to 1,500 mm, and needs 100 mm of masonry. The page follows up one
 stain at a time, so it asks for the one that's most like a leak.
