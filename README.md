@@ -58,9 +58,9 @@ The brief doesn't give these. The owner has settled them.
 These hold for every set of answers, whenever the estimate finishes. The claims name the answers,
 materials and limits themselves, and don't take them from the code that they check.
 
-- **Repairs come first,** whether or not the space is given. The advice is to repair, with no insulation, exactly when there's a tide
-  line, a fault outside, or a stain that follows rain, has a wet pipe near it or wets foil from
-  behind. Each of those that the family reports gets its own repair.
+- **Repairs come first,** whether or not the space is given. The advice is to repair, with no
+  insulation, exactly when there's a tide line, a fault outside, or a stain that follows rain, has a
+  wet pipe near it or wets foil from behind. Each of those that the family reports gets its own repair.
 - **Insulation is compared exactly when** the tide line and the fault outside have each had a "No",
   there's no stain or it's settled, the wall has 100 mm of stone, brick or earth, and the space is
   given: inside, and outside too if it may be covered. If only the space is lacking, the advice asks

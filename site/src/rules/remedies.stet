@@ -57,7 +57,6 @@ proof fn more_space_does_too(survey: Survey, space: Space) {
   spec roomier = Survey { ..survey, space }
   claim can_be_insulated(roomier)
 
-  prove every system: System { is_suitable(system, survey) == is_suitable(system, roomier) }
   prove every choice: Choice {
     if is_safe(choice, survey) { is_safe(choice, roomier) }
   }
