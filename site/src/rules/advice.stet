@@ -1,5 +1,5 @@
-// Turns a survey into advice: repairs first, then whatever is still in doubt or unanswered, and only
-// then insulation.
+// Turns a survey into advice: repairs first, then whatever is still in doubt or unanswered, and
+// only then insulation.
 import ./damp { Check, Repair, rules_out_leak_and_rising_damp, shows_leak_or_rising_damp }
 import ./drying { History }
 import ./estimate { estimate, heat_loss }

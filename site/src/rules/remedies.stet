@@ -3,7 +3,7 @@
 import ./advice { advise }
 import ./conditions { Setting }
 import ./damp { rules_out_leak_and_rising_damp }
-import ./insulation { Choice, Side, Space, Spare, System, max_spare_mm }
+import ./insulation { Choice, Side, Space, Spare, max_spare_mm }
 import ./layers { masonry_end }
 import ./promises { has_safe_choice, is_safe, is_solid, is_space_given, is_suitable }
 import ./survey { Survey }
