@@ -50,6 +50,32 @@ The brief doesn't give these. The owner has settled them.
 - **"What would change that" tries each side with 200 mm,** whatever is saved. The outside is called
   "Cover the outside" if the family hasn't allowed it, and "Spare more space outside" if they have.
 - **The month-by-month cross section names its layers,** in order and with their thicknesses.
+- **No lining goes over gypsum plaster or plasterboard,** just as none goes over paint.
+- **Each reason for leaving materials out is given once,** with those materials. If all are left out,
+  there's no table.
+
+### Stripping old finishes
+
+- **The family ticks what comes off each face,** on the Space step. Only the layers between a face and
+  its nearest masonry are offered, and the outside may be stripped even if it may not be covered.
+  There are no ticks at first, in the example, or in answers that were saved earlier.
+- **Ticking a layer ticks all that cover it,** and unticking one unticks all beneath it. An air gap
+  goes, or stays, with the layer that covers it, so unticking a gap unticks that layer too. A gap
+  that nothing covers can be ticked by itself.
+- **Changing a thickness keeps the ticks.** Any other change to the layers clears them, and the page
+  says so. Undo restores them. The Wall step always describes today's wall.
+- **The advice is for the wall that's left,** and its cross sections are of the finished wall. If
+  stripping would leave cob as the outer face, no lining suits. Cob that's bare today may be lined.
+- **Space is measured from today's faces.** A choice takes its new layers, less what comes off its own
+  side. Below 0, the page says how much it gives back. That figure also decides between two choices
+  that are otherwise as good.
+- **Heat saved is measured against today's wall.** A choice that fits and stays dry enough, but loses
+  as much heat or more, before rounding, is "No warmer" and doesn't pass.
+- **"What would change that" gives the fewest layers off each face** that would be enough, with every
+  other answer as it is, and a button that sets those ticks. That may be fewer than are ticked, or
+  none. The other changes keep the ticks.
+- **If anything is ticked, the sheet says what comes off each face,** and asks about lead paint and
+  asbestos, whatever the advice. Its questions about old finishes and gaps are about those that stay.
 
 ## The rules that it keeps
 
