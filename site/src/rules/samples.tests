@@ -3,10 +3,11 @@ import random
 import ./conditions { Airing, Climate, Exposure, Heating, Room, Setting }
 import ./damp { Signs }
 import ./insulation { Space, Spare }
-import ./layers { Layer, max_thickness }
+import ./layers { Layer, Thickness, max_thickness }
 import ./materials { Material }
+import ./stripping { Stripping }
 import ./survey { Survey }
-import ./wall { Wall, max_layers }
+import ./wall { Preset, Wall, max_layers }
 
 const clean = Signs { has_tide_line: :no, has_outside_fault: :no, stain: :clean }
 
@@ -21,6 +22,25 @@ const cleared: List<Signs> = [
 // The wall and the room that a family starts with, once they've ruled out damp.
 pub fn living_room(inside_mm: Spare) -> Survey {
   Survey { ..Survey.blank(), signs: clean, space: Space { inside_mm } }
+}
+
+// A wall of these layers, with this many of them ticked on each face.
+pub fn wall_of(layers: [Layer], outside: Size = 0, inside: Size = 0) -> Wall {
+  var wall = Wall(layers[0])
+  for layer in layers[1..] { wall.insert(max_layers, layer) }
+  wall.strip(:outside, outside)
+  wall.strip(:inside, inside)
+  expect wall.layers() == layers and wall.stripping == Stripping { outside, inside }
+  wall
+}
+
+pub fn layers_of(parts: [(Material, Thickness)]) -> List<Layer> {
+  parts.map(((material, mm)) => Layer { material, mm })
+}
+
+// Rubble stone and its lime plaster, with more finishes on the room side.
+pub fn lined_rubble(parts: [(Material, Thickness)], ticked: Size = 0) -> Wall {
+  wall_of(Preset.rubble_stone.wall().layers() + layers_of(parts), inside: ticked)
 }
 
 fn one_of<T: Copy>(edit rng: random.Rng, options: [T]) -> T { options[rng.below(options.size)] }
