@@ -30,7 +30,7 @@
 
 [data-verdict] { --tone: var(--bad) }
 [data-verdict="dries_out"] { --tone: var(--good) }
-[data-verdict="too_thick"] { --tone: var(--muted-foreground) }
+[data-verdict="too_thick"], [data-verdict="no_warmer"] { --tone: var(--muted-foreground) }
 
 .stamp {
   padding: 0.2rem 0.6rem;

@@ -23,7 +23,7 @@ pub view BuildUp(wall: [Layer], choice: Choice) {
     <figcaption>
       <LayerList wall={wall} choice={choice}/>
       <p class="sum">
-        "{total_mm(wall)} mm old + {choice.space_mm()} mm new = {total_mm(@layers)} mm"
+        "{total_mm(wall)} mm old + {choice.added_mm()} mm new = {total_mm(@layers)} mm"
       </p>
     </figcaption>
   </figure>

@@ -5,7 +5,7 @@ import ../answers
 import ../drawing/sparkline { Sparkline }
 import ../rules/advice { Comparison, Trial }
 import ../rules/insulation { Choice }
-import ../words/choices { describe_place, explain_objection, grams }
+import ../words/choices { describe_place, describe_space_taken, explain_objection, grams }
 
 // What the table sorts by. `position` is the candidate's place in the comparison.
 data Line { position: Int, name: Text, mm: Int, heat_loss: F64, peak: Int }
@@ -78,14 +78,15 @@ view Cell(trial: Trial, field: Str, most: Int, is_best: Bool, on.examine) {
       </small>
     }
     "mm" => {
-      "{trial.choice.mm} mm" <small>"takes {trial.choice.space_mm()} mm"</small>
+      "{trial.choice.mm} mm"
+      <small>{describe_space_taken(trial.choice, answers.survey.wall)}</small>
     }
     "heat_loss" => "{trial.heat_loss.to_fixed(2)} W/m²K"
     "peak" => {
       {grams(trial.history.peak())} <small>"limit {@system.most_grams.with_commas()}"</small>
     }
     "place" => {
-      layers = trial.choice.on(answers.survey.wall.layers())
+      layers = trial.choice.finished(answers.survey.wall)
       <span class="where">
         {trial.wettest_mm.map(mm => describe_place(layers, mm)) else "nowhere"}
       </span>

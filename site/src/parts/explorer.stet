@@ -18,7 +18,7 @@ pub view Explorer(comparison: Comparison, trial: Trial, on.examine: Choice) {
   var month = trial.history.wettest_month() else Month.january
   var plot = Plot.heat
 
-  live layers = trial.choice.on(answers.survey.wall.layers())
+  live layers = trial.choice.finished(answers.survey.wall)
   live found = estimate(@layers, answers.survey.year())
 
   action play_year() {
@@ -68,7 +68,7 @@ pub view Explorer(comparison: Comparison, trial: Trial, on.examine: Choice) {
             <span class="water">"Water"</span>
           </p>
           <h4>"Layers, from the outside in"</h4>
-          <LayerList wall={answers.survey.wall.layers()} choice={trial.choice}/>
+          <LayerList wall={answers.survey.wall.kept()} choice={trial.choice}/>
         </figcaption>
       </figure>
       <div class="year">
@@ -94,7 +94,7 @@ pub view Explorer(comparison: Comparison, trial: Trial, on.examine: Choice) {
         <p class="month-note">{describe_month(@layers, @found, @month)}</p>
         <p class="outcome" role="status" data-verdict={trial.verdict}>
           <strong>"{trial.verdict.label}. "</strong>
-          {explain_verdict(trial, answers.survey.space)}
+          {explain_verdict(trial, answers.survey)}
         </p>
       </div>
     </div>

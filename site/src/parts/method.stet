@@ -11,8 +11,9 @@ pub view Method() {
       "and the drawings show its second year."
     </p>
     <p>
-      "A thickness passes if it fits your space, stays under its limit for water, and leaves the wall "
-      "completely dry at some time in each year. The warmest that passes is recommended. Among those "
+      "A thickness passes if it fits your space, stays under its limit for water, leaves the wall "
+      "completely dry at some time in each year, and loses less heat than the wall does today. "
+      "The warmest that passes is recommended. Among those "
       "that reach {target_heat_loss} W/m²K, breathable ones come first, and then the driest."
     </p>
     <p>

@@ -2,7 +2,7 @@
 // only then insulation.
 import ./damp { Check, Repair, rules_out_leak_and_rising_damp, shows_leak_or_rising_damp }
 import ./drying { History }
-import ./estimate { estimate, heat_loss }
+import ./estimate { estimate, heat_loss, is_warmer }
 import ./insulation { Choice, Objection, Side, Space, System, sizes }
 import ./layers { masonry_mm }
 import ./mold { Face, room_face }
@@ -11,6 +11,7 @@ import ./promises {
   is_fit_to_use, is_safe, is_solid, is_space_given, is_suitable,
 }
 import ./survey { Survey }
+import ./wall { Wall }
 
 // Past this U-value, more insulation saves little heat and only makes an old wall colder.
 pub const target_heat_loss = 0.45
@@ -20,12 +21,13 @@ pub const least_masonry_mm = 100
 
 pub table Verdict | label: Str {
   dries_out       | "Dries out"
+  no_warmer       | "No warmer"
   too_wet         | "Gets too wet"
   stays_wet       | "Never dries"
   too_thick       | "Doesn't fit"
 }
 
-// One thickness of one system, tried on the family's wall. `wettest_mm` is the depth at which the
+// One thickness of one system, tried on the wall that's left. `wettest_mm` is the depth where the
 // most water collects. `heat_loss` is rounded as it's shown, so that 0.45 never misses the target.
 pub data Trial {
   choice: Choice,
@@ -123,11 +125,11 @@ fn compare(survey: Survey) -> Comparison {
 
   claim (result.best is not none) == has_safe_choice(survey)
 
-  wall = survey.wall.layers()
+  wall = survey.wall.kept()
   ruled_out = System.all.filter_map(system => (system, try system.objection(wall, survey.space)))
   suitable = System.all.filter(system => system.objection(wall, survey.space) is none)
   candidates = suitable.map(system => try_system(system, survey))
-  best = candidates.filter_map(candidate => candidate.pick).min_by(rank)
+  best = candidates.filter_map(candidate => candidate.pick).min_by(pick => rank(pick, survey.wall))
   Comparison { candidates, ruled_out, best }
 }
 
@@ -150,15 +152,17 @@ fn try_choice(choice: Choice, survey: Survey) -> Trial {
   claim (result.verdict == :dries_out) == is_safe(choice, survey)
   claim is_faithful(result, survey)
 
-  layers = choice.on(survey.wall.layers())
+  layers = choice.finished(survey.wall)
   found = estimate(layers, survey.year())
   history = found.history
-  verdict: Verdict = if not choice.fits(survey.space) {
+  verdict: Verdict = if not choice.fits(survey.wall, survey.space) {
     :too_thick
   } else if not history.dries_out() {
     :stays_wet
   } else if history.peak() > choice.system.most_grams {
     :too_wet
+  } else if not is_warmer(layers, survey.wall.layers()) {
+    :no_warmer
   } else {
     :dries_out
   }
@@ -175,7 +179,8 @@ fn try_choice(choice: Choice, survey: Survey) -> Trial {
 
 // The warmest comes first. Among those that reach the target, one that lets the wall dry both ways
 // forgives more mistakes, and after that the driest wins.
-fn rank(trial: Trial) -> (Int, Bool, Int, Int) {
+fn rank(trial: Trial, wall: Wall) -> (Int, Bool, Int, Int) {
   milliwatts = (max(trial.heat_loss, target_heat_loss) * 1000.0).round().to_int_clamped()
-  (milliwatts, not trial.choice.system.is_breathable, trial.history.peak(), trial.choice.space_mm())
+  choice = trial.choice
+  (milliwatts, not choice.system.is_breathable, trial.history.peak(), choice.space_mm(wall))
 }

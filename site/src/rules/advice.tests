@@ -3,7 +3,7 @@ import ./damp { Signs }
 import ./insulation { Space, Spare }
 import ./layers { Layer }
 import ./model_advice { plain_advice }
-import ./samples { drawn_survey }
+import ./samples { drawn_survey, layers_of, living_room, stripped_survey, wall_of }
 import ./wall { Preset, Wall }
 
 const sound = Signs { has_tide_line: :no, has_outside_fault: :no, stain: :clean }
@@ -133,7 +133,8 @@ fn expect_plain_advice(survey: Survey) {
   expect trials.map(trial => trial.choice) == plain.tried.map(outcome => outcome.choice)
   for i, trial in trials {
     outcome = plain.tried[i]
-    expect trial.choice.on(survey.wall.layers()) == outcome.layers
+    expect trial.choice.finished(survey.wall) == outcome.layers
+    expect trial.choice.space_mm(survey.wall) == outcome.taken_mm
     expect trial.heat_loss == F64(outcome.hundredths) / 100.0
     expect trial.history.grams[..] == outcome.grams[..24]
     expect trial.wettest_mm == outcome.wettest_mm and trial.verdict == outcome.verdict
@@ -150,9 +151,23 @@ test "any solid wall gets the model's figures, verdicts and recommendation" (see
   expect_plain_advice(drawn_survey(seed))
 }
 
+test "so does a wall that's stripped first" (seed: u32) {
+  expect_plain_advice(stripped_survey(seed))
+}
+
 test "so does each common wall, in each climate and room" {
   set_time_limit(120s)
   setting = Setting { climate: each(Climate.all), room: each(Room.all) }
   space = Space { inside_mm: 200, outside_mm: 200, may_change_outside: each(false, true) }
   expect_plain_advice(Survey { wall: each(Preset.all).wall(), setting, signs: sound, space })
+}
+
+// 90 mm of hemp-lime resists heat just as 130 mm of boards does, and each has 5 mm of plaster.
+test "a choice that exactly ties with today's wall is no warmer, but a little better passes" {
+  (boards_mm, verdict) = each((130, Verdict.no_warmer), (129, Verdict.dries_out))
+  top_mm = each(20..40)
+  boards = layers_of([(:boards, boards_mm - top_mm), (:boards, top_mm)])
+  layers = layers_of([(:brick, 330), (:lime_plaster, 5)]) + boards
+  survey = Survey { ..living_room(0), wall: wall_of(layers, inside: 3) }
+  expect compared(survey).trial(Choice { system: :hemp_lime, mm: 90 })?.verdict == verdict
 }

@@ -38,6 +38,17 @@ pub fn heat_loss(layers: [Layer]) -> F64 {
   1.0 / (outer_film + layers.sum(layer => layer.material.heat_resistance(layer.mm)) + inner_film)
 }
 
+// Two walls that lose just the same heat can differ in a float's last digits. Whole millimeters
+// never make a real difference that's this small.
+const float_error = 1e-13
+
+pub fn is_warmer(layers: [Layer], than: [Layer]) -> Bool {
+  claim if result { heat_loss(layers) < heat_loss(than) }
+
+  (loss, other) = (heat_loss(layers), heat_loss(than))
+  loss < other and other - loss > float_error
+}
+
 pub fn estimate(layers: [Layer], year: [Conditions]) -> Estimate {
   require year.size == 12
 

@@ -2,6 +2,7 @@
 import json { Json }
 import ./layers { Layer, Thickness, is_masonry, masonry_end, total_mm }
 import ./materials { Material }
+import ./wall { Wall }
 
 pub type Side = inside | outside
 
@@ -51,17 +52,31 @@ pub fn Choice.added(self) -> List<Layer> {
   }
 }
 
-pub fn Choice.space_mm(self) -> Int { total_mm(@added()) }
+pub fn Choice.added_mm(self) -> Int { total_mm(@added()) }
 
-// Returns the whole wall, once it's insulated.
+// Returns how far today's face moves out, on this choice's side. Below 0, space is given back.
+pub fn Choice.space_mm(self, wall: Wall) -> Int {
+  @added_mm() - total_mm(wall.stripped(@system.side))
+}
+
+// Returns these layers, with the new ones on their side.
 pub fn Choice.on(self, wall: [Layer]) -> List<Layer> {
-  claim total_mm(result) == total_mm(wall) + @space_mm()
+  claim total_mm(result) == total_mm(wall) + @added_mm()
   claim result == if goes_outside(@system) { @added() + wall } else { wall + @added() }
 
   match @system.side {
     :inside => wall + @added()
     :outside => @added() + wall
   }
+}
+
+// Returns the whole wall, once it's been stripped and insulated.
+pub fn Choice.finished(self, wall: Wall) -> List<Layer> {
+  claim result
+    == if goes_outside(@system) { @added() + wall.kept() } else { wall.kept() + @added() }
+  claim total_mm(result) == total_mm(wall.layers()) - wall.stripped_mm() + @added_mm()
+
+  @on(wall.kept())
 }
 
 pub const max_spare_mm = 200
@@ -93,8 +108,10 @@ pub fn Space.on(self, side: Side) -> Spare? {
   }
 }
 
-pub fn Choice.fits(self, space: Space) -> Bool {
-  space.on(@system.side) is some(spare) and @space_mm() <= spare
+pub fn Choice.fits(self, wall: Wall, space: Space) -> Bool {
+  // Stripping can make room for a jacket, even where the outside may not be covered.
+  if @system.side == :outside and not space.may_change_outside { return false }
+  space.on(@system.side) is some(spare) and @space_mm(wall) <= spare
 }
 
 // Why a system doesn't suit a wall, at any thickness.

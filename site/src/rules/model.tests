@@ -133,6 +133,17 @@ fn resistance(layer: Layer) -> F64 {
   if layer.material == :air_gap { min(solid, 0.18) } else { solid }
 }
 
+// Every conductivity, in mW/m·K, divides this.
+const parts_in_one = 12000 * 3 * 7 * 13 * 23 * 31
+
+// A resistance in whole parts of 1 m²K/W, so that a tie is exact.
+pub fn exact_resistance(layer: Layer) -> Int {
+  milliwatts = (figures(layer.material).0 * 1000.0).round().to_int_clamped()
+  expect parts_in_one % milliwatts == 0
+  solid = layer.mm * parts_in_one / milliwatts
+  if layer.material == :air_gap { min(solid, parts_in_one * 18 / 100) } else { solid }
+}
+
 pub fn u_value(layers: [Layer]) -> F64 { 1.0 / (0.04 + layers.sum(resistance) + 0.13) }
 
 // The face is colder than the room by the heat that crosses the film of air on it.

@@ -4,7 +4,9 @@ import ./advice { Verdict }
 import ./insulation { Choice, Space, System }
 import ./layers { Layer }
 import ./materials { Material }
-import ./model { face_percent, is_stone_brick_or_earth, months_of, u_value, weather }
+import ./model {
+  exact_resistance, face_percent, is_stone_brick_or_earth, months_of, u_value, weather,
+}
 import ./survey { Survey }
 
 const years = 4
@@ -64,6 +66,7 @@ fn may_use(system: System, wall: [Layer], space: Space) -> Bool {
 pub data Outcome {
   choice: Choice,
   layers: List<Layer>,
+  taken_mm: Int,
   hundredths: Int,
   grams: List<Int>,
   wettest_mm: Int?,
@@ -73,21 +76,37 @@ pub data Outcome {
 
 pub fn Outcome.peak(self) -> Int { @grams.max() else 0 }
 
+// What comes off the outside, what's left, and what comes off the inside.
+pub data Parts { outer: List<Layer> = [], left: List<Layer>, inner: List<Layer> = [] }
+
+pub fn take_apart(survey: Survey) -> Parts {
+  var parts = Parts { left: survey.wall.rows.map(row => row.layer) }
+  for _ in 0..survey.wall.stripping.outside { parts.outer.push(parts.left.remove(0)) }
+  for _ in 0..survey.wall.stripping.inside {
+    parts.inner.insert(0, parts.left.remove(parts.left.size - 1))
+  }
+
+  parts
+}
+
 fn outcome_of(choice: Choice, survey: Survey, has_condensation: Bool) -> Outcome {
-  (system, added, wall) =
-    (choice.system, new_layers(choice), survey.wall.rows.map(row => row.layer))
-  layers = if is_outside(system) { added + wall } else { wall + added }
+  (system, added, parts) = (choice.system, new_layers(choice), take_apart(survey))
+  layers = if is_outside(system) { added + parts.left } else { parts.left + added }
+  replaced = if is_outside(system) { parts.outer } else { parts.inner }
+  taken_mm = added.sum(layer => layer.mm) - replaced.sum(layer => layer.mm)
   spare = if is_outside(system) { survey.space.outside_mm } else { survey.space.inside_mm }
   limit = if is_sealed(system) or system == :cork { 500 } else { 1000 }
 
   months = months_of(layers, survey.setting, has_condensation, years)
   grams = months.map(nodes => nodes.sum(node => node.water).ceil().to_int_clamped())
-  verdict: Verdict = if added.sum(layer => layer.mm) > (spare else panic("no space was given")) {
+  verdict: Verdict = if taken_mm > (spare else panic("no space was given")) {
     :too_thick
   } else if grams.chunks(12).any(year => not year.has(0)) {
     :stays_wet
   } else if grams.any(held => held > limit) {
     :too_wet
+  } else if added.sum(exact_resistance) <= (parts.outer + parts.inner).sum(exact_resistance) {
+    :no_warmer
   } else {
     :dries_out
   }
@@ -96,6 +115,7 @@ fn outcome_of(choice: Choice, survey: Survey, has_condensation: Bool) -> Outcome
   Outcome {
     choice,
     layers,
+    taken_mm,
     hundredths: (100.0 * u_value(layers)).round().to_int_clamped(),
     grams,
     wettest_mm: months[wettest].filter(node => node.water > 0.0).max_by(node => node.water)?.mm,
@@ -114,7 +134,7 @@ fn beats(a: Outcome, b: Outcome) -> Bool {
 
   if is_sealed(a.choice.system) != is_sealed(b.choice.system) { return is_sealed(b.choice.system) }
   if a.peak() != b.peak() { return a.peak() < b.peak() }
-  a.layers.sum(layer => layer.mm) < b.layers.sum(layer => layer.mm)
+  a.taken_mm < b.taken_mm
 }
 
 pub data PlainAdvice { tried: List<Outcome> = [], picks: List<Outcome> = [], best: Outcome? = none }
@@ -124,7 +144,7 @@ pub fn plain_advice(survey: Survey) -> PlainAdvice {
   has_condensation = survey.signs.stain != :clean and survey.signs.timing != :unchanging
   var advice = PlainAdvice {}
   for system in System.all {
-    if not may_use(system, survey.wall.rows.map(row => row.layer), survey.space) { continue }
+    if not may_use(system, take_apart(survey).left, survey.space) { continue }
     var pick: Outcome? = none
     for mm in thicknesses(system) {
       outcome = outcome_of(Choice { system, mm }, survey, has_condensation)

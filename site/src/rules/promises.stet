@@ -1,15 +1,17 @@
 // What the advice promises, for the claims in advice.stet and remedies.stet. None of this runs.
 import ./advice { Candidate, Comparison, Trial }
 import ./drying { is_never_wet_for_a_year }
-import ./estimate { estimate, heat_loss }
+import ./estimate { estimate, heat_loss, is_warmer }
 import ./insulation { Choice, System, goes_outside, sizes, suits }
 import ./layers { is_masonry, total_mm }
 import ./mold { room_face }
 import ./survey { Survey }
 
+// What comes off the far side thins the wall, but makes no room on this one.
 spec fn has_room(choice: Choice, survey: Survey) -> Bool {
-  wall = survey.wall.layers()
-  growth = total_mm(choice.on(wall)) - total_mm(wall)
+  wall = survey.wall
+  off_far_side = wall.stripped(if goes_outside(choice.system) { :inside } else { :outside })
+  growth = total_mm(choice.finished(wall)) + total_mm(off_far_side) - total_mm(wall.layers())
   if goes_outside(choice.system) {
     survey.space.may_change_outside and survey.space.outside_mm is some(spare) and growth <= spare
   } else {
@@ -26,11 +28,12 @@ pub spec fn is_space_given(survey: Survey) -> Bool {
 pub spec fn is_safe(choice: Choice, survey: Survey) -> Bool {
   opaque
 
-  history = estimate(choice.on(survey.wall.layers()), survey.year()).history
+  history = estimate(choice.finished(survey.wall), survey.year()).history
   has_room(choice, survey)
     and history.dries_out()
     and is_never_wet_for_a_year(history)
     and history.peak() <= water_limit(choice.system)
+    and is_warmer(choice.finished(survey.wall), survey.wall.layers())
 }
 
 // These can soak water up. The limits are written out again here, to check the table.
@@ -43,7 +46,7 @@ spec fn water_limit(system: System) -> Int {
 }
 
 pub spec fn is_suitable(system: System, survey: Survey) -> Bool {
-  suits(system, survey.wall.layers(), survey.space)
+  suits(system, survey.wall.kept(), survey.space)
 }
 
 pub spec fn has_safe_size(system: System, survey: Survey) -> Bool {
@@ -61,10 +64,14 @@ pub spec fn is_faithful(trial: Trial, survey: Survey) -> Bool {
   opaque
 
   (choice, history) = (trial.choice, trial.history)
-  layers = choice.on(survey.wall.layers())
+  layers = choice.finished(survey.wall)
   found = estimate(layers, survey.year())
   is_verdict_true = match trial.verdict {
     :dries_out => is_safe(choice, survey)
+    :no_warmer => has_room(choice, survey)
+      and history.dries_out()
+      and history.peak() <= water_limit(choice.system)
+      and not is_warmer(layers, survey.wall.layers())
     :too_wet => history.dries_out() and history.peak() > water_limit(choice.system)
     :stays_wet => not history.dries_out()
     :too_thick => not has_room(choice, survey)
@@ -119,7 +126,7 @@ pub spec fn accounts_for_every_system(comparison: Comparison, survey: Survey) ->
   }
 
   is_each_listed and every entry in comparison.ruled_out {
-    entry.0.objection(survey.wall.layers(), survey.space) == entry.1
+    entry.0.objection(survey.wall.kept(), survey.space) == entry.1
   }
 }
 

@@ -51,8 +51,8 @@ test "sparing just the space that a choice takes is enough to get it" (seed: u32
   choice = recommendation(survey) else return
   if choice.system.side != side { return }
   match side {
-    :inside => survey.space.inside_mm = choice.space_mm()
-    :outside => survey.space.outside_mm = choice.space_mm()
+    :inside => survey.space.inside_mm = choice.space_mm(survey.wall)
+    :outside => survey.space.outside_mm = choice.space_mm(survey.wall)
   }
 
   expect recommendation(survey) == choice

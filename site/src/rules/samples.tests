@@ -2,7 +2,7 @@
 import random
 import ./conditions { Airing, Climate, Exposure, Heating, Room, Setting }
 import ./damp { Signs }
-import ./insulation { Space, Spare }
+import ./insulation { Side, Space, Spare }
 import ./layers { Layer, Thickness, max_thickness }
 import ./materials { Material }
 import ./stripping { Stripping }
@@ -76,4 +76,24 @@ pub fn drawn_survey(seed: u32) -> Survey {
   }
 
   Survey { wall, setting, signs: one_of(edit rng, cleared), space }
+}
+
+// The same with more finishes on its faces, some of which are ticked.
+pub fn stripped_survey(seed: u32) -> Survey {
+  var survey = drawn_survey(seed), rng = random.new(u64(seed) + 1)
+  for _ in 0..6 {
+    layer = drawn_layer(edit rng)
+    position = one_of(edit rng, [0, max_layers])
+    if layer.material.kind != :masonry { survey.wall.insert(position, layer) }
+  }
+
+  for side in Side.all {
+    survey.wall.strip(side, one_of(edit rng, survey.wall.ways_to_strip(side)))
+  }
+
+  survey
+}
+
+pub fn sample_survey(seed: u32, has_ticks: Bool) -> Survey {
+  if has_ticks { stripped_survey(seed) } else { drawn_survey(seed) }
 }

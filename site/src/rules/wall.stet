@@ -1,7 +1,7 @@
 // The wall as it stands, which the family describes a layer at a time, and what will come off it.
 import json { Json }
 import ./insulation { Side }
-import ./layers { Layer, is_masonry }
+import ./layers { Layer, is_masonry, total_mm }
 import ./materials { Material }
 import ./stripping { Stripping, at_depth, can_strip, finish_count }
 
@@ -115,6 +115,10 @@ pub fn Wall.stripped(self, side: Side) -> List<Layer> {
     :inside => @layers()[@rows.size - @stripping.inside..]
     :outside => @layers()[..@stripping.outside]
   }
+}
+
+pub fn Wall.stripped_mm(self) -> Int {
+  total_mm(@stripped(:outside)) + total_mm(@stripped(:inside))
 }
 
 // Returns the layers that are left once both faces have been stripped.

@@ -11,7 +11,8 @@ import ../rules/estimate { heat_loss }
 import ../rules/insulation { Choice }
 import ../rules/remedies { remedies }
 import ../words/choices {
-  describe_drying, name_choice, name_remedy, name_sides, spare_for, warn_of_mold,
+  describe_drying, describe_space_taken, name_choice, name_remedy, name_sides, spare_for,
+  warn_of_mold,
 }
 import ../words/findings { describe_check, describe_repair }
 
@@ -100,11 +101,12 @@ fn shown_trial(comparison: Comparison, examined: Choice?) -> Trial? {
 }
 
 view Recommendation(best: Trial) {
-  live wall = answers.survey.wall.layers()
-  live before = heat_loss(@wall)
+  live wall = answers.survey.wall
+  live before = heat_loss(@wall.layers())
 
   // The trial's own heat loss is rounded, which could make a thick wall's saving negative.
-  live percent_saved = 100.0 - 100.0 * heat_loss(best.choice.on(@wall)) / @before
+  live percent_saved = 100.0 - 100.0 * heat_loss(best.choice.finished(@wall)) / @before
+  live taken = best.choice.space_mm(@wall)
   live spare = spare_for(best.choice, answers.survey.space)
 
   <section class="verdict recommended">
@@ -122,9 +124,15 @@ view Recommendation(best: Trial) {
           <dd>"From {@before.to_fixed(2)} to {best.heat_loss.to_fixed(2)} W/m²K"</dd>
         </div>
         <div>
-          <dt>"Space it takes"</dt>
-          <dd>"{best.choice.space_mm()} mm"</dd>
-          <dd>"Of the {@spare} mm you can spare"</dd>
+          if @taken < 0 {
+            <dt>"Space it gives back"</dt>
+            <dd>"{-@taken} mm"</dd>
+            <dd>"It's thinner than what comes off"</dd>
+          } else {
+            <dt>"Space it takes"</dt>
+            <dd>"{@taken} mm"</dd>
+            <dd>"Of the {@spare} mm you can spare"</dd>
+          }
         </div>
       </dl>
       <p class="reason">
@@ -141,7 +149,7 @@ view Recommendation(best: Trial) {
         }
       </p>
     </div>
-    <BuildUp wall={@wall} choice={best.choice}/>
+    <BuildUp wall={@wall.kept()} choice={best.choice}/>
   </section>
 }
 
@@ -159,7 +167,7 @@ view NoRecommendation() {
           <li>
             <strong>{name_remedy(remedy, answers.survey.space.may_change_outside)}</strong>
             <p>"The advice would then be {name_choice(choice)}."</p>
-            <p>"With its finishes, that takes {choice.space_mm()} mm."</p>
+            <p>"With its finishes, that {describe_space_taken(choice, answers.survey.wall)}."</p>
           </li>
         }
       </ul>

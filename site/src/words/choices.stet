@@ -2,11 +2,13 @@
 import ../rules/advice { Trial }
 import ../rules/conditions { Month }
 import ../rules/drying { History }
-import ../rules/estimate { Estimate }
+import ../rules/estimate { Estimate, heat_loss }
 import ../rules/insulation { Choice, Objection, Side, Space }
 import ../rules/layers { Layer, bands }
 import ../rules/mold { MoldRisk }
 import ../rules/remedies { Remedy }
+import ../rules/survey { Survey }
+import ../rules/wall { Wall }
 
 pub fn name_choice(choice: Choice) -> Text {
   "{choice.mm} mm of {choice.system.label.lower_ascii()}, {choice.system.side.name}"
@@ -70,14 +72,20 @@ pub fn spare_for(choice: Choice, space: Space) -> Int {
   space.on(choice.system.side) else panic("nothing is compared until the space is given")
 }
 
-pub fn explain_verdict(trial: Trial, space: Space) -> Text {
+pub fn describe_space_taken(choice: Choice, wall: Wall) -> Text {
+  mm = choice.space_mm(wall)
+  if mm < 0 { "gives back {-mm} mm" } else { "takes {mm} mm" }
+}
+
+pub fn explain_verdict(trial: Trial, survey: Survey) -> Text {
   (choice, history) = (trial.choice, trial.history)
   match trial.verdict {
     :dries_out => describe_drying(history)
+    :no_warmer => "It fits and dries out, but loses {trial.heat_loss.to_fixed(2)} W/m²K against today's {heat_loss(survey.wall.layers()).to_fixed(2)}."
     :too_wet => "It does dry, but its peak of {grams(history.peak())} is past the limit of {grams(choice.system.most_grams)}."
     :stays_wet if history.yearly_gain() == 0 => "Water is left over at the end of both summers."
     :stays_wet => "Water is left over at the end of summer, and the second year adds {grams(history.yearly_gain())} to it."
-    :too_thick => "With its finishes it takes {choice.space_mm()} mm, and you can spare {spare_for(choice, space)} mm."
+    :too_thick => "With its finishes it takes {choice.space_mm(survey.wall)} mm, and you can spare {spare_for(choice, survey.space)} mm."
   }
 }
 

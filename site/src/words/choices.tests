@@ -19,5 +19,5 @@ test "a wall that gains less than a gram a year isn't said to gain 0 g" {
   :compare(comparison) = advise(survey) else panic("expected a comparison")
   trial = comparison.trial(Choice { system: :cork, mm: 80 }) else panic("cork suits the wall")
   expect trial.verdict == :stays_wet and trial.history.held(:september) == 1
-  expect explain_verdict(trial, survey.space) == "Water is left over at the end of both summers."
+  expect explain_verdict(trial, survey) == "Water is left over at the end of both summers."
 }

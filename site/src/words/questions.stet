@@ -44,7 +44,7 @@ fn about_choice(best: Trial, survey: Survey) -> List<Text> {
     "Would a full moisture simulation, with our own stone and weather, support {name_choice(best.choice)}?",
   ]
   if best.wettest_mm is some(mm) {
-    place = describe_place(best.choice.on(survey.wall.layers()), mm)
+    place = describe_place(best.choice.finished(survey.wall), mm)
     questions.push("The estimate finds water {place}. Could we leave a moisture sensor there?")
   }
 
