@@ -125,11 +125,11 @@ fn compare(survey: Survey) -> Comparison {
 
   claim (result.best is not none) == has_safe_choice(survey)
 
-  wall = survey.wall.kept()
+  wall = survey.wall
   ruled_out = System.all.filter_map(system => (system, try system.objection(wall, survey.space)))
   suitable = System.all.filter(system => system.objection(wall, survey.space) is none)
   candidates = suitable.map(system => try_system(system, survey))
-  best = candidates.filter_map(candidate => candidate.pick).min_by(pick => rank(pick, survey.wall))
+  best = candidates.filter_map(candidate => candidate.pick).min_by(pick => rank(pick, wall))
   Comparison { candidates, ruled_out, best }
 }
 

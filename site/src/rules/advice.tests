@@ -3,7 +3,9 @@ import ./damp { Signs }
 import ./insulation { Space, Spare }
 import ./layers { Layer }
 import ./model_advice { plain_advice }
-import ./samples { drawn_survey, layers_of, living_room, stripped_survey, wall_of }
+import ./samples {
+  drawn_survey, layers_of, living_room, stripped_granite, stripped_survey, wall_of,
+}
 import ./wall { Preset, Wall }
 
 const sound = Signs { has_tide_line: :no, has_outside_fault: :no, stain: :clean }
@@ -65,7 +67,7 @@ test "sealed linings trap the rain in an exposed wall" {
 
 test "nothing is recommended for a wet room behind granite, or with no room to spare" {
   bathroom = Survey {
-    wall: Preset.granite.wall(),
+    wall: stripped_granite(),
     setting: Setting { room: :bathroom },
     signs: sound,
     space: Space { inside_mm: 100 },
@@ -117,13 +119,10 @@ test "no pick gains water from year to year" (
   may_change_outside: Bool,
 ) {
   space = Space { inside_mm, outside_mm, may_change_outside }
-  for candidate in compared(Survey {
-    wall: preset.wall(),
-    setting,
-    signs: sound,
-    space,
-  }).candidates {
-    if candidate.pick is some(pick) { expect pick.history.yearly_gain() == 0 }
+  for wall in [preset.wall(), wall_of(preset.wall().layers(), inside: 1)] {
+    for candidate in compared(Survey { wall, setting, signs: sound, space }).candidates {
+      if candidate.pick is some(pick) { expect pick.history.yearly_gain() == 0 }
+    }
   }
 }
 
@@ -159,7 +158,8 @@ test "so does each common wall, in each climate and room" {
   set_time_limit(120s)
   setting = Setting { climate: each(Climate.all), room: each(Room.all) }
   space = Space { inside_mm: 200, outside_mm: 200, may_change_outside: each(false, true) }
-  expect_plain_advice(Survey { wall: each(Preset.all).wall(), setting, signs: sound, space })
+  wall = each(Preset.all.map(preset => preset.wall()) + [stripped_granite()])
+  expect_plain_advice(Survey { wall, setting, signs: sound, space })
 }
 
 // 90 mm of hemp-lime resists heat just as 130 mm of boards does, and each has 5 mm of plaster.

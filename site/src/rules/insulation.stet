@@ -115,30 +115,37 @@ pub fn Choice.fits(self, wall: Wall, space: Space) -> Bool {
 }
 
 // Why a system doesn't suit a wall, at any thickness.
-pub type Objection = keeps_outside | seals_earth | over_gap | covers(Material)
+pub type Objection = keeps_outside | seals_earth | bares_earth | over_gap | covers(Material)
 
-pub fn System.objection(self, wall: [Layer], space: Space) -> Objection? {
+pub fn System.objection(self, wall: Wall, space: Space) -> Objection? {
   claim (result is none) == suits(self, wall, space)
   claim if result == :keeps_outside { goes_outside(self) and not space.may_change_outside }
-  claim if result == :seals_earth { seals(self) and has_earth(wall) }
-  claim if result == :over_gap { goes_outside(self) and has_outer_gap(wall) }
+  claim if result == :seals_earth { seals(self) and has_earth(wall.kept()) }
+  claim if result == :bares_earth { not goes_outside(self) and is_earth_bared(wall) }
+  claim if result == :over_gap { goes_outside(self) and has_outer_gap(wall.kept()) }
   claim if result is some(:covers(material)) {
     not goes_outside(self)
-      and (any i, layer in wall { layer.material == material and is_bad_backing(wall, i) })
+      and (any i, layer in wall.kept() {
+        layer.material == material and is_bad_backing(wall.kept(), i)
+      })
   }
 
+  kept = wall.kept()
   if @side == :outside and not space.may_change_outside { return :keeps_outside }
-  if not @is_breathable and wall.any(layer => layer.material == :cob) { return :seals_earth }
+  if not @is_breathable and kept.any(layer => layer.material == :cob) { return :seals_earth }
   if @side == :outside {
     // Outdoor air gets into a cavity, or a gap behind cladding, and would pass behind the jacket.
-    has_gap = wall[..masonry_end(wall)].any(layer => layer.material.kind == :hollow)
+    has_gap = kept[..masonry_end(kept)].any(layer => layer.material.kind == :hollow)
     return if has_gap { :over_gap } else { none }
   }
 
-  // Room air would get into a gap behind the lining, a sealed finish there would go moldy, and
-  // timber would rot.
-  hidden = try wall[masonry_end(wall)..].first_where(it => {
-    it.material.kind is :hollow | :sealed or it.material == :boards
+  if wall.stripping.outside > 0 and kept[0].material == :cob { return :bares_earth }
+
+  // Room air would get into a gap behind the lining, a sealed finish there would go moldy, timber
+  // would rot, and gypsum would lie wet all winter.
+  hidden = try kept[masonry_end(kept)..].first_where(it => {
+    it.material.kind is :hollow | :sealed
+      or it.material is :boards | :gypsum_plaster | :plasterboard
   })
 
   :covers(hidden.material)
@@ -156,59 +163,70 @@ spec fn has_earth(wall: [Layer]) -> Bool {
   any layer in wall { layer.material == :cob }
 }
 
+spec fn is_earth_bared(wall: Wall) -> Bool {
+  wall.stripped(:outside).size > 0 and wall.kept().first()?.material == :cob
+}
+
 // A gap that isn't on the room side of all the masonry.
 spec fn has_outer_gap(wall: [Layer]) -> Bool {
   any at, layer in wall { layer.material == :air_gap and not is_bad_backing(wall, at) }
 }
 
-// A gap, a sealed finish or timber that lies on the room side of all the masonry.
+// A gap, a sealed finish, timber or gypsum that lies on the room side of all the masonry.
 spec fn is_bad_backing(wall: [Layer], at: Int) -> Bool {
   0 <= at < wall.size
-    and wall[at].material is :air_gap | :paint | :vinyl | :tiles | :boards
+    and wall[at].material is :air_gap | :paint | :vinyl | :tiles | :boards | :gypsum_plaster
+      | :plasterboard
     and wall.any(is_masonry)
     and (every i in at..wall.size { not is_masonry(wall[i]) })
 }
 
-pub spec fn suits(system: System, wall: [Layer], space: Space) -> Bool {
+pub spec fn suits(system: System, wall: Wall, space: Space) -> Bool {
   opaque
 
   may_go_there = if goes_outside(system) {
-    space.may_change_outside and not has_outer_gap(wall)
+    space.may_change_outside and not has_outer_gap(wall.kept())
   } else {
-    every at in 0..wall.size { not is_bad_backing(wall, at) }
+    not is_earth_bared(wall)
+      and every at in 0..wall.kept().size { not is_bad_backing(wall.kept(), at) }
   }
 
-  may_go_there and not (seals(system) and has_earth(wall))
+  may_go_there and not (seals(system) and has_earth(wall.kept()))
 }
 
 // The harm, whatever a system is called: earth that's shut in by a layer that vapor can't cross.
-pub proof fn earth_stays_open(choice: Choice, wall: [Layer], space: Space) {
-  require has_earth(wall), choice.system.objection(wall, space) is none
+pub proof fn earth_stays_open(choice: Choice, wall: Wall, space: Space) {
+  require has_earth(wall.layers()), choice.system.objection(wall, space) is none
 
   claim every layer in choice.added() { layer.material.vapor_factor <= 25.0 }
 }
 
-// The harm, whatever is barred by name: an old finish that rots or molds behind a lining. Only
-// render and plaster may be left there, so a finish that's added later has to be put on one list or
-// the other.
-pub proof fn nothing_perishable_is_buried(choice: Choice, wall: [Layer], space: Space) {
-  require wall.any(is_masonry), choice.system.objection(wall, space) is none
+// The harm, whichever side is insulated: earth that's out of the rain today ends up in it.
+pub proof fn earth_stays_covered(choice: Choice, wall: Wall, space: Space) {
+  require wall.layers()[0].material != :cob, choice.system.objection(wall, space) is none
+
+  claim choice.finished(wall)[0].material != :cob
+}
+
+// The harm, whatever is barred by name: an old finish that rots or molds behind a lining. Only lime
+// and cement may be left there, so a finish that's added later has to be put on one list or the
+// other.
+pub proof fn nothing_perishable_is_buried(choice: Choice, wall: Wall, space: Space) {
+  require wall.kept().any(is_masonry), choice.system.objection(wall, space) is none
   require not goes_outside(choice.system)
 
-  claim every layer in wall[masonry_end(wall)..] {
-    layer.material.kind == :added
-      or layer.material is :lime_render | :cement_render | :lime_plaster | :gypsum_plaster
-        | :plasterboard
+  claim every layer in wall.kept()[masonry_end(wall.kept())..] {
+    layer.material.kind == :added or layer.material is :lime_render | :cement_render | :lime_plaster
   }
 }
 
 // The harm, whichever side it's on: a gap between the insulation and the innermost masonry, in
 // which air could get round it.
-pub proof fn no_draft_gets_behind(choice: Choice, wall: [Layer], space: Space) {
-  require wall.any(is_masonry), choice.system.objection(wall, space) is none
+pub proof fn no_draft_gets_behind(choice: Choice, wall: Wall, space: Space) {
+  require wall.kept().any(is_masonry), choice.system.objection(wall, space) is none
 
-  spec innermost = masonry_end(wall) - 1
-  claim every at, layer in wall {
+  spec innermost = masonry_end(wall.kept()) - 1
+  claim every at, layer in wall.kept() {
     is_between = if goes_outside(choice.system) { at < innermost } else { at > innermost }
     if is_between { layer.material != :air_gap }
   }

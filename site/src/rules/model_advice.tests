@@ -41,7 +41,8 @@ fn is_outside(system: System) -> Bool { system is :outer_wood_fiber | :outer_pol
 
 pub fn is_sealed(system: System) -> Bool { system is :mineral_wool | :foam | :outer_polystyrene }
 
-fn may_use(system: System, wall: [Layer], space: Space) -> Bool {
+fn may_use(system: System, parts: Parts, space: Space) -> Bool {
+  wall = parts.left
   if is_sealed(system) and wall.any(layer => layer.material == :cob) { return false }
   if is_outside(system) {
     var is_past_gap = false
@@ -53,9 +54,11 @@ fn may_use(system: System, wall: [Layer], space: Space) -> Bool {
     return space.may_change_outside
   }
 
+  if not parts.outer.is_empty() and wall[0].material == :cob { return false }
   for layer in reverse wall {
     if is_stone_brick_or_earth(layer) { break }
     if layer.material is :air_gap | :paint | :vinyl | :tiles | :boards { return false }
+    if layer.material is :gypsum_plaster | :plasterboard { return false }
   }
 
   true
@@ -144,7 +147,7 @@ pub fn plain_advice(survey: Survey) -> PlainAdvice {
   has_condensation = survey.signs.stain != :clean and survey.signs.timing != :unchanging
   var advice = PlainAdvice {}
   for system in System.all {
-    if not may_use(system, take_apart(survey).left, survey.space) { continue }
+    if not may_use(system, take_apart(survey), survey.space) { continue }
     var pick: Outcome? = none
     for mm in thicknesses(system) {
       outcome = outcome_of(Choice { system, mm }, survey, has_condensation)

@@ -46,7 +46,7 @@ spec fn water_limit(system: System) -> Int {
 }
 
 pub spec fn is_suitable(system: System, survey: Survey) -> Bool {
-  suits(system, survey.wall.kept(), survey.space)
+  suits(system, survey.wall, survey.space)
 }
 
 pub spec fn has_safe_size(system: System, survey: Survey) -> Bool {
@@ -126,7 +126,7 @@ pub spec fn accounts_for_every_system(comparison: Comparison, survey: Survey) ->
   }
 
   is_each_listed and every entry in comparison.ruled_out {
-    entry.0.objection(survey.wall.kept(), survey.space) == entry.1
+    entry.0.objection(survey.wall, survey.space) == entry.1
   }
 }
 

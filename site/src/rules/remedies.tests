@@ -1,7 +1,7 @@
 import ./conditions { Setting }
 import ./insulation { Side, Space }
 import ./layers { Layer }
-import ./samples { drawn_survey }
+import ./samples { drawn_survey, stripped_granite }
 import ./wall { Preset }
 
 fn found(survey: Survey) -> List<Remedy> { remedies(survey).map(((remedy, _)) => remedy) }
@@ -18,7 +18,7 @@ test "only the changes that would help are offered" {
   // A fan is enough for this bathroom, unless it's so damp that it already has mold.
   var bathroom = Survey {
     ..example,
-    wall: Preset.granite.wall(),
+    wall: stripped_granite(),
     setting: Setting { room: :bathroom },
   }
 

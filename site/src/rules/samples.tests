@@ -43,6 +43,9 @@ pub fn lined_rubble(parts: [(Material, Thickness)], ticked: Size = 0) -> Wall {
   wall_of(Preset.rubble_stone.wall().layers() + layers_of(parts), inside: ticked)
 }
 
+// Cemented granite with its gypsum ticked, so that it may be lined.
+pub fn stripped_granite() -> Wall { wall_of(Preset.granite.wall().layers(), inside: 1) }
+
 fn one_of<T: Copy>(edit rng: random.Rng, options: [T]) -> T { options[rng.below(options.size)] }
 
 // Most layers are near their usual thickness, but one in ten can have any.

@@ -5,9 +5,9 @@ import ../rules/damp { Signs }
 import ../rules/insulation { Space }
 import ../rules/layers { Layer }
 import ../rules/model_advice { plain_advice }
-import ../rules/samples { living_room }
+import ../rules/samples { living_room, stripped_granite }
 import ../rules/survey { Survey }
-import ../rules/wall { Preset, Wall }
+import ../rules/wall { Wall }
 
 with test_tabs
 
@@ -174,7 +174,7 @@ test "more space outside is offered, whether or not the outside has been allowed
 test "a fan, or covering the outside, brings the choice that's named" {
   signs = Signs { has_tide_line: :no, has_outside_fault: :no, stain: :clean }
   setting = Setting { room: :bathroom }
-  survey = Survey { ..Survey.example(), wall: Preset.granite.wall(), setting, signs }
+  survey = Survey { ..Survey.example(), wall: stripped_granite(), setting, signs }
   tab = open_with(survey, "advice")
   has_fan = each(true, false)
   choice = promised(tab, if has_fan { "Fit an extractor fan" } else { "Cover the outside" })
