@@ -5,7 +5,7 @@ import ../answers
 import ../drawing/sparkline { Sparkline }
 import ../rules/advice { Comparison, Trial }
 import ../rules/insulation { Choice }
-import ../words/choices { describe_place, describe_space_taken, explain_objection, grams }
+import ../words/choices { describe_place, describe_space_taken, explain_ruled_out, grams }
 
 // What the table sorts by. `position` is the candidate's place in the comparison.
 data Line { position: Int, name: Text, mm: Int, heat_loss: F64, peak: Int }
@@ -42,11 +42,7 @@ pub view ComparisonTable(comparison: Comparison, on.examine: Choice) {
       </p>
     </hgroup>
     <div class="sheet">
-      <data_table.Table
-        table={@table}
-        label="Insulation choices"
-        empty="None of the choices suits this wall."
-      >
+      <data_table.Table table={@table} label="Insulation choices">
         view cell(line, field) {
           if @trials.get(line.position) is some(trial) {
             <Cell
@@ -100,12 +96,10 @@ view Cell(trial: Trial, field: Str, most: Int, is_best: Bool, on.examine) {
   }
 }
 
-view RuledOut(comparison: Comparison) {
+pub view RuledOut(comparison: Comparison) {
   if not comparison.ruled_out.is_empty() {
     <ul class="ruled-out">
-      for (system, objection) in comparison.ruled_out key system {
-        <li>"{system.label} is left out, as {explain_objection(objection)}."</li>
-      }
+      for reason in explain_ruled_out(comparison.ruled_out) { <li>{reason}</li> }
     </ul>
   }
 }

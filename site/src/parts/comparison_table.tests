@@ -8,6 +8,9 @@ import ../rules/wall { Preset }
 
 with test_tabs
 
+const outside_is_kept =
+  "Left out, as you're keeping the outside as it is: rendered wood fiber, rendered polystyrene."
+
 fn cells(tab: BrowserTab, number: Int) -> List<Text> {
   tab.texts(css("#comparison tbody td:nth-child({number})"))
 }
@@ -31,8 +34,7 @@ test "each suitable choice is listed at its best thickness" {
   expect cells(tab, 5)[1] == "between the sandstone and the lime plaster"
   expect cells(tab, 7)
     == ["Dries out", "Recommended", "Dries out", "Dries out", "Dries out", "Dries out"]
-  expect tab.texts(css(".ruled-out li"))[0]
-    == "Rendered wood fiber is left out, as you're keeping the outside as it is."
+  expect tab.texts(css(".ruled-out li")) == [outside_is_kept]
 }
 
 test "sorting keeps each verdict and drawing with its choice" {
@@ -51,12 +53,15 @@ test "a choice that never dries says so" {
   expect cells(tab, 7)[4..] == ["Never dries", "Never dries"]
 }
 
-test "vinyl wallpaper rules out every lining, and the page says why" {
+test "vinyl wallpaper rules out every lining, and the page says why once, with no table" {
   var survey = Survey.example()
   survey.wall.insert(4, Layer { material: :vinyl, mm: 1 })
   tab = open_with(survey, "advice")
-  expect tab.is_visible("None of the choices suits this wall.")
-  expect tab.is_visible("Cork board is left out, as the vinyl wallpaper would have to go first.")
+  expect tab.is_visible("None of the choices suits this wall") and tab.count(css("table")) == 0
+  expect tab.texts(css(".ruled-out li")) == [
+    "Left out, as the vinyl wallpaper would have to go first: wood fiber board, cork board, hemp-lime plaster, calcium silicate board, mineral wool and membrane, foil-faced foam board.",
+    outside_is_kept,
+  ]
 }
 
 test "water in an outer jacket is placed in the jacket, and not in the wall behind it" {
@@ -77,7 +82,7 @@ test "a cavity rules out a jacket, and the surveyor is asked about it" {
   survey.space.may_change_outside = true
   tab = open_with(survey, "advice")
   expect tab.texts(css(".ruled-out li"))[0]
-    == "Rendered wood fiber is left out, as outdoor air could get behind it, through the gap in the wall."
+    == "Left out, as outdoor air could get behind it, through the gap in the wall: rendered wood fiber, rendered polystyrene."
   tab.click("Surveyor")
   expect tab.has_text(css(".to-ask"), "Is the gap in the wall open to the outdoor air")
 }

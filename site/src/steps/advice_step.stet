@@ -3,7 +3,7 @@ import ../answers
 import ../drawing/scene { Scene }
 import ../navigation { Step }
 import ../parts/build_up { BuildUp }
-import ../parts/comparison_table { ComparisonTable }
+import ../parts/comparison_table { ComparisonTable, RuledOut }
 import ../parts/explorer { Explorer }
 import ../parts/task_list { TaskList }
 import ../rules/advice { Comparison, Trial, least_masonry_mm, target_heat_loss }
@@ -89,7 +89,14 @@ view Results(comparison: Comparison) {
   }
 
   if comparison.best is some(best) { <Recommendation best={best}/> } else { <NoRecommendation/> }
-  <ComparisonTable comparison={comparison} on.examine={open_explorer(value)}/>
+  if comparison.candidates.is_empty() {
+    <section id="comparison">
+      <h2>"None of the choices suits this wall"</h2>
+      <RuledOut comparison={comparison}/>
+    </section>
+  } else {
+    <ComparisonTable comparison={comparison} on.examine={open_explorer(value)}/>
+  }
   if @trial is some(trial) {
     <Explorer comparison={comparison} trial={trial} on.examine={@examined = value}/>
   }

@@ -3,7 +3,7 @@ import ../rules/advice { Trial }
 import ../rules/conditions { Month }
 import ../rules/drying { History }
 import ../rules/estimate { Estimate, heat_loss }
-import ../rules/insulation { Choice, Objection, Side, Space }
+import ../rules/insulation { Choice, Objection, Side, Space, System }
 import ../rules/layers { Layer, bands }
 import ../rules/mold { MoldRisk }
 import ../rules/remedies { Remedy }
@@ -58,7 +58,19 @@ pub fn describe_place(layers: [Layer], mm: Int) -> Text {
   }
 }
 
-pub fn explain_objection(objection: Objection) -> Text {
+// Gives each reason once, with the systems that it rules out.
+pub fn explain_ruled_out(ruled_out: [(System, Objection)]) -> List<Text> {
+  var names = Map<Objection, List<Text>>()
+  for (system, objection) in ruled_out {
+    names.get_or_insert(objection, []).push(system.label.lower_ascii())
+  }
+
+  names.map(
+    (objection, systems) => "Left out, as {explain_objection(objection)}: {systems.join(", ")}."
+  )
+}
+
+fn explain_objection(objection: Objection) -> Text {
   match objection {
     :keeps_outside => "you're keeping the outside as it is"
     :seals_earth => "an earth wall must never be sealed"
