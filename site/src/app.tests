@@ -1,5 +1,5 @@
 import test_tabs { css, open_tab, wait }
-import ./helpers { choose, chosen, open_with, saved_survey }
+import ./helpers { choose, chosen, open_with, saved_survey, ticked }
 import ./rules/samples { drawn_survey }
 import ./rules/survey { Survey }
 
@@ -180,6 +180,17 @@ test "answers that were saved when the spaces started with figures keep theirs" 
     "100 mm inside, or 120 mm outside.",
   ]
   expect tab.is_visible(css(".build-up"))
+}
+
+test "answers that were saved before anything could be stripped have no ticks" {
+  tab = open_tab("/?step=space")
+  saved = [
+    `{"stet_version":2,"wall":{"rows":[{"id":0,"layer":{"material":"brick","mm":330}},{"id":1,"layer":`,
+    `{"material":"paint","mm":1}}]},"space":{"inside_mm":70}}`,
+  ].join("")
+  tab.store(:local, "survey", saved)
+  tab.reload()
+  expect tab.value("Space inside") == "70" and tab.is_visible("Plastic paint") and ticked(tab) == []
 }
 
 test "a space that wasn't given isn't filled in by saving" {

@@ -1,6 +1,7 @@
 // Steps that the page tests share.
 import json
 import test_tabs { BrowserTab, css, open_tab }
+import ./rules/insulation { Side }
 import ./rules/survey { Survey }
 
 pub fn choose(tab: BrowserTab, question: Str, answer: Str) {
@@ -17,6 +18,13 @@ pub fn rule_out_damp(tab: BrowserTab) {
   choose(tab, "tide", "No")
   choose(tab, "stain", "Nothing")
 }
+
+// Ticks or unticks a layer on the Space step.
+pub fn toggle(tab: BrowserTab, side: Side, layer: Str) {
+  tab.click(css(".finishes[data-side={side.name}] span", text: layer))
+}
+
+pub fn ticked(tab: BrowserTab) -> List<Text> { tab.texts(css(".finishes input:checked + span")) }
 
 // Opens a step with these answers already saved.
 pub fn open_with(survey: Survey, step: Str) -> BrowserTab {

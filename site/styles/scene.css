@@ -47,7 +47,15 @@
   stroke-dasharray: 7 5;
 }
 
-:is(.marks, .zone) text {
+.scene .stripped rect {
+  fill: color-mix(in srgb, var(--bad) 50%, transparent);
+  stroke: var(--bad);
+  stroke-width: 3;
+}
+
+.scene .stripped text { fill: var(--bad) }
+
+:is(.marks, .zone, .stripped) text {
   stroke: var(--sheet);
   stroke-width: 5;
   stroke-linejoin: round;

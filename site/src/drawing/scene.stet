@@ -1,6 +1,8 @@
 // The farmhouse wall between the weather and the room, which is redrawn as the answers change.
+import ../rules/insulation { Side }
 import ../rules/layers { total_mm }
 import ../rules/survey { Survey }
+import ../rules/wall { Wall }
 import ./marks { Marks }
 import ./path
 import ./section { Ruler, Scale, Section }
@@ -33,6 +35,9 @@ pub view Scene(survey: Survey, shows_space: Bool = false) {
     if shows_space {
       if survey.space.on(:outside) is some(mm) { <Zone scale={@scale} from={-mm} mm={mm}/> }
       if survey.space.on(:inside) is some(mm) { <Zone scale={@scale} from={@total} mm={mm}/> }
+      for side in Side.all {
+        <Stripped wall={survey.wall} side={side} scale={@scale}/>
+      }
     }
     <Roof faces={@faces}/>
     <Marks signs={survey.signs} faces={@faces}/>
@@ -51,6 +56,23 @@ view Zone(scale: Scale, from: Int, mm: Int) {
         <text x={scale.x(from) - 8.0} y="330" text-anchor="end">"{mm} mm"</text>
       } else {
         <text x={scale.x(from + mm) + 8.0} y="330">"{mm} mm"</text>
+      }
+    </g>
+  }
+}
+
+// Marks what comes off one face.
+view Stripped(wall: Wall, side: Side, scale: Scale) {
+  live mm = total_mm(wall.stripped(side))
+  live from = if side == :outside { 0 } else { total_mm(wall.layers()) - @mm }
+
+  if @mm > 0 {
+    <g class="stripped">
+      <rect x={scale.x(@from)} y={wall_top} width={scale.width(@mm)} height={floor - wall_top}/>
+      if side == :outside {
+        <text x={scale.x(0) - 8.0} y="164" text-anchor="end">"{@mm} mm off"</text>
+      } else {
+        <text x={scale.x(@from + @mm) + 8.0} y="164">"{@mm} mm off"</text>
       }
     </g>
   }

@@ -1,8 +1,9 @@
-// The last of the questions: how much thicker the wall may get.
+// The last of the questions: how much thicker the wall may get, and what will come off it first.
 import ../answers
 import ../parts/refusal
-import ../rules/insulation { Spare, max_spare_mm }
+import ../rules/insulation { Side, Spare, max_spare_mm }
 import ../rules/measurements { read_space }
+import ../rules/stripping { at_depth, finish_count }
 
 live space = answers.survey.space
 
@@ -34,6 +35,43 @@ pub view SpaceStep() {
       on.change={answers.change(it => it.space.outside_mm = value)}
     />
   }
+  <hgroup>
+    <h3>"Will any old finishes come off first?"</h3>
+    <p>"Measure your space from today's faces. What comes off one makes more room on that side."</p>
+  </hgroup>
+  for side in Side.all { <Finishes side={side}/> }
+}
+
+// The layers that could come off one face, starting with the one that shows.
+view Finishes(side: Side) {
+  live wall = answers.survey.wall
+  live count = finish_count(@wall.layers(), side)
+
+  fn tick(face: Side, depth: Size, is_ticked: Bool) {
+    answers.change(it => it.wall.tick(face, depth, is_ticked))
+  }
+
+  <fieldset class="options finishes" data-side={side}>
+    <legend>"Strip off the {side.name}"</legend>
+    if @count == 0 {
+      <p class="help">"There's no finish over masonry on this face."</p>
+    } else {
+      <div>
+        for depth in 0..@count {
+          layer = at_depth(@wall.layers(), side, depth)
+          <label>
+            <input
+              type="checkbox"
+              checked={depth < @wall.stripping.on(side)}
+              on.change={tick(side, depth, checked)}
+            />
+            <span>{layer.material.label}</span>
+            <small>"{layer.mm} mm"</small>
+          </label>
+        }
+      </div>
+    }
+  </fieldset>
 }
 
 view SpareField(name: Str, help: Str, mm: Spare?, on.change: Spare?) {
