@@ -23,14 +23,27 @@ pub fn show_example() { @example.set(Survey.example()) }
 pub fn leave_example() { @example.set(none) }
 
 pub fn change(make_change: fn(edit Survey)) {
+  before = copy @survey.wall
   if @is_example {
     @example.change(it => if edit it is some(shown) { make_change(edit shown) })
-    return
+  } else {
+    // Undo would erase this change too.
+    end_offer()
+    @own.change(it => make_change(edit it))
   }
 
-  // Undo would erase this change too.
-  end_offer()
-  @own.change(it => make_change(edit it))
+  if @survey.wall.has_ticks() {
+    tell_of_cleared_ticks.stop()
+  } else if before.has_ticks() and before.rows != @survey.wall.rows {
+    tell_of_cleared_ticks()
+  }
+}
+
+action tell_of_cleared_ticks() {
+  restart if running
+
+  notice = "The layers changed, so your ticks for what to strip were cleared. You can tick them again under Space."
+  _ = await toasts.show_with_button(notice, "OK", kind: :warning, duration: 30s)
 }
 
 pub fn start_over() {
@@ -69,6 +82,7 @@ action offer_undo(notice: Text, before: Survey) {
   @replaced = none
   if not is_wanted { return }
   @own.set(before)
+  if before.wall.has_ticks() { tell_of_cleared_ticks.stop() }
   leave_example()
 }
 

@@ -1,6 +1,6 @@
 import random
 import test_tabs { BrowserTab, css, open_tab }
-import ../helpers { open_with, saved_survey }
+import ../helpers { open_with, saved_survey, ticked, toggle }
 import ../rules/samples { drawn_survey }
 
 with test_tabs
@@ -141,4 +141,66 @@ test "two tabs edit the same wall, and it's kept after a reload" {
   set_thickness(second, 3, "185")
   first.reload()
   expect total(first) == "535 mm" and total(second) == "535 mm"
+}
+
+fn tick_plaster(tab: BrowserTab) {
+  tab.click("Space")
+  toggle(tab, :inside, "Lime plaster")
+  tab.click("Wall")
+}
+
+fn ticks(tab: BrowserTab) -> List<Text> {
+  tab.click("Space")
+  found = ticked(tab)
+  tab.click("Wall")
+  found
+}
+
+fn tells_of_ticks(tab: BrowserTab) -> Bool {
+  tab.has_text(css(".notices"), "your ticks for what to strip were cleared")
+}
+
+test "a tick outlasts a new thickness, and comes back with the layer whose removal cleared it" {
+  tab = open_tab("/")
+  tick_plaster(tab)
+  set_thickness(tab, 4, "30")
+  expect not tells_of_ticks(tab) and ticks(tab) == ["Lime plaster"] and total(tab) == "530 mm"
+  tab.click("Remove layer 2")
+  expect tells_of_ticks(tab) and ticks(tab) == [] and total(tab) == "410 mm"
+  tab.click("Undo")
+  expect not tells_of_ticks(tab) and ticks(tab) == ["Lime plaster"] and total(tab) == "530 mm"
+}
+
+test "each other change to the layers clears the ticks and says so, in the example too" {
+  set_time_limit(120s)
+  tab = open_tab("/")
+  if each(false, true) { tab.click("See an example") }
+  tick_plaster(tab)
+  match each("Add a layer", "Remove layer 4", "Solid brick", "swap", "move") {
+    "swap" => tab.type("Material of layer 1", "Granite")
+    "move" => {
+      tab.focus(css(".layers li:first-child > button"))
+      for key in ["space", "down", "space"] { tab.press(key) }
+    }
+    button => tab.click(button)
+  }
+
+  expect tells_of_ticks(tab) and ticks(tab) == []
+}
+
+test "Undo brings the ticks back after a common wall, or starting over" {
+  tab = open_tab("/")
+  tick_plaster(tab)
+  tab.click(each("Solid brick", "Start over"))
+  tab.click("Rubble stone")
+  expect ticks(tab) == []
+  tab.click("Undo")
+  expect ticks(tab) == ["Lime plaster"]
+}
+
+test "nothing is said of ticks that the family took off themselves" {
+  tab = open_tab("/")
+  for _ in 0..2 { tick_plaster(tab) }
+  tab.click("Remove layer 2")
+  expect not tells_of_ticks(tab)
 }
