@@ -24,6 +24,7 @@
   text-transform: uppercase;
 }
 
+.strip-first { font-size: 1.1rem; font-weight: 600 }
 .reason { color: var(--muted-foreground); font-size: 0.92rem }
 
 .figures { display: flex; flex-wrap: wrap; gap: 0.75rem 2rem; margin: 0.25rem 0 }
@@ -59,6 +60,7 @@
 
 .layer-list .badge { height: auto; padding: 0 0.4rem; font-size: 0.72rem }
 .layer-list .number { margin-inline-start: auto; white-space: nowrap }
+.layer-list [data-fate="stripped"] > :not(.badge) { text-decoration: line-through }
 .sum { margin-top: 0.5rem; font-size: 0.85rem; font-weight: 600; text-align: end }
 
 .tasks { display: grid; gap: 0.75rem; margin: 0; padding-inline-start: 1.4rem }

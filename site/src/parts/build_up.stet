@@ -1,11 +1,13 @@
-// The insulated wall in cross section, with a list of its layers.
+// The insulated wall in cross section, with a list of its layers and of those that come off.
 import ../drawing/section { Ruler, Scale, Section }
 import ../rules/insulation { Choice }
-import ../rules/layers { Layer, total_mm }
+import ../rules/layers { total_mm }
+import ../rules/wall { Wall }
 import ./layer_list { LayerList }
 
-pub view BuildUp(wall: [Layer], choice: Choice) {
-  live layers = choice.on(wall)
+pub view BuildUp(wall: Wall, choice: Choice) {
+  live layers = choice.finished(wall)
+  live less = if wall.has_ticks() { " − {wall.stripped_mm()} mm stripped" } else { "" }
   live scale = Scale { left: 10.0, px_per_mm: 480.0 / F64(total_mm(@layers)) }
 
   <figure class="build-up">
@@ -21,9 +23,9 @@ pub view BuildUp(wall: [Layer], choice: Choice) {
       <Ruler layers={@layers} scale={@scale} y={334.0}/>
     </svg>
     <figcaption>
-      <LayerList wall={wall} choice={choice}/>
+      <LayerList wall={wall} choice={choice} shows_stripped={true}/>
       <p class="sum">
-        "{total_mm(wall)} mm old + {choice.added_mm()} mm new = {total_mm(@layers)} mm"
+        "{total_mm(wall.layers())} mm old{@less} + {choice.added_mm()} mm new = {total_mm(@layers)} mm"
       </p>
     </figcaption>
   </figure>

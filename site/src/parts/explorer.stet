@@ -68,7 +68,7 @@ pub view Explorer(comparison: Comparison, trial: Trial, on.examine: Choice) {
             <span class="water">"Water"</span>
           </p>
           <h4>"Layers, from the outside in"</h4>
-          <LayerList wall={answers.survey.wall.kept()} choice={trial.choice}/>
+          <LayerList wall={answers.survey.wall} choice={trial.choice}/>
         </figcaption>
       </figure>
       <div class="year">

@@ -15,6 +15,7 @@ import ../words/choices {
   warn_of_mold,
 }
 import ../words/findings { describe_check, describe_repair }
+import ../words/finishes { describe_stripping }
 
 pub view AdviceStep() {
   match answers.advice {
@@ -119,6 +120,7 @@ view Recommendation(best: Trial) {
   <section class="verdict recommended">
     <div>
       <p class="eyebrow">"Recommended"</p>
+      if describe_stripping(@wall) is some(sentence) { <p class="strip-first">{sentence}</p> }
       <h2>{name_choice(best.choice)}</h2>
       <p class="drying">{describe_drying(best.history)}</p>
       if best.face.mold_risk() is some(risk) {
@@ -144,7 +146,9 @@ view Recommendation(best: Trial) {
       </dl>
       <p class="reason">
         if best.heat_loss <= target_heat_loss {
-          "It's the thinnest of its kind that stays dry enough and reaches {target_heat_loss} W/m²K, a sensible aim for an old wall."
+          // Once the wall is stripped, a thinner size can reach the aim and still be no warmer.
+          saves = if @wall.has_ticks() { ", saves heat" } else { "" }
+          "It's the thinnest of its kind that stays dry enough{saves} and reaches {target_heat_loss} W/m²K, a sensible aim for an old wall."
         } else {
           "It's the warmest choice that fits and stays dry enough, though it misses the aim of {target_heat_loss} W/m²K."
         }
@@ -156,7 +160,7 @@ view Recommendation(best: Trial) {
         }
       </p>
     </div>
-    <BuildUp wall={@wall.kept()} choice={best.choice}/>
+    <BuildUp wall={@wall} choice={best.choice}/>
   </section>
 }
 
@@ -166,7 +170,14 @@ view NoRecommendation() {
   <section class="verdict halt">
     <p class="eyebrow">"Nothing is recommended"</p>
     <h2>"Leave this wall as it is, for now"</h2>
-    <p>"No insulation suits this wall, fits your space and stays dry enough."</p>
+    if answers.survey.wall.has_ticks() {
+      <p>
+        "No insulation suits the wall that's left, fits your space, stays dry enough and loses less "
+        "heat than the wall does today."
+      </p>
+    } else {
+      <p>"No insulation suits this wall, fits your space and stays dry enough."</p>
+    }
     if not @helpful.is_empty() {
       <h3>"What would change that"</h3>
       <ul class="tasks">

@@ -41,7 +41,7 @@ pub view SurveyorStep() {
         }
       </dl>
       if answers.advice is :compare(comparison) and comparison.best is some(best) {
-        <BuildUp wall={answers.survey.wall.kept()} choice={best.choice}/>
+        <BuildUp wall={answers.survey.wall} choice={best.choice}/>
       } else {
         <Scene survey={answers.survey}/>
       }

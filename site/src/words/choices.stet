@@ -25,7 +25,7 @@ pub table name_remedy(remedy: Remedy, may_change_outside: Bool) -> Str {
 
 pub fn name_sides(sides: [Side]) -> Text { listed(sides.map(side => side.name)) }
 
-fn listed(names: [Str]) -> Text {
+pub fn listed(names: [Str]) -> Text {
   if names.size <= 2 { return names.join(" and ") }
   "{names[..names.size - 1].join(", ")} and {names[names.size - 1]}"
 }
