@@ -3,6 +3,7 @@ import ../helpers { open_with, rule_out_damp }
 import ../rules/conditions { Setting }
 import ../rules/damp { Signs }
 import ../rules/insulation { Space, Spare }
+import ../rules/samples { layers_of, lined_rubble, living_room, wall_of }
 import ../rules/survey { Survey }
 import ../rules/wall { Preset }
 
@@ -131,4 +132,43 @@ test "a printout of the example says that it's one" {
   for label in ["See an example", "Surveyor"] { tab.click(label) }
   expect_printout(tab)
   expect tab.texts(css(".example-note")).any(note => note.starts_with("This is an example"))
+}
+
+const about_hazards =
+  "Could what we're stripping have lead paint or asbestos in it, and who should test it first?"
+
+test "the sheet says what comes off and asks about lead and asbestos, copied or printed" {
+  wall = lined_rubble([(:paint, 1)], ticked: 1)
+  tab = open_with(Survey { ..living_room(99), wall }, "surveyor")
+  facts = tab.texts(css(".facts dd"))
+  expect facts[0].ends_with("lime plaster 20 mm, plastic paint 1 mm.")
+  expect facts[1] == "Outside: nothing. Inside: plastic paint 1 mm."
+  expect facts[6].starts_with(
+    "First strip the plastic paint off the inside. Then add 80 mm of cork"
+  )
+  expect questions(tab).has(about_hazards) and not tab.has_text(css(".to-ask"), "come off")
+  tab.click("Copy as text")
+  copied = tab.copied() else panic("nothing was copied")
+  for line in questions(tab) + facts { expect copied.contains(line) }
+  expect_printout(tab)
+  expect tab.texts(css(".sum")) == ["521 mm old − 1 mm stripped + 100 mm new = 620 mm"]
+}
+
+test "whatever the advice, the sheet only asks about the finishes and gaps that stay" {
+  layers = layers_of([
+    (:paint, 1), (:cement_render, 20), (:brick, 330), (:air_gap, 25), (:plasterboard, 13),
+    (:paint, 1),
+  ])
+  (outside, fact, staying) = each<(Size, Str, List<Str>)>(
+    (0, "nothing", ["the cement render", "the rest of the plastic paint"]),
+    (1, "plastic paint 1 mm", ["the cement render"]),
+    (2, "plastic paint 1 mm, cement render 20 mm", []),
+  )
+
+  tab = open_with(Survey { wall: wall_of(layers, outside: outside, inside: 3) }, "surveyor")
+  expect tab.texts(css(".facts dd"))[1]
+    == "Outside: {fact}. Inside: air gap 25 mm, plasterboard 13 mm, plastic paint 1 mm."
+  asked = questions(tab)
+  expect asked[3] == about_hazards and asked[asked.size - 1].ends_with("We make it 390 mm thick.")
+  expect asked[4..asked.size - 1] == staying.map(it => "Should {it} come off, to let the wall dry?")
 }

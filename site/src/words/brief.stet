@@ -2,9 +2,12 @@
 import ../rules/advice { Advice }
 import ../rules/damp { Reply, Signs }
 import ../rules/insulation { Space }
+import ../rules/layers { Layer }
 import ../rules/survey { Survey }
+import ../rules/wall { Wall }
 import ./choices { describe_drying, name_choice, name_sides, warn_of_mold }
 import ./findings { describe_repair, explain_cause }
+import ./finishes { describe_stripping }
 import ./questions { surveyor_questions }
 
 pub const caveat = "This is a simple estimate from sample materials and weather, and not a survey."
@@ -15,9 +18,9 @@ pub data Fact { topic: Str, text: Text }
 
 pub fn facts(survey: Survey, advice: Advice) -> List<Fact> {
   setting = survey.setting
-  layers = survey.wall.layers().map(layer => "{layer.material.label} {layer.mm} mm")
+  wall = survey.wall
   var found: List<Fact> = [
-    Fact { topic: "Wall", text: "From the outside in: {layers.join(", ").lower_ascii()}." },
+    Fact { topic: "Wall", text: "From the outside in: {name_layers(wall.layers())}." },
     Fact {
       topic: "Room",
       text: "{setting.room.label}, at {setting.heating.celsius.to_fixed(0)} °C, aired {setting.airing.label.lower_ascii()}.",
@@ -25,13 +28,23 @@ pub fn facts(survey: Survey, advice: Advice) -> List<Fact> {
     Fact { topic: "Weather", text: "{setting.climate.label}. Exposure: {setting.exposure.name}." },
     Fact { topic: "Damp", text: describe_signs(survey.signs) },
     Fact { topic: "Space", text: describe_space(survey.space) },
-    Fact { topic: "Advice", text: summarize(advice) },
+    Fact { topic: "Advice", text: summarize(advice, wall) },
   ]
+  if wall.has_ticks() {
+    (outer, inner) = (name_layers(wall.stripped(:outside)), name_layers(wall.stripped(:inside)))
+    found.insert(1, Fact { topic: "Comes off", text: "Outside: {outer}. Inside: {inner}." })
+  }
+
   if advice is :compare(comparison) and comparison.best?.face.mold_risk() is some(risk) {
     found.push(Fact { topic: "Mold", text: warn_of_mold(risk) })
   }
 
   found
+}
+
+fn name_layers(layers: [Layer]) -> Text {
+  if layers.is_empty() { return "nothing" }
+  layers.map(layer => "{layer.material.label} {layer.mm} mm").join(", ").lower_ascii()
 }
 
 fn describe_signs(signs: Signs) -> Text {
@@ -50,7 +63,7 @@ fn describe_space(space: Space) -> Text {
   if space.missing().is_empty() { "{inside}, or {outside}." } else { "{inside}. {outside}." }
 }
 
-fn summarize(advice: Advice) -> Text {
+fn summarize(advice: Advice, wall: Wall) -> Text {
   match advice {
     :repair_first(repairs) => {
       steps = repairs.map(repair => "{describe_repair(repair).title}.").join(" ")
@@ -59,9 +72,13 @@ fn summarize(advice: Advice) -> Text {
     :look_further(_) => "No insulation until a leak and rising damp have been ruled out."
     :no_masonry => "None, as these layers don't make a solid wall."
     :needs_space(sides) => "None until the space {name_sides(sides)} has been given."
+    :compare(comparison) if comparison.best is none and wall.has_ticks() => {
+      "No insulation suits the wall that's left, fits, stays dry enough and loses less heat than today."
+    }
     :compare(comparison) => {
       best = comparison.best else return "No insulation suits the wall, fits and stays dry enough."
-      "{name_choice(best.choice)}. {describe_drying(best.history)}"
+      choice = "{name_choice(best.choice)}. {describe_drying(best.history)}"
+      if describe_stripping(wall) is some(first) { "{first} Then add {choice}" } else { choice }
     }
   }
 }

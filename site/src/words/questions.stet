@@ -82,16 +82,29 @@ fn about_room(survey: Survey) -> List<Text> {
 }
 
 fn about_wall(survey: Survey) -> List<Text> {
-  layers = survey.wall.layers()
+  wall = survey.wall
+  (kept, stripped) = (wall.kept(), wall.stripped(:outside) + wall.stripped(:inside))
   var questions = List<Text>()
+  if wall.has_ticks() {
+    questions.push(
+      "Could what we're stripping have lead paint or asbestos in it, and who should test it first?"
+    )
+  }
+
   for material in Material.all {
     is_barrier = material.kind == :sealed or material == :cement_render
-    if is_barrier and layers.any(layer => layer.material == material) {
-      questions.push("Should the {material.label.lower_ascii()} come off, to let the wall dry?")
+    if is_barrier and kept.any(layer => layer.material == material) {
+      which = if stripped.any(layer => layer.material == material) {
+        "the rest of the"
+      } else {
+        "the"
+      }
+
+      questions.push("Should {which} {material.label.lower_ascii()} come off, to let the wall dry?")
     }
   }
 
-  if layers.any(layer => layer.material == :air_gap) {
+  if kept.any(layer => layer.material == :air_gap) {
     questions.push("Is the gap in the wall open to the outdoor air, and should it stay that way?")
   }
 
@@ -101,5 +114,6 @@ fn about_wall(survey: Survey) -> List<Text> {
     )
   }
 
-  questions + ["Can you confirm what's inside the wall? We make it {total_mm(layers)} mm thick."]
+  mm = total_mm(wall.layers())
+  questions + ["Can you confirm what's inside the wall? We make it {mm} mm thick."]
 }
