@@ -4,11 +4,11 @@ import ./helpers { open_with }
 import ./rules/conditions { Month }
 import ./rules/damp { Signs }
 import ./rules/model { u_value }
-import ./rules/model_advice { Outcome, is_sealed, new_layers, plain_advice }
-import ./rules/remedies { remedies }
+import ./rules/model_advice { Outcome, is_sealed, plain_advice }
+import ./rules/remedies { remedies, with_remedy }
 import ./rules/samples { drawn_survey }
 import ./rules/survey { Survey }
-import ./words/choices { describe_place, name_choice }
+import ./words/choices { describe_place }
 
 with test_tabs
 
@@ -18,6 +18,10 @@ fn name(outcome: Outcome) -> Text {
 }
 
 fn heat(outcome: Outcome) -> Text { "{(F64(outcome.hundredths) / 100.0).to_fixed(2)} W/m²K" }
+
+fn takes(outcome: Outcome) -> Text {
+  "{if outcome.taken_mm < 0 { "gives back" } else { "takes" }} {outcome.taken_mm.abs()} mm"
+}
 
 fn grams(amount: Int) -> Text { "{amount.with_commas()} g/m²" }
 
@@ -120,10 +124,10 @@ test "each remedy names its choice, and the space that it takes" {
   survey = drawn_survey(u32(each(0..24)))
   if plain_advice(survey).best is not none { return }
   expect open_with(survey, "advice").texts(css(".tasks p"))
-    == remedies(survey).flat_map(((_, choice)) => [
-      "The advice would then be {name_choice(choice)}.",
-      "With its finishes, that takes {new_layers(choice).sum(layer => layer.mm)} mm.",
-    ])
+    == remedies(survey).flat_map(((remedy, _)) => {
+      best = plain_advice(with_remedy(survey, remedy)).best else panic("the change isn't enough")
+      ["The advice would then be {name(best)}.", "With its finishes, that {takes(best)}."]
+    })
 }
 
 test "no step names any insulation while a leak is seen, or isn't ruled out" {

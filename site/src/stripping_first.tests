@@ -1,8 +1,9 @@
 // What a family is told when old finishes come off first, from the ticks to the sheet.
 import test_tabs { BrowserTab, css }
 import ./helpers { choose, open_with, ticked, toggle }
-import ./rules/insulation { Side, Spare }
-import ./rules/samples { lined_rubble, living_room }
+import ./rules/conditions { Setting }
+import ./rules/insulation { Side, Space, Spare }
+import ./rules/samples { layers_of, lined_rubble, living_room, wall_of }
 import ./rules/survey { Survey }
 import ./rules/wall { Preset, Wall }
 
@@ -86,4 +87,104 @@ test "granite is lined once its gypsum is off, and takes more rain without its r
     expect tab.count(css("{drawing} .band")) == 4
       and text(tab, "{drawing} .total") == "650 mm in all"
   }
+}
+
+fn changes(tab: BrowserTab) -> List<Text> {
+  expect verdict(tab) == "Leave this wall as it is, for now"
+  tab.texts(css(".tasks strong, .tasks p"))
+}
+
+test "one coat of paint is all that has to go, and a button plans for it" {
+  tab = open_advice(lined_rubble([(:paint, 1)]), 99)
+  expect tab.count(css("table")) == 0
+  expect tab.texts(css(".ruled-out li")).filter(reason => reason.contains("paint")) == [
+    "Left out, as the plastic paint would have to go first: wood fiber board, cork board, hemp-lime plaster, calcium silicate board, mineral wool and membrane, foil-faced foam board.",
+  ]
+  expect changes(tab) == [
+    "Strip the plastic paint off the inside",
+    "The advice would then be 80 mm of cork board, inside.",
+    "With its finishes, that takes 99 mm.",
+    "Cover the outside",
+    "The advice would then be 80 mm of rendered wood fiber, outside.",
+    "With its finishes, that takes 105 mm.",
+  ]
+  tab.click("Plan for that inside")
+  expect tab.is_focused(css("#content"))
+  if each(false, true) { tab.reload() }
+  expect verdict(tab) == "80 mm of cork board, inside" and tab.is_visible("From 1.73 to 0.40 W/m²K")
+  expect text(tab, ".sum") == "521 mm old − 1 mm stripped + 100 mm new = 620 mm"
+}
+
+test "cob keeps its render, or gets a jacket in its place" {
+  tab = open_advice(wall_of(Preset.cob.wall().layers(), outside: 1), 100)
+  expect changes(tab) == [
+    "Keep the lime render on the outside",
+    "The advice would then be 60 mm of wood fiber board, inside.",
+    "With its finishes, that takes 80 mm.",
+    "Cover the outside",
+    "The advice would then be 60 mm of rendered wood fiber, outside.",
+    "With its finishes, that takes 60 mm.",
+  ]
+  expect text(tab, ".ruled-out").starts_with("Left out, as stripping would leave the cob bare")
+  if each(false, true) {
+    tab.click("Plan for that outside")
+    expect verdict(tab) == "60 mm of wood fiber board, inside" and text(tab, ".strip-first") == ""
+    expect text(tab, ".sum") == "595 mm old + 80 mm new = 675 mm"
+    return
+  }
+
+  for label in ["Space", "We'd be willing, and allowed, to cover the outside"] { tab.click(label) }
+  tab.type("Space outside", "60")
+  tab.click("Advice")
+  expect verdict(tab) == "60 mm of rendered wood fiber, outside"
+  expect tab.texts(css(".system")) == ["Rendered wood fiber"]
+  expect text(tab, ".sum") == "595 mm old − 25 mm stripped + 85 mm new = 655 mm"
+}
+
+test "a lining that's no warmer than the paneling it replaces isn't recommended" {
+  wall = lined_rubble([(:air_gap, 25), (:boards, 25)], ticked: 2)
+  setting = Setting { room: :kitchen, climate: :upland }
+  tab = open_with(Survey { ..living_room(0), wall, setting }, "advice")
+  expect changes(tab) == [
+    "Fit an extractor fan",
+    "The advice would then be 20 mm of wood fiber board, inside.",
+    "With its finishes, that gives back 10 mm.",
+    "Cover the outside",
+    "The advice would then be 80 mm of rendered wood fiber, outside.",
+    "With its finishes, that takes 105 mm.",
+  ]
+  expect tab.texts(css(".stamp"))[2] == "No warmer"
+  tab.click(css(".system button", text: "Hemp-lime plaster"))
+  expect text(tab, ".sizes [aria-pressed=true]") == "30 mm No warmer"
+  expect text(tab, ".outcome")
+    == "No warmer. It fits and dries out, but loses 1.10 W/m²K against today's 1.06."
+}
+
+test "cladding comes off with its gap, to make room for a jacket" {
+  wall = wall_of(layers_of([(:boards, 18), (:air_gap, 25), (:brick, 330), (:lime_plaster, 15)]))
+  spare = Space { inside_mm: 0, outside_mm: 60, may_change_outside: true }
+  tab = open_with(Survey { ..living_room(0), wall, space: spare }, "advice")
+  expect changes(tab) == [
+    "Strip the timber boards and air gap off the outside",
+    "The advice would then be 60 mm of rendered polystyrene, outside.",
+    "With its finishes, that takes 35 mm.",
+    "Spare more space inside",
+    "The advice would then be 60 mm of wood fiber board, inside.",
+    "With its finishes, that takes 80 mm.",
+  ]
+  tab.click("Plan for that outside")
+  expect text(tab, ".sum") == "388 mm old − 43 mm stripped + 78 mm new = 423 mm"
+}
+
+test "a change can keep some of what's ticked, and leaves the other face's ticks alone" {
+  // The tiles trap a damp kitchen's vapor, and the cob needs its render.
+  layers = layers_of([(:tiles, 40)]) + Preset.cob.wall().layers()
+  wall = wall_of(layers, outside: 2, inside: 1)
+  tab = open_with(
+    Survey { ..Survey.example(), wall, setting: Setting { room: :kitchen } },
+    "advice",
+  )
+  expect changes(tab)[0] == "Strip only the glazed tiles off the outside, and keep the lime render"
+  for label in ["Plan for that outside", "Space"] { tab.click(label) }
+  expect ticked(tab) == ["Lime plaster", "Glazed tiles"]
 }

@@ -22,7 +22,7 @@ table thicknesses(system: System) -> List<Int> {
   :outer_polystyrene => [60, 80, 100, 120]
 }
 
-pub fn new_layers(choice: Choice) -> List<Layer> {
+fn new_layers(choice: Choice) -> List<Layer> {
   parts: List<(Material, Int)> = match choice.system {
     :wood_fiber => [(:lime_coat, 10), (:wood_fiber, choice.mm), (:lime_plaster, 10)]
     :cork => [(:lime_coat, 10), (:cork, choice.mm), (:lime_plaster, 10)]

@@ -4,21 +4,47 @@ import ./advice { advise }
 import ./conditions { Setting }
 import ./damp { rules_out_leak_and_rising_damp }
 import ./insulation { Choice, Side, Space, Spare, max_spare_mm }
-import ./layers { masonry_end }
 import ./promises { has_safe_choice, is_safe, is_solid, is_space_given, is_suitable }
+import ./stripping { can_strip }
 import ./survey { Survey }
 
-pub type Remedy = strip_lining | add_fan | heat_more | spare_more | cover_outside
+// `strip` ticks just this many layers on one face, which may be fewer than are ticked now.
+pub type Remedy = strip(side: Side, count: Size) | add_fan | heat_more | spare_more | cover_outside
+
+const other_than_stripping: List<Remedy> = [:add_fan, :heat_more, :spare_more, :cover_outside]
 
 // Returns each change that would be enough by itself, with what would then be recommended.
 pub fn remedies(survey: Survey) -> List<(Remedy, Choice)> {
   claim every entry in result { would_do(entry.1, with_remedy(survey, entry.0)) }
   claim every entry in result { recommendation(with_remedy(survey, entry.0)) == entry.1 }
-  claim every remedy in Remedy.all {
-    (any entry in result { entry.0 == remedy }) == can_be_insulated(with_remedy(survey, remedy))
+  claim every remedy: Remedy {
+    (any entry in result { entry.0 == remedy }) == is_worth_listing(remedy, survey)
   }
 
-  Remedy.all.filter_map(remedy => (remedy, try recommendation(with_remedy(survey, remedy))))
+  to_try = Side.all.filter_map(side => least_stripping(survey, side)) + other_than_stripping
+  to_try.filter_map(remedy => (remedy, try recommendation(with_remedy(survey, remedy))))
+}
+
+// Stripping more can make things worse, so every count is tried, from none.
+fn least_stripping(survey: Survey, side: Side) -> Remedy? {
+  for count in 0..survey.wall.rows.size {
+    if not can_strip(survey.wall.layers(), side, count) { continue }
+    remedy = Remedy.strip(side, count)
+    if recommendation(with_remedy(survey, remedy)) is not none { return remedy }
+  }
+
+  none
+}
+
+spec fn is_worth_listing(remedy: Remedy, survey: Survey) -> Bool {
+  :strip(side, count) = remedy else return can_be_insulated(with_remedy(survey, remedy))
+  is_enough_off(survey, side, count)
+    and every fewer in 0..count { not is_enough_off(survey, side, fewer) }
+}
+
+spec fn is_enough_off(survey: Survey, side: Side, count: Size) -> Bool {
+  can_strip(survey.wall.layers(), side, count)
+    and can_be_insulated(with_remedy(survey, :strip(side, count)))
 }
 
 // The harm, whatever figure is tried: a family leaves its wall cold, and is never told that some
@@ -86,13 +112,18 @@ fn recommendation(survey: Survey) -> Choice? {
   comparison.best?.choice
 }
 
-fn with_remedy(survey: Survey, remedy: Remedy) -> Survey {
+pub fn with_remedy(survey: Survey, remedy: Remedy) -> Survey {
   // Each makes the one change that it names, and leaves every other answer alone.
   spec setting = survey.setting
   spec space = survey.space
   claim match remedy {
-    :strip_lining => result == Survey { ..survey, wall: result.wall }
-      and result.wall.rows == survey.wall.rows[..masonry_end(survey.wall.layers())]
+    :strip(side, count) => result == Survey { ..survey, wall: result.wall }
+      and result.wall.rows == survey.wall.rows
+      and every face: Side {
+        is_set = face == side and can_strip(survey.wall.layers(), side, count)
+        result.wall.stripping.on(face)
+          == if is_set { count } else { survey.wall.stripping.on(face) }
+      }
     :add_fan => result == Survey { ..survey, setting: Setting { ..setting, airing: :fan } }
     :heat_more => result == Survey { ..survey, setting: Setting { ..setting, heating: :warm } }
       and result.setting.heating.celsius == 20.0
@@ -103,7 +134,7 @@ fn with_remedy(survey: Survey, remedy: Remedy) -> Survey {
 
   var changed = copy survey
   match remedy {
-    :strip_lining => changed.wall.keep_outermost(masonry_end(survey.wall.layers()))
+    :strip(side, count) => changed.wall.strip(side, count)
     :add_fan => changed.setting.airing = :fan
     :heat_more => changed.setting.heating = :warm
     :spare_more => changed.space.inside_mm = max_spare_mm

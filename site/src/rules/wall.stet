@@ -70,15 +70,6 @@ pub fn Wall.remove(edit self, id: u8) {
   _ = @rows.remove(position)
 }
 
-pub fn Wall.keep_outermost(edit self, count: Size) {
-  require 1 <= count <= @rows.size
-
-  claim @rows == (old @rows)[..count]
-
-  @stripping = Stripping {}
-  @rows.truncate(count)
-}
-
 pub fn Wall.set(edit self, id: u8, layer: Layer) {
   claim @rows == (old @rows).map(row => if row.id == id { Row { id, layer } } else { row })
   spec is_swapped = any row in old @rows { row.id == id and row.layer.material != layer.material }

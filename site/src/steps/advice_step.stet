@@ -8,8 +8,8 @@ import ../parts/explorer { Explorer }
 import ../parts/task_list { TaskList }
 import ../rules/advice { Comparison, Trial, least_masonry_mm, target_heat_loss }
 import ../rules/estimate { heat_loss }
-import ../rules/insulation { Choice }
-import ../rules/remedies { remedies }
+import ../rules/insulation { Choice, Side }
+import ../rules/remedies { remedies, with_remedy }
 import ../words/choices {
   describe_drying, describe_space_taken, name_choice, name_remedy, name_sides, spare_for,
   warn_of_mold,
@@ -57,7 +57,7 @@ pub view AdviceStep() {
         </p>
       </Halt>
     }
-    :compare(comparison) => <Results comparison={comparison}/>
+    :compare(comparison) => <Results key={answers.survey.wall.stripping} comparison={comparison}/>
   }
 }
 
@@ -167,6 +167,11 @@ view Recommendation(best: Trial) {
 view NoRecommendation() {
   live helpful = remedies(answers.survey)
 
+  fn set_ticks(side: Side, count: Size) {
+    answers.change(it => it.wall.strip(side, count))
+    navigation.go_to(:advice)
+  }
+
   <section class="verdict halt">
     <p class="eyebrow">"Nothing is recommended"</p>
     <h2>"Leave this wall as it is, for now"</h2>
@@ -182,10 +187,14 @@ view NoRecommendation() {
       <h3>"What would change that"</h3>
       <ul class="tasks">
         for (remedy, choice) in @helpful key remedy {
+          wall = with_remedy(answers.survey, remedy).wall
           <li>
-            <strong>{name_remedy(remedy, answers.survey.space.may_change_outside)}</strong>
+            <strong>{name_remedy(remedy, answers.survey)}</strong>
             <p>"The advice would then be {name_choice(choice)}."</p>
-            <p>"With its finishes, that {describe_space_taken(choice, answers.survey.wall)}."</p>
+            <p>"With its finishes, that {describe_space_taken(choice, wall)}."</p>
+            if remedy is :strip(side, count) {
+              <button on.click={set_ticks(side, count)}>"Plan for that {side.name}"</button>
+            }
           </li>
         }
       </ul>

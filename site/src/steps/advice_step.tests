@@ -1,5 +1,5 @@
 import test_tabs { BrowserTab, css, open_tab }
-import ../helpers { choose, open_with, rule_out_damp }
+import ../helpers { choose, open_with, rule_out_damp, toggle }
 import ../rules/conditions { Setting }
 import ../rules/damp { Signs }
 import ../rules/insulation { Space }
@@ -10,6 +10,8 @@ import ../rules/survey { Survey }
 import ../rules/wall { Wall }
 
 with test_tabs
+
+const strip_plaster = "Strip the lime plaster off the inside"
 
 fn verdict(tab: BrowserTab) -> Text { tab.texts(css(".verdict h2")).join("") }
 
@@ -105,8 +107,8 @@ test "a wall with no masonry is sent back" {
 test "with no room to spare, nothing is recommended" {
   tab = open_with(Survey { ..Survey.example(), space: Space { inside_mm: 34 } }, "advice")
   expect verdict(tab) == "Leave this wall as it is, for now"
-  expect tasks(tab) == ["Spare more space inside", "Cover the outside"]
-  expect tab.texts(css(".tasks p"))[0] == "The advice would then be 80 mm of cork board, inside."
+  expect tasks(tab) == [strip_plaster, "Spare more space inside", "Cover the outside"]
+  expect tab.texts(css(".tasks p"))[2] == "The advice would then be 80 mm of cork board, inside."
 }
 
 test "the thickest and the thinnest walls both get advice that adds up" {
@@ -158,8 +160,10 @@ test "more space outside is offered, whether or not the outside has been allowed
   tab = open_with(Survey { ..living_room(20), space }, "advice")
   for outside in ["Spare more space outside", "Cover the outside"] {
     expect verdict(tab) == "Leave this wall as it is, for now"
-    expect tasks(tab) == ["Spare more space inside", outside]
+    expect tasks(tab) == [strip_plaster, "Spare more space inside", outside]
     expect tab.texts(css(".tasks p")) == [
+      "The advice would then be 20 mm of wood fiber board, inside.",
+      "With its finishes, that takes 20 mm.",
       "The advice would then be 80 mm of cork board, inside.",
       "With its finishes, that takes 100 mm.",
       "The advice would then be 80 mm of rendered wood fiber, outside.",
@@ -194,9 +198,9 @@ test "stripping the lining brings the choice that's named" {
   var survey = Survey.example()
   survey.wall.insert(4, Layer { material: :vinyl, mm: 1 })
   tab = open_with(survey, "advice")
-  choice = promised(tab, "Strip the inside back to the masonry")
-  tab.click("Wall")
-  for layer in [5, 4] { tab.click("Remove layer {layer}") }
+  choice = promised(tab, "Strip the vinyl wallpaper off the inside")
+  tab.click("Space")
+  toggle(tab, :inside, "Vinyl wallpaper")
   tab.click("Advice")
   expect verdict(tab) == choice
 }

@@ -9,18 +9,21 @@ import ../rules/mold { MoldRisk }
 import ../rules/remedies { Remedy }
 import ../rules/survey { Survey }
 import ../rules/wall { Wall }
+import ./finishes { name_new_ticks }
 
 pub fn name_choice(choice: Choice) -> Text {
   "{choice.mm} mm of {choice.system.label.lower_ascii()}, {choice.system.side.name}"
 }
 
-pub table name_remedy(remedy: Remedy, may_change_outside: Bool) -> Str {
-  :strip_lining  | _     => "Strip the inside back to the masonry"
-  :add_fan       | _     => "Fit an extractor fan"
-  :heat_more     | _     => "Keep the room at 20 °C"
-  :spare_more    | _     => "Spare more space inside"
-  :cover_outside | true  => "Spare more space outside"
-  :cover_outside | false => "Cover the outside"
+pub fn name_remedy(remedy: Remedy, survey: Survey) -> Text {
+  match remedy {
+    :strip(side, count) => name_new_ticks(survey.wall, side, count)
+    :add_fan => "Fit an extractor fan"
+    :heat_more => "Keep the room at 20 °C"
+    :spare_more => "Spare more space inside"
+    :cover_outside if survey.space.may_change_outside => "Spare more space outside"
+    :cover_outside => "Cover the outside"
+  }
 }
 
 pub fn name_sides(sides: [Side]) -> Text { listed(sides.map(side => side.name)) }
