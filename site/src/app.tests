@@ -1,5 +1,5 @@
 import test_tabs { css, open_tab, wait }
-import ./helpers { choose, chosen, open_with, saved_survey, ticked }
+import ./helpers { choose, chosen, open_with, saved_survey, ticked, toggle }
 import ./rules/samples { drawn_survey }
 import ./rules/survey { Survey }
 
@@ -80,6 +80,7 @@ test "whatever is done in the example, it's marked as one and the family's answe
     ("Weather", css("#exposure span", text: "Sheltered")),
     ("Damp", css("#stain span", text: "Nothing")),
     ("Space", css("[role=switch]")),
+    ("Space", css(".finishes input")),
   )
 
   tab.click(step)
@@ -214,6 +215,11 @@ test "every step fits a phone" {
   tab = open_tab("/")
   tab.resize(360, 740)
   tab.click("See an example")
+  if each(false, true) {
+    tab.click("Space")
+    toggle(tab, :inside, "Lime plaster")
+  }
+
   for step in Step.all {
     tab.click(step.label)
     expect not tab.overflows_horizontally(css("html"))

@@ -4,9 +4,9 @@ import ./helpers { open_with }
 import ./rules/conditions { Month }
 import ./rules/damp { Signs }
 import ./rules/model { u_value }
-import ./rules/model_advice { Outcome, is_sealed, plain_advice }
+import ./rules/model_advice { Outcome, is_sealed, plain_advice, take_apart }
 import ./rules/remedies { remedies, with_remedy }
-import ./rules/samples { drawn_survey }
+import ./rules/samples { sample_survey }
 import ./rules/survey { Survey }
 import ./words/choices { describe_place }
 
@@ -44,16 +44,26 @@ fn mold_warnings(outcome: Outcome) -> List<Text> {
   ]
 }
 
-fn expect_layers(tab: BrowserTab, best: Outcome, old_mm: Int) {
+fn expect_layers(tab: BrowserTab, best: Outcome, survey: Survey) {
+  parts = take_apart(survey)
+  stripped = parts.outer + parts.inner
+  (left_mm, stripped_mm) = (parts.left.sum(layer => layer.mm), stripped.sum(layer => layer.mm))
   total = best.layers.sum(layer => layer.mm)
-  expect tab.texts(css(".build-up li")).map(line => line.replace(" new ", " "))
+  lines = tab.texts(css(".build-up li"))
+  expect lines.filter(line => line.contains("comes off"))
+    == stripped.map(layer => "{layer.material.label} comes off {layer.mm} mm")
+  expect lines
+      .filter(line => not line.contains("comes off"))
+      .map(line => line.replace(" new ", " "))
     == best.layers.map(layer => "{layer.material.label} {layer.mm} mm")
-  expect tab.texts(css(".sum")) == ["{old_mm} mm old + {total - old_mm} mm new = {total} mm"]
+  less = if stripped.is_empty() { "" } else { " − {stripped_mm} mm stripped" }
+  expect tab.texts(css(".sum"))
+    == ["{left_mm + stripped_mm} mm old{less} + {total - left_mm} mm new = {total} mm"]
 }
 
 test "the recommendation and the sheet show the winning choice's own figures" {
   set_time_limit(120s)
-  survey = drawn_survey(u32(each(0..24)))
+  survey = sample_survey(u32(each(0..24)), has_ticks: each(false, true))
   tab = open_with(survey, "advice")
   best = plain_advice(survey).best else {
     expect tab.texts(css(".verdict h2")) == ["Leave this wall as it is, for now"]
@@ -62,8 +72,7 @@ test "the recommendation and the sheet show the winning choice's own figures" {
     return
   }
 
-  wall = survey.wall.layers()
-  (before, old_mm) = (u_value(wall), wall.sum(layer => layer.mm))
+  before = u_value(survey.wall.layers())
   is_outside = best.choice.system.side == :outside
   spare = if is_outside { survey.space.outside_mm } else { survey.space.inside_mm }
   expect tab.texts(css(".verdict h2")) == [name(best)] and tab.is_visible("Recommended")
@@ -72,12 +81,19 @@ test "the recommendation and the sheet show the winning choice's own figures" {
   expect tab.texts(css(".verdict dd")) == [
     "{(100.0 * (1.0 - u_value(best.layers) / before)).to_fixed(0)}% less",
     "From {before.to_fixed(2)} to {heat(best)}",
-    "{best.layers.sum(layer => layer.mm) - old_mm} mm",
-    "Of the {spare else panic("no space was given")} mm you can spare",
+    "{best.taken_mm.abs()} mm",
+    if best.taken_mm < 0 {
+      "It's thinner than what comes off"
+    } else {
+      "Of the {spare else panic("no space was given")} mm you can spare"
+    },
   ]
+  expect tab.texts(css(".figures > div > *"))[3..5].join(" ") == "Space it {takes(best)}"
+  first = tab.texts(css(".strip-first")).map(sentence => "{sentence} Then add ").join("")
+  expect first.is_empty() == (take_apart(survey).left == survey.wall.layers())
   expect tab.has_text(css(".reason"), "misses the aim") == (best.hundredths > 45)
   expect tab.has_text(css(".reason"), "seals the wall") == is_sealed(best.choice.system)
-  expect_layers(tab, best, old_mm)
+  expect_layers(tab, best, survey)
   for i, month in Month.all {
     expect tab.is_visible("{month.label}: {grams(best.grams[12 + i])}")
   }
@@ -91,14 +107,15 @@ test "the recommendation and the sheet show the winning choice's own figures" {
     == best.grams[12..24].map(it => it.with_commas())
 
   tab.click("Surveyor")
-  expect tab.texts(css(".facts dd"))[5] == "{name(best)}. {drying(best)}"
-  expect tab.texts(css(".facts dd"))[6..] == mold_warnings(best)
-  expect_layers(tab, best, old_mm)
+  at = if first.is_empty() { 5 } else { 6 }
+  expect tab.texts(css(".facts dd"))[at] == "{first}{name(best)}. {drying(best)}"
+  expect tab.texts(css(".facts dd"))[at + 1..] == mold_warnings(best)
+  expect_layers(tab, best, survey)
 }
 
 test "each row of the table has its own choice's figures and verdict" {
   set_time_limit(120s)
-  survey = drawn_survey(u32(each(24..40)))
+  survey = sample_survey(u32(each(24..40)), has_ticks: each(false, true))
   plain = plain_advice(survey)
   rows = plain.tried.filter(outcome => {
     is_alike = plain.tried.filter(other => other.choice.system == outcome.choice.system)
@@ -110,7 +127,7 @@ test "each row of the table has its own choice's figures and verdict" {
   expect tab.texts(css(".system")) == rows.map(row => "{row.choice.system.label}")
   for i, row in rows {
     cells = tab.texts(css("#comparison tbody tr:nth-child({i + 1}) td"))
-    expect cells[1].starts_with("{row.choice.mm} mm takes") and cells[2] == heat(row)
+    expect cells[1] == "{row.choice.mm} mm {takes(row)}" and cells[2] == heat(row)
     expect cells[3].starts_with("{grams(row.grams[..24].max() else 0)} limit")
     expect cells[4] == (row.wettest_mm.map(mm => describe_place(row.layers, mm)) else "nowhere")
     expect cells[6]
@@ -121,7 +138,7 @@ test "each row of the table has its own choice's figures and verdict" {
 // The space outside may be one that nobody has been asked about, so no promise leaves its own out.
 test "each remedy names its choice, and the space that it takes" {
   set_time_limit(120s)
-  survey = drawn_survey(u32(each(0..24)))
+  survey = sample_survey(u32(each(0..24)), has_ticks: each(false, true))
   if plain_advice(survey).best is not none { return }
   expect open_with(survey, "advice").texts(css(".tasks p"))
     == remedies(survey).flat_map(((remedy, _)) => {

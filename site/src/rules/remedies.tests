@@ -65,7 +65,7 @@ test "sparing just the space that a choice takes is enough to get it" (
   side: Side,
 ) {
   var survey = with_remedy(
-    sample_survey(seed, has_ticks),
+    sample_survey(seed, has_ticks: has_ticks),
     if side == :inside { :spare_more } else { :cover_outside },
   )
   choice = recommendation(survey) else return

@@ -97,6 +97,6 @@ pub fn stripped_survey(seed: u32) -> Survey {
   survey
 }
 
-pub fn sample_survey(seed: u32, has_ticks: Bool) -> Survey {
+pub fn sample_survey(seed: u32, has_ticks: Bool = false) -> Survey {
   if has_ticks { stripped_survey(seed) } else { drawn_survey(seed) }
 }
