@@ -4,14 +4,17 @@ import ./damp { Check, Repair, rules_out_leak_and_rising_damp, shows_leak_or_ris
 import ./drying { History }
 import ./estimate { estimate, heat_loss, is_warmer }
 import ./insulation { Choice, Objection, Side, Space, System, sizes }
-import ./layers { masonry_mm }
+import ./layers { is_masonry, masonry_mm, total_mm }
 import ./mold { Face, room_face }
 import ./promises {
-  accounts_for_every_system, has_safe_choice, has_safe_size, is_fairly_tried, is_faithful,
+  accounts_for_every_system, cover, has_safe_choice, has_safe_size, is_fairly_tried, is_faithful,
   is_fit_to_use, is_safe, is_solid, is_space_given, is_suitable,
 }
+import ./stripping { finish_count }
 import ./survey { Survey }
 import ./wall { Wall }
+
+part proofs/advice
 
 // Past this U-value, more insulation saves little heat and only makes an old wall colder.
 pub const target_heat_loss = 0.45
@@ -112,6 +115,27 @@ pub proof fn no_space_is_assumed(given: Survey) {
   spec no_outside = Space { ..given.space, outside_mm: blank.outside_mm, may_change_outside: true }
   claim advise(Survey { ..given, space: no_inside }) is not :compare(_)
   claim advise(Survey { ..given, space: no_outside }) is not :compare(_)
+}
+
+// The harm, whatever comes off: a family pays for the work, and is left with a colder wall, or with
+// a face that has moved further than they can spare.
+pub proof fn no_worse_than_today(survey: Survey, choice: Choice) {
+  require advise(survey) returns _
+  require advise(survey) is :compare(comparison) and comparison.best?.choice == choice
+
+  spec today = survey.wall.layers()
+  spec finished = choice.finished(survey.wall)
+  claim heat_loss(finished) < heat_loss(today)
+  claim every side: Side {
+    survey.space.on(side) is some(spare)
+      and total_mm(cover(finished, side)) - total_mm(cover(today, side)) <= spare
+  }
+
+  prove today.any(is_masonry)
+  prove is_safe(choice, survey)
+  prove choice.fits(survey.wall, survey.space)
+  face_moves(choice, survey.wall, :inside)
+  face_moves(choice, survey.wall, :outside)
 }
 
 fn compare(survey: Survey) -> Comparison {

@@ -2,9 +2,10 @@
 import ./advice { Candidate, Comparison, Trial }
 import ./drying { is_never_wet_for_a_year }
 import ./estimate { estimate, heat_loss, is_warmer }
-import ./insulation { Choice, System, goes_outside, sizes, suits }
-import ./layers { is_masonry, total_mm }
+import ./insulation { Choice, Side, System, goes_outside, sizes, suits }
+import ./layers { Layer, is_masonry, total_mm }
 import ./mold { room_face }
+import ./stripping { finish_count }
 import ./survey { Survey }
 
 // What comes off the far side thins the wall, but makes no room on this one.
@@ -17,6 +18,12 @@ spec fn has_room(choice: Choice, survey: Survey) -> Bool {
   } else {
     survey.space.inside_mm is some(spare) and growth <= spare
   }
+}
+
+// The layers between a face and the masonry, which never moves.
+pub spec fn cover(layers: [Layer], side: Side) -> [Layer] {
+  count = finish_count(layers, side)
+  if side == :outside { layers[..count] } else { layers[layers.size - count..] }
 }
 
 pub spec fn is_space_given(survey: Survey) -> Bool {

@@ -27,7 +27,14 @@ pub fn remedies(survey: Survey) -> List<(Remedy, Choice)> {
 
 // Stripping more can make things worse, so every count is tried, from none.
 fn least_stripping(survey: Survey, side: Side) -> Remedy? {
+  claim every remedy: Remedy {
+    (result == remedy)
+      == (remedy is :strip(face, _) and face == side and is_worth_listing(remedy, survey))
+  }
+
   for count in 0..survey.wall.rows.size {
+    invariant every fewer in 0..count { not is_enough_off(survey, side, fewer) }
+
     if not can_strip(survey.wall.layers(), side, count) { continue }
     remedy = Remedy.strip(side, count)
     if recommendation(with_remedy(survey, remedy)) is not none { return remedy }
