@@ -188,3 +188,13 @@ test "a change can keep some of what's ticked, and leaves the other face's ticks
   for label in ["Plan for that outside", "Space"] { tab.click(label) }
   expect ticked(tab) == ["Lime plaster", "Glazed tiles"]
 }
+
+test "all seven finishes of the thickest wall can be named, and come off" {
+  set_time_limit(120s)
+  var wall = wall_of(layers_of([(:sandstone, 1500), (:air_gap, 1500)]))
+  for _ in 0..6 { wall.insert(8, wall.layers()[1]) }
+  tab = open_advice(wall, 0)
+  expect changes(tab)[0] == "Strip the {"air gap, ".repeat(5)}air gap and air gap off the inside"
+  tab.click("Plan for that inside")
+  expect text(tab, ".sum").starts_with("12000 mm old − 10500 mm stripped + ")
+}

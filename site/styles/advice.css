@@ -62,6 +62,7 @@
 .layer-list .number { margin-inline-start: auto; white-space: nowrap }
 .layer-list [data-fate="stripped"] > :not(.badge) { text-decoration: line-through }
 .sum { margin-top: 0.5rem; font-size: 0.85rem; font-weight: 600; text-align: end }
+.sum span { white-space: nowrap }
 
 .tasks { display: grid; gap: 0.75rem; margin: 0; padding-inline-start: 1.4rem }
 .tasks li::marker { color: var(--tone); font-weight: 700 }

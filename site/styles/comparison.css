@@ -20,6 +20,7 @@
 #comparison tr:has(.best) { --row-background: color-mix(in srgb, var(--good) 10%, var(--sheet)) }
 
 .system { display: flex; gap: 0.5rem; align-items: center; font-weight: 600 }
+.system button { flex: 0 1 auto; height: auto; white-space: normal; text-align: start }
 .system + small { margin-inline-start: 1.55rem }
 .where { display: inline-block; max-width: 13rem; font-size: 0.85rem; line-height: 1.3 }
 .where::first-letter { text-transform: uppercase }

@@ -11,6 +11,7 @@ import ./weather { Rain, Vapor }
 const middle = 300.0
 pub const wall_top = 112.0
 pub const floor = 452.0
+const wall_height = floor - wall_top + 14.0
 
 // Where the wall's two faces are in the drawing.
 pub data Faces { outer: F64, inner: F64 }
@@ -31,7 +32,7 @@ pub view Scene(survey: Survey, shows_space: Bool = false) {
     <Surroundings faces={@faces}/>
     <Rain setting={survey.setting} faces={@faces}/>
     <Vapor setting={survey.setting} faces={@faces}/>
-    <Section layers={@layers} scale={@scale} top={wall_top} height={floor - wall_top + 14.0}/>
+    <Section layers={@layers} scale={@scale} top={wall_top} height={wall_height}/>
     if shows_space {
       if survey.space.on(:outside) is some(mm) { <Zone scale={@scale} from={-mm} mm={mm}/> }
       if survey.space.on(:inside) is some(mm) { <Zone scale={@scale} from={@total} mm={mm}/> }
@@ -68,7 +69,7 @@ view Stripped(wall: Wall, side: Side, scale: Scale) {
 
   if @mm > 0 {
     <g class="stripped">
-      <rect x={scale.x(@from)} y={wall_top} width={scale.width(@mm)} height={floor - wall_top}/>
+      <rect x={scale.x(@from)} y={wall_top} width={scale.width(@mm)} height={wall_height}/>
       if side == :outside {
         <text x={scale.x(0) - 8.0} y="164" text-anchor="end">"{@mm} mm off"</text>
       } else {

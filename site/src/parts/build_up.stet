@@ -25,7 +25,8 @@ pub view BuildUp(wall: Wall, choice: Choice) {
     <figcaption>
       <LayerList wall={wall} choice={choice} shows_stripped={true}/>
       <p class="sum">
-        "{total_mm(wall.layers())} mm old{@less} + {choice.added_mm()} mm new = {total_mm(@layers)} mm"
+        "{total_mm(wall.layers())} mm old{@less} "
+        <span>"+ {choice.added_mm()} mm new = {total_mm(@layers)} mm"</span>
       </p>
     </figcaption>
   </figure>
