@@ -3,10 +3,11 @@
 A farmhouse adviser. It asks what a wall is made of and how it gets wet, and then compares eight
 ways to insulate it by where moisture would collect.
 
-Describe the wall's layers, the room, the weather, any damp and the space you can spare, or press
-**See an example**. You get a recommended thickness, a cross section that you can follow through the
-year, and a sheet of questions to print for a building surveyor. Answers stay in your browser. The
-example is kept apart from them, in its own tab, and is marked as one however it's changed.
+Describe the wall's layers, the room, the weather, any damp, the space you can spare and the old
+finishes that will come off, or press **See an example**. You get a recommended thickness, a cross
+section that you can follow through the year, and a sheet of questions to print for a building
+surveyor. Answers stay in your browser. The example is kept apart from them, in its own tab, and is
+marked as one however it's changed.
 
 It's a web page with no server, written in Stet. **Stet's pages are experimental,** and this one has
 only been tried in Chromium.
@@ -60,15 +61,13 @@ The brief doesn't give these. The owner has settled them.
   its nearest masonry are offered, and the outside may be stripped even if it may not be covered.
   There are no ticks at first, in the example, or in answers that were saved earlier.
 - **Ticking a layer ticks all that cover it,** and unticking one unticks all beneath it. An air gap
-  goes, or stays, with the layer that covers it, so unticking a gap unticks that layer too. A gap
-  that nothing covers can be ticked by itself.
+  goes, or stays, with the layer that covers it, so unticking a gap unticks that layer too.
 - **Changing a thickness keeps the ticks.** Any other change to the layers clears them, and the page
   says so. Undo restores them. The Wall step always describes today's wall.
 - **The advice is for the wall that's left,** and its cross sections are of the finished wall. If
   stripping would leave cob as the outer face, no lining suits. Cob that's bare today may be lined.
 - **Space is measured from today's faces.** A choice takes its new layers, less what comes off its own
-  side. Below 0, the page says how much it gives back. That figure also decides between two choices
-  that are otherwise as good.
+  side. Below 0, the page says how much it gives back.
 - **Heat saved is measured against today's wall.** A choice that fits and stays dry enough, but loses
   as much heat or more, before rounding, is "No warmer" and doesn't pass.
 - **"What would change that" gives the fewest layers off each face** that would be enough, with every
@@ -76,6 +75,9 @@ The brief doesn't give these. The owner has settled them.
   none. The other changes keep the ticks.
 - **If anything is ticked, the sheet says what comes off each face,** and asks about lead paint and
   asbestos, whatever the advice. Its questions about old finishes and gaps are about those that stay.
+
+The owner hasn't been asked about two small cases. A gap that nothing covers can be ticked by itself.
+And of two choices that are otherwise as good, the one that takes less space from today's face wins.
 
 ## The rules that it keeps
 
@@ -98,17 +100,23 @@ materials and limits themselves, and don't take them from the code that they che
   tried shows nothing.
 - **The follow-ups don't stop short.** If all are answered and the stain is still unsettled, the
   pipes are in doubt, or the foil was dry or untried. An answer whose question is hidden doesn't count.
-- **Just the suitable materials are compared.** A wall with any earth in it is never sealed, the
-  outside is covered only if the family allows it and there's no air gap outside the innermost
-  masonry, and no lining goes over an air gap, plastic paint, vinyl, tiles or timber boards on the
-  room side of all the masonry. Each material that's left out has a true reason.
+- **Masonry never comes off, nor does a layer from under one that stays,** and stripping never leaves
+  an air gap uncovered. A new thickness keeps the ticks. Adding, removing or moving a layer clears
+  them, and so does changing its material.
+- **Just the materials that suit the wall that's left are compared.** A wall with any earth in it is
+  never sealed, and the outside is covered only if the family allows it and there's no air gap outside
+  the innermost masonry. No lining goes over an air gap, plastic paint, vinyl, tiles, timber boards,
+  gypsum plaster or plasterboard on the room side of all the masonry, or on a wall whose cob would be
+  stripped bare outside. Each material that's left out has a true reason.
+- **What's recommended loses less heat than today's wall,** before rounding. That an exact tie is "No
+  warmer", and that any real saving passes, are only tested.
 - **What doesn't dry out is never recommended.** In the estimate for the recommended choice, and for
   each material's best thickness, the wall is dry in the same month of both years, is never wet for
   twelve months running, and stays within its limit for water. Followed for any number of years in
   the same weather, such a wall repeats its second year, gram for gram.
 - **Each choice's figures are its own.** Its water, its wettest place, its heat loss and its face's
-  humidity are the estimate's for that choice on this wall, in this room and weather, and its verdict
-  is true of them.
+  humidity are the estimate's for that choice on the wall that's left, in this room and weather, and
+  its verdict is true of them.
 - **A choice has a risk of mold exactly when** its face's humidity is 80% or more in some month. The
   risk has just those months, and the highest figure. Working out that humidity, and showing the
   warning, are only tested.
@@ -116,13 +124,14 @@ materials and limits themselves, and don't take them from the code that they che
   passing one. The recommendation is one of those, and there's none only if no size of any suitable
   material passes.
 - **"What would change that" can be relied on.** Each change alters just what it names, and the
-  choice that's named is then the recommendation, so it suits the wall, dries out and fits. Each of
-  the five changes is listed if it would be enough by itself. Each side is tried with 200 mm, and is
-  listed if any amount of space there would do.
-- **Thicknesses add up and fit.** They're whole millimeters. The insulated wall is exactly the old
-  wall plus the new layers, coats and boards included, and a recommended choice adds no more than
-  can be spared on that side. The layers' positions have no gap or overlap. Adding, changing, moving
-  or removing a layer leaves the others as they were.
+  choice that's named is then the recommendation, so it suits the wall, dries out and fits. A face is
+  listed exactly when some number of layers off it would be enough, and with the fewest. Each of the
+  other four changes keeps the ticks, and is listed if it would be enough by itself. Each side is
+  tried with 200 mm, and is listed if any amount of space there would do.
+- **Thicknesses add up and fit.** They're whole millimeters. The finished wall is exactly today's
+  wall, less what's ticked, plus the new layers, coats and boards included. With the recommended
+  choice, neither face moves out by more than can be spared on its side. The layers' positions have no
+  gap or overlap. Adding, changing, moving or removing a layer leaves the others as they were.
 
 The proofs stop at the estimate's numbers, which they take as given, and at the page: no claim says
 what's drawn, or that a click saves the right answer.
@@ -141,7 +150,10 @@ what's drawn, or that a click saves the right answer.
   under "What would change that" is enough.
 - **The face's humidity,** against the solver's, for every size of every suitable material.
 - **Reading a typed measurement:** its rounding, its refusal, and what the field then shows.
-- That answers which were saved before the spaces could be left out keep their figures.
+- That answers which were saved before the spaces could be left out keep their figures, and that
+  those from before stripping have no ticks.
+- **Which boxes a click ticks,** against plain rules, for any two clicks on any five layers of brick,
+  boards and air. Also that a common wall clears the ticks, and that the page says when they're cleared.
 - The printed sheet, in Chromium with its print styles. It isn't split into sheets of paper there.
 - The order of the follow-ups, and that no needless one is asked.
 - All that the page says and draws, and saving. The recommendation and the table are read back and
@@ -151,8 +163,9 @@ what's drawn, or that a click saves the right answer.
 
 ### Checked as it runs
 
-A typed thickness or space has to be in range. Saved answers that are out of range or damaged give a
-fresh start. An estimate that isn't a number stops with an error, and is never taken for a dry wall.
+A typed thickness or space has to be in range. Saved answers that are out of range or damaged, or that
+tick a layer that can't come off, give a fresh start. An estimate that isn't a number stops with an
+error, and is never taken for a dry wall.
 
 ## The estimate, and its limits
 
@@ -171,7 +184,7 @@ stain at a time, so it asks for the one that's most like a leak.
 | In site/src | |
 |-|-|
 | rules/ | The wall, the damp questions, the estimate and the advice, with their claims. Start at advice.stet, whose claims use promises.stet |
-| words/ | The sentences for findings, choices and the surveyor |
+| words/ | The sentences for findings, finishes, choices and the surveyor |
 | drawing/ | The cross sections, in SVG |
 | steps/, parts/ | The seven steps, and the views that they're made of |
 | answers.stet, navigation.stet | The state |

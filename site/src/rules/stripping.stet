@@ -40,6 +40,12 @@ pub fn finish_count(layers: [Layer], side: Side) -> Size {
 
 // An air gap goes with the layer that covers it, so stripping never stops just short of one.
 pub fn can_strip(layers: [Layer], side: Side, count: Size) -> Bool {
+  spec are_all_finishes = layers.any(is_masonry)
+    and count < layers.size
+    and every depth in 0..count { not is_masonry(at_depth(layers, side, depth)) }
+  claim result
+    == (count == 0 or (are_all_finishes and at_depth(layers, side, count).material != :air_gap))
+
   count == 0
     or (count <= finish_count(layers, side) and at_depth(layers, side, count).material != :air_gap)
 }

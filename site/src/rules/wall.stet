@@ -102,6 +102,8 @@ pub fn Wall.has_ticks(self) -> Bool { @stripping != Stripping {} }
 
 // Returns the layers that come off this face, from the outside in.
 pub fn Wall.stripped(self, side: Side) -> List<Layer> {
+  claim result.size == if side == :outside { @stripping.outside } else { @stripping.inside }
+
   match side {
     :inside => @layers()[@rows.size - @stripping.inside..]
     :outside => @layers()[..@stripping.outside]
