@@ -54,6 +54,10 @@ The brief doesn't give these. The owner has settled them.
 - **No lining goes over gypsum plaster or plasterboard,** just as none goes over paint.
 - **Each reason for leaving materials out is given once,** with those materials. If all are left out,
   there's no table.
+- **An outside that may not be covered "won't be covered",** on the sheet and among those reasons. It's
+  never said to stay as it is, since its render may come off.
+- **Of two choices that are otherwise as good,** the page favors the one that takes less space from
+  today's face.
 
 ### Stripping old finishes
 
@@ -61,7 +65,8 @@ The brief doesn't give these. The owner has settled them.
   its nearest masonry are offered, and the outside may be stripped even if it may not be covered.
   There are no ticks at first, in the example, or in answers that were saved earlier.
 - **Ticking a layer ticks all that cover it,** and unticking one unticks all beneath it. An air gap
-  goes, or stays, with the layer that covers it, so unticking a gap unticks that layer too.
+  goes, or stays, with the layer that covers it, so unticking a gap unticks that layer too. A gap that
+  nothing covers can be ticked by itself.
 - **Changing a thickness keeps the ticks.** Any other change to the layers clears them, and the page
   says so. Undo restores them. The Wall step always describes today's wall.
 - **The advice is for the wall that's left,** and its cross sections are of the finished wall. If
@@ -71,13 +76,31 @@ The brief doesn't give these. The owner has settled them.
 - **Heat saved is measured against today's wall.** A choice that fits and stays dry enough, but loses
   as much heat or more, before rounding, is "No warmer" and doesn't pass.
 - **"What would change that" gives the fewest layers off each face** that would be enough, with every
-  other answer as it is, and a button that sets those ticks. That may be fewer than are ticked, or
-  none. The other changes keep the ticks.
+  other answer as it is. That may be fewer than are ticked, or none. A button, "Change what comes off
+  the inside" or "the outside", sets those ticks. The other changes keep the ticks.
 - **If anything is ticked, the sheet says what comes off each face,** and asks about lead paint and
   asbestos, whatever the advice. Its questions about old finishes and gaps are about those that stay.
 
-The owner hasn't been asked about two small cases. A gap that nothing covers can be ticked by itself.
-And of two choices that are otherwise as good, the one that takes less space from today's face wins.
+### The family's own choice
+
+- **"Go with this one" makes the material and thickness on show the family's choice,** in place of any
+  earlier one. It becomes the recommendation, with its own figures, warnings, cross section and sum,
+  and the sheet's advice and questions are about it. Its row in the table has that thickness, and the
+  only "Recommended" stamp.
+- **The page says "You chose this"** in place of its reason, and the sheet says that the family chose.
+  Both name the page's favorite if that's another material or thickness.
+- **The choice is saved with the answers,** and its figures follow them. **Let the page choose** forgets
+  it. So does **Start over**, and Undo then restores it. There's none at first, in the example, or in
+  answers that were saved earlier, and one that's made in the example stays there.
+
+The owner hasn't been asked about a choice that doesn't pass. The rules under "Proved" come first:
+
+- **Only a thickness that passes can be gone with.** For any other, the button is off and says why.
+- **A choice is set aside while other answers make it fail,** or leave its material out. The advice is
+  then what it would be with no choice, and the page and the sheet say what was set aside and why. It
+  stays saved, and is recommended again as soon as it passes. So "What would change that" names it, if
+  it would pass after that change.
+- **While nothing is compared,** as when repairs come first, the choice is kept and isn't named.
 
 ## The rules that it keeps
 
