@@ -108,7 +108,7 @@ test "one coat of paint is all that has to go, and a button plans for it" {
     "The advice would then be 80 mm of rendered wood fiber, outside.",
     "With its finishes, that takes 105 mm.",
   ]
-  tab.click("Plan for that inside")
+  tab.click("Change what comes off the inside")
   expect tab.is_focused(css("#content"))
   if each(false, true) { tab.reload() }
   expect verdict(tab) == "80 mm of cork board, inside" and tab.is_visible("From 1.73 to 0.40 W/m²K")
@@ -127,7 +127,7 @@ test "cob keeps its render, or gets a jacket in its place" {
   ]
   expect text(tab, ".ruled-out").starts_with("Left out, as stripping would leave the cob bare")
   if each(false, true) {
-    tab.click("Plan for that outside")
+    tab.click("Change what comes off the outside")
     expect verdict(tab) == "60 mm of wood fiber board, inside" and text(tab, ".strip-first") == ""
     expect text(tab, ".sum") == "595 mm old + 80 mm new = 675 mm"
     return
@@ -172,7 +172,7 @@ test "cladding comes off with its gap, to make room for a jacket" {
     "The advice would then be 60 mm of wood fiber board, inside.",
     "With its finishes, that takes 80 mm.",
   ]
-  tab.click("Plan for that outside")
+  tab.click("Change what comes off the outside")
   expect text(tab, ".sum") == "388 mm old − 43 mm stripped + 78 mm new = 423 mm"
 }
 
@@ -185,7 +185,7 @@ test "a change can keep some of what's ticked, and leaves the other face's ticks
     "advice",
   )
   expect changes(tab)[0] == "Strip only the glazed tiles off the outside, and keep the lime render"
-  for label in ["Plan for that outside", "Space"] { tab.click(label) }
+  for label in ["Change what comes off the outside", "Space"] { tab.click(label) }
   expect ticked(tab) == ["Lime plaster", "Glazed tiles"]
 }
 
@@ -195,6 +195,6 @@ test "all seven finishes of the thickest wall can be named, and come off" {
   for _ in 0..6 { wall.insert(8, wall.layers()[1]) }
   tab = open_advice(wall, 0)
   expect changes(tab)[0] == "Strip the {"air gap, ".repeat(5)}air gap and air gap off the inside"
-  tab.click("Plan for that inside")
+  tab.click("Change what comes off the inside")
   expect text(tab, ".sum").starts_with("12000 mm old − 10500 mm stripped + ")
 }

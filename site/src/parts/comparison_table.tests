@@ -8,8 +8,8 @@ import ../rules/wall { Preset }
 
 with test_tabs
 
-const outside_is_kept =
-  "Left out, as you're keeping the outside as it is: rendered wood fiber, rendered polystyrene."
+const outside_is_uncovered =
+  "Left out, as the outside won't be covered: rendered wood fiber, rendered polystyrene."
 
 fn cells(tab: BrowserTab, number: Int) -> List<Text> {
   tab.texts(css("#comparison tbody td:nth-child({number})"))
@@ -34,7 +34,7 @@ test "each suitable choice is listed at its best thickness" {
   expect cells(tab, 5)[1] == "between the sandstone and the lime plaster"
   expect cells(tab, 7)
     == ["Dries out", "Recommended", "Dries out", "Dries out", "Dries out", "Dries out"]
-  expect tab.texts(css(".ruled-out li")) == [outside_is_kept]
+  expect tab.texts(css(".ruled-out li")) == [outside_is_uncovered]
 }
 
 test "sorting keeps each verdict and drawing with its choice" {
@@ -60,7 +60,7 @@ test "vinyl wallpaper rules out every lining, and the page says why once, with n
   expect tab.is_visible("None of the choices suits this wall") and tab.count(css("table")) == 0
   expect tab.texts(css(".ruled-out li")) == [
     "Left out, as the vinyl wallpaper would have to go first: wood fiber board, cork board, hemp-lime plaster, calcium silicate board, mineral wool and membrane, foil-faced foam board.",
-    outside_is_kept,
+    outside_is_uncovered,
   ]
 }
 

@@ -193,7 +193,7 @@ view NoRecommendation() {
             <p>"The advice would then be {name_choice(choice)}."</p>
             <p>"With its finishes, that {describe_space_taken(choice, wall)}."</p>
             if remedy is :strip(side, count) {
-              <button on.click={set_ticks(side, count)}>"Plan for that {side.name}"</button>
+              <button on.click={set_ticks(side, count)}>"Change what comes off the {side.name}"</button>
             }
           </li>
         }

@@ -20,7 +20,7 @@ test "the sheet repeats the answers and the advice, and asks about them" {
     "Kitchen, at 20 °C, aired by a fan.",
     "Temperate lowland. Exposure: open.",
     "Fault outside: no. Tide line: no. Black mold higher up. The stain looks like condensation: the room's own vapor, settling on a cold wall.",
-    "100 mm inside. The outside stays as it is.",
+    "100 mm inside. The outside won't be covered.",
     "80 mm of cork board, inside. Water peaks at 395 g/m² in March, and is gone by the end of July.",
   ]
   expect questions(tab).size == 7 and questions(tab)[0].ends_with("80 mm of cork board, inside?")
@@ -83,7 +83,7 @@ test "a space that was skipped isn't reported as one that the family can spare" 
   tab = open_tab("/?step=damp")
   rule_out_damp(tab)
   tab.click("Surveyor")
-  expect tab.texts(css(".facts dd"))[4] == "Inside: not answered. The outside stays as it is."
+  expect tab.texts(css(".facts dd"))[4] == "Inside: not answered. The outside won't be covered."
   expect not tab.is_visible(css(".build-up"))
 }
 

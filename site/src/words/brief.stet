@@ -58,7 +58,7 @@ fn reply(given: Reply?) -> Text { (given?.label else "not answered").lower_ascii
 
 fn describe_space(space: Space) -> Text {
   inside = space.inside_mm.map(mm => "{mm} mm inside") else "Inside: not answered"
-  if not space.may_change_outside { return "{inside}. The outside stays as it is." }
+  if not space.may_change_outside { return "{inside}. The outside won't be covered." }
   outside = space.outside_mm.map(mm => "{mm} mm outside") else "Outside: not answered"
   if space.missing().is_empty() { "{inside}, or {outside}." } else { "{inside}. {outside}." }
 }

@@ -75,7 +75,7 @@ pub fn explain_ruled_out(ruled_out: [(System, Objection)]) -> List<Text> {
 
 fn explain_objection(objection: Objection) -> Text {
   match objection {
-    :keeps_outside => "you're keeping the outside as it is"
+    :keeps_outside => "the outside won't be covered"
     :seals_earth => "an earth wall must never be sealed"
     :bares_earth => "stripping would leave the cob bare, and earth can't stand in the rain"
     :over_gap => "outdoor air could get behind it, through the gap in the wall"
