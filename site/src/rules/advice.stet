@@ -47,9 +47,12 @@ pub data Candidate { system: System, trials: List<Trial>, pick: Trial? }
 // Where no thickness passes, the thinnest shows why.
 pub fn Candidate.leading(self) -> Trial { @pick else @trials[0] }
 
+// `favorite` is what the page would choose. `best` is what's recommended: the family's choice if it
+// passes, and otherwise the favorite.
 pub data Comparison {
   candidates: List<Candidate>,
   ruled_out: List<(System, Objection)>,
+  favorite: Trial?,
   best: Trial?,
 }
 
@@ -153,8 +156,20 @@ fn compare(survey: Survey) -> Comparison {
   ruled_out = System.all.filter_map(system => (system, try system.objection(wall, survey.space)))
   suitable = System.all.filter(system => system.objection(wall, survey.space) is none)
   candidates = suitable.map(system => try_system(system, survey))
-  best = candidates.filter_map(candidate => candidate.pick).min_by(pick => rank(pick, wall))
-  Comparison { candidates, ruled_out, best }
+  favorite = candidates.filter_map(candidate => candidate.pick).min_by(pick => rank(pick, wall))
+  chosen = passing_trial(candidates, survey.choice)
+  Comparison {
+    candidates,
+    ruled_out,
+    favorite,
+    best: if chosen is none { favorite } else { chosen },
+  }
+}
+
+fn passing_trial(candidates: [Candidate], wanted: Choice?) -> Trial? {
+  choice = try wanted
+  candidate = try candidates.first_where(it => it.system == choice.system)
+  candidate.trials.first_where(trial => trial.choice == choice and trial.verdict == :dries_out)
 }
 
 fn try_system(system: System, survey: Survey) -> Candidate {

@@ -1,10 +1,10 @@
 import ./conditions { Climate, Month, Room, Setting }
 import ./damp { Signs }
 import ./insulation { Space, Spare }
-import ./layers { Layer }
+import ./layers { Layer, Thickness }
 import ./model_advice { plain_advice }
 import ./samples {
-  drawn_survey, layers_of, living_room, stripped_granite, stripped_survey, wall_of,
+  drawn_survey, layers_of, living_room, sample_survey, stripped_granite, stripped_survey, wall_of,
 }
 import ./wall { Preset, Wall }
 
@@ -143,6 +143,7 @@ fn expect_plain_advice(survey: Survey) {
 
   expect comparison.candidates.filter_map(candidate => candidate.pick?.choice)
     == plain.picks.map(outcome => outcome.choice)
+  expect comparison.favorite?.choice == plain.favorite?.choice
   expect comparison.best?.choice == plain.best?.choice
 }
 
@@ -152,6 +153,26 @@ test "any solid wall gets the model's figures, verdicts and recommendation" (see
 
 test "so does a wall that's stripped first" (seed: u32) {
   expect_plain_advice(stripped_survey(seed))
+}
+
+test "so does a family with any choice, which alters nothing but what's recommended" (
+  seed: u32,
+  has_ticks: Bool,
+  system: System,
+) {
+  set_time_limit(120s)
+  survey = sample_survey(seed, has_ticks: has_ticks)
+  before = compared(survey)
+  expect before.best == before.favorite
+  choosing = Survey {
+    ..survey,
+    choice: Choice { system, mm: sizes(system)[Int(seed) % sizes(system).size] },
+  }
+
+  expect_plain_advice(choosing)
+  after = compared(choosing)
+  expect after == Comparison { ..before, best: after.best }
+  if after.best is some(best) { expect before.trial(best.choice) == best }
 }
 
 test "so does each common wall, in each climate and room" {
@@ -170,4 +191,20 @@ test "a choice that exactly ties with today's wall is no warmer, but a little be
   layers = layers_of([(:brick, 330), (:lime_plaster, 5)]) + boards
   survey = Survey { ..living_room(0), wall: wall_of(layers, inside: 3) }
   expect compared(survey).trial(Choice { system: :hemp_lime, mm: 90 })?.verdict == verdict
+}
+
+test "the family's choice is recommended only if it passes" {
+  (system, mm, verdict) = each<(System, Thickness, Verdict?)>(
+    (:hemp_lime, 70, :dries_out),
+    (:cork, 40, :dries_out),
+    (:cork, 100, :too_thick),
+    (:wood_fiber, 60, :too_wet),
+    (:outer_wood_fiber, 80, none),
+    (:cork, 33, none),
+  )
+
+  (choice, cork) = (Choice { system, mm }, Choice { system: :cork, mm: 80 })
+  comparison = compared(Survey { ..Survey.example(), choice })
+  expect comparison.trial(choice)?.verdict == verdict and comparison.favorite?.choice == cork
+  expect comparison.best?.choice == if verdict == :dries_out { choice } else { cork }
 }

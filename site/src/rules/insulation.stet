@@ -32,6 +32,7 @@ pub table sizes(system: System) -> List<Thickness> {
 
 // `mm` is the thickness of the insulation alone.
 pub data Choice { system: System, mm: Thickness }
+pub Choice is Json
 
 fn layer(material: Material, mm: Thickness) -> Layer { Layer { material, mm } }
 

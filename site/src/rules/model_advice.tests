@@ -140,7 +140,7 @@ fn beats(a: Outcome, b: Outcome) -> Bool {
   a.taken_mm < b.taken_mm
 }
 
-pub data PlainAdvice { tried: List<Outcome> = [], picks: List<Outcome> = [], best: Outcome? = none }
+pub data PlainAdvice { tried: List<Outcome> = [], picks: List<Outcome> = [], favorite: Outcome? = none, best: Outcome? = none }
 
 // Of the stains that the samples have, only the one that never changes isn't condensation.
 pub fn plain_advice(survey: Survey) -> PlainAdvice {
@@ -158,7 +158,12 @@ pub fn plain_advice(survey: Survey) -> PlainAdvice {
 
     picked = pick else continue
     advice.picks.push(picked)
-    if advice.best is not some(best) or beats(picked, best) { advice.best = picked }
+    if advice.favorite is not some(other) or beats(picked, other) { advice.favorite = picked }
+  }
+
+  advice.best = advice.favorite
+  for outcome in advice.tried {
+    if outcome.choice == survey.choice and outcome.verdict == :dries_out { advice.best = outcome }
   }
 
   advice

@@ -2,7 +2,7 @@ import ./conditions { Setting }
 import ./insulation { Side, Space }
 import ./layers { Layer }
 import ./model_advice { plain_advice }
-import ./samples { sample_survey, stripped_granite, stripped_survey }
+import ./samples { living_room, sample_survey, stripped_granite, stripped_survey }
 import ./wall { Preset }
 
 fn found(survey: Survey) -> List<Remedy> { remedies(survey).map(((remedy, _)) => remedy) }
@@ -79,4 +79,12 @@ test "sparing just the space that a choice takes is enough to get it" (
   }
 
   expect recommendation(survey) == choice
+}
+
+test "a change names the family's choice, if that would then be recommended" {
+  hemp_lime = Choice { system: :hemp_lime, mm: 70 }
+  expect remedies(Survey { ..living_room(0), choice: hemp_lime }) == [
+    (Remedy.spare_more, hemp_lime),
+    (Remedy.cover_outside, Choice { system: :outer_wood_fiber, mm: 80 }),
+  ]
 }

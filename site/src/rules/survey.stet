@@ -2,14 +2,16 @@
 import json { Json }
 import ./conditions { Conditions, Setting }
 import ./damp { Signs, shows_condensation }
-import ./insulation { Space, Spare }
+import ./insulation { Choice, Space, Spare }
 import ./wall { Preset, Wall }
 
+// `choice` is what the family would go with. It's kept even while their other answers rule it out.
 pub data Survey {
   wall: Wall,
   setting: Setting = Setting {},
   signs: Signs = Signs {},
   space: Space = Space {},
+  choice: Choice? = none,
 }
 
 pub Survey is Json {
