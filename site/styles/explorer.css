@@ -31,6 +31,8 @@
   background: color-mix(in srgb, var(--tone) 10%, var(--sheet));
 }
 
+.go-with p { margin: 0; color: var(--muted-foreground); font-size: 0.92rem }
+
 .viewer {
   display: grid;
   grid-template-columns: minmax(0, 2fr) minmax(0, 1fr);

@@ -1,4 +1,4 @@
-// The choices side by side, each at its best thickness.
+// The choices side by side, each at its best thickness or at the family's.
 import fields
 import extra/data_table { column }
 import ../answers
@@ -12,7 +12,8 @@ data Line { position: Int, name: Text, mm: Int, heat_loss: F64, peak: Int }
 Line is fields.Fields
 
 pub view ComparisonTable(comparison: Comparison, on.examine: Choice) {
-  live trials = comparison.candidates.map(candidate => candidate.leading())
+  live trials = comparison.candidates.map(candidate => comparison.leading(candidate))
+  live is_chosen = comparison.is_best_chosen(answers.survey)
   live most = @trials.map(trial => trial.history.peak()).max() else 0
   live lines = List.filled_by(@trials.size, i => Line {
     position: i,
@@ -38,6 +39,7 @@ pub view ComparisonTable(comparison: Comparison, on.examine: Choice) {
       <h2>"The choices, side by side"</h2>
       <p>
         "Each is shown at its best thickness for your wall, or at its thinnest if none will do. "
+        if @is_chosen { "Your own choice is at the thickness that you chose. " }
         "1,000 g/m² is a liter of water in each square meter of wall."
       </p>
     </hgroup>

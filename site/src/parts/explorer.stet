@@ -8,13 +8,13 @@ import ../rules/advice { Candidate, Comparison, Trial }
 import ../rules/conditions { Month }
 import ../rules/estimate { estimate }
 import ../rules/insulation { Choice, System }
-import ../words/choices { describe_month, explain_verdict }
+import ../words/choices { describe_month, explain_failure, explain_verdict }
 import ./layer_list { LayerList }
 import ./method { Method }
 import ./month_bars { MonthBars }
 import ./month_table { MonthTable }
 
-pub view Explorer(comparison: Comparison, trial: Trial, on.examine: Choice) {
+pub view Explorer(comparison: Comparison, trial: Trial, on.examine: Choice, on.choose) {
   var month = trial.history.wettest_month() else Month.january
   var plot = Plot.heat
 
@@ -41,6 +41,16 @@ pub view Explorer(comparison: Comparison, trial: Trial, on.examine: Choice) {
       <p>"Water collects where the two lines meet. Try another month, thickness or material."</p>
     </hgroup>
     <Picker comparison={comparison} choice={trial.choice} on.examine={on.examine(value)}/>
+    <div class="row go-with">
+      <button class="primary" disabled={trial.verdict != :dries_out} on.click={on.choose()}>
+        "Go with this one"
+      </button>
+      if explain_failure(trial.verdict) is some(why) {
+        <p>"This one can't be recommended, as {why}."</p>
+      } else if trial.choice == answers.survey.choice {
+        <p>"This is your choice."</p>
+      }
+    </div>
     <div class="viewer">
       <figure>
         <div class="row">
@@ -105,7 +115,7 @@ pub view Explorer(comparison: Comparison, trial: Trial, on.examine: Choice) {
 
 view Picker(comparison: Comparison, choice: Choice, on.examine: Choice) {
   fn pick_system(system: System) {
-    if comparison.candidate(system) is some(candidate) { on.examine(candidate.leading().choice) }
+    if comparison.candidate(system) is some(candidate) { on.examine(comparison.leading(candidate).choice) }
   }
 
   <div class="picker">

@@ -13,8 +13,9 @@ pub view Method() {
     <p>
       "A thickness passes if it fits your space, stays under its limit for water, leaves the wall "
       "completely dry at some time in each year, and loses less heat than the wall does today. "
-      "The warmest that passes is recommended. Among those "
-      "that reach {target_heat_loss} W/m²K, breathable ones come first, and then the driest."
+      "The page's favorite is the warmest that passes. Among those "
+      "that reach {target_heat_loss} W/m²K, breathable ones come first, and then the driest. "
+      "The favorite is recommended, unless you go with another that passes."
     </p>
     <p>
       "Mold doesn't count against a choice, since insulation only warms the wall's face. You're warned "

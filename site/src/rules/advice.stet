@@ -44,9 +44,6 @@ pub data Trial {
 // `pick` is the thickness to use, if there's one that passes.
 pub data Candidate { system: System, trials: List<Trial>, pick: Trial? }
 
-// Where no thickness passes, the thinnest shows why.
-pub fn Candidate.leading(self) -> Trial { @pick else @trials[0] }
-
 // `favorite` is what the page would choose. `best` is what's recommended: the family's choice if it
 // passes, and otherwise the favorite.
 pub data Comparison {
@@ -56,8 +53,18 @@ pub data Comparison {
   best: Trial?,
 }
 
+pub fn Comparison.is_best_chosen(self, survey: Survey) -> Bool {
+  @best is some(best) and best.choice == survey.choice
+}
+
 pub fn Comparison.candidate(self, system: System) -> read Candidate? {
   @candidates.first_where(candidate => candidate.system == system)
+}
+
+// Returns the thickness that stands for a material. Where none passes, the thinnest shows why.
+pub fn Comparison.leading(self, candidate: Candidate) -> Trial {
+  if @best is some(best) and best.choice.system == candidate.system { return best }
+  candidate.pick else candidate.trials[0]
 }
 
 pub fn Comparison.trial(self, choice: Choice) -> Trial? {

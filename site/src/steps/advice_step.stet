@@ -11,7 +11,7 @@ import ../rules/estimate { heat_loss }
 import ../rules/insulation { Choice, Side }
 import ../rules/remedies { remedies, with_remedy }
 import ../words/choices {
-  describe_drying, describe_space_taken, name_choice, name_remedy, name_sides, spare_for,
+  credit_choice, describe_drying, describe_space_taken, name_choice, name_remedy, name_sides, spare_for,
   warn_of_mold,
 }
 import ../words/findings { describe_check, describe_repair }
@@ -89,7 +89,7 @@ view Results(comparison: Comparison) {
     Window.scroll_to("explorer")
   }
 
-  if comparison.best is some(best) { <Recommendation best={best}/> } else { <NoRecommendation/> }
+  if comparison.best is some(best) { <Recommendation comparison={comparison} best={best}/> } else { <NoRecommendation/> }
   if comparison.candidates.is_empty() {
     <section id="comparison">
       <h2>"None of the choices suits this wall"</h2>
@@ -99,16 +99,22 @@ view Results(comparison: Comparison) {
     <ComparisonTable comparison={comparison} on.examine={open_explorer(value)}/>
   }
   if @trial is some(trial) {
-    <Explorer comparison={comparison} trial={trial} on.examine={@examined = value}/>
+    <Explorer comparison={comparison} trial={trial} on.examine={@examined = value} on.choose={go_with(trial.choice)}/>
   }
 }
 
 fn shown_trial(comparison: Comparison, examined: Choice?) -> Trial? {
   if examined is some(choice) and comparison.trial(choice) is some(trial) { return trial }
-  comparison.best else (try comparison.candidates.first()).leading()
+  comparison.best else comparison.leading(try comparison.candidates.first())
 }
 
-view Recommendation(best: Trial) {
+// With none, the page chooses. Either way the family is taken up to the recommendation.
+fn go_with(choice: Choice?) {
+  answers.change(it => it.choice = choice)
+  navigation.go_to(:advice)
+}
+
+view Recommendation(comparison: Comparison, best: Trial) {
   live wall = answers.survey.wall
   live before = heat_loss(@wall.layers())
 
@@ -145,7 +151,9 @@ view Recommendation(best: Trial) {
         </div>
       </dl>
       <p class="reason">
-        if best.heat_loss <= target_heat_loss {
+        if comparison.is_best_chosen(answers.survey) {
+          {credit_choice("You", comparison)}
+        } else if best.heat_loss <= target_heat_loss {
           // Once the wall is stripped, a thinner size can reach the aim and still be no warmer.
           saves = if @wall.has_ticks() { ", saves heat" } else { "" }
           "It's the thinnest of its kind that stays dry enough{saves} and reaches {target_heat_loss} W/m²K, a sensible aim for an old wall."
@@ -159,6 +167,9 @@ view Recommendation(best: Trial) {
           " Your room already has condensation, so the estimate takes its air to be damper than usual. Air it more too."
         }
       </p>
+      if answers.survey.choice is not none {
+        <p><button on.click={go_with(none)}>"Let the page choose"</button></p>
+      }
     </div>
     <BuildUp wall={@wall} choice={best.choice}/>
   </section>

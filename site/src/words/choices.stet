@@ -1,5 +1,5 @@
 // What the page says about insulation.
-import ../rules/advice { Trial }
+import ../rules/advice { Comparison, Trial, Verdict }
 import ../rules/conditions { Month }
 import ../rules/drying { History }
 import ../rules/estimate { Estimate, heat_loss }
@@ -91,6 +91,24 @@ pub fn spare_for(choice: Choice, space: Space) -> Int {
 pub fn describe_space_taken(choice: Choice, wall: Wall) -> Text {
   mm = choice.space_mm(wall)
   if mm < 0 { "gives back {-mm} mm" } else { "takes {mm} mm" }
+}
+
+// These have no figures, so that they can stand beside another choice's.
+pub table explain_failure(verdict: Verdict) -> Str? {
+  :dries_out => none
+  :no_warmer => "it would be no warmer than today's wall"
+  :too_wet => "the wall would get too wet"
+  :stays_wet => "the wall would never dry out"
+  :too_thick => "it doesn't fit the space"
+}
+
+// Says who made the recommended choice, when it wasn't the page.
+pub fn credit_choice(chooser: Str, comparison: Comparison) -> Text {
+  if comparison.favorite is some(favorite) and favorite.choice != comparison.best?.choice {
+    "{chooser} chose this. The page's favorite is {name_choice(favorite.choice)}."
+  } else {
+    "{chooser} chose this."
+  }
 }
 
 pub fn explain_verdict(trial: Trial, survey: Survey) -> Text {
