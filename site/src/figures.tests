@@ -61,11 +61,9 @@ fn expect_layers(tab: BrowserTab, best: Outcome, survey: Survey) {
     == ["{left_mm + stripped_mm} mm old{less} + {total - left_mm} mm new = {total} mm"]
 }
 
-test "the recommendation and the sheet show the winning choice's own figures" {
-  set_time_limit(120s)
-  survey = sample_survey(u32(each(0..24)), has_ticks: each(false, true))
-  tab = open_with(survey, "advice")
-  best = plain_advice(survey).best else {
+fn expect_recommendation(survey: Survey) {
+  (tab, plain) = (open_with(survey, "advice"), plain_advice(survey))
+  best = plain.best else {
     expect tab.texts(css(".verdict h2")) == ["Leave this wall as it is, for now"]
     expect tab.count(css(".build-up")) == 0 and not tab.is_visible("Recommended")
     expect not tab.is_visible(css(".mold"))
@@ -91,7 +89,17 @@ test "the recommendation and the sheet show the winning choice's own figures" {
   expect tab.texts(css(".figures > div > *"))[3..5].join(" ") == "Space it {takes(best)}"
   first = tab.texts(css(".strip-first")).map(sentence => "{sentence} Then add ").join("")
   expect first.is_empty() == (take_apart(survey).left == survey.wall.layers())
-  expect tab.has_text(css(".reason"), "misses the aim") == (best.hundredths > 45)
+  is_chosen = survey.choice == best.choice
+  favorite = plain.favorite else panic("something passes")
+  other = if favorite.choice == best.choice {
+    ""
+  } else {
+    " The page's favorite is {name(favorite)}."
+  }
+
+  expect tab.has_text(css(".reason"), "You chose this.{other}") == is_chosen
+  expect tab.has_text(css(".reason"), "favorite") == (other != "")
+  expect tab.has_text(css(".reason"), "misses the aim") == (best.hundredths > 45 and not is_chosen)
   expect tab.has_text(css(".reason"), "seals the wall") == is_sealed(best.choice.system)
   expect_layers(tab, best, survey)
   for i, month in Month.all {
@@ -109,15 +117,37 @@ test "the recommendation and the sheet show the winning choice's own figures" {
   tab.click("Surveyor")
   at = if first.is_empty() { 5 } else { 6 }
   expect tab.texts(css(".facts dd"))[at] == "{first}{name(best)}. {drying(best)}"
-  expect tab.texts(css(".facts dd"))[at + 1..] == mold_warnings(best)
+  credit: List<Text> = if is_chosen { ["The family chose this.{other}"] } else { [] }
+  expect tab.texts(css(".facts dd"))[at + 1..] == credit + mold_warnings(best)
+  expect tab.texts(css(".to-ask li"))[0].ends_with("support {name(best)}?")
   expect_layers(tab, best, survey)
 }
 
-test "each row of the table has its own choice's figures and verdict" {
+// Returns a sample in which the family has gone with one of the choices that pass, if any does.
+fn with_a_choice(seed: Size) -> Survey {
+  survey = sample_survey(u32(seed), has_ticks: seed % 2 == 1)
+  passing = plain_advice(survey).tried.filter(outcome => outcome.verdict == :dries_out)
+  if passing.is_empty() { return survey }
+  Survey { ..survey, choice: passing[seed % passing.size].choice }
+}
+
+test "the recommendation and the sheet show the winning choice's own figures" {
   set_time_limit(120s)
-  survey = sample_survey(u32(each(24..40)), has_ticks: each(false, true))
+  expect_recommendation(sample_survey(u32(each(0..24)), has_ticks: each(false, true)))
+}
+
+test "or those of the family's choice" {
+  set_time_limit(120s)
+  expect_recommendation(with_a_choice(each(40..64)))
+}
+
+fn expect_rows(survey: Survey) {
   plain = plain_advice(survey)
   rows = plain.tried.filter(outcome => {
+    if plain.best is some(best) and best.choice.system == outcome.choice.system {
+      return outcome.choice == best.choice
+    }
+
     is_alike = plain.tried.filter(other => other.choice.system == outcome.choice.system)
     pick = plain.picks.first_where(other => other.choice.system == outcome.choice.system)
     outcome.choice == (pick?.choice else is_alike[0].choice)
@@ -133,6 +163,16 @@ test "each row of the table has its own choice's figures and verdict" {
     expect cells[6]
       == if plain.best?.choice == row.choice { "Recommended" } else { row.verdict.label }
   }
+}
+
+test "each row of the table has its own choice's figures and verdict" {
+  set_time_limit(120s)
+  expect_rows(sample_survey(u32(each(24..40)), has_ticks: each(false, true)))
+}
+
+test "and so has the row of the family's choice" {
+  set_time_limit(120s)
+  expect_rows(with_a_choice(each(64..80)))
 }
 
 // The space outside may be one that nobody has been asked about, so no promise leaves its own out.

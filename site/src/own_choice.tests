@@ -1,9 +1,10 @@
 // What a family is told when it goes with a choice of its own, from the button to the sheet.
 import test_tabs { BrowserTab, css, open_tab }
 import ./helpers { choose, open_with, rule_out_damp, saved_survey }
-import ./rules/insulation { Choice, System }
-import ./rules/samples { living_room }
+import ./rules/insulation { Choice, Space, System }
+import ./rules/samples { layers_of, living_room, wall_of }
 import ./rules/survey { Survey }
+import ./rules/wall { Preset }
 
 with test_tabs
 
@@ -149,4 +150,85 @@ test "two tabs share one choice, and the later one stands" {
   first.click("Go with this one")
   expect verdict(second) == "40 mm of foil-faced foam board, inside"
   expect saved_survey(second).setting.room == :bedroom
+}
+
+// Returns the sheet's facts and questions, once it has seen that the copied text has them all.
+fn sheet(tab: BrowserTab) -> Text {
+  for label in ["Surveyor", "Copy as text"] { tab.click(label) }
+  lines = tab.texts(css(".facts dd, .to-ask li"))
+  copied = tab.copied() else panic("nothing was copied")
+  for line in lines { expect copied.contains(line) }
+  tab.click("Advice")
+  lines.join("\n")
+}
+
+test "the sheet is about the family's choice, copied or printed" {
+  tab = with_hemp_lime()
+  if each(false, true) { tab.reload() }
+  asked = "Would a full moisture simulation, with our own stone and weather, support {hemp_lime}?"
+  expect sheet(tab).contains(asked)
+  tab.click("Surveyor")
+  tab.set_printing(true)
+  expect tab.texts(css(".to-ask li"))[0] == asked
+  facts = tab.texts(css(".facts dd"))
+  expect facts[5].starts_with("{hemp_lime}. Water peaks at 26 g/m² in January")
+  expect facts[6..] == ["The family chose this. The page's favorite is {cork}."]
+  expect text(tab, ".sum") == "520 mm old + 75 mm new = 595 mm"
+}
+
+test "each choice takes the last one's place, with its own warnings and questions" {
+  tab = open_with(living_room(100), "advice")
+  (seals, joints) = ("It seals the wall", "How will the joints and edges be sealed")
+  go_with(tab, :foam, 40)
+  expect text(tab, ".reason").contains(seals) and sheet(tab).contains(joints)
+  go_with(tab, :wood_fiber, 60)
+  asked = sheet(tab)
+  expect not text(tab, ".reason").contains(seals) and not asked.contains(joints)
+  expect asked.contains("Which paints will keep the new finish breathable?")
+  expect asked.contains("between the lime bonding coat and the wood fiber. Could we leave a")
+  go_with(tab, :cork, 80)
+  expect text(tab, ".reason") == "You chose this."
+  expect sheet(tab).lines().has("The family chose this.")
+}
+
+test "a thin choice in a cool room is warned of mold, where the favorite isn't" {
+  var survey = living_room(100)
+  survey.setting.heating = :cool
+  expect survey.setting.heating.celsius == 16.0
+  tab = open_with(survey, "advice")
+  expect verdict(tab) == cork and text(tab, ".mold") == "" and not sheet(tab).contains("Mold may")
+  go_with(tab, :hemp_lime, 30)
+  warning = text(tab, ".mold")
+  expect warning.contains("wall in October, when the humidity at its face is up to 80%.")
+  expect sheet(tab).contains(warning)
+}
+
+test "a choice on either side has that side's space and questions" {
+  space = Space { inside_mm: 100, outside_mm: 150, may_change_outside: true }
+  tab = open_with(Survey { ..living_room(100), space }, "advice")
+  expect verdict(tab) == "80 mm of rendered wood fiber, outside"
+  go_with(tab, :cork, 60)
+  expect tab.texts(css(".verdict dd"))[2..] == ["80 mm", "Of the 100 mm you can spare"]
+  lined = sheet(tab)
+  expect lined.contains("joists") and not lined.contains("permission")
+  go_with(tab, :outer_wood_fiber, 120)
+  expect tab.texts(css(".verdict dd"))[1..]
+    == ["From 1.75 to 0.29 W/m²K", "145 mm", "Of the 150 mm you can spare"]
+  jacketed = sheet(tab)
+  expect jacketed.contains("permission") and not jacketed.contains("joists")
+}
+
+test "a choice goes on the wall that's left, whose stripped outside isn't said to stay as it is" {
+  layers = layers_of([(:cement_render, 20)]) + Preset.rubble_stone.wall().layers()
+  tab = open_with(Survey { ..living_room(100), wall: wall_of(layers, outside: 1) }, "advice")
+  go_with(tab, :cork, 60)
+  expect tab.texts(css(".recommended > div > *"))[1..3]
+    == ["First strip the cement render off the outside.", "60 mm of cork board, inside"]
+  expect tab.texts(css(".verdict dd"))[1] == "From 1.69 to 0.49 W/m²K"
+  expect text(tab, ".sum") == "540 mm old − 20 mm stripped + 80 mm new = 600 mm"
+  said = sheet(tab)
+  expect said.contains("lead paint or asbestos") and said.contains("The outside won't be covered.")
+  expect said.contains("between the sandstone and the lime plaster. Could we leave a")
+  expect text(tab, ".ruled-out").starts_with("Left out, as the outside won't be covered:")
+  expect not said.contains("as it is") and not tab.screen().contains("as it is")
 }

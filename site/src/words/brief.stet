@@ -5,7 +5,7 @@ import ../rules/insulation { Space }
 import ../rules/layers { Layer }
 import ../rules/survey { Survey }
 import ../rules/wall { Wall }
-import ./choices { describe_drying, name_choice, name_sides, warn_of_mold }
+import ./choices { credit_choice, describe_drying, name_choice, name_sides, warn_of_mold }
 import ./findings { describe_repair, explain_cause }
 import ./finishes { describe_stripping }
 import ./questions { surveyor_questions }
@@ -35,7 +35,12 @@ pub fn facts(survey: Survey, advice: Advice) -> List<Fact> {
     found.insert(1, Fact { topic: "Comes off", text: "Outside: {outer}. Inside: {inner}." })
   }
 
-  if advice is :compare(comparison) and comparison.best?.face.mold_risk() is some(risk) {
+  :compare(comparison) = advice else return found
+  if comparison.is_best_chosen(survey) {
+    found.push(Fact { topic: "Choice", text: credit_choice("The family", comparison) })
+  }
+
+  if comparison.best?.face.mold_risk() is some(risk) {
     found.push(Fact { topic: "Mold", text: warn_of_mold(risk) })
   }
 
