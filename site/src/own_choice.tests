@@ -1,8 +1,10 @@
 // What a family is told when it goes with a choice of its own, from the button to the sheet.
 import test_tabs { BrowserTab, css, open_tab }
 import ./helpers { choose, open_with, rule_out_damp, saved_survey }
+import ./rules/conditions { Setting }
 import ./rules/insulation { Choice, Space, System }
-import ./rules/samples { layers_of, living_room, wall_of }
+import ./rules/layers { Thickness }
+import ./rules/samples { layers_of, lined_rubble, living_room, wall_of }
 import ./rules/survey { Survey }
 import ./rules/wall { Preset }
 
@@ -231,4 +233,75 @@ test "a choice goes on the wall that's left, whose stripped outside isn't said t
   expect said.contains("between the sandstone and the lime plaster. Could we leave a")
   expect text(tab, ".ruled-out").starts_with("Left out, as the outside won't be covered:")
   expect not said.contains("as it is") and not tab.screen().contains("as it is")
+}
+
+test "a choice that stops fitting is set aside, and comes back with the space" {
+  tab = with_hemp_lime()
+  spare_inside(tab, 74)
+  if each(false, true) { tab.reload() }
+  note = "choice of {hemp_lime}, is set aside, as it doesn't fit the space."
+  expect verdict(tab) == "40 mm of foil-faced foam board, inside"
+  expect text(tab, ".set-aside") == "Your {note} It's kept, in case your answers change."
+  expect tab.texts(css("#comparison td:nth-child(2)"))[2] == "50 mm takes 55 mm"
+  expect sheet(tab).lines().has("The family's {note}")
+  spare_inside(tab, 75)
+  expect verdict(tab) == hemp_lime and text(tab, ".set-aside") == ""
+}
+
+test "a choice that can't be recommended changes nothing but a note that says why" {
+  upland = Setting { climate: :upland, exposure: :exposed }
+  paneled = lined_rubble([(:air_gap, 25), (:boards, 25)], ticked: 2)
+  room = living_room(100)
+  (survey, system, mm, why) = each<(Survey, System, Thickness, Str)>(
+    (Survey.example(), :wood_fiber, 60, "the wall would get too wet"),
+    (Survey { ..room, setting: upland }, :foam, 40, "the wall would never dry out"),
+    (Survey { ..room, wall: paneled }, :hemp_lime, 30, "it would be no warmer than today's wall"),
+    (room, :outer_wood_fiber, 80, "the outside won't be covered"),
+    (Survey { ..room, wall: Preset.cob.wall() }, :foam, 40, "an earth wall must never be sealed"),
+    (
+      Survey { ..room, wall: Preset.granite.wall() },
+      :cork,
+      40,
+      "the gypsum plaster would have to go first",
+    ),
+    (room, :cork, 33, "it doesn't come in that thickness"),
+  )
+
+  tab = open_with(Survey { ..survey, choice: Choice { system, mm } }, "advice")
+  shown = ".verdict :is(h2, dd, .drying, .reason, .sum), #comparison"
+  (advice, said) = (text(tab, shown), sheet(tab).lines().map(line => "{line}"))
+  expect text(tab, ".set-aside").contains("is set aside, as {why}.")
+  expect said.count(line => line.ends_with("is set aside, as {why}.")) == 1
+  tab.click("Let the page choose")
+  expect saved_survey(tab) == survey and text(tab, ".set-aside") == ""
+  expect text(tab, shown) == advice
+  expect sheet(tab) == said.filter(line => not line.contains("set aside")).join("\n")
+}
+
+test "repairs come before the family's choice, which is still there after them" {
+  tab = with_hemp_lime()
+  answer(tab, "Damp", "tide", each("Yes", "Not sure"))
+  expect verdict(tab) is "Repair first, insulate later" | "Rule out a leak first"
+  expect not tab.screen().contains("hemp") and not sheet(tab).contains("hemp")
+  answer(tab, "Damp", "tide", "No")
+  expect verdict(tab) == hemp_lime
+}
+
+test "with nothing recommended, a change names the choice that it would bring back" {
+  tab = with_hemp_lime()
+  spare_inside(tab, 0)
+  expect verdict(tab) == "Leave this wall as it is, for now" and not tab.is_visible("Recommended")
+  expect tab.texts(css(".tasks strong, .tasks p"))[..3] == [
+    "Spare more space inside",
+    "The advice would then be {hemp_lime}.",
+    "With its finishes, that takes 75 mm.",
+  ]
+}
+
+test "a common wall keeps the choice, and Undo can't erase one that's made after it" {
+  tab = with_hemp_lime()
+  for label in ["Wall", "Solid brick", "Advice"] { tab.click(label) }
+  expect verdict(tab) == hemp_lime and tab.is_visible("Undo")
+  go_with(tab, :cork, 40)
+  expect not tab.is_visible("Undo")
 }

@@ -11,7 +11,7 @@ import ../rules/estimate { heat_loss }
 import ../rules/insulation { Choice, Side }
 import ../rules/remedies { remedies, with_remedy }
 import ../words/choices {
-  credit_choice, describe_drying, describe_space_taken, name_choice, name_remedy, name_sides, spare_for,
+  credit_choice, describe_drying, describe_space_taken, explain_set_aside, name_choice, name_remedy, name_sides, spare_for,
   warn_of_mold,
 }
 import ../words/findings { describe_check, describe_repair }
@@ -89,7 +89,7 @@ view Results(comparison: Comparison) {
     Window.scroll_to("explorer")
   }
 
-  if comparison.best is some(best) { <Recommendation comparison={comparison} best={best}/> } else { <NoRecommendation/> }
+  if comparison.best is some(best) { <Recommendation comparison={comparison} best={best}/> } else { <NoRecommendation comparison={comparison}/> }
   if comparison.candidates.is_empty() {
     <section id="comparison">
       <h2>"None of the choices suits this wall"</h2>
@@ -167,15 +167,22 @@ view Recommendation(comparison: Comparison, best: Trial) {
           " Your room already has condensation, so the estimate takes its air to be damper than usual. Air it more too."
         }
       </p>
-      if answers.survey.choice is not none {
-        <p><button on.click={go_with(none)}>"Let the page choose"</button></p>
-      }
+      <OwnChoice comparison={comparison}/>
     </div>
     <BuildUp wall={@wall} choice={best.choice}/>
   </section>
 }
 
-view NoRecommendation() {
+view OwnChoice(comparison: Comparison) {
+  if explain_set_aside("Your", comparison, answers.survey) is some(sentence) {
+    <p class="alert warning set-aside">"{sentence} It's kept, in case your answers change."</p>
+  }
+  if answers.survey.choice is not none {
+    <p><button on.click={go_with(none)}>"Let the page choose"</button></p>
+  }
+}
+
+view NoRecommendation(comparison: Comparison) {
   live helpful = remedies(answers.survey)
 
   fn set_ticks(side: Side, count: Size) {
@@ -194,6 +201,7 @@ view NoRecommendation() {
     } else {
       <p>"No insulation suits this wall, fits your space and stays dry enough."</p>
     }
+    <OwnChoice comparison={comparison}/>
     if not @helpful.is_empty() {
       <h3>"What would change that"</h3>
       <ul class="tasks">

@@ -5,7 +5,7 @@ import ../rules/insulation { Space }
 import ../rules/layers { Layer }
 import ../rules/survey { Survey }
 import ../rules/wall { Wall }
-import ./choices { credit_choice, describe_drying, name_choice, name_sides, warn_of_mold }
+import ./choices { credit_choice, describe_drying, explain_set_aside, name_choice, name_sides, warn_of_mold }
 import ./findings { describe_repair, explain_cause }
 import ./finishes { describe_stripping }
 import ./questions { surveyor_questions }
@@ -38,6 +38,8 @@ pub fn facts(survey: Survey, advice: Advice) -> List<Fact> {
   :compare(comparison) = advice else return found
   if comparison.is_best_chosen(survey) {
     found.push(Fact { topic: "Choice", text: credit_choice("The family", comparison) })
+  } else if explain_set_aside("The family's", comparison, survey) is some(text) {
+    found.push(Fact { topic: "Choice", text })
   }
 
   if comparison.best?.face.mold_risk() is some(risk) {

@@ -111,6 +111,20 @@ pub fn credit_choice(chooser: Str, comparison: Comparison) -> Text {
   }
 }
 
+// Says why the family's choice isn't the recommendation, or returns none if it is or they have none.
+pub fn explain_set_aside(whose: Str, comparison: Comparison, survey: Survey) -> Text? {
+  choice = try survey.choice
+  why: Text = if choice.system.objection(survey.wall, survey.space) is some(objection) {
+    explain_objection(objection)
+  } else if comparison.trial(choice) is some(trial) {
+    try explain_failure(trial.verdict)
+  } else {
+    "it doesn't come in that thickness"
+  }
+
+  "{whose} choice of {name_choice(choice)}, is set aside, as {why}."
+}
+
 pub fn explain_verdict(trial: Trial, survey: Survey) -> Text {
   (choice, history) = (trial.choice, trial.history)
   match trial.verdict {
