@@ -115,7 +115,9 @@ pub view Explorer(comparison: Comparison, trial: Trial, on.examine: Choice, on.c
 
 view Picker(comparison: Comparison, choice: Choice, on.examine: Choice) {
   fn pick_system(system: System) {
-    if comparison.candidate(system) is some(candidate) { on.examine(comparison.leading(candidate).choice) }
+    if comparison.candidate(system) is some(candidate) {
+      on.examine(comparison.leading(candidate).choice)
+    }
   }
 
   <div class="picker">

@@ -140,7 +140,12 @@ fn beats(a: Outcome, b: Outcome) -> Bool {
   a.taken_mm < b.taken_mm
 }
 
-pub data PlainAdvice { tried: List<Outcome> = [], picks: List<Outcome> = [], favorite: Outcome? = none, best: Outcome? = none }
+pub data PlainAdvice {
+  tried: List<Outcome> = [],
+  picks: List<Outcome> = [],
+  favorite: Outcome? = none,
+  best: Outcome? = none,
+}
 
 // Of the stains that the samples have, only the one that never changes isn't condensation.
 pub fn plain_advice(survey: Survey) -> PlainAdvice {

@@ -11,8 +11,8 @@ import ../rules/estimate { heat_loss }
 import ../rules/insulation { Choice, Side }
 import ../rules/remedies { remedies, with_remedy }
 import ../words/choices {
-  credit_choice, describe_drying, describe_space_taken, explain_set_aside, name_choice, name_remedy, name_sides, spare_for,
-  warn_of_mold,
+  credit_choice, describe_drying, describe_space_taken, explain_set_aside, name_choice, name_remedy,
+  name_sides, spare_for, warn_of_mold,
 }
 import ../words/findings { describe_check, describe_repair }
 import ../words/finishes { describe_stripping }
@@ -89,7 +89,11 @@ view Results(comparison: Comparison) {
     Window.scroll_to("explorer")
   }
 
-  if comparison.best is some(best) { <Recommendation comparison={comparison} best={best}/> } else { <NoRecommendation comparison={comparison}/> }
+  if comparison.best is some(best) {
+    <Recommendation comparison={comparison} best={best}/>
+  } else {
+    <NoRecommendation comparison={comparison}/>
+  }
   if comparison.candidates.is_empty() {
     <section id="comparison">
       <h2>"None of the choices suits this wall"</h2>
@@ -99,7 +103,12 @@ view Results(comparison: Comparison) {
     <ComparisonTable comparison={comparison} on.examine={open_explorer(value)}/>
   }
   if @trial is some(trial) {
-    <Explorer comparison={comparison} trial={trial} on.examine={@examined = value} on.choose={go_with(trial.choice)}/>
+    <Explorer
+      comparison={comparison}
+      trial={trial}
+      on.examine={@examined = value}
+      on.choose={go_with(trial.choice)}
+    />
   }
 }
 
@@ -212,7 +221,9 @@ view NoRecommendation(comparison: Comparison) {
             <p>"The advice would then be {name_choice(choice)}."</p>
             <p>"With its finishes, that {describe_space_taken(choice, wall)}."</p>
             if remedy is :strip(side, count) {
-              <button on.click={set_ticks(side, count)}>"Change what comes off the {side.name}"</button>
+              <button on.click={set_ticks(side, count)}>
+                "Change what comes off the {side.name}"
+              </button>
             }
           </li>
         }

@@ -5,7 +5,9 @@ import ../rules/insulation { Space }
 import ../rules/layers { Layer }
 import ../rules/survey { Survey }
 import ../rules/wall { Wall }
-import ./choices { credit_choice, describe_drying, explain_set_aside, name_choice, name_sides, warn_of_mold }
+import ./choices {
+  credit_choice, describe_drying, explain_set_aside, name_choice, name_sides, warn_of_mold,
+}
 import ./findings { describe_repair, explain_cause }
 import ./finishes { describe_stripping }
 import ./questions { surveyor_questions }

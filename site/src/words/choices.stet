@@ -97,7 +97,7 @@ pub fn describe_space_taken(choice: Choice, wall: Wall) -> Text {
 pub table explain_failure(verdict: Verdict) -> Str? {
   :dries_out => none
   :no_warmer => "it would be no warmer than today's wall"
-  :too_wet => "the wall would get too wet"
+  :too_wet   => "the wall would get too wet"
   :stays_wet => "the wall would never dry out"
   :too_thick => "it doesn't fit the space"
 }
@@ -111,7 +111,8 @@ pub fn credit_choice(chooser: Str, comparison: Comparison) -> Text {
   }
 }
 
-// Says why the family's choice isn't the recommendation, or returns none if it is or they have none.
+// Says why the family's choice isn't the recommendation, or returns none if it is or they have
+// none.
 pub fn explain_set_aside(whose: Str, comparison: Comparison, survey: Survey) -> Text? {
   choice = try survey.choice
   why: Text = if choice.system.objection(survey.wall, survey.space) is some(objection) {
