@@ -7,8 +7,9 @@ import ./insulation { Choice, Objection, Side, Space, System, sizes }
 import ./layers { is_masonry, masonry_mm, total_mm }
 import ./mold { Face, room_face }
 import ./promises {
-  accounts_for_every_system, cover, has_safe_choice, has_safe_size, is_fairly_tried, is_faithful,
-  is_fit_to_use, is_safe, is_solid, is_space_given, is_suitable,
+  accounts_for_every_system, cover, has_fair_favorite, has_safe_choice, has_safe_size,
+  is_fairly_tried, is_faithful, is_fit_to_use, is_safe, is_solid, is_space_given, is_suitable,
+  respects_choice, would_pass,
 }
 import ./stripping { finish_count }
 import ./survey { Survey }
@@ -97,10 +98,11 @@ pub fn advise(survey: Survey) -> Advice {
   }
 
   claim if result is :compare(comparison) and comparison.best is some(best) {
-    is_fit_to_use(best, survey)
-      and is_suitable(best.choice.system, survey)
-      and any candidate in comparison.candidates { identical(candidate.pick, some(best)) }
+    is_fit_to_use(best, survey) and is_suitable(best.choice.system, survey)
   }
+
+  claim if result is :compare(comparison) { has_fair_favorite(comparison, survey) }
+  claim if result is :compare(comparison) { respects_choice(comparison, survey) }
 
   // Refusing everything would be safe too, so nothing is recommended only when nothing would do.
   claim if result is :compare(comparison) {
@@ -148,15 +150,28 @@ pub proof fn no_worse_than_today(survey: Survey, choice: Choice) {
   face_moves(choice, survey.wall, :outside)
 }
 
+// The harm, whatever the family has chosen: that it alone decides whether a wall is insulated.
+pub proof fn choosing_unlocks_nothing(survey: Survey, choice: Choice?) {
+  require advise(survey) returns _, advise(Survey { ..survey, choice }) returns _
+
+  spec before = advise(survey)
+  spec after = advise(Survey { ..survey, choice })
+  claim if before is :compare(one) {
+    after is :compare(other) and (other.best is none) == (one.best is none)
+  } else {
+    identical(after, before)
+  }
+}
+
 fn compare(survey: Survey) -> Comparison {
   claim accounts_for_every_system(result, survey)
   claim every candidate in result.candidates { is_fairly_tried(candidate, survey) }
   claim if result.best is some(best) {
-    is_fit_to_use(best, survey)
-      and is_suitable(best.choice.system, survey)
-      and any candidate in result.candidates { identical(candidate.pick, some(best)) }
+    is_fit_to_use(best, survey) and is_suitable(best.choice.system, survey)
   }
 
+  claim has_fair_favorite(result, survey)
+  claim respects_choice(result, survey)
   claim (result.best is not none) == has_safe_choice(survey)
 
   wall = survey.wall
@@ -164,7 +179,7 @@ fn compare(survey: Survey) -> Comparison {
   suitable = System.all.filter(system => system.objection(wall, survey.space) is none)
   candidates = suitable.map(system => try_system(system, survey))
   favorite = candidates.filter_map(candidate => candidate.pick).min_by(pick => rank(pick, wall))
-  chosen = passing_trial(candidates, survey.choice)
+  chosen = chosen_trial(candidates, survey)
   Comparison {
     candidates,
     ruled_out,
@@ -173,8 +188,19 @@ fn compare(survey: Survey) -> Comparison {
   }
 }
 
-fn passing_trial(candidates: [Candidate], wanted: Choice?) -> Trial? {
-  choice = try wanted
+// Returns the trial of the family's choice, if they have one and it passes.
+fn chosen_trial(candidates: [Candidate], survey: Survey) -> Trial? {
+  proved require every candidate in candidates { is_fairly_tried(candidate, survey) }
+  proved require every system in System.all {
+    (any candidate in candidates { candidate.system == system }) == is_suitable(system, survey)
+  }
+
+  claim (result is not none) == (survey.choice is some(wanted) and would_pass(wanted, survey))
+  claim if result is some(trial) {
+    trial.choice == survey.choice and is_fit_to_use(trial, survey)
+  }
+
+  choice = try survey.choice
   candidate = try candidates.first_where(it => it.system == choice.system)
   candidate.trials.first_where(trial => trial.choice == choice and trial.verdict == :dries_out)
 }

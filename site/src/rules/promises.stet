@@ -124,6 +124,29 @@ pub spec fn is_fairly_tried(candidate: Candidate, survey: Survey) -> Bool {
   }
 }
 
+// The favorite is one material's pick, and there's none only if nothing would do.
+pub spec fn has_fair_favorite(comparison: Comparison, survey: Survey) -> Bool {
+  favorite = comparison.favorite else return not has_safe_choice(survey)
+  is_fit_to_use(favorite, survey)
+    and is_suitable(favorite.choice.system, survey)
+    and any candidate in comparison.candidates { identical(candidate.pick, some(favorite)) }
+}
+
+pub spec fn would_pass(choice: Choice, survey: Survey) -> Bool {
+  is_suitable(choice.system, survey)
+    and sizes(choice.system).has(choice.mm)
+    and is_safe(choice, survey)
+}
+
+// The family's choice is recommended whenever it may be, and the favorite otherwise.
+pub spec fn respects_choice(comparison: Comparison, survey: Survey) -> Bool {
+  if survey.choice is some(choice) and would_pass(choice, survey) {
+    comparison.best?.choice == choice
+  } else {
+    identical(comparison.best, comparison.favorite)
+  }
+}
+
 // Just the suitable systems are compared, and each of the others is given its own objection.
 pub spec fn accounts_for_every_system(comparison: Comparison, survey: Survey) -> Bool {
   is_each_listed = every system in System.all {
