@@ -97,7 +97,8 @@ fn expect_recommendation(survey: Survey) {
     " The page's favorite is {name(favorite)}."
   }
 
-  expect tab.has_text(css(".reason"), "You chose this.{other}") == is_chosen
+  expect tab.has_text(css(".reason"), "You chose this.") == is_chosen
+  expect tab.texts(css(".reason"))[0].ends_with(other)
   expect tab.has_text(css(".reason"), "favorite") == (other != "")
   expect tab.has_text(css(".reason"), "misses the aim") == (best.hundredths > 45 and not is_chosen)
   expect tab.has_text(css(".reason"), "seals the wall") == is_sealed(best.choice.system)

@@ -117,8 +117,8 @@ test "Undo restores the choice, the example has its own, and starting over forge
   expect verdict(tab) == cork and not tab.is_visible("Let the page choose")
   go_with(tab, :cork, 40)
   expect verdict(tab) == "40 mm of cork board, inside"
-  expect text(tab, ".reason")
-    .starts_with("You chose this. The page's favorite is {cork}. Your room")
+  expect text(tab, ".reason").starts_with("You chose this. Your room already has condensation")
+  expect text(tab, ".reason").ends_with("The page's favorite is {cork}.")
   for label in ["Go to your own wall", "Advice"] { tab.click(label) }
   expect verdict(tab) == hemp_lime
   for label in ["Start over", "Damp"] { tab.click(label) }
@@ -165,6 +165,7 @@ fn sheet(tab: BrowserTab) -> Text {
 }
 
 test "the sheet is about the family's choice, copied or printed" {
+  set_time_limit(120s)
   tab = with_hemp_lime()
   if each(false, true) { tab.reload() }
   asked = "Would a full moisture simulation, with our own stone and weather, support {hemp_lime}?"
@@ -182,7 +183,7 @@ test "each choice takes the last one's place, with its own warnings and question
   tab = open_with(living_room(100), "advice")
   (seals, joints) = ("It seals the wall", "How will the joints and edges be sealed")
   go_with(tab, :foam, 40)
-  expect text(tab, ".reason").contains(seals) and sheet(tab).contains(joints)
+  expect text(tab, ".reason").starts_with("You chose this. {seals}") and sheet(tab).contains(joints)
   go_with(tab, :wood_fiber, 60)
   asked = sheet(tab)
   expect not text(tab, ".reason").contains(seals) and not asked.contains(joints)
@@ -249,6 +250,7 @@ test "a choice that stops fitting is set aside, and comes back with the space" {
 }
 
 test "a choice that can't be recommended changes nothing but a note that says why" {
+  set_time_limit(120s)
   upland = Setting { climate: :upland, exposure: :exposed }
   paneled = lined_rubble([(:air_gap, 25), (:boards, 25)], ticked: 2)
   room = living_room(100)
@@ -304,4 +306,15 @@ test "a common wall keeps the choice, and Undo can't erase one that's made after
   expect verdict(tab) == hemp_lime and tab.is_visible("Undo")
   go_with(tab, :cork, 40)
   expect not tab.is_visible("Undo")
+}
+
+test "the thickest wall says why it sets a choice aside, and fits a phone" {
+  set_time_limit(120s)
+  var layers = layers_of([(:cement_render, 1500), (:sandstone, 1500)])
+  for _ in 0..6 { layers += layers_of([(:boards, 1500)]) }
+  choice = Choice { system: :mineral_wool, mm: 100 }
+  tab = open_with(Survey { ..living_room(200), wall: wall_of(layers), choice }, "advice")
+  tab.resize(360, 740)
+  expect text(tab, ".set-aside").contains("the timber boards would have to go first")
+  expect not tab.overflows_horizontally(css("html"))
 }

@@ -66,7 +66,7 @@
 
 .tasks { display: grid; gap: 0.75rem; margin: 0; padding-inline-start: 1.4rem }
 .tasks li::marker { color: var(--tone); font-weight: 700 }
-.tasks button { margin-top: 0.4rem }
+.tasks button { height: auto; margin-top: 0.4rem; padding-block: 0.3rem; white-space: normal }
 .tasks p { margin-block: 0; color: var(--muted-foreground) }
 
 @media (max-width: 1000px) {

@@ -11,8 +11,8 @@ import ../rules/estimate { heat_loss }
 import ../rules/insulation { Choice, Side }
 import ../rules/remedies { remedies, with_remedy }
 import ../words/choices {
-  credit_choice, describe_drying, describe_space_taken, explain_set_aside, name_choice, name_remedy,
-  name_sides, spare_for, warn_of_mold,
+  describe_drying, describe_space_taken, explain_set_aside, name_choice, name_other_favorite,
+  name_remedy, name_sides, spare_for, warn_of_mold,
 }
 import ../words/findings { describe_check, describe_repair }
 import ../words/finishes { describe_stripping }
@@ -161,7 +161,7 @@ view Recommendation(comparison: Comparison, best: Trial) {
       </dl>
       <p class="reason">
         if comparison.is_best_chosen(answers.survey) {
-          {credit_choice("You", comparison)}
+          "You chose this."
         } else if best.heat_loss <= target_heat_loss {
           // Once the wall is stripped, a thinner size can reach the aim and still be no warmer.
           saves = if @wall.has_ticks() { ", saves heat" } else { "" }
@@ -175,6 +175,8 @@ view Recommendation(comparison: Comparison, best: Trial) {
         if answers.survey.has_condensation() {
           " Your room already has condensation, so the estimate takes its air to be damper than usual. Air it more too."
         }
+        // This comes last, so that no warning can be read as the favorite's.
+        if name_other_favorite(comparison) is some(sentence) { " {sentence}" }
       </p>
       <OwnChoice comparison={comparison}/>
     </div>
@@ -210,7 +212,6 @@ view NoRecommendation(comparison: Comparison) {
     } else {
       <p>"No insulation suits this wall, fits your space and stays dry enough."</p>
     }
-    <OwnChoice comparison={comparison}/>
     if not @helpful.is_empty() {
       <h3>"What would change that"</h3>
       <ul class="tasks">
@@ -229,5 +230,6 @@ view NoRecommendation(comparison: Comparison) {
         }
       </ul>
     }
+    <OwnChoice comparison={comparison}/>
   </section>
 }

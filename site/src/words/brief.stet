@@ -6,7 +6,7 @@ import ../rules/layers { Layer }
 import ../rules/survey { Survey }
 import ../rules/wall { Wall }
 import ./choices {
-  credit_choice, describe_drying, explain_set_aside, name_choice, name_sides, warn_of_mold,
+  describe_drying, explain_set_aside, name_choice, name_other_favorite, name_sides, warn_of_mold,
 }
 import ./findings { describe_repair, explain_cause }
 import ./finishes { describe_stripping }
@@ -39,7 +39,8 @@ pub fn facts(survey: Survey, advice: Advice) -> List<Fact> {
 
   :compare(comparison) = advice else return found
   if comparison.is_best_chosen(survey) {
-    found.push(Fact { topic: "Choice", text: credit_choice("The family", comparison) })
+    other = name_other_favorite(comparison).map(sentence => " {sentence}") else ""
+    found.push(Fact { topic: "Choice", text: "The family chose this.{other}" })
   } else if explain_set_aside("The family's", comparison, survey) is some(text) {
     found.push(Fact { topic: "Choice", text })
   }

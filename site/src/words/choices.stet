@@ -102,13 +102,11 @@ pub table explain_failure(verdict: Verdict) -> Str? {
   :too_thick => "it doesn't fit the space"
 }
 
-// Says who made the recommended choice, when it wasn't the page.
-pub fn credit_choice(chooser: Str, comparison: Comparison) -> Text {
-  if comparison.favorite is some(favorite) and favorite.choice != comparison.best?.choice {
-    "{chooser} chose this. The page's favorite is {name_choice(favorite.choice)}."
-  } else {
-    "{chooser} chose this."
-  }
+// Returns none if the favorite is what's recommended.
+pub fn name_other_favorite(comparison: Comparison) -> Text? {
+  favorite = try comparison.favorite
+  if favorite.choice == comparison.best?.choice { return none }
+  "The page's favorite is {name_choice(favorite.choice)}."
 }
 
 // Says why the family's choice isn't the recommendation, or returns none if it is or they have
