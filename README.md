@@ -6,8 +6,9 @@ ways to insulate it by where moisture would collect.
 Describe the wall's layers, the room, the weather, any damp, the space you can spare and the old
 finishes that will come off, or press **See an example**. You get a recommended thickness, a cross
 section that you can follow through the year, and a sheet of questions to print for a building
-surveyor. Answers stay in your browser. The example is kept apart from them, in its own tab, and is
-marked as one however it's changed.
+surveyor. You can go with any other choice that passes, and the sheet follows it. Answers stay in
+your browser. The example is kept apart from them, in its own tab, and is marked as one however it's
+changed.
 
 It's a web page with no server, written in Stet. **Stet's pages are experimental,** and this one has
 only been tried in Chromium.
@@ -144,8 +145,12 @@ materials and limits themselves, and don't take them from the code that they che
   risk has just those months, and the highest figure. Working out that humidity, and showing the
   warning, are only tested.
 - **Each material gets** its thinnest passing size that reaches 0.45 W/m²K, or else its thickest
-  passing one. The recommendation is one of those, and there's none only if no size of any suitable
+  passing one. The page's favorite is one of those, and there's none only if no size of any suitable
   material passes.
+- **The family's choice is recommended whenever it passes:** insulation is compared, and the choice
+  suits the wall, comes in that size, fits, stays dry enough and saves heat. Otherwise, or with no
+  choice, the favorite is. Every rule here about what's recommended holds for theirs too. Choosing
+  never gets round a repair or an open question, or changes whether anything is recommended.
 - **"What would change that" can be relied on.** Each change alters just what it names, and the
   choice that's named is then the recommendation, so it suits the wall, dries out and fits. A face is
   listed exactly when some number of layers off it would be enough, and with the fewest. Each of the
@@ -167,14 +172,17 @@ what's drawn, or that a click saves the right answer.
 - **The sample figures.** That solver has its own copy of every material, climate and room, and
   rules/model_advice.tests of every size and coat. So a slip in a later edit is caught, but not a
   sample that was wrong from the start. To change a figure on purpose, change both copies.
-- **Which material wins.** The warmest does, and among those that reach 0.45, a breathable one and
-  then the driest. The whole advice is compared with a plain version that judges four years.
+- **Which material is the favorite.** The warmest is, and among those that reach 0.45, a breathable
+  one and then the driest, whatever the family has chosen. The whole advice is compared with a plain
+  version that judges four years.
+- **Making, saving and forgetting a choice,** its row in the table, and the reason for setting it aside.
+- **That the advice and the sheet give the same choice.** Both take it from the one recommendation.
 - That the first year is no wetter than the second, and that sparing just the space that's named
   under "What would change that" is enough.
 - **The face's humidity,** against the solver's, for every size of every suitable material.
 - **Reading a typed measurement:** its rounding, its refusal, and what the field then shows.
 - That answers which were saved before the spaces could be left out keep their figures, and that
-  those from before stripping have no ticks.
+  those from before stripping or choosing have no ticks or choice.
 - **Which boxes a click ticks,** against plain rules, for any two clicks on any five layers of brick,
   boards and air. Also that a common wall clears the ticks, and that the page says when they're cleared.
 - The printed sheet, in Chromium with its print styles. It isn't split into sheets of paper there.
