@@ -69,7 +69,7 @@ The brief doesn't give these. The owner has settled them.
   goes, or stays, with the layer that covers it, so unticking a gap unticks that layer too. A gap that
   nothing covers can be ticked by itself.
 - **Changing a thickness keeps the ticks.** Any other change to the layers clears them, and the page
-  says so. Undo restores them. The Wall step always describes today's wall.
+  says so. Undo, where it's offered, restores them. The Wall step always describes today's wall.
 - **The advice is for the wall that's left,** and its cross sections are of the finished wall. If
   stripping would leave cob as the outer face, no lining suits. Cob that's bare today may be lined.
 - **Space is measured from today's faces.** A choice takes its new layers, less what comes off its own
@@ -107,62 +107,79 @@ The owner hasn't been asked about a choice that doesn't pass. The rules under "P
 
 ### Proved
 
-These hold for every set of answers, whenever the estimate finishes. The claims name the answers,
-materials and limits themselves, and don't take them from the code that they check.
+These hold for every set of saved answers, whenever the estimate finishes. The proofs stop in two
+places, and what lies beyond is only tested:
+
+- **They take the estimate as given,** with its sample materials, rooms and weather, and each
+  insulation's sizes and coats. So "dry" and "warmer" mean in the estimate, and not in a real wall.
+- **They don't cover the page:** what it says, draws or prints, or that it saves what's typed or clicked.
+
+A choice is one insulation at one thickness. It **passes** if it suits the wall, fits the space, dries
+out, stays within its limit for water and loses less heat than today's wall.
+
+Damp:
 
 - **Repairs come first,** whether or not the space is given. The advice is to repair, with no
-  insulation, exactly when there's a tide line, a fault outside, or a stain that follows rain, has a
-  wet pipe near it or wets foil from behind. Each of those that the family reports gets its own repair.
-- **Insulation is compared exactly when** the tide line and the fault outside have each had a "No",
-  there's no stain or it's settled, the wall has 100 mm of stone, brick or earth, and the space is
-  given: inside, and outside too if it may be covered. If only the space is lacking, the advice asks
-  for the sides that are missing. A fresh start has neither space.
-- **A stain is settled in just two ways.** It's condensation if foil gets wet on the room side only,
-  or if it's mold or beads on cold spots in cold weather. It's an old mark if foil stays dry over a
-  patch or mold that's dry and never changes. Either way, it has no sign of a leak, the family has
-  answered when it's worst, and the pipes have had a "No" if they were asked about. Foil that wasn't
-  tried shows nothing.
+  insulation, exactly when the family reports a tide line, a fault outside, or a stain that follows
+  rain, has a wet pipe near it or wets foil from behind. Each of those gets its own repair.
+- **Insulation is compared exactly when** the tide line and the fault outside have each had a "No", any
+  stain is settled, the wall has at least 100 mm of stone, brick or earth in all, and the space is given.
+  That's the space inside, and the space outside too if it may be covered. A fresh start has neither.
+  If only the space is lacking, the advice asks for the sides that are missing.
+- **A stain is settled in just two ways,** and only if it has no sign of a leak and the family has
+  answered when it's worst. It's condensation if foil gets wet on the room side only, or if it's mold
+  or beads on cold spots in cold weather. It's an old mark if foil stays dry over a patch or mold that's
+  dry and never changes.
+- **The pipes need a "No" only for some stains:** one that's always damp, one whose worst time the family
+  isn't sure of, or one for which they've already answered about the pipes.
 - **The follow-ups don't stop short.** If all are answered and the stain is still unsettled, the
-  pipes are in doubt, or the foil was dry or untried. An answer whose question is hidden doesn't count.
+  pipes are in doubt, or the foil was dry or untried. Untried foil counts for nothing, and so does an
+  answer whose question is no longer asked.
+
+The wall:
+
 - **Masonry never comes off, nor does a layer from under one that stays,** and stripping never leaves
   an air gap uncovered. A new thickness keeps the ticks. Adding, removing or moving a layer clears
   them, and so does changing its material.
-- **Just the materials that suit the wall that's left are compared.** A wall with any earth in it is
-  never sealed, and the outside is covered only if the family allows it and there's no air gap outside
-  the innermost masonry. No lining goes over an air gap, plastic paint, vinyl, tiles, timber boards,
-  gypsum plaster or plasterboard on the room side of all the masonry, or on a wall whose cob would be
-  stripped bare outside. Each material that's left out has a true reason.
+- **An insulation is compared exactly when it suits the wall that's left,** and each that's left out
+  has a true reason. It suits unless one of these rules it out:
+  - No mineral wool, foam or polystyrene goes on a wall with earth in it, as they would seal it. Cement
+    render or paint that's already on the outside doesn't stop such a wall from being lined.
+  - The outside is covered only if the family allows it, and there's no air gap outside the innermost
+    masonry. Old finishes on the outside, even timber boards, may be covered.
+  - No lining goes over an air gap, plastic paint, vinyl, tiles, timber boards, gypsum plaster or
+    plasterboard on the room side of all the masonry.
+  - No lining goes on a wall whose cob would be stripped bare outside. Cob that's bare today may be lined.
+- **Thicknesses add up and fit.** They're whole millimeters, and the layers have no gap or overlap. The
+  finished wall is exactly today's wall, less what's ticked, plus the insulation and its coats and
+  boards. With the recommended choice, neither face moves out by more than can be spared on its side.
+  Adding, changing, moving or removing a layer leaves the others as they were.
+
+The advice:
+
+- **What doesn't dry out is never recommended,** or picked as a material's best thickness. To dry out,
+  a wall has to hold no water at the end of the same month in both years. One such month is enough, so
+  it may be wet for the other eleven, but never for twelve running. In the same weather, every later
+  year then repeats the second. It also has to stay within its limit for water.
 - **What's recommended loses less heat than today's wall,** before rounding. That an exact tie is "No
   warmer", and that any real saving passes, are only tested.
-- **What doesn't dry out is never recommended.** In the estimate for the recommended choice, and for
-  each material's best thickness, the wall is dry in the same month of both years, is never wet for
-  twelve months running, and stays within its limit for water. Followed for any number of years in
-  the same weather, such a wall repeats its second year, gram for gram.
-- **Each choice's figures are its own.** Its water, its wettest place, its heat loss and its face's
-  humidity are the estimate's for that choice on the wall that's left, in this room and weather, and
-  its verdict is true of them.
-- **A choice has a risk of mold exactly when** its face's humidity is 80% or more in some month. The
-  risk has just those months, and the highest figure. Working out that humidity, and showing the
-  warning, are only tested.
-- **Each material gets** its thinnest passing size that reaches 0.45 W/m²K, or else its thickest
-  passing one. The page's favorite is one of those, and there's none only if no size of any suitable
-  material passes.
-- **The family's choice is recommended whenever it passes:** insulation is compared, and the choice
-  suits the wall, comes in that size, fits, stays dry enough and saves heat. Otherwise, or with no
-  choice, the favorite is. Every rule here about what's recommended holds for theirs too. Choosing
-  never gets round a repair or an open question, or changes whether anything is recommended.
+- **Each choice's figures are its own.** Its water, its wettest place, its heat loss and the humidity at
+  its face are estimated for that choice on the wall that's left, and its verdict agrees with them.
+- **A choice has a risk of mold exactly when** the humidity at its face is 80% or more in some month.
+  The risk has just those months, and the highest figure.
+- **A material's best thickness** is its thinnest that passes and loses at most 0.45 W/m²K, to two decimal
+  places. If there's none, it's the thickest that passes. The page's favorite is one material's best
+  thickness, though which material is only tested. There's a favorite whenever any choice passes.
+- **The family's choice is recommended whenever it passes,** if insulation is compared at all. Otherwise,
+  or with no choice, the favorite is. Every rule here about what's recommended holds for theirs too.
+  Choosing never gets round a repair or an open question, or changes whether anything is recommended.
 - **"What would change that" can be relied on.** Each change alters just what it names, and the
-  choice that's named is then the recommendation, so it suits the wall, dries out and fits. A face is
-  listed exactly when some number of layers off it would be enough, and with the fewest. Each of the
-  other four changes keeps the ticks, and is listed if it would be enough by itself. Each side is
-  tried with 200 mm, and is listed if any amount of space there would do.
-- **Thicknesses add up and fit.** They're whole millimeters. The finished wall is exactly today's
-  wall, less what's ticked, plus the new layers, coats and boards included. With the recommended
-  choice, neither face moves out by more than can be spared on its side. The layers' positions have no
-  gap or overlap. Adding, changing, moving or removing a layer leaves the others as they were.
-
-The proofs stop at the estimate's numbers, which they take as given, and at the page: no claim says
-what's drawn, or that a click saves the right answer.
+  choice that's named is then the recommendation.
+  - A fan, more heat, more space inside and covering the outside are each listed exactly when that
+    change alone would be enough. They keep the ticks.
+  - Each space is tried with 200 mm, so it's listed if any amount would do. That the smaller figure on
+    the page is enough is only tested.
+  - A face is listed exactly when some number of layers off it would be enough, and with the fewest.
 
 ### Only tested
 
