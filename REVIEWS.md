@@ -15,7 +15,7 @@ One bug was found. The program wasn't changed.
   space a fault before (912d7ea), and Back is one of the page's ways between steps.
 - **The page** recommends 80 mm of cork board, which takes 100 mm "Of the 100 mm you can spare". The
   sheet says "100 mm inside", and the field is back at 100. There's no notice.
-- A reload loses the 60 too, even five seconds after it was typed. So is a thickness lost: type 350
+- A reload loses the 60 too, even five seconds after it was typed. A thickness is lost as well: type 350
   for the rubble wall's first layer and go Forward to Advice, and the sum still begins "520 mm old".
 
 ### For the owner to decide
