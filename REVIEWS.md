@@ -56,3 +56,67 @@ answers are those that the page starts with, no damp, and 100 mm inside.
 - **A random session** stopped at a click that missed a notice's button. One way to see such a miss: with
   Undo on offer, type "abc" as a thickness and click Undo. The refusal appears, and moves the button from
   under the pointer. That isn't counted as a bug.
+
+## 2027-01-09, a second review, of 1865260
+
+One new bug was found. The program wasn't changed, and is the same as at 0669f3a, so the bug above is
+still open too.
+
+### The bug: on a phone, scrolling past the slider replaces the family's space
+
+- **Input,** in Chromium with an emulated touch screen of 390 by 664. No real phone was tried. From a
+  fresh start, answer "No", "No" and "Nothing" under Damp, and type 60 as the space inside. Next is
+  below the screen, so swipe straight up to reach it, starting on the slider's track, four fifths of
+  the way along and well clear of its knob. Press Next.
+- **The right answer** is 40 mm of foil-faced foam board, which takes 59 mm of the 60. The family only
+  scrolled. SPEC.md says that the layers fit the space they can spare, and README.md that they have to
+  give that space. The owner has called both a lost space and one that nobody gave a fault (912d7ea).
+- **The page** scrolls, and also saves 164 mm. It recommends 80 mm of cork board, which takes 100 mm "Of
+  the 164 mm you can spare", and the sheet says "164 mm inside". The field shows 164 as it scrolls
+  away, but there's no notice or Undo. With no space given, the same swipe gives 164 and the same cork.
+- A plain slider on an empty page moves in the same way, so this is the browser's habit. It's counted
+  because the family's measurement is lost, and what's recommended doesn't fit.
+
+### For the owner to decide
+
+Each of these was seen, and could hurt a family. Unless it says otherwise, the answers are those that
+the page starts with, no damp, and 100 mm inside.
+
+- **The sheet suggests taking off a render that its advice depends on.** Take Cemented granite on the
+  mild, wet coast, and tick its gypsum. The advice is 80 mm of cork, and the sheet asks "Should the
+  cement render come off, to let the wall dry?" Tick the render too, and that cork "Never dries".
+  Nothing warns a family whose surveyor says yes. With 120 mm inside, this wall gets a recommendation
+  in 339 of the 540 rooms and weathers. Without the render, 153 of those fail, and 123 never dry.
+- **Any masonry on the room side lifts the bar on what's behind it.** Take 450 mm of sandstone, a 25 mm
+  gap and plasterboard, faced with 10 mm of limestone. It gets 80 mm of cork. Timber boards behind 20 mm
+  of brick are lined too, and so are gypsum and vinyl behind a gap and 100 mm of brick. No question
+  raises the plasterboard, timber or gypsum. The proved rule allows this, but "Settled rules" says
+  without exception that no lining goes over them.
+- **A thickness in meters can be taken as 1 mm, with no notice.** Type 0.6 or 1.200 for the rubble wall's
+  first layer, and the field shows 1. The advice is then for a wall of 321 mm. "1,200" is refused.
+- **Back doesn't leave the example.** Press "See an example" on the Space step, and then the browser's
+  Back. It's the Space step again, but the example's, as one gray line says. What's entered from then
+  on is thrown away by "Go to your own wall", with no Undo.
+- **A wall that's left alone gets no warning of mold.** In a bathroom at 16 °C that's seldom aired, 44 mm
+  inside gives foam, with a warning for ten months and up to 95%. With 0 mm, the wall's face is colder
+  still, and neither the advice nor the sheet mentions mold.
+- **The sheet leaves out doubts that the family gave.** "Not sure" about a wet pipe, or about high
+  ground outside a tide line, isn't among its facts or questions. Nor is foil that got wet on the room side.
+- **"What would change that" can ask for far more space than is needed.** With 0 mm inside, it names only
+  choices that take 100 and 105 mm. But 35 mm would do, for hemp-lime that loses 37% less heat.
+
+### What was tried
+
+- **The estimate,** on 2,160 surveys of the common walls and 3,000 drawn ones. All 3,137 recommendations
+  still dried out within their limits when the wall was cut into 5 mm layers. More shelter, a fan or a
+  drier room never made a passing choice fail.
+- **The released build, in Chromium,** for 700 random steps at a desktop's width and a phone's, with Back,
+  Forward and moving layers by the keys. After each step, the fields, advice, table, drawings and sheet
+  matched a second browser that had just loaded the same saved answers. There were no errors.
+- **Saving:** leaving the site and coming back after another tab had changed the answers, with and
+  without Undo on offer, storage that's denied, and answers in the first version's layout.
+- **Printing to PDF,** on A4 and Letter and from dark mode. Eight layers with stripping, mold and a
+  choice that's set aside fit on two pages, with nothing cut off.
+- **Touch, typing and double clicks:** moving a layer by taps, tapping Next from a field, typing the same
+  figure twice, other scripts' digits, and a double click on "Go with this one" at four sizes of screen.
+  A tap or Home at the left end of an unset slider doesn't give 0. Typing 0 does, so it isn't counted.
