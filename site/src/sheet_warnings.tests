@@ -1,9 +1,15 @@
 // The sheet leaves the page, so it has to carry its own warnings.
 import test_tabs { BrowserTab, css }
 import ./helpers { open_with }
+import ./rules/advice { advise }
 import ./rules/conditions { Setting }
-import ./rules/samples { layers_of, living_room, stripped_granite, wall_of }
+import ./rules/insulation { Choice, Side }
+import ./rules/materials { Material }
+import ./rules/model { is_stone_brick_or_earth }
+import ./rules/model_advice { plain_verdict }
+import ./rules/samples { coated_survey, layers_of, living_room, stripped_granite, wall_of }
 import ./rules/survey { Survey }
+import ./words/questions { surveyor_questions }
 
 with test_tabs
 
@@ -64,4 +70,86 @@ test "the warning says why the choice would fail, and there's none if it would p
 
   lines = sheet(open_with(survey, "surveyor"))
   expect advises(lines, choice) and lines.has(about_finish("the cement render", why))
+}
+
+test "a render on both faces is warned of, even if either coat could come off by itself" {
+  layers = layers_of([(:cement_render, 20), (:sandstone, 506), (:cement_render, 20)])
+  bathroom = Survey { ..living_room(100), setting: Setting { room: :bathroom, airing: :fan } }
+  cork = Choice { system: :cork, mm: 80 }
+  for (outside, inside) in [(0, 1), (1, 0), (1, 1)] {
+    survey = Survey { ..bathroom, wall: wall_of(layers, outside: outside, inside: inside) }
+    expect (plain_verdict(cork, survey) == :dries_out) == (outside + inside == 1)
+  }
+
+  lines = sheet(open_with(Survey { ..bathroom, wall: wall_of(layers) }, "surveyor"))
+  expect advises(lines, "80 mm of cork board, inside")
+  expect lines.has(about_finish("the cement render", too_wet))
+}
+
+// Returns how many layers come off a face now, and how many would with each layer of this finish.
+fn counts_off(survey: Survey, side: Side, finish: Material) -> List<Size> {
+  layers = if side == :outside { survey.wall.layers() } else { survey.wall.layers().reversed() }
+  var counts: List<Size> = [survey.wall.stripping.on(side)]
+  for depth in counts[0]..layers.size {
+    if is_stone_brick_or_earth(layers[depth]) { break }
+    if layers[depth].material != finish { continue }
+    var count = depth + 1
+    while layers[count].material == :air_gap { count += 1 }
+    counts.push(count)
+  }
+
+  counts
+}
+
+// Returns each way that the model finds for a choice to fail, if the surveyor says yes.
+fn failures_without(finish: Material, choice: Choice, survey: Survey) -> List<Str> {
+  var reasons = List<Str>()
+  for outside in counts_off(survey, :outside, finish) {
+    for inside in counts_off(survey, :inside, finish) {
+      wall = wall_of(survey.wall.layers(), outside: outside, inside: inside)
+      match plain_verdict(choice, Survey { ..survey, wall }) {
+        some(:dries_out) => {}
+        some(:stays_wet) => reasons.push(never_dries)
+        some(:too_wet) => reasons.push(too_wet)
+        some(:no_warmer) => reasons.push("it would be no warmer than today's wall")
+        some(:too_thick) => panic("stripping only makes more room")
+        none => reasons.push(bares_cob)
+      }
+    }
+  }
+
+  reasons
+}
+
+// Returns the reasons that the sheet gave.
+fn expect_warnings(survey: Survey) -> List<Str> {
+  advice = advise(survey)
+  :compare(comparison) = advice else panic("expected a comparison")
+  asked = surveyor_questions(survey, advice).map(it => it.replace("the rest of the", "the"))
+  var given = List<Str>()
+  for finish in [Material.cement_render, Material.paint, Material.vinyl, Material.tiles] {
+    if survey.wall.kept().all(layer => layer.material != finish) { continue }
+    name = "the {finish.label.lower_ascii()}"
+    reasons = comparison.best.map(best => failures_without(finish, best.choice, survey)) else []
+    why = reasons.first_where(reason => asked.has(about_finish(name, reason)))
+    expect (why is none) == reasons.is_empty() and asked.has(about_finish(name, why))
+    if why is some(reason) { given.push(reason) }
+  }
+
+  given
+}
+
+test "on any wall, a finish is warned of just when the model's choice fails without it" {
+  set_time_limit(120s)
+  var given = Set<Str>()
+  for seed in 0..500 {
+    survey = coated_survey(u32(seed))
+    :compare(comparison) = advise(survey) else panic("expected a comparison")
+    passing = comparison.candidates.flat_map(it => it.trials).filter(it => it.verdict == :dries_out)
+    choice = if seed % 2 == 0 { none } else { passing.get(seed % (passing.size + 1))?.choice }
+    for reason in expect_warnings(Survey { ..survey, choice }) { given.add(reason) }
+  }
+
+  // The draws have to reach each of the reasons.
+  expect given.size == 4
 }

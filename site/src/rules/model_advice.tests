@@ -148,8 +148,18 @@ pub data PlainAdvice {
 }
 
 // Of the stains that the samples have, only the one that never changes isn't condensation.
+fn is_condensing(survey: Survey) -> Bool {
+  survey.signs.stain != :clean and survey.signs.timing != :unchanging
+}
+
+// Returns none for a choice that doesn't suit the wall.
+pub fn plain_verdict(choice: Choice, survey: Survey) -> Verdict? {
+  if not may_use(choice.system, take_apart(survey), survey.space) { return none }
+  outcome_of(choice, survey, is_condensing(survey)).verdict
+}
+
 pub fn plain_advice(survey: Survey) -> PlainAdvice {
-  has_condensation = survey.signs.stain != :clean and survey.signs.timing != :unchanging
+  has_condensation = is_condensing(survey)
   var advice = PlainAdvice {}
   for system in System.all {
     if not may_use(system, take_apart(survey), survey.space) { continue }

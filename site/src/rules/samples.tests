@@ -97,6 +97,23 @@ pub fn stripped_survey(seed: u32) -> Survey {
   survey
 }
 
+// The same with a few more finishes, most of which hold moisture in, and only the outer ones
+// ticked.
+pub fn coated_survey(seed: u32) -> Survey {
+  var survey = drawn_survey(seed), rng = random.new(u64(seed) + 2)
+  coats: List<Material> = [
+    :cement_render, :cement_render, :paint, :tiles, :vinyl, :air_gap, :boards,
+  ]
+  for _ in 0..=rng.below(4) {
+    material = one_of(edit rng, coats)
+    position = one_of(edit rng, [0, 0, max_layers])
+    survey.wall.insert(position, Layer { material, mm: material.usual_mm })
+  }
+
+  for side in Side.all { survey.wall.strip(side, rng.below(2)) }
+  survey
+}
+
 pub fn sample_survey(seed: u32, has_ticks: Bool = false) -> Survey {
   if has_ticks { stripped_survey(seed) } else { drawn_survey(seed) }
 }
