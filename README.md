@@ -81,6 +81,13 @@ The brief doesn't give these. The owner has settled them.
   the inside" or "the outside", sets those ticks. The other changes keep the ticks.
 - **If anything is ticked, the sheet says what comes off each face,** and asks about lead paint and
   asbestos, whatever the advice. Its questions about old finishes and gaps are about those that stay.
+- **The sheet warns if its advice depends on a finish that it asks about.** That's so if ticking a layer
+  of that finish, with all that covers it, would make the recommended choice fail, whether that's the
+  family's or the page's. The warning follows the question, and says why. A finish between two layers
+  of masonry can't be ticked, so its question has none.
+
+The owner hasn't been asked about one finish that's on both faces. The sheet has one question for both,
+so it also warns if the choice would only fail once the finish is off both.
 
 ### The family's own choice
 
@@ -173,6 +180,9 @@ The advice:
 - **The family's choice is recommended whenever it passes,** if insulation is compared at all. Otherwise,
   or with no choice, the favorite is. Every rule here about what's recommended holds for theirs too.
   Choosing never gets round a repair or an open question, or changes whether anything is recommended.
+- **No finish that a choice depends on is overlooked.** If the check behind the sheet's warning finds
+  nothing, the choice still passes once any one layer of that finish is ticked. That the sheet shows
+  the warning, gives a true reason and has no needless one is only tested.
 - **"What would change that" can be relied on.** Each change alters just what it names, and the
   choice that's named is then the recommendation.
   - A fan, more heat, more space inside and covering the outside are each listed exactly when that

@@ -79,6 +79,11 @@ pub type Advice =
   | needs_space(List<Side>)
   | compare(Comparison)
 
+pub fn Advice.recommended(self) -> Choice? {
+  :compare(comparison) = self else return none
+  comparison.best?.choice
+}
+
 pub fn advise(survey: Survey) -> Advice {
   claim (result is :repair_first(_)) == shows_leak_or_rising_damp(survey.signs)
   claim (result is :no_masonry | :needs_space(_) | :compare(_))
@@ -219,7 +224,7 @@ fn try_system(system: System, survey: Survey) -> Candidate {
   Candidate { system, trials, pick: if enough is none { passes.last() } else { enough } }
 }
 
-fn try_choice(choice: Choice, survey: Survey) -> Trial {
+pub fn try_choice(choice: Choice, survey: Survey) -> Trial {
   claim result.choice == choice
   claim (result.verdict == :dries_out) == is_safe(choice, survey)
   claim is_faithful(result, survey)

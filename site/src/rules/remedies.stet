@@ -115,8 +115,7 @@ fn recommendation(survey: Survey) -> Choice? {
   claim (result is not none) == can_be_insulated(survey)
   claim if advise(survey) is :compare(comparison) { result == comparison.best?.choice }
 
-  :compare(comparison) = advise(survey) else return none
-  comparison.best?.choice
+  advise(survey).recommended()
 }
 
 pub fn with_remedy(survey: Survey, remedy: Remedy) -> Survey {

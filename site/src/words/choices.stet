@@ -6,6 +6,7 @@ import ../rules/estimate { Estimate, heat_loss }
 import ../rules/insulation { Choice, Objection, Side, Space, System }
 import ../rules/layers { Layer, bands }
 import ../rules/mold { MoldRisk }
+import ../rules/reliance { Failure }
 import ../rules/remedies { Remedy }
 import ../rules/survey { Survey }
 import ../rules/wall { Wall }
@@ -100,6 +101,15 @@ pub table explain_failure(verdict: Verdict) -> Str? {
   :too_wet   => "the wall would get too wet"
   :stays_wet => "the wall would never dry out"
   :too_thick => "it doesn't fit the space"
+}
+
+pub fn warn_of_reliance(finish: Str, failure: Failure) -> Text {
+  why: Text = match failure {
+    :unsuitable(objection) => explain_objection(objection)
+    :judged(verdict) => explain_failure(verdict) else panic("a choice that passes has no failure")
+  }
+
+  "Warning: the advice depends on {finish} staying. Without it, this choice would fail, as {why}."
 }
 
 // Returns none if the favorite is what's recommended.

@@ -1,10 +1,12 @@
 // The questions to take to a building surveyor, which follow from the answers and the advice.
 import ../rules/advice { Advice, Trial }
 import ../rules/damp { Check, Repair }
+import ../rules/insulation { Choice }
 import ../rules/layers { total_mm }
 import ../rules/materials { Material }
+import ../rules/reliance { failure_without }
 import ../rules/survey { Survey }
-import ./choices { describe_place, name_choice, name_sides }
+import ./choices { describe_place, name_choice, name_sides, warn_of_reliance }
 
 // The most pressing come first.
 pub fn surveyor_questions(survey: Survey, advice: Advice) -> List<Text> {
@@ -20,7 +22,7 @@ pub fn surveyor_questions(survey: Survey, advice: Advice) -> List<Text> {
     ]
   }
 
-  first + about_room(survey) + about_wall(survey)
+  first + about_room(survey) + about_wall(survey, advice.recommended())
 }
 
 table about_repair(repair: Repair) -> Text {
@@ -81,7 +83,7 @@ fn about_room(survey: Survey) -> List<Text> {
   }
 }
 
-fn about_wall(survey: Survey) -> List<Text> {
+fn about_wall(survey: Survey, recommended: Choice?) -> List<Text> {
   wall = survey.wall
   (kept, stripped) = (wall.kept(), wall.stripped(:outside) + wall.stripped(:inside))
   var questions = List<Text>()
@@ -100,7 +102,13 @@ fn about_wall(survey: Survey) -> List<Text> {
         "the"
       }
 
-      questions.push("Should {which} {material.label.lower_ascii()} come off, to let the wall dry?")
+      name = "{which} {material.label.lower_ascii()}"
+      var question = "Should {name} come off, to let the wall dry?"
+      if recommended is some(choice) and failure_without(material, choice, survey) is some(why) {
+        question.add(" {warn_of_reliance(name, why)}")
+      }
+
+      questions.push(question)
     }
   }
 
