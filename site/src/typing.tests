@@ -4,6 +4,7 @@ import test_tabs { css, wait }
 import ./helpers { open_with, saved_survey }
 import ./rules/insulation { Space, Spare }
 import ./rules/layers { Layer, Thickness }
+import ./rules/samples { living_room }
 import ./rules/survey { Survey }
 
 with test_tabs
@@ -75,4 +76,49 @@ test "on a phone, a refusal doesn't land on the Next that brought it" {
   expect tab.address().ends_with(if is_wall { "room" } else { "advice" })
   wait(1s)
   expect 0.0 <= tab.bounding_box(css(".toast")).y < 100.0
+}
+
+const space_inside = "Space inside, in millimeters"
+
+test "a space that's still being typed counts after the browser's Back, or a reload" {
+  tab = open_with(living_room(100), "advice")
+  tab.click("Space")
+  tab.type(space_inside, each("60", "60.9"))
+  if each(false, true) { tab.reload() }
+  tab.back()
+  expect tab.texts(css(".verdict h2")) == ["40 mm of foil-faced foam board, inside"]
+  expect tab.texts(css(".verdict dd"))[2..] == ["59 mm", "Of the 60 mm you can spare"]
+  tab.click("Surveyor")
+  expect tab.texts(css(".facts dd"))[4] == "60 mm inside. The outside won't be covered."
+}
+
+test "a space that's refused on the way Back is asked for again" {
+  tab = open_with(living_room(100), "advice")
+  tab.click("Space")
+  tab.type(space_inside, "600")
+  tab.back()
+  expect tab.texts(css(".verdict h2")) == ["Give the space inside first"]
+  expect tab.has_text(css(".notices"), "The space inside wasn't taken.")
+}
+
+test "a thickness counts on the way Forward, and no part of a refused one does" {
+  (typed, way, old_mm) = each(
+    ("350", "forward", 670),
+    ("3500", "forward", 520),
+    ("3500", "next", 520),
+    ("3500", "reload", 520),
+  )
+
+  tab = open_with(living_room(100), "wall")
+  tab.click("Advice")
+  tab.back()
+  tab.type("Thickness of layer 1", typed)
+  match way {
+    "forward" => tab.forward()
+    "next" => tab.click("Next: Room")
+    else => tab.reload()
+  }
+
+  if way != "forward" { tab.click("Advice") }
+  expect tab.texts(css(".sum")) == ["{old_mm} mm old + 100 mm new = {old_mm + 100} mm"]
 }
