@@ -1,6 +1,6 @@
 // Whatever is typed as a measurement is either taken or refused aloud, however the field is left.
 import random
-import test_tabs { css, wait }
+import test_tabs { css, open_tab, wait }
 import ./helpers { open_with, saved_survey }
 import ./rules/insulation { Space, Spare }
 import ./rules/layers { Layer, Thickness }
@@ -10,23 +10,35 @@ import ./rules/survey { Survey }
 with test_tabs
 
 table Field | step: Str | label: Str                      | most: Int {
-  inside    | "space"   | "Space inside, in millimeters"  | 200
-  outside   | "space"   | "Space outside, in millimeters" | 200
-  thickness | "wall"    | "Thickness of layer 2"          | 1500
+  inside    | "Space"   | "Space inside, in millimeters"  | 200
+  outside   | "Space"   | "Space outside, in millimeters" | 200
+  thickness | "Wall"    | "Thickness of layer 2"          | 1500
 }
 
-type Exit = enter | tab_key | next_step
+// A phone may never come back to a tab that's hidden, or say that it has closed it.
+type Exit = enter | tab_key | next_step | back | forward | reload | other_page | hide | close
 
 // `taken` is what the text rounds to, or none if it isn't a number of millimeters.
 fn expect_entry(field: Field, typed: Str, taken: Int?, exit: Exit) {
   space = Space { inside_mm: 71, outside_mm: 93, may_change_outside: true }
   var expected = Survey { ..Survey.example(), space }
-  tab = open_with(expected, field.step)
+  var tab = open_with(expected, "room")
+  for label in [field.step, "Weather"] { tab.click(label) }
+  tab.back()
   tab.type(field.label, typed)
   match exit {
     :enter => tab.press("enter")
     :tab_key => tab.press("tab")
     :next_step => tab.click(css(".step-buttons .primary"))
+    :back => tab.back()
+    :forward => tab.forward()
+    :reload => tab.reload()
+    :other_page => tab.visit("/?step=damp")
+    :hide => tab.hide()
+    :close => {
+      tab.close()
+      tab = open_tab("/")
+    }
   }
 
   spare = if taken is some(mm) { Spare.of(mm) } else { none }
@@ -41,9 +53,13 @@ fn expect_entry(field: Field, typed: Str, taken: Int?, exit: Exit) {
   is_refused = if field == :thickness { thickness is none } else { spare is none and typed != "" }
   least = if field == :thickness { 1 } else { 0 }
   what_to_type = "Type a number of millimeters from {least} to {field.most}."
-  expect tab.has_text(css(".notices"), what_to_type) == is_refused
-  expect tab.has_text(css(".notices"), "stays at 120 mm") == (is_refused and field == :thickness)
-  if exit == :next_step { tab.click("Back") }
+  if exit == :hide { tab.show() }
+  if exit is not :reload | :other_page | :close {
+    expect tab.has_text(css(".notices"), what_to_type) == is_refused
+    expect tab.has_text(css(".notices"), "stays at 120 mm") == (is_refused and field == :thickness)
+  }
+
+  if not tab.is_visible(field.label) { tab.click(field.step) }
   shown = if field == :thickness { "{thickness else 120}" } else { spare.map(mm => "{mm}") else "" }
   expect tab.value(field.label) == shown
 }
@@ -51,7 +67,8 @@ fn expect_entry(field: Field, typed: Str, taken: Int?, exit: Exit) {
 test "a drawn measurement is rounded, and then taken if it's in range" {
   set_time_limit(120s)
   field = each(Field.all)
-  var rng = random.new(each(0..12))
+  seed = each(0..2 * Exit.all.size)
+  var rng = random.new(seed)
 
   // Half of them are at the ends of the range.
   whole = if rng.below(2) == 0 { rng.below(field.most) } else { [0, field.most][rng.below(2)] }
@@ -59,7 +76,12 @@ test "a drawn measurement is rounded, and then taken if it's in range" {
   unit = ["", "mm", " mm"][rng.below(3)]
   is_rounded_up = field == :thickness and hundredths >= 50
   taken = if is_rounded_up { whole + 1 } else { whole }
-  expect_entry(field, "{whole}.{hundredths.zero_pad(2)}{unit}", taken, Exit.all[rng.below(3)])
+  expect_entry(
+    field,
+    "{whole}.{hundredths.zero_pad(2)}{unit}",
+    taken,
+    Exit.all[seed % Exit.all.size],
+  )
 }
 
 test "anything else is refused, and an empty space is just not given" {
@@ -121,4 +143,51 @@ test "a thickness counts on the way Forward, and no part of a refused one does" 
 
   if way != "forward" { tab.click("Advice") }
   expect tab.texts(css(".sum")) == ["{old_mm} mm old + 100 mm new = {old_mm + 100} mm"]
+}
+
+test "nothing is taken a key at a time, so a refused thickness leaves Undo on offer" {
+  tab = open_with(living_room(100), "room")
+  for label in ["Wall", "Solid brick"] { tab.click(label) }
+  brick = saved_survey(tab)
+  always(
+    () => saved_survey(tab) == brick,
+    () => {
+      tab.type("Thickness of layer 1", each("3500", "330"))
+      tab.back()
+    },
+  )
+
+  expect tab.is_visible("Undo")
+}
+
+test "the last figure that's given counts, and not one that was typed before it" {
+  tab = open_with(living_room(100), "advice")
+  tab.click("Space")
+  tab.type(space_inside, "60")
+  match each("slider", "other tab", "keys") {
+    "slider" => tab.type("Space inside", "100")
+    "other tab" => {
+      other = open_tab("/?step=space")
+      for mm in ["150", "100"] { other.type("Space inside", mm) }
+    }
+    else => {
+      tab.hide()
+      tab.show()
+      for key in ["home", "delete", "1", "0"] { tab.press(key) }
+    }
+  }
+
+  expect tab.value(space_inside) == "100"
+  tab.back()
+  expect saved_survey(tab) == living_room(100)
+}
+
+test "what's being typed in the example stays there" {
+  tab = open_with(living_room(100), "wall")
+  for label in ["See an example", "Space"] { tab.click(label) }
+  tab.type(space_inside, "60")
+  if each(false, true) { tab.reload() }
+  tab.back()
+  expect tab.texts(css(".verdict dd"))[3] == "Of the 60 mm you can spare"
+  expect saved_survey(tab) == living_room(100)
 }
