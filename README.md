@@ -49,6 +49,9 @@ The brief doesn't give these. The owner has settled them.
   the field shows what was taken. Anything else is refused, with a sentence that says what to type.
   A refused or emptied space counts as not given. A refused thickness leaves the layer as it was, and
   the sentence gives that figure.
+- **What's in a field counts, however the family leaves it.** That includes the browser's Back and
+  Forward, a reload, and hiding or closing the tab. Nothing counts until then, so no part of a refused
+  figure is kept. After a reload, a refusal's sentence isn't shown.
 - **"What would change that" tries each side with 200 mm,** whatever is saved. The outside is called
   "Cover the outside" if the family hasn't allowed it, and "Spare more space outside" if they have.
 - **The month-by-month cross section names its layers,** in order and with their thicknesses.
@@ -207,7 +210,8 @@ The advice:
 - That the first year is no wetter than the second, and that sparing just the space that's named
   under "What would change that" is enough.
 - **The face's humidity,** against the solver's, for every size of every suitable material.
-- **Reading a typed measurement:** its rounding, its refusal, and what the field then shows.
+- **Reading a typed measurement:** its rounding, its refusal, and what the field then shows, for each
+  way of leaving the field.
 - That answers which were saved before the spaces could be left out keep their figures, and that
   those from before stripping or choosing have no ticks or choice.
 - **Which boxes a click ticks,** against plain rules, for any two clicks on any five layers of brick,

@@ -1,5 +1,6 @@
 // The last of the questions: how much thicker the wall may get, and what will come off it first.
 import ../answers
+import ../parts/millimeter_field { MillimeterField }
 import ../parts/refusal
 import ../rules/insulation { Side, Spare, max_spare_mm }
 import ../rules/measurements { read_space }
@@ -105,15 +106,7 @@ view SpareField(name: Str, help: Str, mm: Spare?, on.change: Spare?) {
         value={mm else 0}
         on.input={set(value)}
       />
-      <span class="input">
-        <input
-          inputmode="decimal"
-          aria-label="{name}, in millimeters"
-          value={mm.map(it => "{it}") else ""}
-          on.change={enter(value)}
-        />
-        <span>"mm"</span>
-      </span>
+      <MillimeterField label="{name}, in millimeters" mm={mm} on.enter={enter(value)}/>
     </div>
   </fieldset>
 }

@@ -2,6 +2,7 @@
 import icons { Icon }
 import extra/sortable { Sortable }
 import ../answers
+import ../parts/millimeter_field { MillimeterField }
 import ../parts/refusal
 import ../rules/estimate { heat_loss }
 import ../rules/layers { Layer, max_thickness, total_mm }
@@ -113,15 +114,11 @@ view LayerRow(row: Row) {
         <option value={material.name}>{material.label}</option>
       }
     </select>
-    <span class="input">
-      <input
-        inputmode="decimal"
-        aria-label="Thickness of layer {@number}"
-        value="{row.layer.mm}"
-        on.change={enter_thickness(value)}
-      />
-      <span>"mm"</span>
-    </span>
+    <MillimeterField
+      label="Thickness of layer {@number}"
+      mm={row.layer.mm}
+      on.enter={enter_thickness(value)}
+    />
     <button
       class="icon ghost"
       aria-label="Remove layer {@number}"
