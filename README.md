@@ -52,6 +52,8 @@ The brief doesn't give these. The owner has settled them.
 - **What's in a field counts, however the family leaves it.** That includes the browser's Back and
   Forward, a reload, and hiding or closing the tab. Nothing counts until then, so no part of a refused
   figure is kept. After a reload, a refusal's sentence isn't shown.
+- **A touch that scrolls the page never changes a space,** or gives one, even if it starts on a slider.
+  A tap, a drag along the slider and its keys do set it.
 - **"What would change that" tries each side with 200 mm,** whatever is saved. The outside is called
   "Cover the outside" if the family hasn't allowed it, and "Spare more space outside" if they have.
 - **The month-by-month cross section names its layers,** in order and with their thicknesses.
@@ -212,6 +214,7 @@ The advice:
 - **The face's humidity,** against the solver's, for every size of every suitable material.
 - **Reading a typed measurement:** its rounding, its refusal, and what the field then shows, for each
   way of leaving the field.
+- **Scrolling past a slider,** with Chromium's emulated touch screen. No real phone has been tried.
 - That answers which were saved before the spaces could be left out keep their figures, and that
   those from before stripping or choosing have no ticks or choice.
 - **Which boxes a click ticks,** against plain rules, for any two clicks on any five layers of brick,

@@ -2,6 +2,7 @@
 import ../answers
 import ../parts/millimeter_field { MillimeterField }
 import ../parts/refusal
+import ../parts/space_slider { SpaceSlider }
 import ../rules/insulation { Side, Spare, max_spare_mm }
 import ../rules/measurements { read_space }
 import ../rules/stripping { at_depth, finish_count }
@@ -96,16 +97,7 @@ view SpareField(name: Str, help: Str, mm: Spare?, on.change: Spare?) {
     <legend>{name}</legend>
     <p class="help">{help}</p>
     <div>
-      <input
-        type="range"
-        aria-label={name}
-        min="0"
-        max={max_spare_mm}
-        aria-valuetext={mm.map(it => "{it} mm") else "Not given"}
-        class.unset={mm is none}
-        value={mm else 0}
-        on.input={set(value)}
-      />
+      <SpaceSlider label={name} mm={mm} on.set={set(value)}/>
       <MillimeterField label="{name}, in millimeters" mm={mm} on.enter={enter(value)}/>
     </div>
   </fieldset>
