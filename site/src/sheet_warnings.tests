@@ -3,12 +3,14 @@ import test_tabs { BrowserTab, css }
 import ./helpers { open_with }
 import ./rules/advice { advise }
 import ./rules/conditions { Setting }
-import ./rules/insulation { Choice, Side }
+import ./rules/damp { Signs }
+import ./rules/insulation { Choice, Side, Space }
 import ./rules/materials { Material }
 import ./rules/model { is_stone_brick_or_earth }
 import ./rules/model_advice { plain_verdict }
 import ./rules/samples { coated_survey, layers_of, living_room, stripped_granite, wall_of }
 import ./rules/survey { Survey }
+import ./rules/wall { Preset }
 import ./words/questions { surveyor_questions }
 
 with test_tabs
@@ -152,4 +154,21 @@ test "on any wall, a finish is warned of just when the model's choice fails with
 
   // The draws have to reach each of the reasons.
   expect given.size == 4
+}
+
+const bare_cob = "Stripping would leave the cob as the outer face. It can't stand bare in the rain, and needs a lime render."
+
+test "the sheet warns of cob that's stripped bare, unless it's to be insulated outside" {
+  set_time_limit(120s)
+  bared = Survey { ..living_room(100), wall: wall_of(Preset.cob.wall().layers(), outside: 1) }
+  roomy = Space { inside_mm: 100, outside_mm: 150, may_change_outside: true }
+  (survey, advice, is_warned) = each(
+    (bared, "No insulation suits the wall that's left", true),
+    (Survey { ..bared, signs: Signs { ..bared.signs, has_tide_line: :yes } }, "Repairs come", true),
+    (Survey { ..bared, space: roomy }, "add 60 mm of rendered wood fiber, outside", false),
+    (Survey { ..bared, wall: Preset.cob.wall() }, "60 mm of wood fiber board, inside", false),
+  )
+
+  lines = printed_sheet(open_with(survey, "surveyor"))
+  expect lines.any(line => line.contains(advice)) and lines.has(bare_cob) == is_warned
 }
