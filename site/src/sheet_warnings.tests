@@ -5,12 +5,16 @@ import ./rules/advice { advise }
 import ./rules/conditions { Setting }
 import ./rules/damp { Signs }
 import ./rules/insulation { Choice, Side, Space }
+import ./rules/layers { Layer }
 import ./rules/materials { Material }
 import ./rules/model { is_stone_brick_or_earth }
-import ./rules/model_advice { plain_verdict }
-import ./rules/samples { coated_survey, layers_of, living_room, stripped_granite, wall_of }
+import ./rules/model_advice { plain_verdict, take_apart }
+import ./rules/samples {
+  coated_survey, layers_of, living_room, stripped_granite, stripped_survey, wall_of,
+}
 import ./rules/survey { Survey }
 import ./rules/wall { Preset }
+import ./words/brief { as_plain_text }
 import ./words/questions { surveyor_questions }
 
 with test_tabs
@@ -171,4 +175,41 @@ test "the sheet warns of cob that's stripped bare, unless it's to be insulated o
 
   lines = printed_sheet(open_with(survey, "surveyor"))
   expect lines.any(line => line.contains(advice)) and lines.has(bare_cob) == is_warned
+}
+
+test "whatever the advice, the sheet warns just when the work would newly leave cob in the rain" {
+  set_time_limit(120s)
+  var warned = 0, covered = 0
+  for seed in 0..200 {
+    var survey = stripped_survey(u32(seed))
+    layers = survey.wall.layers().map(layer => {
+      if is_stone_brick_or_earth(layer) and seed % 7 > 0 {
+        Layer { ..layer, material: :cob }
+      } else {
+        layer
+      }
+    })
+
+    ticks = survey.wall.stripping
+    survey.wall = wall_of(layers, outside: ticks.outside, inside: ticks.inside)
+    if seed % 3 == 0 { survey.choice = Choice { system: :hemp_lime, mm: 30 } }
+    match seed % 8 {
+      0 => survey.signs.has_tide_line = :yes
+      1 => survey.signs.has_outside_fault = :unsure
+      2 => survey.space.inside_mm = none
+      else => {}
+    }
+
+    advice = advise(survey)
+    left = take_apart(survey).left
+    finished = advice.recommended().map(choice => choice.on(left)) else left
+    is_bared = finished[0].material == :cob and layers[0].material != :cob
+    expect as_plain_text(survey, advice).contains(bare_cob) == is_bared
+    if is_bared { warned += 1 }
+    if left[0].material == :cob and finished[0].material != :cob and ticks.outside > 0 {
+      covered += 1
+    }
+  }
+
+  expect warned > 0 and covered > 0
 }
