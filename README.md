@@ -86,6 +86,8 @@ The brief doesn't give these. The owner has settled them.
   the inside" or "the outside", sets those ticks. The other changes keep the ticks.
 - **If anything is ticked, the sheet says what comes off each face,** and asks about lead paint and
   asbestos, whatever the advice. Its questions about old finishes and gaps are about those that stay.
+- **If stripping would leave cob as the outer face, the sheet warns** that it can't stand bare in the
+  rain, and needs a lime render. That's whatever the advice, unless insulation outside is recommended.
 - **The sheet warns if its advice depends on a finish that it asks about.** That's so if ticking a layer
   of that finish, with all that covers it, would make the recommended choice fail, whether that's the
   family's or the page's. The warning follows the question, and says why. A finish between two layers
@@ -219,6 +221,7 @@ The advice:
   those from before stripping or choosing have no ticks or choice.
 - **Which boxes a click ticks,** against plain rules, for any two clicks on any five layers of brick,
   boards and air. Also that a common wall clears the ticks, and that the page says when they're cleared.
+- **The sheet's warnings,** of a finish that the advice depends on and of bare cob, on generated walls.
 - The printed sheet, in Chromium with its print styles. It isn't split into sheets of paper there.
 - The order of the follow-ups, and that no needless one is asked.
 - All that the page says and draws, and saving. The recommendation and the table are read back and

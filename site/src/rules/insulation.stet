@@ -140,7 +140,7 @@ pub fn System.objection(self, wall: Wall, space: Space) -> Objection? {
     return if has_gap { :over_gap } else { none }
   }
 
-  if wall.stripping.outside > 0 and kept[0].material == :cob { return :bares_earth }
+  if wall.is_cob_bared() { return :bares_earth }
 
   // Room air would get into a gap behind the lining, a sealed finish there would go moldy, timber
   // would rot, and gypsum would lie wet all winter.

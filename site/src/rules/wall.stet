@@ -121,6 +121,9 @@ pub fn Wall.kept(self) -> List<Layer> {
   @layers()[@stripping.outside..@rows.size - @stripping.inside]
 }
 
+// Whether the ticks would leave cob as the outer face. Cob that's bare today doesn't count.
+pub fn Wall.is_cob_bared(self) -> Bool { @stripping.outside > 0 and @kept()[0].material == :cob }
+
 // The harm, however the ticks came about: masonry that's taken down, or a gap that's left with
 // nothing to cover it.
 pub proof fn only_finishes_come_off(wall: Wall, side: Side) {

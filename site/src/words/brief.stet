@@ -16,6 +16,8 @@ pub const caveat = "This is a simple estimate from sample materials and weather,
 
 pub const example_note = "This is an example, which starts as a stone kitchen with a little mold in its corners. It isn't your wall, and changes to it aren't kept."
 
+const bare_cob_warning = "Stripping would leave the cob as the outer face. It can't stand bare in the rain, and needs a lime render."
+
 pub data Fact { topic: Str, text: Text }
 
 pub fn facts(survey: Survey, advice: Advice) -> List<Fact> {
@@ -35,6 +37,10 @@ pub fn facts(survey: Survey, advice: Advice) -> List<Fact> {
   if wall.has_ticks() {
     (outer, inner) = (name_layers(wall.stripped(:outside)), name_layers(wall.stripped(:inside)))
     found.insert(1, Fact { topic: "Comes off", text: "Outside: {outer}. Inside: {inner}." })
+  }
+
+  if wall.is_cob_bared() and advice.recommended()?.system.side != :outside {
+    found.push(Fact { topic: "Warning", text: bare_cob_warning })
   }
 
   :compare(comparison) = advice else return found
