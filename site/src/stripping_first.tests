@@ -3,6 +3,7 @@ import test_tabs { BrowserTab, css }
 import ./helpers { choose, open_with, ticked, toggle }
 import ./rules/conditions { Setting }
 import ./rules/insulation { Side, Space, Spare }
+import ./rules/layers { Layer }
 import ./rules/samples { layers_of, lined_rubble, living_room, wall_of }
 import ./rules/survey { Survey }
 import ./rules/wall { Preset, Wall }
@@ -197,4 +198,35 @@ test "all seven finishes of the thickest wall can be named, and come off" {
   expect changes(tab)[0] == "Strip the {"air gap, ".repeat(5)}air gap and air gap off the inside"
   tab.click("Change what comes off the inside")
   expect text(tab, ".sum").starts_with("12000 mm old − 10500 mm stripped + ")
+}
+
+test "no lining goes over timber or plasterboard that's behind a thin facing" {
+  boarded = layers_of([(:sandstone, 450), (:boards, 18), (:brick, 20)])
+  dry_lined = layers_of([(:sandstone, 450), (:air_gap, 25), (:plasterboard, 13), (:limestone, 10)])
+  (layers, buried, offered) = each<(List<Layer>, Str, List<Text>)>(
+    (
+      boarded,
+      "timber boards",
+      [
+        "Cover the outside",
+        "The advice would then be 80 mm of rendered wood fiber, outside.",
+        "With its finishes, that takes 105 mm.",
+      ],
+    ),
+    (dry_lined, "plasterboard", []),
+  )
+
+  tab = open_advice(wall_of(layers), 100)
+  expect changes(tab) == offered and tab.count(css("table")) == 0
+  expect text(tab, ".ruled-out")
+    .starts_with("Left out, as the {buried} would have to go first: wood fiber board, cork board,")
+  tab.click("Space")
+  expect tab.count(css(".finishes input")) == 0
+}
+
+test "a cavity between two leaves may still be lined" {
+  layers = layers_of([(:brick, 102), (:air_gap, 50), (:brick, 102), (:lime_plaster, 15)])
+  tab = open_advice(wall_of(layers), 100)
+  expect verdict(tab) == "80 mm of cork board, inside"
+  expect text(tab, ".drying").starts_with("Water peaks at 161 g/m² in February")
 }
