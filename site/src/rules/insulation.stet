@@ -173,13 +173,16 @@ spec fn has_outer_gap(wall: [Layer]) -> Bool {
   any at, layer in wall { layer.material == :air_gap and not is_bad_backing(wall, at) }
 }
 
-// A gap, a sealed finish, timber or gypsum that lies on the room side of all the masonry.
+// A gap on the room side of all the masonry, or a sealed finish, timber or gypsum on the room side
+// of any of it.
 spec fn is_bad_backing(wall: [Layer], at: Int) -> Bool {
   0 <= at < wall.size
-    and wall[at].material is :air_gap | :paint | :vinyl | :tiles | :boards | :gypsum_plaster
-      | :plasterboard
-    and wall.any(is_masonry)
-    and (every i in at..wall.size { not is_masonry(wall[i]) })
+    and (any i in 0..at { is_masonry(wall[i]) })
+    and if wall[at].material == :air_gap {
+      every i in at..wall.size { not is_masonry(wall[i]) }
+    } else {
+      wall[at].material is :paint | :vinyl | :tiles | :boards | :gypsum_plaster | :plasterboard
+    }
 }
 
 pub spec fn suits(system: System, wall: Wall, space: Space) -> Bool {
@@ -209,15 +212,19 @@ pub proof fn earth_stays_covered(choice: Choice, wall: Wall, space: Space) {
   claim choice.finished(wall)[0].material != :cob
 }
 
-// The harm, whatever is barred by name: an old finish that rots or molds behind a lining. Only lime
-// and cement may be left there, so a finish that's added later has to be put on one list or the
-// other.
+// The harm, whatever is barred by name: an old finish that rots or molds behind a lining, even with
+// masonry in front of it. Only lime and cement may be left there, so a finish that's added later
+// has to be put on one list or the other.
 pub proof fn nothing_perishable_is_buried(choice: Choice, wall: Wall, space: Space) {
   require wall.kept().any(is_masonry), choice.system.objection(wall, space) is none
   require not goes_outside(choice.system)
 
-  claim every layer in wall.kept()[masonry_end(wall.kept())..] {
-    layer.material.kind == :added or layer.material is :lime_render | :cement_render | :lime_plaster
+  claim every at, layer in wall.kept() {
+    is_cavity = layer.material == :air_gap and at < masonry_end(wall.kept())
+    is_durable = is_masonry(layer)
+      or layer.material.kind == :added
+      or layer.material is :lime_render | :cement_render | :lime_plaster
+    if wall.kept()[..at].any(is_masonry) { is_cavity or is_durable }
   }
 }
 

@@ -57,7 +57,14 @@ fn may_use(system: System, parts: Parts, space: Space) -> Bool {
   if not parts.outer.is_empty() and wall[0].material == :cob { return false }
   for layer in reverse wall {
     if is_stone_brick_or_earth(layer) { break }
-    if layer.material is :air_gap | :paint | :vinyl | :tiles | :boards { return false }
+    if layer.material == :air_gap { return false }
+  }
+
+  var is_past_masonry = false
+  for layer in wall {
+    if is_stone_brick_or_earth(layer) { is_past_masonry = true }
+    if not is_past_masonry { continue }
+    if layer.material is :paint | :vinyl | :tiles | :boards { return false }
     if layer.material is :gypsum_plaster | :plasterboard { return false }
   }
 
