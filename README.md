@@ -58,6 +58,9 @@ The brief doesn't give these. The owner has settled them.
   "Cover the outside" if the family hasn't allowed it, and "Spare more space outside" if they have.
 - **The month-by-month cross section names its layers,** in order and with their thicknesses.
 - **No lining goes over gypsum plaster or plasterboard,** just as none goes over paint.
+- **Masonry in front of a finish doesn't lift that bar.** No lining goes over plastic paint, vinyl,
+  tiles, timber boards, gypsum plaster or plasterboard anywhere on the room side of the outermost
+  masonry. The reason names the outermost such layer, though it may be one that can't be ticked.
 - **Each reason for leaving materials out is given once,** with those materials. If all are left out,
   there's no table.
 - **An outside that may not be covered "won't be covered",** on the sheet and among those reasons. It's
@@ -161,8 +164,8 @@ The wall:
     render or paint that's already on the outside doesn't stop such a wall from being lined.
   - The outside is covered only if the family allows it, and there's no air gap outside the innermost
     masonry. Old finishes on the outside, even timber boards, may be covered.
-  - No lining goes over an air gap, plastic paint, vinyl, tiles, timber boards, gypsum plaster or
-    plasterboard on the room side of all the masonry.
+  - No lining goes over plastic paint, vinyl, tiles, timber boards, gypsum plaster or plasterboard on
+    the room side of the outermost masonry, or over an air gap on the room side of all the masonry.
   - No lining goes on a wall whose cob would be stripped bare outside. Cob that's bare today may be lined.
 - **Thicknesses add up and fit.** They're whole millimeters, and the layers have no gap or overlap. The
   finished wall is exactly today's wall, less what's ticked, plus the insulation and its coats and

@@ -143,13 +143,17 @@ pub fn System.objection(self, wall: Wall, space: Space) -> Objection? {
   if wall.is_cob_bared() { return :bares_earth }
 
   // Room air would get into a gap behind the lining, a sealed finish there would go moldy, timber
-  // would rot, and gypsum would lie wet all winter.
-  hidden = try kept[masonry_end(kept)..].first_where(it => {
-    it.material.kind is :hollow | :sealed
-      or it.material is :boards | :gypsum_plaster | :plasterboard
-  })
+  // would rot, and gypsum would lie wet all winter. A leaf of masonry in front only makes the gap
+  // harmless, as a cavity.
+  outermost = try kept.find_where(layer => layer.material.kind == :masonry)
+  for at in outermost..kept.size {
+    material = kept[at].material
+    is_open_gap = material.kind == :hollow and at >= masonry_end(kept)
+    is_perishable = material.kind == :sealed or material is :boards | :gypsum_plaster | :plasterboard
+    if is_open_gap or is_perishable { return :covers(material) }
+  }
 
-  :covers(hidden.material)
+  none
 }
 
 // The rules in the family's terms. They name the systems and the materials, so that a slip in a
