@@ -168,7 +168,7 @@ test "the sheet is about the family's choice, copied or printed" {
   set_time_limit(120s)
   tab = with_hemp_lime()
   if each(false, true) { tab.reload() }
-  asked = "Would a full moisture simulation, with our own stone and weather, support {hemp_lime}?"
+  asked = "Would a full moisture simulation, with our own wall and weather, support {hemp_lime}?"
   expect sheet(tab).contains(asked)
   tab.click("Surveyor")
   tab.set_printing(true)

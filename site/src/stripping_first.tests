@@ -224,9 +224,12 @@ test "no lining goes over timber or plasterboard that's behind a thin facing" {
   expect tab.count(css(".finishes input")) == 0
 }
 
-test "a cavity between two leaves may still be lined" {
+test "a cavity between two leaves may still be lined, and its sheet asks about \"our own wall\"" {
   layers = layers_of([(:brick, 102), (:air_gap, 50), (:brick, 102), (:lime_plaster, 15)])
   tab = open_advice(wall_of(layers), 100)
   expect verdict(tab) == "80 mm of cork board, inside"
   expect text(tab, ".drying").starts_with("Water peaks at 161 g/m² in February")
+  tab.click("Surveyor")
+  expect tab.texts(css(".to-ask li"))[0]
+    == "Would a full moisture simulation, with our own wall and weather, support 80 mm of cork board, inside?"
 }
