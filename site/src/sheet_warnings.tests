@@ -213,3 +213,12 @@ test "whatever the advice, the sheet warns just when the work would newly leave 
 
   expect warned > 0 and covered > 0
 }
+
+test "no sheet speaks of a kind of masonry that its wall doesn't have" (seed: u32) {
+  survey = stripped_survey(seed)
+  said = as_plain_text(survey, advise(survey)).lower_ascii()
+  materials = survey.wall.layers().map(layer => layer.material.label).join(" ").lower_ascii()
+  for word in ["stone", "granite", "rubble", "brick", "cob"] {
+    expect materials.contains(word) or not said.contains(word)
+  }
+}
