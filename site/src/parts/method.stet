@@ -23,7 +23,7 @@ pub view Method() {
     </p>
     <p>
       "The estimate leaves out sunshine, drafts behind the insulation, salts, frost, timbers in the "
-      "wall and the way that real materials wick and store water. Your own stone may "
+      "wall and the way that real materials wick and store water. Your own wall may "
       "differ greatly from the sample, so have a surveyor check the result before you build."
     </p>
   </details>

@@ -43,7 +43,7 @@ table about_check(check: Check) -> Text {
 fn about_choice(best: Trial, survey: Survey) -> List<Text> {
   system = best.choice.system
   var questions: List<Text> = [
-    "Would a full moisture simulation, with our own stone and weather, support {name_choice(best.choice)}?",
+    "Would a full moisture simulation, with our own wall and weather, support {name_choice(best.choice)}?",
   ]
   if best.wettest_mm is some(mm) {
     place = describe_place(best.choice.finished(survey.wall), mm)
