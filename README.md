@@ -110,9 +110,6 @@ so it also warns if the choice would only fail once the finish is off both.
 - **The choice is saved with the answers,** and its figures follow them. **Let the page choose** forgets
   it. So does **Start over**, and Undo then restores it. There's none at first, in the example, or in
   answers that were saved earlier, and one that's made in the example stays there.
-
-The owner hasn't been asked about a choice that doesn't pass. The rules under "Proved" come first:
-
 - **Only a thickness that passes can be gone with.** For any other, the button is off and says why.
 - **A choice is set aside while other answers make it fail,** or leave its material out. The advice is
   then what it would be with no choice, and the page and the sheet say what was set aside and why. It
@@ -249,6 +246,26 @@ the open face, and not in corners or behind furniture. It's a way to prepare for
 
 A wall has up to eight layers of 1 to 1,500 mm, and needs 100 mm of masonry. The page follows up one
 stain at a time, so it asks for the one that's most like a leak.
+
+## Other limits
+
+The owner has left these as they are. REVIEWS.md has a case of each.
+
+- **Some doubtful walls are insulated.** Cob is lined under cement render or plastic paint, and so is
+  cob that's bare today, however exposed. A jacket may bury timber boards, and nothing raises them.
+- **Some margins are thin.** One dry month in the year is enough, and mold in cold corners that's worst
+  in cold weather is taken for condensation, with no question about pipes and no foil test.
+- **Some answers go with no way back.** Changing a layer's material clears the ticks with no Undo. It
+  can replace the layer's thickness too, which is lost once the step is left. Saved answers that are
+  damaged give a fresh start, with no notice.
+- **A thickness in meters is read as millimeters.** So 0.6 or 1.200 is taken as 1 mm, with no notice.
+- **The browser's Back doesn't leave the example.** What's entered after it is still the example's, and
+  **Go to your own wall** throws that away, with no Undo.
+- **A wall that's left alone gets no warning of mold,** though its face is colder than an insulated one.
+- **The sheet leaves out some doubts that the family gave:** "Not sure" about a wet pipe or about high
+  ground outside a tide line, and foil that got wet on the room side.
+- **"What would change that" can ask for far more space than is needed.** It names what would be
+  recommended with 200 mm, though a thinner choice might pass.
 
 ## The code
 
