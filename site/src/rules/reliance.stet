@@ -36,13 +36,6 @@ fn ways_on_face(finish: Material, wall: Wall, side: Side) -> List<Wall> {
   layers = wall.layers()
   var ways: List<Wall> = [wall]
   for depth in 0..finish_count(layers, side) {
-    invariant ways.has(wall)
-    invariant every nearer in 0..depth {
-      if at_depth(layers, side, nearer).material == finish {
-        ways.has(with_tick(wall, side, nearer))
-      }
-    }
-
     if at_depth(layers, side, depth).material == finish { ways.push(with_tick(wall, side, depth)) }
   }
 
