@@ -149,7 +149,8 @@ pub fn System.objection(self, wall: Wall, space: Space) -> Objection? {
   for at in outermost..kept.size {
     material = kept[at].material
     is_open_gap = material.kind == :hollow and at >= masonry_end(kept)
-    is_perishable = material.kind == :sealed or material is :boards | :gypsum_plaster | :plasterboard
+    is_perishable =
+      material.kind == :sealed or material is :boards | :gypsum_plaster | :plasterboard
     if is_open_gap or is_perishable { return :covers(material) }
   }
 
