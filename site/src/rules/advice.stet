@@ -184,6 +184,12 @@ fn compare(survey: Survey) -> Comparison {
   suitable = System.all.filter(system => system.objection(wall, survey.space) is none)
   candidates = suitable.map(system => try_system(system, survey))
   favorite = candidates.filter_map(candidate => candidate.pick).min_by(pick => rank(pick, wall))
+
+  // Without this step, the claim about the favorite takes a long search.
+  prove if favorite is some(pick) {
+    any candidate in candidates { identical(candidate.pick, some(pick)) }
+  }
+
   chosen = chosen_trial(candidates, survey)
   Comparison {
     candidates,
