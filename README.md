@@ -95,9 +95,8 @@ The brief doesn't give these. The owner has settled them.
   of that finish, with all that covers it, would make the recommended choice fail, whether that's the
   family's or the page's. The warning follows the question, and says why. A finish between two layers
   of masonry can't be ticked, so its question has none.
-
-The owner hasn't been asked about one finish that's on both faces. The sheet has one question for both,
-so it also warns if the choice would only fail once the finish is off both.
+- **A finish that's on both faces has one question,** so the sheet also warns if the choice would only
+  fail once the finish is off both.
 
 ### The family's own choice
 
@@ -266,6 +265,9 @@ The owner has left these as they are. REVIEWS.md has a case of each.
   ground outside a tide line, and foil that got wet on the room side.
 - **"What would change that" can ask for far more space than is needed.** It names what would be
   recommended with 200 mm, though a thinner choice might pass.
+- **With nothing recommended, the sheet asks about taking cement render off cob,** and warns of bare cob
+  only once that render is ticked.
+- **Switching tabs or apps takes a half-typed figure,** since that counts as leaving its field.
 
 ## The code
 
