@@ -1,5 +1,5 @@
 import test_tabs { css, open_tab, wait }
-import ./helpers { choose, chosen, open_with, saved_survey, ticked, toggle }
+import ./helpers { choose, chosen, open_with, rule_out_damp, saved_survey, ticked, toggle, verdict }
 import ./rules/samples { drawn_survey }
 import ./rules/survey { Survey }
 
@@ -28,13 +28,11 @@ test "a family goes from the first question to the surveyor's sheet" {
   choose(tab, "room", "Kitchen")
   choose(tab, "airing", "By a fan")
   for step in ["Weather", "Damp"] { tab.click("Next: {step}") }
-  choose(tab, "outside", "No")
-  choose(tab, "tide", "No")
-  choose(tab, "stain", "Nothing")
+  rule_out_damp(tab)
   tab.click("Next: Space")
   tab.type("Space inside", "60")
   tab.click("Next: Advice")
-  expect tab.texts(css(".verdict h2")) == ["40 mm of foil-faced foam board, inside"]
+  expect verdict(tab) == "40 mm of foil-faced foam board, inside"
   tab.click("Next: Surveyor")
   expect tab.has_text(css(".to-ask"), "How will the joints and edges be sealed")
 }
@@ -44,11 +42,11 @@ test "the family can go back from the example, even after a second click" {
   choose(tab, "tide", "Yes")
   tab.click("See an example")
   tab.click("See an example")
-  expect tab.texts(css(".verdict h2")) == ["80 mm of cork board, inside"]
+  expect verdict(tab) == "80 mm of cork board, inside"
   expect tab.is_visible(css(".example-note"))
   tab.click("Go to your own wall")
   tab.click("Advice")
-  expect tab.texts(css(".verdict h2")) == ["Repair first, insulate later"]
+  expect verdict(tab) == "Repair first, insulate later"
   expect not tab.is_visible(css(".example-note"))
 }
 

@@ -1,12 +1,12 @@
 // No claim says what a view draws, so these read the page back, and compare it with the model.
 import test_tabs { BrowserTab, css }
-import ./helpers { open_with }
+import ./helpers { open_with, verdict }
 import ./rules/conditions { Month }
 import ./rules/damp { Signs }
 import ./rules/model { u_value }
 import ./rules/model_advice { Outcome, is_sealed, plain_advice, take_apart }
 import ./rules/remedies { remedies, with_remedy }
-import ./rules/samples { sample_survey }
+import ./rules/samples { sample_survey, sound_signs }
 import ./rules/survey { Survey }
 import ./words/choices { describe_place }
 
@@ -64,7 +64,7 @@ fn expect_layers(tab: BrowserTab, best: Outcome, survey: Survey) {
 fn expect_recommendation(survey: Survey) {
   (tab, plain) = (open_with(survey, "advice"), plain_advice(survey))
   best = plain.best else {
-    expect tab.texts(css(".verdict h2")) == ["Leave this wall as it is, for now"]
+    expect verdict(tab) == "Leave this wall as it is, for now"
     expect tab.count(css(".build-up")) == 0 and not tab.is_visible("Recommended")
     expect not tab.is_visible(css(".mold"))
     return
@@ -73,7 +73,7 @@ fn expect_recommendation(survey: Survey) {
   before = u_value(survey.wall.layers())
   is_outside = best.choice.system.side == :outside
   spare = if is_outside { survey.space.outside_mm } else { survey.space.inside_mm }
-  expect tab.texts(css(".verdict h2")) == [name(best)] and tab.is_visible("Recommended")
+  expect verdict(tab) == name(best) and tab.is_visible("Recommended")
   expect tab.texts(css(".verdict .drying")) == [drying(best)]
   expect tab.texts(css(".verdict .mold")) == mold_warnings(best)
   expect tab.texts(css(".verdict dd")) == [
@@ -189,7 +189,7 @@ test "each remedy names its choice, and the space that it takes" {
 }
 
 test "no step names any insulation while a leak is seen, or isn't ruled out" {
-  cleared = Signs { has_tide_line: :no, has_outside_fault: :no, stain: :patch, has_wet_pipe: :no }
+  cleared = Signs { ..sound_signs, stain: :patch, has_wet_pipe: :no }
   (signs, is_cleared) = each(
     (Signs { ..cleared, timing: :unchanging, foil: :dry }, true),
     (Signs { ..cleared, timing: :unchanging, foil: :untried }, false),

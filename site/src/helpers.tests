@@ -4,6 +4,11 @@ import test_tabs { BrowserTab, css, open_tab }
 import ./rules/insulation { Side }
 import ./rules/survey { Survey }
 
+pub fn text(tab: BrowserTab, selector: Str) -> Text { tab.texts(css(selector)).join(" ") }
+
+// Returns the heading of the Advice step, which names the recommendation if there is one.
+pub fn verdict(tab: BrowserTab) -> Text { text(tab, ".verdict h2") }
+
 pub fn choose(tab: BrowserTab, question: Str, answer: Str) {
   tab.click(css("#{question} span", text: answer))
 }

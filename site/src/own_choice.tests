@@ -1,6 +1,6 @@
 // What a family is told when it goes with a choice of its own, from the button to the sheet.
 import test_tabs { BrowserTab, css, open_tab }
-import ./helpers { choose, open_with, rule_out_damp, saved_survey }
+import ./helpers { choose, open_with, rule_out_damp, saved_survey, text, verdict }
 import ./rules/conditions { Setting }
 import ./rules/insulation { Choice, Space, System }
 import ./rules/layers { Thickness }
@@ -12,10 +12,6 @@ with test_tabs
 
 const cork = "80 mm of cork board, inside"
 const hemp_lime = "70 mm of hemp-lime plaster, inside"
-
-fn text(tab: BrowserTab, selector: Str) -> Text { tab.texts(css(selector)).join(" ") }
-
-fn verdict(tab: BrowserTab) -> Text { text(tab, ".verdict h2") }
 
 fn look_at(tab: BrowserTab, system: System, mm: Int, verdict_label: Str = "Dries out") {
   tab.type("Insulation to look at", system.label)

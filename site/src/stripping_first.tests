@@ -1,6 +1,6 @@
 // What a family is told when old finishes come off first, from the ticks to the sheet.
 import test_tabs { BrowserTab, css }
-import ./helpers { choose, open_with, ticked, toggle }
+import ./helpers { choose, open_with, text, ticked, toggle, verdict }
 import ./rules/conditions { Setting }
 import ./rules/insulation { Side, Space, Spare }
 import ./rules/layers { Layer }
@@ -22,10 +22,6 @@ fn retick(tab: BrowserTab, side: Side, layer: Str) -> List<Text> {
   tab.click("Advice")
   found
 }
-
-fn text(tab: BrowserTab, selector: Str) -> Text { tab.texts(css(selector)).join(" ") }
-
-fn verdict(tab: BrowserTab) -> Text { text(tab, ".verdict h2") }
 
 fn space(tab: BrowserTab) -> Text { tab.texts(css(".figures > div > *"))[3..5].join(" ") }
 

@@ -2,7 +2,7 @@
 import json
 import random
 import test_tabs { BrowserTab, css, open_blank_tab }
-import ./helpers { saved_survey }
+import ./helpers { saved_survey, verdict }
 import ./rules/insulation { Side, Space, Spare }
 import ./rules/samples { living_room }
 import ./rules/survey { Survey }
@@ -37,7 +37,7 @@ test "a swipe up from the slider's track scrolls the page, and leaves the space 
   expect slide(tab, :inside, 0.8, [(0.0, -150.0)])
   expect tab.value("Space inside, in millimeters") == "60" and tab.value("Space inside") == "60"
   tab.click("Next: Advice")
-  expect tab.texts(css(".verdict h2")) == ["40 mm of foil-faced foam board, inside"]
+  expect verdict(tab) == "40 mm of foil-faced foam board, inside"
 }
 
 test "dragging the knob to the right end gives 200" {

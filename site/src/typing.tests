@@ -1,7 +1,7 @@
 // Whatever is typed as a measurement is either taken or refused aloud, however the field is left.
 import random
 import test_tabs { css, open_tab, wait }
-import ./helpers { open_with, saved_survey }
+import ./helpers { open_with, saved_survey, verdict }
 import ./rules/insulation { Space, Spare }
 import ./rules/layers { Layer, Thickness }
 import ./rules/samples { living_room }
@@ -108,7 +108,7 @@ test "a space that's still being typed counts after the browser's Back, or a rel
   tab.type(space_inside, each("60", "60.9"))
   if each(false, true) { tab.reload() }
   tab.back()
-  expect tab.texts(css(".verdict h2")) == ["40 mm of foil-faced foam board, inside"]
+  expect verdict(tab) == "40 mm of foil-faced foam board, inside"
   expect tab.texts(css(".verdict dd"))[2..] == ["59 mm", "Of the 60 mm you can spare"]
   tab.click("Surveyor")
   expect tab.texts(css(".facts dd"))[4] == "60 mm inside. The outside won't be covered."
@@ -119,7 +119,7 @@ test "a space that's refused on the way Back is asked for again" {
   tab.click("Space")
   tab.type(space_inside, "600")
   tab.back()
-  expect tab.texts(css(".verdict h2")) == ["Give the space inside first"]
+  expect verdict(tab) == "Give the space inside first"
   expect tab.has_text(css(".notices"), "The space inside wasn't taken.")
 }
 

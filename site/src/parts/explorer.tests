@@ -1,14 +1,14 @@
 import test_tabs { BrowserTab, css, open_tab, wait }
-import ../helpers { open_with }
+import ../helpers { open_with, text, verdict }
 import ../rules/insulation { Space }
 import ../rules/samples { living_room }
 import ../rules/survey { Survey }
 
 with test_tabs
 
-fn month(tab: BrowserTab) -> Text { tab.texts(css(".viewer figure h3")).join("") }
+fn month(tab: BrowserTab) -> Text { text(tab, ".viewer figure h3") }
 
-fn outcome(tab: BrowserTab) -> Text { tab.texts(css(".outcome")).join("") }
+fn outcome(tab: BrowserTab) -> Text { text(tab, ".outcome") }
 
 fn named_layers(tab: BrowserTab) -> List<Text> { tab.texts(css(".viewer figure li")) }
 
@@ -86,7 +86,7 @@ test "each thickness says why it passes or not, and looking doesn't change the a
   expect tab.texts(css(".profile .total")) == ["600 mm in all"]
   tab.click("100 mm Doesn't fit")
   expect outcome(tab) == "Doesn't fit. With its finishes it takes 120 mm, and you can spare 100 mm."
-  expect tab.texts(css(".verdict h2")) == ["80 mm of cork board, inside"]
+  expect verdict(tab) == "80 mm of cork board, inside"
 }
 
 test "in a bathroom, the same cork gains water each year, far past its limit" {

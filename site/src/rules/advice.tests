@@ -4,11 +4,10 @@ import ./insulation { Space, Spare }
 import ./layers { Layer, Thickness }
 import ./model_advice { plain_advice }
 import ./samples {
-  drawn_survey, layers_of, living_room, sample_survey, stripped_granite, stripped_survey, wall_of,
+  drawn_survey, layers_of, living_room, sample_survey, sound_signs, stripped_granite,
+  stripped_survey, wall_of,
 }
 import ./wall { Preset, Wall }
-
-const sound = Signs { has_tide_line: :no, has_outside_fault: :no, stain: :clean }
 
 fn compared(survey: Survey) -> Comparison {
   :compare(comparison) = advise(survey) else panic("expected a comparison")
@@ -54,13 +53,13 @@ test "a millimeter less room changes the advice" {
 
 test "a heat loss that's shown as the target reaches it" {
   // 100 mm of calcium silicate gives this wall 0.4546 W/m²K.
-  survey = Survey { ..Survey.blank(), signs: sound, space: Space { inside_mm: 110 } }
+  survey = Survey { ..Survey.blank(), signs: sound_signs, space: Space { inside_mm: 110 } }
   expect compared(survey).candidate(:calcium_silicate)?.pick?.heat_loss == target_heat_loss
 }
 
 test "sealed linings trap the rain in an exposed wall" {
   setting = Setting { climate: :upland, exposure: :exposed }
-  for candidate in compared(Survey { ..Survey.example(), setting, signs: sound }).candidates {
+  for candidate in compared(Survey { ..Survey.example(), setting, signs: sound_signs }).candidates {
     expect (candidate.pick is not none) == candidate.system.is_breathable
   }
 }
@@ -69,7 +68,7 @@ test "nothing is recommended for a wet room behind granite, or with no room to s
   bathroom = Survey {
     wall: stripped_granite(),
     setting: Setting { room: :bathroom },
-    signs: sound,
+    signs: sound_signs,
     space: Space { inside_mm: 100 },
   }
 
@@ -82,8 +81,8 @@ test "repairs come first, then open questions, then the wall's layers, and then 
   expect advise(Survey { wall: plaster, signs: Signs { has_tide_line: :yes } })
     == :repair_first([:rising_damp])
   expect advise(Survey { wall: plaster }) == :look_further([:tide_line, :outside, :stain])
-  expect advise(Survey { wall: plaster, signs: sound }) == :no_masonry
-  expect advise(Survey { ..Survey.blank(), signs: sound }) == :needs_space([:inside])
+  expect advise(Survey { wall: plaster, signs: sound_signs }) == :no_masonry
+  expect advise(Survey { ..Survey.blank(), signs: sound_signs }) == :needs_space([:inside])
 }
 
 test "the space outside is only needed if the family would cover it, and 0 is an answer" {
@@ -120,7 +119,7 @@ test "no pick gains water from year to year" (
 ) {
   space = Space { inside_mm, outside_mm, may_change_outside }
   for wall in [preset.wall(), wall_of(preset.wall().layers(), inside: 1)] {
-    for candidate in compared(Survey { wall, setting, signs: sound, space }).candidates {
+    for candidate in compared(Survey { wall, setting, signs: sound_signs, space }).candidates {
       if candidate.pick is some(pick) { expect pick.history.yearly_gain() == 0 }
     }
   }
@@ -180,7 +179,7 @@ test "so does each common wall, in each climate and room" {
   setting = Setting { climate: each(Climate.all), room: each(Room.all) }
   space = Space { inside_mm: 200, outside_mm: 200, may_change_outside: each(false, true) }
   wall = each(Preset.all.map(preset => preset.wall()) + [stripped_granite()])
-  expect_plain_advice(Survey { wall, setting, signs: sound, space })
+  expect_plain_advice(Survey { wall, setting, signs: sound_signs, space })
 }
 
 // 90 mm of hemp-lime resists heat just as 130 mm of boards does, and each has 5 mm of plaster.

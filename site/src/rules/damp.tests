@@ -1,17 +1,17 @@
-const sound = Signs { has_tide_line: :no, has_outside_fault: :no, stain: :clean }
+import ./samples { sound_signs }
 
 test "a sound wall needs no repairs and no checks" {
-  expect sound.repairs() == [] and sound.open_checks() == []
+  expect sound_signs.repairs() == [] and sound_signs.open_checks() == []
 }
 
 test "silence isn't taken for a sound wall" {
   expect Signs {}.open_checks() == [:tide_line, :outside, :stain]
-  expect Signs { ..sound, has_tide_line: :unsure }.open_checks() == [:tide_line]
-  expect Signs { ..sound, has_outside_fault: :unsure }.open_checks() == [:outside]
+  expect Signs { ..sound_signs, has_tide_line: :unsure }.open_checks() == [:tide_line]
+  expect Signs { ..sound_signs, has_outside_fault: :unsure }.open_checks() == [:outside]
 }
 
 test "mold in cold corners is condensation, but a patch there needs the foil test" {
-  mold = Signs { ..sound, stain: :mold, timing: :cold_weather, place: :cold_spots }
+  mold = Signs { ..sound_signs, stain: :mold, timing: :cold_weather, place: :cold_spots }
   expect mold.stain_cause() == :condensation and not mold.asks_about_foil()
 
   patch = Signs { ..mold, stain: :patch }
@@ -22,7 +22,7 @@ test "mold in cold corners is condensation, but a patch there needs the foil tes
 }
 
 test "a stain that's always damp leads to the plumbing, and then to the foil" {
-  damp = Signs { ..sound, stain: :patch, timing: :always_damp }
+  damp = Signs { ..sound_signs, stain: :patch, timing: :always_damp }
   expect damp.asks_about_pipe() and not damp.asks_about_foil()
   expect Signs { ..damp, has_wet_pipe: :yes }.repairs() == [:plumbing]
   expect Signs { ..damp, has_wet_pipe: :no }.asks_about_foil()
@@ -30,12 +30,19 @@ test "a stain that's always damp leads to the plumbing, and then to the foil" {
 }
 
 test "a dry stain that stays dry under foil is an old one" {
-  signs = Signs { ..sound, stain: :patch, timing: :unchanging, foil: :dry }
+  signs = Signs { ..sound_signs, stain: :patch, timing: :unchanging, foil: :dry }
   expect signs.stain_cause() == :old_stain and signs.open_checks() == []
 }
 
 test "foil that wasn't tried settles nothing, and nor does dry foil over a stain that's wet" {
-  settled = Signs { ..sound, stain: :patch, timing: :unchanging, has_wet_pipe: :no, foil: :dry }
+  settled = Signs {
+    ..sound_signs,
+    stain: :patch,
+    timing: :unchanging,
+    has_wet_pipe: :no,
+    foil: :dry,
+  }
+
   expect settled.open_checks() == []
   expect Signs { ..settled, foil: :untried }.open_checks() == [:stain]
   expect Signs { ..settled, timing: :always_damp }.open_checks() == [:stain]
@@ -45,7 +52,7 @@ test "foil that wasn't tried settles nothing, and nor does dry foil over a stain
 
 test "wet foil still counts after the earlier answers change" {
   signs = Signs {
-    ..sound,
+    ..sound_signs,
     stain: :mold,
     timing: :cold_weather,
     place: :cold_spots,
@@ -56,7 +63,7 @@ test "wet foil still counts after the earlier answers change" {
 }
 
 test "answers about a stain are ignored once there's no stain" {
-  expect Signs { ..sound, timing: :after_rain, foil: :wall_side }.repairs() == []
+  expect Signs { ..sound_signs, timing: :after_rain, foil: :wall_side }.repairs() == []
 }
 
 test "every fault is listed" {
@@ -73,6 +80,6 @@ test "every fault is listed" {
 
 test "dry foil doesn't settle a stain that may follow the rain, for all the family knows" {
   stain: Stain = each(:patch, :mold)
-  signs = Signs { ..sound, stain, timing: :unsure, has_wet_pipe: :no, foil: :dry }
+  signs = Signs { ..sound_signs, stain, timing: :unsure, has_wet_pipe: :no, foil: :dry }
   expect signs.open_checks() == [:stain]
 }

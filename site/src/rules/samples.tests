@@ -9,19 +9,20 @@ import ./stripping { Stripping }
 import ./survey { Survey }
 import ./wall { Preset, Wall, max_layers }
 
-const clean = Signs { has_tide_line: :no, has_outside_fault: :no, stain: :clean }
+// No fault outside, tide line or stain.
+pub const sound_signs = Signs { has_tide_line: :no, has_outside_fault: :no, stain: :clean }
 
 // No stain, each kind of condensation, and an old stain.
 const cleared: List<Signs> = [
-  clean,
-  Signs { ..clean, stain: :mold, timing: :cold_weather, place: :cold_spots },
-  Signs { ..clean, stain: :patch, timing: :always_damp, has_wet_pipe: :no, foil: :room_side },
-  Signs { ..clean, stain: :patch, timing: :unchanging, foil: :dry },
+  sound_signs,
+  Signs { ..sound_signs, stain: :mold, timing: :cold_weather, place: :cold_spots },
+  Signs { ..sound_signs, stain: :patch, timing: :always_damp, has_wet_pipe: :no, foil: :room_side },
+  Signs { ..sound_signs, stain: :patch, timing: :unchanging, foil: :dry },
 ]
 
 // The wall and the room that a family starts with, once they've ruled out damp.
 pub fn living_room(inside_mm: Spare) -> Survey {
-  Survey { ..Survey.blank(), signs: clean, space: Space { inside_mm } }
+  Survey { ..Survey.blank(), signs: sound_signs, space: Space { inside_mm } }
 }
 
 // A wall of these layers, with this many of them ticked on each face.

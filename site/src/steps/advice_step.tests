@@ -1,19 +1,17 @@
 import test_tabs { BrowserTab, css, open_tab }
-import ../helpers { choose, open_with, rule_out_damp, toggle }
+import ../helpers { choose, open_with, rule_out_damp, toggle, verdict }
 import ../rules/conditions { Setting }
 import ../rules/damp { Signs }
 import ../rules/insulation { Space }
 import ../rules/layers { Layer }
 import ../rules/model_advice { plain_advice }
-import ../rules/samples { living_room, stripped_granite }
+import ../rules/samples { living_room, sound_signs, stripped_granite }
 import ../rules/survey { Survey }
 import ../rules/wall { Wall }
 
 with test_tabs
 
 const strip_plaster = "Strip the lime plaster off the inside"
-
-fn verdict(tab: BrowserTab) -> Text { tab.texts(css(".verdict h2")).join("") }
 
 fn tasks(tab: BrowserTab) -> List<Text> { tab.texts(css(".tasks strong")) }
 
@@ -176,9 +174,8 @@ test "more space outside is offered, whether or not the outside has been allowed
 }
 
 test "a fan, or covering the outside, brings the choice that's named" {
-  signs = Signs { has_tide_line: :no, has_outside_fault: :no, stain: :clean }
   setting = Setting { room: :bathroom }
-  survey = Survey { ..Survey.example(), wall: stripped_granite(), setting, signs }
+  survey = Survey { ..Survey.example(), wall: stripped_granite(), setting, signs: sound_signs }
   tab = open_with(survey, "advice")
   has_fan = each(true, false)
   choice = promised(tab, if has_fan { "Fit an extractor fan" } else { "Cover the outside" })
@@ -206,7 +203,7 @@ test "stripping the lining brings the choice that's named" {
 }
 
 test "each sign of a leak brings its own repair" {
-  patch = Signs { has_tide_line: :no, has_outside_fault: :no, stain: :patch, timing: :always_damp }
+  patch = Signs { ..sound_signs, stain: :patch, timing: :always_damp }
   (signs, repair) = each(
     (Signs { ..patch, has_outside_fault: :yes }, "Mend the fault outside"),
     (Signs { ..patch, has_wet_pipe: :yes }, "Stop the plumbing leak"),

@@ -1,5 +1,5 @@
 import test_tabs { BrowserTab, css, open_tab }
-import ../helpers { open_with, ticked, toggle }
+import ../helpers { open_with, ticked, toggle, verdict }
 import ../rules/samples { layers_of, lined_rubble, living_room, wall_of }
 import ../rules/survey { Survey }
 import ../rules/wall { Preset }
@@ -8,11 +8,11 @@ with test_tabs
 
 fn zones(tab: BrowserTab) -> List<Text> { tab.texts(css(".zone text")) }
 
-fn advice_for(tab: BrowserTab, typed: Str) -> List<Text> {
+fn advice_for(tab: BrowserTab, typed: Str) -> Text {
   tab.click("Space")
   tab.type("Space inside, in millimeters", typed)
   tab.click("Next: Advice")
-  tab.texts(css(".verdict h2"))
+  verdict(tab)
 }
 
 test "neither space is filled in for the family, or drawn" {
@@ -65,9 +65,9 @@ test "space outside is only asked about if the outside may change" {
 
 test "a space may be typed with its unit, or with a decimal point" {
   tab = open_with(living_room(100), "space")
-  expect advice_for(tab, "60 mm") == ["40 mm of foil-faced foam board, inside"]
+  expect advice_for(tab, "60 mm") == "40 mm of foil-faced foam board, inside"
   expect tab.texts(css(".verdict dd"))[2..] == ["59 mm", "Of the 60 mm you can spare"]
-  expect advice_for(tab, "58.9") == ["25 mm of foil-faced foam board, inside"]
+  expect advice_for(tab, "58.9") == "25 mm of foil-faced foam board, inside"
   expect tab.texts(css(".verdict dd"))[2..] == ["44 mm", "Of the 58 mm you can spare"]
   tab.click("Space")
   expect tab.value("Space inside, in millimeters") == "58"
@@ -75,8 +75,8 @@ test "a space may be typed with its unit, or with a decimal point" {
 
 test "a refused space takes the advice away, and the family is told what to type" {
   tab = open_with(living_room(100), "advice")
-  expect tab.texts(css(".verdict h2")) == ["80 mm of cork board, inside"]
-  expect advice_for(tab, each("6 cm", "250")) == ["Give the space inside first"]
+  expect verdict(tab) == "80 mm of cork board, inside"
+  expect advice_for(tab, each("6 cm", "250")) == "Give the space inside first"
   expect tab.has_text(css(".notices"), "Type a number of millimeters from 0 to 200")
   if each(false, true) { tab.reload() }
   expect tab.is_visible("Give the space inside first") and not tab.screen().contains("cork")

@@ -1,6 +1,6 @@
 import random
 import test_tabs { BrowserTab, css, open_tab }
-import ../helpers { open_with, saved_survey, ticked, toggle }
+import ../helpers { open_with, saved_survey, text, ticked, toggle }
 import ../rules/samples { drawn_survey }
 
 with test_tabs
@@ -12,7 +12,7 @@ fn set_thickness(tab: BrowserTab, layer: Int, typed: Str) {
 
 fn drawn(tab: BrowserTab) -> List<Text> { tab.texts(css(".scene .ruler text")) }
 
-fn total(tab: BrowserTab) -> Text { tab.texts(css(".wall-total strong")).join("") }
+fn total(tab: BrowserTab) -> Text { text(tab, ".wall-total strong") }
 
 test "the total, the heat loss and the drawing follow a new thickness" {
   tab = open_tab("/")
