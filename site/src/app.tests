@@ -1,5 +1,8 @@
 import test_tabs { css, open_tab, wait }
-import ./helpers { choose, chosen, open_with, rule_out_damp, saved_survey, ticked, toggle, verdict }
+import ./helpers {
+  choose, chosen, open_with, read_and_copy_sheet, read_sheet, rule_out_damp, saved_survey, ticked,
+  toggle, verdict,
+}
 import ./rules/samples { drawn_survey }
 import ./rules/survey { Survey }
 
@@ -53,7 +56,7 @@ test "the family can go back from the example, even after a second click" {
 test "the example's \"No\" to leaks doesn't pass for the family's own, once the wall is changed" {
   tab = open_tab("/")
   for label in ["See an example", "Wall", "Solid brick", "Surveyor"] { tab.click(label) }
-  expect tab.has_text(css(".facts"), "Fault outside: no. Tide line: no.")
+  expect read_sheet(tab).fact("Damp").starts_with("Fault outside: no. Tide line: no.")
   expect tab.is_visible(css(".example-note"))
 }
 
@@ -86,7 +89,7 @@ test "whatever is done in the example, it's marked as one and the family's answe
   if each(false, true) { tab.reload() }
   expect tab.is_visible(css(".example-note")) and saved_survey(tab) == own
   tab.click("Surveyor")
-  tab.click("Copy as text")
+  _ = read_and_copy_sheet(tab)
   expect tab.is_visible(css(".example-note"))
   expect tab.copied()?.starts_with("This is an example") == true
 }
@@ -171,14 +174,14 @@ test "answers that were saved when the spaces started with figures keep theirs" 
   }
 
   tab.reload()
-  expect tab.texts(css(".facts dd"))[..5] == [
+  expect ["Wall", "Room", "Weather", "Damp", "Space"].map(topic => read_sheet(tab).fact(topic)) == [
     "From the outside in: old brick 330 mm.",
     "Bedroom, at 20 °C, aired by windows.",
     "Mild, wet coast. Exposure: open.",
     "Fault outside: no. Tide line: no. There's no stain higher up the wall.",
     "100 mm inside, or 120 mm outside.",
   ]
-  expect tab.is_visible(css(".build-up"))
+  expect tab.is_visible(css(".build-up")) and not tab.is_visible("Comes off")
 }
 
 test "answers that were saved before anything could be stripped have no ticks" {
@@ -197,8 +200,8 @@ test "a space that wasn't given isn't filled in by saving" {
   choose(tab, "tide", "No")
   tab.reload()
   tab.click("Surveyor")
-  expect tab.has_text(css(".facts"), "Tide line: no.")
-  expect tab.has_text(css(".facts"), "Inside: not answered.")
+  expect read_sheet(tab).fact("Damp").contains("Tide line: no.")
+  expect read_sheet(tab).fact("Space").starts_with("Inside: not answered.")
 }
 
 test "random use never breaks the page" {

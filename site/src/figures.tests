@@ -1,8 +1,9 @@
 // No claim says what a view draws, so these read the page back, and compare it with the model.
 import test_tabs { BrowserTab, css }
-import ./helpers { open_with, verdict }
+import ./helpers { open_with, read_sheet, verdict }
 import ./rules/conditions { Month }
 import ./rules/damp { Signs }
+import ./rules/layers { Layer }
 import ./rules/model { u_value }
 import ./rules/model_advice { Outcome, is_sealed, plain_advice, take_apart }
 import ./rules/remedies { remedies, with_remedy }
@@ -42,6 +43,17 @@ fn mold_warnings(outcome: Outcome) -> List<Text> {
   [
     "Mold may still grow on this wall in {named}, when the humidity at its face is up to {highest}%. Air and heat the room more.",
   ]
+}
+
+fn name_layers(layers: [Layer]) -> Text {
+  names = layers.map(layer => "{layer.material.label.lower_ascii()} {layer.mm} mm")
+  if names.is_empty() { "nothing" } else { names.join(", ") }
+}
+
+fn comes_off(survey: Survey) -> List<Text> {
+  parts = take_apart(survey)
+  if parts.outer.is_empty() and parts.inner.is_empty() { return [] }
+  ["Comes off: Outside: {name_layers(parts.outer)}. Inside: {name_layers(parts.inner)}."]
 }
 
 fn expect_layers(tab: BrowserTab, best: Outcome, survey: Survey) {
@@ -116,11 +128,11 @@ fn expect_recommendation(survey: Survey) {
     == best.grams[12..24].map(it => it.with_commas())
 
   tab.click("Surveyor")
-  at = if first.is_empty() { 5 } else { 6 }
-  expect tab.texts(css(".facts dd"))[at] == "{first}{name(best)}. {drying(best)}"
-  credit: List<Text> = if is_chosen { ["The family chose this.{other}"] } else { [] }
-  expect tab.texts(css(".facts dd"))[at + 1..] == credit + mold_warnings(best)
-  expect tab.texts(css(".to-ask li"))[0].ends_with("support {name(best)}?")
+  sheet = read_sheet(tab)
+  expect sheet.fact("Advice") == "{first}{name(best)}. {drying(best)}"
+  credit: List<Text> = if is_chosen { ["Choice: The family chose this.{other}"] } else { [] }
+  expect sheet.extras() == comes_off(survey) + credit + mold_warnings(best).map(it => "Mold: {it}")
+  expect sheet.questions[0].ends_with("support {name(best)}?")
   expect_layers(tab, best, survey)
 }
 

@@ -1,6 +1,9 @@
 // What a family is told when it goes with a choice of its own, from the button to the sheet.
 import test_tabs { BrowserTab, css, open_tab }
-import ./helpers { choose, open_with, rule_out_damp, saved_survey, text, verdict }
+import ./helpers {
+  Sheet, choose, open_with, read_and_copy_sheet, read_sheet, rule_out_damp, saved_survey, text,
+  verdict,
+}
 import ./rules/conditions { Setting }
 import ./rules/insulation { Choice, Space, System }
 import ./rules/layers { Thickness }
@@ -40,6 +43,14 @@ fn spare_inside(tab: BrowserTab, mm: Int) {
   tab.click("Space")
   tab.type("Space inside", "{mm}")
   tab.click("Advice")
+}
+
+// Reads the sheet, and comes back to the advice.
+fn visit_sheet(tab: BrowserTab) -> Sheet {
+  tab.click("Surveyor")
+  sheet = read_and_copy_sheet(tab)
+  tab.click("Advice")
+  sheet
 }
 
 test "looking changes nothing, but going with the hemp-lime makes it the recommendation" {
@@ -150,28 +161,18 @@ test "two tabs share one choice, and the later one stands" {
   expect saved_survey(second).setting.room == :bedroom
 }
 
-// Returns the sheet's facts and questions, once it has seen that the copied text has them all.
-fn sheet(tab: BrowserTab) -> Text {
-  for label in ["Surveyor", "Copy as text"] { tab.click(label) }
-  lines = tab.texts(css(".facts dd, .to-ask li"))
-  copied = tab.copied() else panic("nothing was copied")
-  for line in lines { expect copied.contains(line) }
-  tab.click("Advice")
-  lines.join("\n")
-}
-
 test "the sheet is about the family's choice, copied or printed" {
   set_time_limit(120s)
   tab = with_hemp_lime()
   if each(false, true) { tab.reload() }
   asked = "Would a full moisture simulation, with our own wall and weather, support {hemp_lime}?"
-  expect sheet(tab).contains(asked)
+  expect visit_sheet(tab).mentions(asked)
   tab.click("Surveyor")
   tab.set_printing(true)
-  expect tab.texts(css(".to-ask li"))[0] == asked
-  facts = tab.texts(css(".facts dd"))
-  expect facts[5].starts_with("{hemp_lime}. Water peaks at 26 g/m² in January")
-  expect facts[6..] == ["The family chose this. The page's favorite is {cork}."]
+  printed = read_sheet(tab)
+  expect printed.questions[0] == asked
+  expect printed.fact("Advice").starts_with("{hemp_lime}. Water peaks at 26 g/m² in January")
+  expect printed.extras() == ["Choice: The family chose this. The page's favorite is {cork}."]
   expect text(tab, ".sum") == "520 mm old + 75 mm new = 595 mm"
 }
 
@@ -179,15 +180,16 @@ test "each choice takes the last one's place, with its own warnings and question
   tab = open_with(living_room(100), "advice")
   (seals, joints) = ("It seals the wall", "How will the joints and edges be sealed")
   go_with(tab, :foam, 40)
-  expect text(tab, ".reason").starts_with("You chose this. {seals}") and sheet(tab).contains(joints)
+  expect text(tab, ".reason").starts_with("You chose this. {seals}")
+    and visit_sheet(tab).mentions(joints)
   go_with(tab, :wood_fiber, 60)
-  asked = sheet(tab)
-  expect not text(tab, ".reason").contains(seals) and not asked.contains(joints)
-  expect asked.contains("Which paints will keep the new finish breathable?")
-  expect asked.contains("between the lime bonding coat and the wood fiber. Could we leave a")
+  asked = visit_sheet(tab)
+  expect not text(tab, ".reason").contains(seals) and not asked.mentions(joints)
+  expect asked.mentions("Which paints will keep the new finish breathable?")
+  expect asked.mentions("between the lime bonding coat and the wood fiber. Could we leave a")
   go_with(tab, :cork, 80)
   expect text(tab, ".reason") == "You chose this."
-  expect sheet(tab).lines().has("The family chose this.")
+  expect visit_sheet(tab).fact("Choice") == "The family chose this."
 }
 
 test "a thin choice in a cool room is warned of mold, where the favorite isn't" {
@@ -195,11 +197,13 @@ test "a thin choice in a cool room is warned of mold, where the favorite isn't" 
   survey.setting.heating = :cool
   expect survey.setting.heating.celsius == 16.0
   tab = open_with(survey, "advice")
-  expect verdict(tab) == cork and text(tab, ".mold") == "" and not sheet(tab).contains("Mold may")
+  expect verdict(tab) == cork
+    and text(tab, ".mold") == ""
+    and not visit_sheet(tab).mentions("Mold may")
   go_with(tab, :hemp_lime, 30)
   warning = text(tab, ".mold")
   expect warning.contains("wall in October, when the humidity at its face is up to 80%.")
-  expect sheet(tab).contains(warning)
+  expect visit_sheet(tab).fact("Mold") == warning
 }
 
 test "a choice on either side has that side's space and questions" {
@@ -208,13 +212,13 @@ test "a choice on either side has that side's space and questions" {
   expect verdict(tab) == "80 mm of rendered wood fiber, outside"
   go_with(tab, :cork, 60)
   expect tab.texts(css(".verdict dd"))[2..] == ["80 mm", "Of the 100 mm you can spare"]
-  lined = sheet(tab)
-  expect lined.contains("joists") and not lined.contains("permission")
+  lined = visit_sheet(tab)
+  expect lined.mentions("joists") and not lined.mentions("permission")
   go_with(tab, :outer_wood_fiber, 120)
   expect tab.texts(css(".verdict dd"))[1..]
     == ["From 1.75 to 0.29 W/m²K", "145 mm", "Of the 150 mm you can spare"]
-  jacketed = sheet(tab)
-  expect jacketed.contains("permission") and not jacketed.contains("joists")
+  jacketed = visit_sheet(tab)
+  expect jacketed.mentions("permission") and not jacketed.mentions("joists")
 }
 
 test "a choice goes on the wall that's left, whose stripped outside isn't said to stay as it is" {
@@ -225,11 +229,11 @@ test "a choice goes on the wall that's left, whose stripped outside isn't said t
     == ["First strip the cement render off the outside.", "60 mm of cork board, inside"]
   expect tab.texts(css(".verdict dd"))[1] == "From 1.69 to 0.49 W/m²K"
   expect text(tab, ".sum") == "540 mm old − 20 mm stripped + 80 mm new = 600 mm"
-  said = sheet(tab)
-  expect said.contains("lead paint or asbestos") and said.contains("The outside won't be covered.")
-  expect said.contains("between the sandstone and the lime plaster. Could we leave a")
+  said = visit_sheet(tab)
+  expect said.mentions("lead paint or asbestos") and said.mentions("The outside won't be covered.")
+  expect said.mentions("between the sandstone and the lime plaster. Could we leave a")
   expect text(tab, ".ruled-out").starts_with("Left out, as the outside won't be covered:")
-  expect not said.contains("as it is") and not tab.screen().contains("as it is")
+  expect not said.mentions("as it is") and not tab.screen().contains("as it is")
 }
 
 test "a choice that stops fitting is set aside, and comes back with the space" {
@@ -240,7 +244,7 @@ test "a choice that stops fitting is set aside, and comes back with the space" {
   expect verdict(tab) == "40 mm of foil-faced foam board, inside"
   expect text(tab, ".set-aside") == "Your {note} It's kept, in case your answers change."
   expect tab.texts(css("#comparison td:nth-child(2)"))[2] == "50 mm takes 55 mm"
-  expect sheet(tab).lines().has("The family's {note}")
+  expect visit_sheet(tab).fact("Choice") == "The family's {note}"
   spare_inside(tab, 75)
   expect verdict(tab) == hemp_lime and text(tab, ".set-aside") == ""
 }
@@ -267,20 +271,21 @@ test "a choice that can't be recommended changes nothing but a note that says wh
 
   tab = open_with(Survey { ..survey, choice: Choice { system, mm } }, "advice")
   shown = ".verdict :is(h2, dd, .drying, .reason, .sum), #comparison"
-  (advice, said) = (text(tab, shown), sheet(tab).lines().map(line => "{line}"))
+  (advice, said) = (text(tab, shown), visit_sheet(tab))
   expect text(tab, ".set-aside").contains("is set aside, as {why}.")
-  expect said.count(line => line.ends_with("is set aside, as {why}.")) == 1
+  expect said.fact("Choice").ends_with("is set aside, as {why}.")
   tab.click("Let the page choose")
   expect saved_survey(tab) == survey and text(tab, ".set-aside") == ""
   expect text(tab, shown) == advice
-  expect sheet(tab) == said.filter(line => not line.contains("set aside")).join("\n")
+  expect visit_sheet(tab) == Sheet { ..said, facts: said.facts.filter(fact => fact.0 != "Choice") }
+  expect not visit_sheet(tab).mentions("set aside")
 }
 
 test "repairs come before the family's choice, which is still there after them" {
   tab = with_hemp_lime()
   answer(tab, "Damp", "tide", each("Yes", "Not sure"))
   expect verdict(tab) is "Repair first, insulate later" | "Rule out a leak first"
-  expect not tab.screen().contains("hemp") and not sheet(tab).contains("hemp")
+  expect not tab.screen().contains("hemp") and not visit_sheet(tab).mentions("hemp")
   answer(tab, "Damp", "tide", "No")
   expect verdict(tab) == hemp_lime
 }

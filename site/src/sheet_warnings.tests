@@ -1,6 +1,6 @@
 // The sheet leaves the page, so it has to carry its own warnings.
-import test_tabs { BrowserTab, css }
-import ./helpers { open_with }
+import test_tabs { BrowserTab }
+import ./helpers { Sheet, open_with, read_and_copy_sheet, read_sheet }
 import ./rules/advice { advise }
 import ./rules/conditions { Setting }
 import ./rules/damp { Signs }
@@ -19,25 +19,17 @@ import ./words/questions { surveyor_questions }
 
 with test_tabs
 
-// Returns the sheet's facts and questions, once it has seen that the copied text has them all.
-fn sheet(tab: BrowserTab) -> List<Text> {
-  tab.click("Copy as text")
-  lines = tab.texts(css(".facts dd, .to-ask li"))
-  copied = tab.copied() else panic("nothing was copied")
-  for line in lines { expect copied.contains(" {line}\n") }
-  lines
-}
-
-fn printed_sheet(tab: BrowserTab) -> List<Text> {
-  lines = sheet(tab)
+fn printed_sheet(tab: BrowserTab) -> Sheet {
+  sheet = read_and_copy_sheet(tab)
   tab.set_printing(true)
-  expect tab.texts(css(".facts dd, .to-ask li")) == lines
+  expect read_sheet(tab) == sheet
   tab.set_printing(false)
-  lines
+  sheet
 }
 
-fn advises(lines: [Text], choice: Str) -> Bool {
-  lines.any(line => line.contains("{choice}. Water peaks") or line.contains("{choice}. No water"))
+fn advises(sheet: Sheet, choice: Str) -> Bool {
+  advice = sheet.fact("Advice")
+  advice.contains("{choice}. Water peaks") or advice.contains("{choice}. No water")
 }
 
 // `why` is none for a question that has no warning.
@@ -57,11 +49,11 @@ test "the sheet warns that its cork depends on the render, until the family goes
   tab = open_with(Survey { ..living_room(100), wall: stripped_granite(), setting }, "surveyor")
   thick = printed_sheet(tab)
   expect advises(thick, "80 mm of cork board, inside")
-  expect thick.has(about_finish("the cement render", never_dries))
+  expect thick.questions.has(about_finish("the cement render", never_dries))
   for label in ["Advice", "60 mm Dries out", "Go with this one", "Surveyor"] { tab.click(label) }
   thin = printed_sheet(tab)
   expect advises(thin, "60 mm of cork board, inside")
-  expect thin.has(about_finish("the cement render", none))
+  expect thin.questions.has(about_finish("the cement render", none))
 }
 
 test "the warning says why the choice would fail, and there's none if it would pass" {
@@ -74,8 +66,8 @@ test "the warning says why the choice would fail, and there's none if it would p
     (Survey { ..granite, wall: cob }, "60 mm of wood fiber board, inside", bares_cob),
   )
 
-  lines = sheet(open_with(survey, "surveyor"))
-  expect advises(lines, choice) and lines.has(about_finish("the cement render", why))
+  sheet = read_and_copy_sheet(open_with(survey, "surveyor"))
+  expect advises(sheet, choice) and sheet.questions.has(about_finish("the cement render", why))
 }
 
 test "a render on both faces is warned of, even if either coat could come off by itself" {
@@ -87,9 +79,9 @@ test "a render on both faces is warned of, even if either coat could come off by
     expect (plain_verdict(cork, survey) == :dries_out) == (outside + inside == 1)
   }
 
-  lines = sheet(open_with(Survey { ..bathroom, wall: wall_of(layers) }, "surveyor"))
-  expect advises(lines, "80 mm of cork board, inside")
-  expect lines.has(about_finish("the cement render", too_wet))
+  sheet = read_and_copy_sheet(open_with(Survey { ..bathroom, wall: wall_of(layers) }, "surveyor"))
+  expect advises(sheet, "80 mm of cork board, inside")
+  expect sheet.questions.has(about_finish("the cement render", too_wet))
 }
 
 // Returns how many layers come off a face now, and how many would with each layer of this finish.
@@ -173,8 +165,9 @@ test "the sheet warns of cob that's stripped bare, unless it's to be insulated o
     (Survey { ..bared, wall: Preset.cob.wall() }, "60 mm of wood fiber board, inside", false),
   )
 
-  lines = printed_sheet(open_with(survey, "surveyor"))
-  expect lines.any(line => line.contains(advice)) and lines.has(bare_cob) == is_warned
+  sheet = printed_sheet(open_with(survey, "surveyor"))
+  expect sheet.fact("Advice").contains(advice) and sheet.mentions(bare_cob) == is_warned
+  if is_warned { expect sheet.fact("Warning") == bare_cob }
 }
 
 test "whatever the advice, the sheet warns just when the work would newly leave cob in the rain" {

@@ -1,6 +1,6 @@
 // What a family is told when old finishes come off first, from the ticks to the sheet.
 import test_tabs { BrowserTab, css }
-import ./helpers { choose, open_with, text, ticked, toggle, verdict }
+import ./helpers { choose, open_with, read_sheet, text, ticked, toggle, verdict }
 import ./rules/conditions { Setting }
 import ./rules/insulation { Side, Space, Spare }
 import ./rules/layers { Layer }
@@ -226,6 +226,6 @@ test "a cavity between two leaves may still be lined, and its sheet asks about \
   expect verdict(tab) == "80 mm of cork board, inside"
   expect text(tab, ".drying").starts_with("Water peaks at 161 g/m² in February")
   tab.click("Surveyor")
-  expect tab.texts(css(".to-ask li"))[0]
+  expect read_sheet(tab).questions[0]
     == "Would a full moisture simulation, with our own wall and weather, support 80 mm of cork board, inside?"
 }

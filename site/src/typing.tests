@@ -1,7 +1,7 @@
 // Whatever is typed as a measurement is either taken or refused aloud, however the field is left.
 import random
 import test_tabs { css, open_tab, wait }
-import ./helpers { open_with, saved_survey, verdict }
+import ./helpers { open_with, read_sheet, saved_survey, verdict }
 import ./rules/insulation { Space, Spare }
 import ./rules/layers { Layer, Thickness }
 import ./rules/samples { living_room }
@@ -111,7 +111,7 @@ test "a space that's still being typed counts after the browser's Back, or a rel
   expect verdict(tab) == "40 mm of foil-faced foam board, inside"
   expect tab.texts(css(".verdict dd"))[2..] == ["59 mm", "Of the 60 mm you can spare"]
   tab.click("Surveyor")
-  expect tab.texts(css(".facts dd"))[4] == "60 mm inside. The outside won't be covered."
+  expect read_sheet(tab).fact("Space") == "60 mm inside. The outside won't be covered."
 }
 
 test "a space that's refused on the way Back is asked for again" {

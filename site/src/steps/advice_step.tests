@@ -1,5 +1,5 @@
 import test_tabs { BrowserTab, css, open_tab }
-import ../helpers { choose, open_with, rule_out_damp, toggle, verdict }
+import ../helpers { choose, open_with, read_and_copy_sheet, rule_out_damp, toggle, verdict }
 import ../rules/conditions { Setting }
 import ../rules/damp { Signs }
 import ../rules/insulation { Space }
@@ -249,9 +249,6 @@ test "the recommendation, the sheet and its copy warn of mold when the face reac
 
   tab = open_with(survey, "advice")
   expect verdict(tab) == "{choice}, inside" and tab.texts(css(".verdict .mold")) == warnings
-  for label in ["Surveyor", "Copy as text"] { tab.click(label) }
-  expect tab.texts(css(".facts dd"))[6..] == warnings
-  copied = tab.copied() else panic("nothing was copied")
-  expect copied.lines().filter_map(line => line.strip_prefix("Mold: ")).join("\n")
-    == warnings.join("\n")
+  tab.click("Surveyor")
+  expect read_and_copy_sheet(tab).extras() == warnings.map(warning => "Mold: {warning}")
 }

@@ -1,5 +1,5 @@
 import test_tabs { BrowserTab, css, open_tab }
-import ../helpers { open_with, rule_out_damp }
+import ../helpers { open_with, read_and_copy_sheet, read_sheet, rule_out_damp }
 import ../rules/conditions { Setting }
 import ../rules/damp { Signs }
 import ../rules/insulation { Space, Spare }
@@ -11,11 +11,11 @@ with test_tabs
 
 const sheet_styles: [u8] = embed "../../styles/brief.css"
 
-fn questions(tab: BrowserTab) -> List<Text> { tab.texts(css(".to-ask li")) }
+fn questions(tab: BrowserTab) -> List<Text> { read_sheet(tab).questions }
 
 test "the sheet repeats the answers and the advice, and asks about them" {
   tab = open_with(Survey.example(), "surveyor")
-  expect tab.texts(css(".facts dd")) == [
+  expect read_sheet(tab).facts.map(fact => fact.1) == [
     "From the outside in: sandstone 200 mm, rubble core 120 mm, sandstone 180 mm, lime plaster 20 mm.",
     "Kitchen, at 20 °C, aired by a fan.",
     "Temperate lowland. Exposure: open.",
@@ -46,22 +46,20 @@ test "a damp wall's sheet is about repairs, and names no insulation" {
     "This wall takes the worst of the weather. Does it need more shelter from rain and frost?",
     "Can you confirm what's inside the wall? We make it 585 mm thick.",
   ]
-  expect tab.texts(css(".facts dd"))[5]
+  expect read_sheet(tab).fact("Advice")
     == "Repairs come before any insulation. Deal with the damp at the foot of the wall."
   expect tab.count(css(".build-up .band")) == 0
 }
 
 test "a question that was skipped isn't reported as a no" {
-  expect open_tab("/?step=surveyor").texts(css(".facts dd"))[3]
+  expect read_sheet(open_tab("/?step=surveyor")).fact("Damp")
     == "Fault outside: not answered. Tide line: not answered. Stains: not answered."
 }
 
 test "the copied text has everything on the sheet" {
   tab = open_with(Survey.example(), "surveyor")
-  tab.click("Copy as text")
-  copied = tab.copied() else panic("nothing was copied")
-  for line in questions(tab) + tab.texts(css(".facts dd")) { expect copied.contains(line) }
-  expect copied.starts_with("Wall: ")
+  _ = read_and_copy_sheet(tab)
+  expect tab.copied()?.starts_with("Wall: ") == true
 }
 
 test "the sheet asks about each thing that's still in doubt, and gives the space on both sides" {
@@ -73,17 +71,16 @@ test "the sheet asks about each thing that's still in doubt, and gives the space
     "Are the gutters, sills and joints keeping the rain out?",
     "Is any stain on this wall from a leak, or from condensation?",
   ]
-  expect tab.texts(css(".facts dd"))[4..] == [
-    "45 mm inside, or 130 mm outside.",
-    "No insulation until a leak and rising damp have been ruled out.",
-  ]
+  sheet = read_sheet(tab)
+  expect sheet.fact("Space") == "45 mm inside, or 130 mm outside." and sheet.extras() == []
+  expect sheet.fact("Advice") == "No insulation until a leak and rising damp have been ruled out."
 }
 
 test "a space that was skipped isn't reported as one that the family can spare" {
   tab = open_tab("/?step=damp")
   rule_out_damp(tab)
   tab.click("Surveyor")
-  expect tab.texts(css(".facts dd"))[4] == "Inside: not answered. The outside won't be covered."
+  expect read_sheet(tab).fact("Space") == "Inside: not answered. The outside won't be covered."
   expect not tab.is_visible(css(".build-up"))
 }
 
@@ -95,18 +92,19 @@ test "the sheet says which space is still to be given, and asks about it" {
   )
 
   space = Space { inside_mm, outside_mm, may_change_outside: true }
-  tab = open_with(Survey { ..Survey.example(), space }, "surveyor")
-  expect tab.texts(css(".facts dd"))[4..] == [fact, "None until the space {sides} has been given."]
-  expect questions(tab)[0] == "How much space could we spare {sides}?"
+  sheet = read_sheet(open_with(Survey { ..Survey.example(), space }, "surveyor"))
+  expect sheet.fact("Space") == fact and sheet.extras() == []
+  expect sheet.fact("Advice") == "None until the space {sides} has been given."
+  expect sheet.questions[0] == "How much space could we spare {sides}?"
 }
 
 // Switches to the print styles, and checks that they keep the sheet and leave out the controls.
 fn expect_printout(tab: BrowserTab) {
-  (asked, facts) = (questions(tab), tab.texts(css(".facts > *")))
+  sheet = read_sheet(tab)
   controls = [css("button"), css("[role=tab]")]
-  expect asked.size >= 5 and facts.size >= 12 and controls.all(it => tab.is_visible(it))
+  expect sheet.questions.size >= 5 and controls.all(it => tab.is_visible(it))
   tab.set_printing(true)
-  expect questions(tab) == asked and tab.texts(css(".facts > *")) == facts
+  expect read_sheet(tab) == sheet
   for control in controls { expect tab.texts(control) == [] }
 }
 
@@ -140,16 +138,12 @@ const about_hazards =
 test "the sheet says what comes off and asks about lead and asbestos, copied or printed" {
   wall = lined_rubble([(:paint, 1)], ticked: 1)
   tab = open_with(Survey { ..living_room(99), wall }, "surveyor")
-  facts = tab.texts(css(".facts dd"))
-  expect facts[0].ends_with("lime plaster 20 mm, plastic paint 1 mm.")
-  expect facts[1] == "Outside: nothing. Inside: plastic paint 1 mm."
-  expect facts[6].starts_with(
-    "First strip the plastic paint off the inside. Then add 80 mm of cork"
-  )
+  sheet = read_and_copy_sheet(tab)
+  expect sheet.fact("Wall").ends_with("lime plaster 20 mm, plastic paint 1 mm.")
+  expect sheet.fact("Comes off") == "Outside: nothing. Inside: plastic paint 1 mm."
+  expect sheet.fact("Advice")
+    .starts_with("First strip the plastic paint off the inside. Then add 80 mm of cork")
   expect questions(tab).has(about_hazards) and not tab.has_text(css(".to-ask"), "come off")
-  tab.click("Copy as text")
-  copied = tab.copied() else panic("nothing was copied")
-  for line in questions(tab) + facts { expect copied.contains(line) }
   expect_printout(tab)
   expect tab.texts(css(".sum")) == ["521 mm old − 1 mm stripped + 100 mm new = 620 mm"]
 }
@@ -166,7 +160,7 @@ test "whatever the advice, the sheet only asks about the finishes and gaps that 
   )
 
   tab = open_with(Survey { wall: wall_of(layers, outside: outside, inside: 3) }, "surveyor")
-  expect tab.texts(css(".facts dd"))[1]
+  expect read_sheet(tab).fact("Comes off")
     == "Outside: {fact}. Inside: air gap 25 mm, plasterboard 13 mm, plastic paint 1 mm."
   asked = questions(tab)
   expect asked[3] == about_hazards and asked[asked.size - 1].ends_with("We make it 390 mm thick.")
