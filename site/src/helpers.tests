@@ -25,6 +25,13 @@ pub fn rule_out_damp(tab: BrowserTab) {
   choose(tab, "stain", "Nothing")
 }
 
+pub fn set_thickness(tab: BrowserTab, layer: Int, typed: Str) {
+  tab.type("Thickness of layer {layer}", typed)
+  tab.press("enter")
+}
+
+pub fn wall_total(tab: BrowserTab) -> Text { text(tab, ".wall-total strong") }
+
 // Ticks or unticks a layer on the Space step.
 pub fn toggle(tab: BrowserTab, side: Side, layer: Str) {
   tab.click(css(".finishes[data-side={side.name}] span", text: layer))

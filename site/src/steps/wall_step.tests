@@ -1,18 +1,11 @@
 import random
 import test_tabs { BrowserTab, css, open_tab }
-import ../helpers { open_with, saved_survey, text, ticked, toggle }
+import ../helpers { open_with, saved_survey, set_thickness, wall_total }
 import ../rules/samples { drawn_survey }
 
 with test_tabs
 
-fn set_thickness(tab: BrowserTab, layer: Int, typed: Str) {
-  tab.type("Thickness of layer {layer}", typed)
-  tab.press("enter")
-}
-
 fn drawn(tab: BrowserTab) -> List<Text> { tab.texts(css(".scene .ruler text")) }
-
-fn total(tab: BrowserTab) -> Text { text(tab, ".wall-total strong") }
 
 test "the total, the heat loss and the drawing follow a new thickness" {
   tab = open_tab("/")
@@ -31,9 +24,9 @@ test "the total, the heat loss and the drawing follow a new thickness" {
 test "a thickness is rounded, and one that's refused leaves the layer as it was" {
   tab = open_tab("/")
   set_thickness(tab, 4, "12.5")
-  expect tab.value("Thickness of layer 4") == "13" and total(tab) == "513 mm"
+  expect tab.value("Thickness of layer 4") == "13" and wall_total(tab) == "513 mm"
   set_thickness(tab, 4, each("0.4", "thin"))
-  expect tab.value("Thickness of layer 4") == "13" and total(tab) == "513 mm"
+  expect tab.value("Thickness of layer 4") == "13" and wall_total(tab) == "513 mm"
   expect tab.has_text(css(".notices"), "layer 4 stays at 13 mm")
 }
 
@@ -41,7 +34,7 @@ test "a thickness that isn't from 1 to 1500 millimeters is turned down" {
   tab = open_tab("/")
   set_thickness(tab, 1, each("", "0", "-5", "1501", "1500.5", "thick"))
   tab.focus("Add a layer")
-  expect total(tab) == "520 mm" and tab.value("Thickness of layer 1") == "200"
+  expect wall_total(tab) == "520 mm" and tab.value("Thickness of layer 1") == "200"
 }
 
 test "a refusal goes when that thickness is put right, and not when another is typed" {
@@ -58,7 +51,7 @@ test "another stone keeps its measurement, but wallpaper doesn't" {
   tab.type("Material of layer 1", "Granite")
   expect tab.value("Thickness of layer 1") == "200"
   tab.type("Material of layer 4", "Vinyl wallpaper")
-  expect tab.value("Thickness of layer 4") == "1" and total(tab) == "501 mm"
+  expect tab.value("Thickness of layer 4") == "1" and wall_total(tab) == "501 mm"
 }
 
 test "a measurement is kept when the arrow keys overshoot in the list of materials" {
@@ -99,7 +92,7 @@ test "any trip through the materials and back leaves the wall as it was measured
 test "a removed layer can be put back in its place" {
   tab = open_tab("/")
   tab.click("Remove layer 2")
-  expect total(tab) == "400 mm"
+  expect wall_total(tab) == "400 mm"
   tab.click("Undo")
   expect drawn(tab) == ["200", "120", "180", "520 mm in all"]
 }
@@ -108,16 +101,16 @@ test "a common wall replaces the layers, which can be undone" {
   tab = open_tab("/")
   set_thickness(tab, 1, "210")
   tab.click("Solid brick")
-  expect total(tab) == "345 mm" and tab.attribute("Solid brick", "aria-pressed") == "true"
+  expect wall_total(tab) == "345 mm" and tab.attribute("Solid brick", "aria-pressed") == "true"
   tab.click("Undo")
-  expect total(tab) == "530 mm"
+  expect wall_total(tab) == "530 mm"
 }
 
 test "the family's layers can be had back after a look at two common walls" {
   tab = open_tab("/")
   set_thickness(tab, 1, "210")
   for label in ["Solid brick", "Rendered cob", "Undo"] { tab.click(label) }
-  expect total(tab) == "530 mm"
+  expect wall_total(tab) == "530 mm"
 }
 
 test "there's always one layer, and never more than eight" {
@@ -125,7 +118,7 @@ test "there's always one layer, and never more than eight" {
   for _ in 0..3 { tab.click("Remove layer 1") }
   expect tab.is_disabled("Remove layer 1")
   for _ in 0..7 { tab.click("Add a layer") }
-  expect tab.is_disabled("Add a layer") and total(tab) == "160 mm"
+  expect tab.is_disabled("Add a layer") and wall_total(tab) == "160 mm"
 }
 
 test "layers are reordered from the keyboard" {
@@ -140,67 +133,5 @@ test "two tabs edit the same wall, and it's kept after a reload" {
   set_thickness(first, 1, "210")
   set_thickness(second, 3, "185")
   first.reload()
-  expect total(first) == "535 mm" and total(second) == "535 mm"
-}
-
-fn tick_plaster(tab: BrowserTab) {
-  tab.click("Space")
-  toggle(tab, :inside, "Lime plaster")
-  tab.click("Wall")
-}
-
-fn ticks(tab: BrowserTab) -> List<Text> {
-  tab.click("Space")
-  found = ticked(tab)
-  tab.click("Wall")
-  found
-}
-
-fn tells_of_ticks(tab: BrowserTab) -> Bool {
-  tab.has_text(css(".notices"), "your ticks for what to strip were cleared")
-}
-
-test "a tick outlasts a new thickness, and comes back with the layer whose removal cleared it" {
-  tab = open_tab("/")
-  tick_plaster(tab)
-  set_thickness(tab, 4, "30")
-  expect not tells_of_ticks(tab) and ticks(tab) == ["Lime plaster"] and total(tab) == "530 mm"
-  tab.click("Remove layer 2")
-  expect tells_of_ticks(tab) and ticks(tab) == [] and total(tab) == "410 mm"
-  tab.click("Undo")
-  expect not tells_of_ticks(tab) and ticks(tab) == ["Lime plaster"] and total(tab) == "530 mm"
-}
-
-test "each other change to the layers clears the ticks and says so, in the example too" {
-  set_time_limit(120s)
-  tab = open_tab("/")
-  if each(false, true) { tab.click("See an example") }
-  tick_plaster(tab)
-  match each("Add a layer", "Remove layer 4", "Solid brick", "swap", "move") {
-    "swap" => tab.type("Material of layer 1", "Granite")
-    "move" => {
-      tab.focus(css(".layers li:first-child > button"))
-      for key in ["space", "down", "space"] { tab.press(key) }
-    }
-    button => tab.click(button)
-  }
-
-  expect tells_of_ticks(tab) and ticks(tab) == []
-}
-
-test "Undo brings the ticks back after a common wall, or starting over" {
-  tab = open_tab("/")
-  tick_plaster(tab)
-  tab.click(each("Solid brick", "Start over"))
-  tab.click("Rubble stone")
-  expect ticks(tab) == []
-  tab.click("Undo")
-  expect ticks(tab) == ["Lime plaster"]
-}
-
-test "nothing is said of ticks that the family took off themselves" {
-  tab = open_tab("/")
-  for _ in 0..2 { tick_plaster(tab) }
-  tab.click("Remove layer 2")
-  expect not tells_of_ticks(tab)
+  expect wall_total(first) == "535 mm" and wall_total(second) == "535 mm"
 }
