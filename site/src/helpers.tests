@@ -10,6 +10,12 @@ pub fn text(tab: BrowserTab, selector: Str) -> Text { tab.texts(css(selector)).j
 // Returns the heading of the Advice step, which names the recommendation if there is one.
 pub fn verdict(tab: BrowserTab) -> Text { text(tab, ".verdict h2") }
 
+// Returns all that "What would change that" says, once it has seen that nothing is recommended.
+pub fn offered_changes(tab: BrowserTab) -> List<Text> {
+  expect verdict(tab) == "Leave this wall as it is, for now"
+  tab.texts(css(".tasks strong, .tasks p"))
+}
+
 pub fn choose(tab: BrowserTab, question: Str, answer: Str) {
   tab.click(css("#{question} span", text: answer))
 }

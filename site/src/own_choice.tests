@@ -1,8 +1,8 @@
 // What a family is told when it goes with a choice of its own, from the button to the sheet.
 import test_tabs { BrowserTab, css, open_tab }
 import ./helpers {
-  Sheet, choose, open_with, read_and_copy_sheet, read_sheet, rule_out_damp, saved_survey, text,
-  verdict,
+  Sheet, choose, offered_changes, open_with, read_and_copy_sheet, read_sheet, rule_out_damp,
+  saved_survey, text, verdict,
 }
 import ./rules/conditions { Setting }
 import ./rules/insulation { Choice, Space, System }
@@ -293,8 +293,8 @@ test "repairs come before the family's choice, which is still there after them" 
 test "with nothing recommended, a change names the choice that it would bring back" {
   tab = with_hemp_lime()
   spare_inside(tab, 0)
-  expect verdict(tab) == "Leave this wall as it is, for now" and not tab.is_visible("Recommended")
-  expect tab.texts(css(".tasks strong, .tasks p"))[..3] == [
+  expect not tab.is_visible("Recommended")
+  expect offered_changes(tab)[..3] == [
     "Spare more space inside",
     "The advice would then be {hemp_lime}.",
     "With its finishes, that takes 75 mm.",

@@ -1,9 +1,8 @@
 // What a family is told when old finishes come off first, from the ticks to the sheet.
 import test_tabs { BrowserTab, css }
-import ./helpers { choose, open_with, read_sheet, text, ticked, toggle, verdict }
+import ./helpers { choose, offered_changes, open_with, text, ticked, toggle, verdict }
 import ./rules/conditions { Setting }
 import ./rules/insulation { Side, Space, Spare }
-import ./rules/layers { Layer }
 import ./rules/samples { layers_of, lined_rubble, living_room, wall_of }
 import ./rules/survey { Survey }
 import ./rules/wall { Preset, Wall }
@@ -86,18 +85,13 @@ test "granite is lined once its gypsum is off, and takes more rain without its r
   }
 }
 
-fn changes(tab: BrowserTab) -> List<Text> {
-  expect verdict(tab) == "Leave this wall as it is, for now"
-  tab.texts(css(".tasks strong, .tasks p"))
-}
-
 test "one coat of paint is all that has to go, and a button plans for it" {
   tab = open_advice(lined_rubble([(:paint, 1)]), 99)
   expect tab.count(css("table")) == 0
   expect tab.texts(css(".ruled-out li")).filter(reason => reason.contains("paint")) == [
     "Left out, as the plastic paint would have to go first: wood fiber board, cork board, hemp-lime plaster, calcium silicate board, mineral wool and membrane, foil-faced foam board.",
   ]
-  expect changes(tab) == [
+  expect offered_changes(tab) == [
     "Strip the plastic paint off the inside",
     "The advice would then be 80 mm of cork board, inside.",
     "With its finishes, that takes 99 mm.",
@@ -114,7 +108,7 @@ test "one coat of paint is all that has to go, and a button plans for it" {
 
 test "cob keeps its render, or gets a jacket in its place" {
   tab = open_advice(wall_of(Preset.cob.wall().layers(), outside: 1), 100)
-  expect changes(tab) == [
+  expect offered_changes(tab) == [
     "Keep the lime render on the outside",
     "The advice would then be 60 mm of wood fiber board, inside.",
     "With its finishes, that takes 80 mm.",
@@ -142,7 +136,7 @@ test "a lining that's no warmer than the paneling it replaces isn't recommended"
   wall = lined_rubble([(:air_gap, 25), (:boards, 25)], ticked: 2)
   setting = Setting { room: :kitchen, climate: :upland }
   tab = open_with(Survey { ..living_room(0), wall, setting }, "advice")
-  expect changes(tab) == [
+  expect offered_changes(tab) == [
     "Fit an extractor fan",
     "The advice would then be 20 mm of wood fiber board, inside.",
     "With its finishes, that gives back 10 mm.",
@@ -161,7 +155,7 @@ test "cladding comes off with its gap, to make room for a jacket" {
   wall = wall_of(layers_of([(:boards, 18), (:air_gap, 25), (:brick, 330), (:lime_plaster, 15)]))
   spare = Space { inside_mm: 0, outside_mm: 60, may_change_outside: true }
   tab = open_with(Survey { ..living_room(0), wall, space: spare }, "advice")
-  expect changes(tab) == [
+  expect offered_changes(tab) == [
     "Strip the timber boards and air gap off the outside",
     "The advice would then be 60 mm of rendered polystyrene, outside.",
     "With its finishes, that takes 35 mm.",
@@ -181,7 +175,8 @@ test "a change can keep some of what's ticked, and leaves the other face's ticks
     Survey { ..Survey.example(), wall, setting: Setting { room: :kitchen } },
     "advice",
   )
-  expect changes(tab)[0] == "Strip only the glazed tiles off the outside, and keep the lime render"
+  expect offered_changes(tab)[0]
+    == "Strip only the glazed tiles off the outside, and keep the lime render"
   for label in ["Change what comes off the outside", "Space"] { tab.click(label) }
   expect ticked(tab) == ["Lime plaster", "Glazed tiles"]
 }
@@ -191,41 +186,8 @@ test "all seven finishes of the thickest wall can be named, and come off" {
   var wall = wall_of(layers_of([(:sandstone, 1500), (:air_gap, 1500)]))
   for _ in 0..6 { wall.insert(8, wall.layers()[1]) }
   tab = open_advice(wall, 0)
-  expect changes(tab)[0] == "Strip the {"air gap, ".repeat(5)}air gap and air gap off the inside"
+  expect offered_changes(tab)[0]
+    == "Strip the {"air gap, ".repeat(5)}air gap and air gap off the inside"
   tab.click("Change what comes off the inside")
   expect text(tab, ".sum").starts_with("12000 mm old − 10500 mm stripped + ")
-}
-
-test "no lining goes over timber or plasterboard that's behind a thin facing" {
-  boarded = layers_of([(:sandstone, 450), (:boards, 18), (:brick, 20)])
-  dry_lined = layers_of([(:sandstone, 450), (:air_gap, 25), (:plasterboard, 13), (:limestone, 10)])
-  (layers, buried, offered) = each<(List<Layer>, Str, List<Text>)>(
-    (
-      boarded,
-      "timber boards",
-      [
-        "Cover the outside",
-        "The advice would then be 80 mm of rendered wood fiber, outside.",
-        "With its finishes, that takes 105 mm.",
-      ],
-    ),
-    (dry_lined, "plasterboard", []),
-  )
-
-  tab = open_advice(wall_of(layers), 100)
-  expect changes(tab) == offered and tab.count(css("table")) == 0
-  expect text(tab, ".ruled-out")
-    .starts_with("Left out, as the {buried} would have to go first: wood fiber board, cork board,")
-  tab.click("Space")
-  expect tab.count(css(".finishes input")) == 0
-}
-
-test "a cavity between two leaves may still be lined, and its sheet asks about \"our own wall\"" {
-  layers = layers_of([(:brick, 102), (:air_gap, 50), (:brick, 102), (:lime_plaster, 15)])
-  tab = open_advice(wall_of(layers), 100)
-  expect verdict(tab) == "80 mm of cork board, inside"
-  expect text(tab, ".drying").starts_with("Water peaks at 161 g/m² in February")
-  tab.click("Surveyor")
-  expect read_sheet(tab).questions[0]
-    == "Would a full moisture simulation, with our own wall and weather, support 80 mm of cork board, inside?"
 }

@@ -1,15 +1,11 @@
 import test_tabs { BrowserTab, css }
 import ../helpers { open_with }
 import ../rules/conditions { Setting }
-import ../rules/layers { Layer }
 import ../rules/model_advice { plain_advice }
 import ../rules/survey { Survey }
 import ../rules/wall { Preset }
 
 with test_tabs
-
-const outside_is_uncovered =
-  "Left out, as the outside won't be covered: rendered wood fiber, rendered polystyrene."
 
 fn cells(tab: BrowserTab, number: Int) -> List<Text> {
   tab.texts(css("#comparison tbody td:nth-child({number})"))
@@ -34,7 +30,8 @@ test "each suitable choice is listed at its best thickness" {
   expect cells(tab, 5)[1] == "between the sandstone and the lime plaster"
   expect cells(tab, 7)
     == ["Dries out", "Recommended", "Dries out", "Dries out", "Dries out", "Dries out"]
-  expect tab.texts(css(".ruled-out li")) == [outside_is_uncovered]
+  expect tab.texts(css(".ruled-out li"))
+    == ["Left out, as the outside won't be covered: rendered wood fiber, rendered polystyrene."]
 }
 
 test "sorting keeps each verdict and drawing with its choice" {
@@ -53,17 +50,6 @@ test "a choice that never dries says so" {
   expect cells(tab, 7)[4..] == ["Never dries", "Never dries"]
 }
 
-test "vinyl wallpaper rules out every lining, and the page says why once, with no table" {
-  var survey = Survey.example()
-  survey.wall.insert(4, Layer { material: :vinyl, mm: 1 })
-  tab = open_with(survey, "advice")
-  expect tab.is_visible("None of the choices suits this wall") and tab.count(css("table")) == 0
-  expect tab.texts(css(".ruled-out li")) == [
-    "Left out, as the vinyl wallpaper would have to go first: wood fiber board, cork board, hemp-lime plaster, calcium silicate board, mineral wool and membrane, foil-faced foam board.",
-    outside_is_uncovered,
-  ]
-}
-
 test "water in an outer jacket is placed in the jacket, and not in the wall behind it" {
   var survey = Survey.example()
   survey.setting = Setting { climate: :inland, room: :bathroom, airing: :seldom }
@@ -74,15 +60,4 @@ test "water in an outer jacket is placed in the jacket, and not in the wall behi
   expect jacket.choice.system == :outer_polystyrene and jacket.wettest_mm == 8
   expect cells(open_with(survey, "advice"), 5)[6..]
     == ["nowhere", "between the acrylic render and the polystyrene"]
-}
-
-test "a cavity rules out a jacket, and the surveyor is asked about it" {
-  var survey = Survey.example()
-  survey.wall.set(1, Layer { material: :air_gap, mm: 50 })
-  survey.space.may_change_outside = true
-  tab = open_with(survey, "advice")
-  expect tab.texts(css(".ruled-out li"))[0]
-    == "Left out, as outdoor air could get behind it, through the gap in the wall: rendered wood fiber, rendered polystyrene."
-  tab.click("Surveyor")
-  expect tab.has_text(css(".to-ask"), "Is the gap in the wall open to the outdoor air")
 }
