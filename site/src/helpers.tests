@@ -38,6 +38,8 @@ pub fn set_thickness(tab: BrowserTab, layer: Int, typed: Str) {
 
 pub fn wall_total(tab: BrowserTab) -> Text { text(tab, ".wall-total strong") }
 
+pub fn drawn_spaces(tab: BrowserTab) -> List<Text> { tab.texts(css(".zone text")) }
+
 // Ticks or unticks a layer on the Space step.
 pub fn toggle(tab: BrowserTab, side: Side, layer: Str) {
   tab.click(css(".finishes[data-side={side.name}] span", text: layer))

@@ -2,7 +2,7 @@
 import json
 import random
 import test_tabs { BrowserTab, css, open_blank_tab }
-import ./helpers { saved_survey, verdict }
+import ./helpers { drawn_spaces, saved_survey, verdict }
 import ./rules/insulation { Side, Space, Spare }
 import ./rules/samples { living_room }
 import ./rules/survey { Survey }
@@ -126,7 +126,7 @@ test "the drawing follows a drag as it goes, by a finger or a mouse" {
     tab.point_at(slider, box.width, y)
   }
 
-  expect tab.texts(css(".zone text")) == ["200 mm"] and saved_survey(tab) == living_room(200)
+  expect drawn_spaces(tab) == ["200 mm"] and saved_survey(tab) == living_room(200)
 }
 
 // A finger on the slider doesn't take the cursor out of the field.

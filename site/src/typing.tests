@@ -1,7 +1,9 @@
 // Whatever is typed as a measurement is either taken or refused aloud, however the field is left.
 import random
-import test_tabs { css, open_tab, wait }
-import ./helpers { open_with, read_sheet, saved_survey, verdict }
+import test_tabs { BrowserTab, css, open_tab, wait }
+import ./helpers {
+  drawn_spaces, open_with, read_sheet, saved_survey, set_thickness, verdict, wall_total,
+}
 import ./rules/insulation { Space, Spare }
 import ./rules/layers { Layer, Thickness }
 import ./rules/samples { living_room }
@@ -62,6 +64,12 @@ fn expect_entry(field: Field, typed: Str, taken: Int?, exit: Exit) {
   if not tab.is_visible(field.label) { tab.click(field.step) }
   shown = if field == :thickness { "{thickness else 120}" } else { spare.map(mm => "{mm}") else "" }
   expect tab.value(field.label) == shown
+  if field == :thickness {
+    expect wall_total(tab) == "{400 + (thickness else 120)} mm"
+  } else {
+    spaces = [expected.space.outside_mm else 0, expected.space.inside_mm else 0]
+    expect drawn_spaces(tab) == spaces.filter(mm => mm > 0).map(mm => "{mm} mm")
+  }
 }
 
 test "a drawn measurement is rounded, and then taken if it's in range" {
@@ -89,6 +97,28 @@ test "anything else is refused, and an empty space is just not given" {
   expect_entry(each(Field.all), each("", "6 cm", "-1", "1501"), none, each(Exit.all))
 }
 
+test "a figure that's only just out of range is refused too, as is a word" {
+  (field, typed) = each<(Field, Str)>(
+    (:inside, "201"),
+    (:inside, "-0.5"),
+    (:thickness, "0"),
+    (:thickness, "-5"),
+    (:thickness, "1500.5"),
+    (:thickness, "thick"),
+  )
+
+  expect_entry(field, typed, none, :tab_key)
+}
+
+test "a thickness is rounded, and one that's refused leaves the layer as it was" {
+  tab = open_tab("/")
+  set_thickness(tab, 4, "12.5")
+  expect tab.value("Thickness of layer 4") == "13" and wall_total(tab) == "513 mm"
+  set_thickness(tab, 4, each("0.4", "thin"))
+  expect tab.value("Thickness of layer 4") == "13" and wall_total(tab) == "513 mm"
+  expect tab.has_text(css(".notices"), "layer 4 stays at 13 mm")
+}
+
 test "on a phone, a refusal doesn't land on the Next that brought it" {
   tab = open_with(Survey.example(), each("wall", "space"))
   tab.resize(360, 740)
@@ -102,25 +132,59 @@ test "on a phone, a refusal doesn't land on the Next that brought it" {
 
 const space_inside = "Space inside, in millimeters"
 
-test "a space that's still being typed counts after the browser's Back, or a reload" {
+// Goes from the advice to type another space inside, and comes back with the cursor still in it.
+fn retype_space(typed: Str, way: Exit) -> BrowserTab {
   tab = open_with(living_room(100), "advice")
+  expect verdict(tab) == "80 mm of cork board, inside"
   tab.click("Space")
-  tab.type(space_inside, each("60", "60.9"))
-  if each(false, true) { tab.reload() }
-  tab.back()
-  expect verdict(tab) == "40 mm of foil-faced foam board, inside"
-  expect tab.texts(css(".verdict dd"))[2..] == ["59 mm", "Of the 60 mm you can spare"]
-  tab.click("Surveyor")
-  expect read_sheet(tab).fact("Space") == "60 mm inside. The outside won't be covered."
+  tab.type(space_inside, typed)
+  if way == :reload { tab.reload() }
+  if way == :next_step { tab.click("Next: Advice") } else { tab.back() }
+  tab
 }
 
-test "a space that's refused on the way Back is asked for again" {
-  tab = open_with(living_room(100), "advice")
+test "the advice and the sheet are for the space that was typed, by Next, Back or a reload" {
+  (typed, spare, foam, taken) =
+    each(("60", 60, 40, 59), ("60 mm", 60, 40, 59), ("60.9", 60, 40, 59), ("58.9", 58, 25, 44))
+
+  tab = retype_space(typed, each<Exit>(:next_step, :back, :reload))
+  expect verdict(tab) == "{foam} mm of foil-faced foam board, inside"
+  expect tab.texts(css(".verdict dd"))[2..] == ["{taken} mm", "Of the {spare} mm you can spare"]
+  tab.click("Surveyor")
+  expect read_sheet(tab).fact("Space") == "{spare} mm inside. The outside won't be covered."
   tab.click("Space")
-  tab.type(space_inside, "600")
-  tab.back()
-  expect verdict(tab) == "Give the space inside first"
-  expect tab.has_text(css(".notices"), "The space inside wasn't taken.")
+  expect tab.value(space_inside) == "{spare}"
+}
+
+test "a refused space takes the advice away, and the family is told what to type" {
+  tab = retype_space(each("6 cm", "250", "600"), each<Exit>(:next_step, :back))
+  refusal = "The space inside wasn't taken. Type a number of millimeters from 0 to 200."
+  expect verdict(tab) == "Give the space inside first" and tab.has_text(css(".notices"), refusal)
+  if each(false, true) { tab.reload() }
+  expect verdict(tab) == "Give the space inside first" and not tab.screen().contains("cork")
+  tab.click("Surveyor")
+  expect read_sheet(tab).fact("Space").starts_with("Inside: not answered.")
+  expect not tab.screen().contains("cork")
+}
+
+test "a refusal goes when the space is given, and takes no Undo away meanwhile" {
+  tab = open_with(living_room(100), "wall")
+  for label in ["Start over", "Space"] { tab.click(label) }
+  tab.type(space_inside, "6 cm")
+  tab.press("enter")
+  expect tab.has_text(css(".notices"), "wasn't taken") and tab.is_visible("Undo")
+  expect tab.value(space_inside) == ""
+  tab.type("Space inside", "60")
+  expect not tab.has_text(css(".notices"), "wasn't taken")
+}
+
+test "a refusal goes when that thickness is put right, and not when another is typed" {
+  tab = open_tab("/")
+  set_thickness(tab, 4, "thin")
+  set_thickness(tab, 1, "210")
+  expect tab.has_text(css(".notices"), "layer 4 stays at 20 mm")
+  set_thickness(tab, 4, "20.2 mm")
+  expect not tab.has_text(css(".notices"), "layer 4") and tab.value("Thickness of layer 4") == "20"
 }
 
 test "a thickness counts on the way Forward, and no part of a refused one does" {

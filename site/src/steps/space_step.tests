@@ -1,19 +1,10 @@
 import test_tabs { BrowserTab, css, open_tab }
-import ../helpers { open_with, ticked, toggle, verdict }
+import ../helpers { drawn_spaces, open_with, ticked, toggle }
 import ../rules/samples { layers_of, lined_rubble, living_room, wall_of }
 import ../rules/survey { Survey }
 import ../rules/wall { Preset }
 
 with test_tabs
-
-fn zones(tab: BrowserTab) -> List<Text> { tab.texts(css(".zone text")) }
-
-fn advice_for(tab: BrowserTab, typed: Str) -> Text {
-  tab.click("Space")
-  tab.type("Space inside, in millimeters", typed)
-  tab.click("Next: Advice")
-  verdict(tab)
-}
 
 test "neither space is filled in for the family, or drawn" {
   tab = open_tab("/?step=space")
@@ -23,34 +14,16 @@ test "neither space is filled in for the family, or drawn" {
     expect tab.attribute(name, "aria-valuetext") == "Not given"
   }
 
-  expect zones(tab) == []
+  expect drawn_spaces(tab) == []
 }
 
 test "the slider, the field and the drawing agree" {
   tab = open_tab("/?step=space")
   tab.type("Space inside", "60")
-  expect tab.value("Space inside, in millimeters") == "60" and zones(tab) == ["60 mm"]
+  expect tab.value("Space inside, in millimeters") == "60" and drawn_spaces(tab) == ["60 mm"]
   tab.type("Space inside, in millimeters", "73")
   tab.press("enter")
-  expect tab.value("Space inside") == "73" and zones(tab) == ["73 mm"]
-}
-
-test "a space that's out of range is turned down" {
-  tab = open_with(living_room(100), "space")
-  tab.type("Space inside, in millimeters", each("", "-1", "201", "-0.5"))
-  tab.focus("Back")
-  expect tab.value("Space inside, in millimeters") == "" and zones(tab) == []
-}
-
-test "a refusal goes when the space is given, and takes no Undo away meanwhile" {
-  tab = open_with(living_room(100), "wall")
-  for label in ["Start over", "Space"] { tab.click(label) }
-  tab.type("Space inside, in millimeters", "6 cm")
-  tab.press("enter")
-  expect tab.has_text(css(".notices"), "wasn't taken") and tab.is_visible("Undo")
-  expect tab.value("Space inside, in millimeters") == ""
-  tab.type("Space inside", "60")
-  expect not tab.has_text(css(".notices"), "wasn't taken")
+  expect tab.value("Space inside") == "73" and drawn_spaces(tab) == ["73 mm"]
 }
 
 test "space outside is only asked about if the outside may change" {
@@ -60,28 +33,7 @@ test "space outside is only asked about if the outside may change" {
   expect tab.is_visible("Space outside, in millimeters")
   tab.type("Space outside", "90")
   tab.type("Space inside", "100")
-  expect zones(tab) == ["90 mm", "100 mm"]
-}
-
-test "a space may be typed with its unit, or with a decimal point" {
-  tab = open_with(living_room(100), "space")
-  expect advice_for(tab, "60 mm") == "40 mm of foil-faced foam board, inside"
-  expect tab.texts(css(".verdict dd"))[2..] == ["59 mm", "Of the 60 mm you can spare"]
-  expect advice_for(tab, "58.9") == "25 mm of foil-faced foam board, inside"
-  expect tab.texts(css(".verdict dd"))[2..] == ["44 mm", "Of the 58 mm you can spare"]
-  tab.click("Space")
-  expect tab.value("Space inside, in millimeters") == "58"
-}
-
-test "a refused space takes the advice away, and the family is told what to type" {
-  tab = open_with(living_room(100), "advice")
-  expect verdict(tab) == "80 mm of cork board, inside"
-  expect advice_for(tab, each("6 cm", "250")) == "Give the space inside first"
-  expect tab.has_text(css(".notices"), "Type a number of millimeters from 0 to 200")
-  if each(false, true) { tab.reload() }
-  expect tab.is_visible("Give the space inside first") and not tab.screen().contains("cork")
-  tab.click("Surveyor")
-  expect tab.has_text(css(".facts"), "Inside: not answered.") and not tab.screen().contains("cork")
+  expect drawn_spaces(tab) == ["90 mm", "100 mm"]
 }
 
 fn offered(tab: BrowserTab, side: Side) -> List<Text> {

@@ -21,31 +21,6 @@ test "the total, the heat loss and the drawing follow a new thickness" {
   expect width.is_near(40.02, 0.001)
 }
 
-test "a thickness is rounded, and one that's refused leaves the layer as it was" {
-  tab = open_tab("/")
-  set_thickness(tab, 4, "12.5")
-  expect tab.value("Thickness of layer 4") == "13" and wall_total(tab) == "513 mm"
-  set_thickness(tab, 4, each("0.4", "thin"))
-  expect tab.value("Thickness of layer 4") == "13" and wall_total(tab) == "513 mm"
-  expect tab.has_text(css(".notices"), "layer 4 stays at 13 mm")
-}
-
-test "a thickness that isn't from 1 to 1500 millimeters is turned down" {
-  tab = open_tab("/")
-  set_thickness(tab, 1, each("", "0", "-5", "1501", "1500.5", "thick"))
-  tab.focus("Add a layer")
-  expect wall_total(tab) == "520 mm" and tab.value("Thickness of layer 1") == "200"
-}
-
-test "a refusal goes when that thickness is put right, and not when another is typed" {
-  tab = open_tab("/")
-  set_thickness(tab, 4, "thin")
-  set_thickness(tab, 1, "210")
-  expect tab.has_text(css(".notices"), "layer 4 stays at 20 mm")
-  set_thickness(tab, 4, "20.2 mm")
-  expect not tab.has_text(css(".notices"), "layer 4") and tab.value("Thickness of layer 4") == "20"
-}
-
 test "another stone keeps its measurement, but wallpaper doesn't" {
   tab = open_tab("/")
   tab.type("Material of layer 1", "Granite")
