@@ -116,6 +116,18 @@ test "a thickness that doesn't pass can't be gone with, and the page says why" {
   expect text(tab, ".go-with p") == "This one can't be recommended, as {why}."
 }
 
+test "nor can one that's no warmer than the paneling that it replaces" {
+  wall = lined_rubble([(:air_gap, 25), (:boards, 25)], ticked: 2)
+  tab = open_with(Survey { ..living_room(100), wall }, "advice")
+  expect verdict(tab) == cork
+  expect text(tab, ".reason")
+    == "It's the thinnest of its kind that stays dry enough, saves heat and reaches 0.45 W/m²K, a sensible aim for an old wall."
+  look_at(tab, :hemp_lime, 30, verdict_label: "No warmer")
+  expect tab.is_disabled("Go with this one")
+  expect text(tab, ".go-with p")
+    == "This one can't be recommended, as it would be no warmer than today's wall."
+}
+
 test "Undo restores the choice, the example has its own, and starting over forgets it" {
   tab = with_hemp_lime()
   for label in ["Start over", "Undo", "Advice"] { tab.click(label) }

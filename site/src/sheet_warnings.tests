@@ -84,6 +84,14 @@ test "a render on both faces is warned of, even if either coat could come off by
   expect sheet.questions.has(about_finish("the cement render", too_wet))
 }
 
+test "once one coat is ticked, the warning is about the rest of the render" {
+  layers = layers_of([(:cement_render, 20), (:granite, 550), (:cement_render, 15)])
+  (wall, setting) = (wall_of(layers, inside: 1), Setting { climate: :coast })
+  sheet = read_and_copy_sheet(open_with(Survey { ..living_room(100), wall, setting }, "surveyor"))
+  expect sheet.mentions("80 mm of cork board, inside. Water peaks at 222 g/m² in March")
+  expect sheet.questions.has(about_finish("the rest of the cement render", never_dries))
+}
+
 // Returns how many layers come off a face now, and how many would with each layer of this finish.
 fn counts_off(survey: Survey, side: Side, finish: Material) -> List<Size> {
   layers = if side == :outside { survey.wall.layers() } else { survey.wall.layers().reversed() }

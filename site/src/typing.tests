@@ -2,7 +2,7 @@
 import random
 import test_tabs { BrowserTab, css, open_tab, wait }
 import ./helpers {
-  drawn_spaces, open_with, read_sheet, saved_survey, set_thickness, verdict, wall_total,
+  drawn_spaces, open_with, read_sheet, saved_survey, set_thickness, text, verdict, wall_total,
 }
 import ./rules/insulation { Space, Spare }
 import ./rules/layers { Layer, Thickness }
@@ -254,4 +254,22 @@ test "what's being typed in the example stays there" {
   tab.back()
   expect tab.texts(css(".verdict dd"))[3] == "Of the 60 mm you can spare"
   expect saved_survey(tab) == living_room(100)
+}
+
+test "a thickness that's being typed stays the family's, when they go to the example" {
+  tab = open_with(living_room(100), "wall")
+  tab.type("Thickness of layer 1", "222")
+  tab.click("See an example")
+  expect text(tab, ".sum") == "520 mm old + 100 mm new = 620 mm"
+  tab.click("Go to your own wall")
+  expect wall_total(tab) == "542 mm"
+}
+
+test "a layer that's removed while it's being typed in comes back with that thickness" {
+  tab = open_with(living_room(100), "wall")
+  tab.type("Thickness of layer 2", "77")
+  tab.click("Remove layer 2")
+  expect wall_total(tab) == "400 mm"
+  tab.click("Undo")
+  expect tab.value("Thickness of layer 2") == "77" and wall_total(tab) == "477 mm"
 }

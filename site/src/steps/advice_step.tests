@@ -1,5 +1,7 @@
 import test_tabs { BrowserTab, css, open_tab }
-import ../helpers { choose, open_with, read_and_copy_sheet, rule_out_damp, toggle, verdict }
+import ../helpers {
+  choose, open_with, read_and_copy_sheet, read_sheet, rule_out_damp, toggle, verdict,
+}
 import ../rules/conditions { Setting }
 import ../rules/damp { Signs }
 import ../rules/insulation { Space }
@@ -189,6 +191,23 @@ test "a fan, or covering the outside, brings the choice that's named" {
 
   tab.click("Advice")
   expect verdict(tab) == choice
+}
+
+test "a cool laundry on the coast is offered a fan, more heat or a jacket, in that order" {
+  setting = Setting { room: :laundry, heating: :cool, climate: :coast }
+  tab = open_with(Survey { ..living_room(100), setting }, "advice")
+  expect verdict(tab) == "Leave this wall as it is, for now"
+  expect tasks(tab) == ["Fit an extractor fan", "Keep the room at 20 °C", "Cover the outside"]
+  expect tasks(tab).map(label => promised(tab, label)) == [
+    "50 mm of calcium silicate board, inside",
+    "70 mm of hemp-lime plaster, inside",
+    "80 mm of rendered wood fiber, outside",
+  ]
+  tab.click("Surveyor")
+  sheet = read_sheet(tab)
+  expect sheet.fact("Advice") == "No insulation suits the wall, fits and stays dry enough."
+  expect sheet.questions[0]
+    == "Would we do better to insulate the roof and stop the drafts, and leave this wall alone?"
 }
 
 test "stripping the lining brings the choice that's named" {

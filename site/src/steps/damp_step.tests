@@ -1,6 +1,7 @@
 import test_tabs { BrowserTab, css, open_tab }
-import ../helpers { choose, chosen, open_with, saved_survey }
+import ../helpers { choose, chosen, open_with, read_sheet, saved_survey, text, verdict }
 import ../rules/damp { Foil, Place, Reply, Signs, Stain, Timing }
+import ../rules/samples { living_room }
 import ../rules/survey { Survey }
 
 with test_tabs
@@ -39,6 +40,22 @@ test "a patch that's always damp is traced through the pipes to the foil test" {
   expect chosen(tab, "foil") == ["The wall side"] and marks(tab) == ["Leak"]
   choose(tab, "stain", "Nothing")
   expect follow_ups(tab) == [] and marks(tab) == []
+}
+
+test "a dry patch that wets no foil is an old stain, and gets the same advice as none" {
+  tab = open_with(living_room(100), "advice")
+  with_no_stain = text(tab, ".verdict")
+  tab.click("Damp")
+  choose(tab, "stain", "A damp or brown patch")
+  choose(tab, "timing", "It's dry and never changes")
+  choose(tab, "foil", "Neither")
+  finding = "The stain looks like an old one, whose cause has gone."
+  expect text(tab, ".finding") == finding and marks(tab) == ["Old stain"]
+  tab.click("Advice")
+  expect verdict(tab) == "80 mm of cork board, inside" and text(tab, ".verdict") == with_no_stain
+  expect text(tab, ".drying").starts_with("Water peaks at 207 g/m² in February")
+  tab.click("Surveyor")
+  expect read_sheet(tab).fact("Damp").ends_with(finding)
 }
 
 test "a tide line brings a question about the ground" {

@@ -1,5 +1,5 @@
 import test_tabs { BrowserTab, css, open_tab }
-import ../helpers { open_with, read_and_copy_sheet, read_sheet, rule_out_damp }
+import ../helpers { choose, open_with, read_and_copy_sheet, read_sheet, rule_out_damp }
 import ../rules/conditions { Setting }
 import ../rules/damp { Signs }
 import ../rules/insulation { Space, Spare }
@@ -49,6 +49,35 @@ test "a damp wall's sheet is about repairs, and names no insulation" {
   expect read_sheet(tab).fact("Advice")
     == "Repairs come before any insulation. Deal with the damp at the foot of the wall."
   expect tab.count(css(".build-up .band")) == 0
+}
+
+test "each fault gets its own question, and wet foil still counts once the rain is blamed" {
+  tab = open_with(living_room(100), "damp")
+  for question in ["outside", "tide", "ground"] { choose(tab, question, "Yes") }
+  choose(tab, "stain", "A damp or brown patch")
+  choose(tab, "timing", "It's dry and never changes")
+  choose(tab, "foil", "The wall side")
+  choose(tab, "timing", "After rain")
+  tab.click("Surveyor")
+  expect questions(tab) == [
+    "Which gutters, cracks and joints need mending, and with what mortar?",
+    "The stain gets worse after rain. Where is the water getting in?",
+    "Foil taped to the wall got wet behind. Where is that water coming from?",
+    "Is the tide line from rising damp, a broken drain or old salts?",
+    "Can the ground be lowered or drained without disturbing the footings?",
+    "After the repairs, how long should the wall dry, and how will we know that it has?",
+    "Can you confirm what's inside the wall? We make it 520 mm thick.",
+  ]
+}
+
+test "a wall with too little masonry has no advice, and two questions" {
+  wall = wall_of(layers_of([(:brick, 99), (:plasterboard, 13)]))
+  sheet = read_sheet(open_with(Survey { ..living_room(100), wall }, "surveyor"))
+  expect sheet.fact("Advice") == "None, as these layers don't make a solid wall."
+  expect sheet.questions == [
+    "Is this a solid wall, or is there a frame in it?",
+    "Can you confirm what's inside the wall? We make it 112 mm thick.",
+  ]
 }
 
 test "a question that was skipped isn't reported as a no" {
