@@ -1,7 +1,7 @@
 // Steps that the page tests share.
 import json
 import test_tabs { BrowserTab, css, open_tab }
-import ./rules/insulation { Side }
+import ./rules/layers { Side }
 import ./rules/survey { Survey }
 import ./words/brief { caveat }
 

@@ -5,9 +5,10 @@ import ./helpers {
   saved_survey, text, verdict,
 }
 import ./rules/conditions { Setting }
-import ./rules/insulation { Choice, Space, System }
+import ./rules/insulation { Choice, System }
 import ./rules/layers { Thickness }
 import ./rules/samples { layers_of, lined_rubble, living_room, wall_of }
+import ./rules/space { Space }
 import ./rules/survey { Survey }
 import ./rules/wall { Preset }
 

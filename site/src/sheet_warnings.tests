@@ -4,14 +4,15 @@ import ./helpers { Sheet, open_with, read_and_copy_sheet, read_sheet }
 import ./rules/advice { advise }
 import ./rules/conditions { Setting }
 import ./rules/damp { Signs }
-import ./rules/insulation { Choice, Side, Space }
-import ./rules/layers { Layer }
+import ./rules/insulation { Choice }
+import ./rules/layers { Layer, Side }
 import ./rules/materials { Material }
 import ./rules/model { is_stone_brick_or_earth }
 import ./rules/model_advice { plain_verdict, take_apart }
 import ./rules/samples {
   coated_survey, layers_of, living_room, stripped_granite, stripped_survey, wall_of,
 }
+import ./rules/space { Space }
 import ./rules/survey { Survey }
 import ./rules/wall { Preset }
 import ./words/brief { as_plain_text }

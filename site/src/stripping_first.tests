@@ -2,8 +2,9 @@
 import test_tabs { BrowserTab, css }
 import ./helpers { choose, offered_changes, open_with, text, ticked, toggle, verdict }
 import ./rules/conditions { Setting }
-import ./rules/insulation { Side, Space, Spare }
+import ./rules/layers { Side }
 import ./rules/samples { layers_of, lined_rubble, living_room, wall_of }
+import ./rules/space { Space, Spare }
 import ./rules/survey { Survey }
 import ./rules/wall { Preset, Wall }
 

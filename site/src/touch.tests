@@ -3,8 +3,9 @@ import json
 import random
 import test_tabs { BrowserTab, css, open_blank_tab }
 import ./helpers { drawn_spaces, saved_survey, verdict }
-import ./rules/insulation { Side, Space, Spare }
+import ./rules/layers { Side }
 import ./rules/samples { living_room }
+import ./rules/space { Space, Spare }
 import ./rules/survey { Survey }
 
 with test_tabs

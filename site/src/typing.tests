@@ -4,9 +4,9 @@ import test_tabs { BrowserTab, css, open_tab, wait }
 import ./helpers {
   drawn_spaces, open_with, read_sheet, saved_survey, set_thickness, text, verdict, wall_total,
 }
-import ./rules/insulation { Space, Spare }
 import ./rules/layers { Layer, Thickness }
 import ./rules/samples { living_room }
+import ./rules/space { Space, Spare }
 import ./rules/survey { Survey }
 
 with test_tabs

@@ -1,6 +1,5 @@
 // The farmhouse wall between the weather and the room, which is redrawn as the answers change.
-import ../rules/insulation { Side }
-import ../rules/layers { total_mm }
+import ../rules/layers { Side, total_mm }
 import ../rules/survey { Survey }
 import ../rules/wall { Wall }
 import ./marks { Marks }

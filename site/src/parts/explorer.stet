@@ -4,7 +4,7 @@ import extra/zoomable { Zoomable }
 import ../answers
 import ../drawing/plot { Plot }
 import ../drawing/profile { Profile }
-import ../rules/advice { Candidate, Comparison, Trial }
+import ../rules/advice { Comparison, Trial }
 import ../rules/conditions { Month }
 import ../rules/estimate { estimate }
 import ../rules/insulation { Choice, System }

@@ -1,7 +1,7 @@
 import test_tabs { BrowserTab, css, open_tab, wait }
 import ../helpers { open_with, text, verdict }
-import ../rules/insulation { Space }
 import ../rules/samples { living_room }
+import ../rules/space { Space }
 import ../rules/survey { Survey }
 
 with test_tabs

@@ -1,7 +1,7 @@
 // A slider for a space. The browser moves its knob as soon as a finger lands, before it knows
 // whether that finger will scroll the page. So the new figure is held until the finger lifts or
 // slides along.
-import ../rules/insulation { Spare, max_spare_mm }
+import ../rules/space { Spare, max_spare_mm }
 
 // A finger that has gone this far along the slider, and not half as far across it, isn't scrolling.
 const slide_pixels = 24.0

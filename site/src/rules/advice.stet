@@ -3,14 +3,15 @@
 import ./damp { Check, Repair, rules_out_leak_and_rising_damp, shows_leak_or_rising_damp }
 import ./drying { History }
 import ./estimate { estimate, heat_loss, is_warmer }
-import ./insulation { Choice, Objection, Side, Space, System, sizes }
-import ./layers { is_masonry, masonry_mm, total_mm }
+import ./insulation { Choice, Objection, System, sizes }
+import ./layers { Side, is_masonry, masonry_mm, total_mm }
 import ./mold { Face, room_face }
 import ./promises {
   accounts_for_every_system, cover, has_fair_favorite, has_safe_choice, has_safe_size,
   is_fairly_tried, is_faithful, is_fit_to_use, is_safe, is_solid, is_space_given, is_suitable,
   respects_choice, would_pass,
 }
+import ./space { Space }
 import ./stripping { finish_count }
 import ./survey { Survey }
 import ./wall { Wall }

@@ -1,12 +1,12 @@
 import ./conditions { Climate, Month, Room, Setting }
 import ./damp { Signs }
-import ./insulation { Space, Spare }
 import ./layers { Layer, Thickness }
 import ./model_advice { plain_advice }
 import ./samples {
   drawn_survey, layers_of, living_room, sample_survey, sound_signs, stripped_granite,
   stripped_survey, wall_of,
 }
+import ./space { Space, Spare }
 import ./wall { Preset, Wall }
 
 fn compared(survey: Survey) -> Comparison {

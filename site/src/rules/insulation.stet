@@ -1,10 +1,9 @@
 // The ways to insulate, the layers that each adds, and which walls and spaces they suit.
 import json { Json }
-import ./layers { Layer, Thickness, is_masonry, masonry_end, total_mm }
+import ./layers { Layer, Side, Thickness, is_masonry, masonry_end, total_mm }
 import ./materials { Material }
+import ./space { Space }
 import ./wall { Wall }
-
-pub type Side = inside | outside
 
 // `most_grams` is how much water a square meter may hold at its wettest. What can't soak into the
 // insulation runs down behind it, so that gets the lower limit.
@@ -78,35 +77,6 @@ pub fn Choice.finished(self, wall: Wall) -> List<Layer> {
   claim total_mm(result) == total_mm(wall.layers()) - wall.stripped_mm() + @added_mm()
 
   @on(wall.kept())
-}
-
-pub const max_spare_mm = 200
-
-pub type Spare = Int
-  where 0 <= it <= max_spare_mm, "Give a space from 0 to 200 mm. No choice needs more."
-
-// A space is none until the family gives it.
-pub data Space {
-  inside_mm: Spare? = none,
-  outside_mm: Spare? = none,
-  may_change_outside: Bool = false,
-}
-
-pub Space is Json
-
-// Returns the sides whose space has to be given before anything is compared.
-pub fn Space.missing(self) -> List<Side> {
-  claim result.has(:inside) == (@inside_mm is none)
-  claim result.has(:outside) == (@may_change_outside and @outside_mm is none)
-
-  Side.all.filter(side => @on(side) is none)
-}
-
-pub fn Space.on(self, side: Side) -> Spare? {
-  match side {
-    :inside => @inside_mm
-    :outside => if @may_change_outside { @outside_mm } else { 0 }
-  }
 }
 
 pub fn Choice.fits(self, wall: Wall, space: Space) -> Bool {

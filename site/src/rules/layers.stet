@@ -3,6 +3,9 @@
 import json { Json }
 import ./materials { Material }
 
+// A wall's two faces. The inside is the room's.
+pub type Side = inside | outside
+
 pub const max_thickness = 1500
 
 pub type Thickness = Int where 1 <= it <= max_thickness, "Give a thickness from 1 to 1500 mm."

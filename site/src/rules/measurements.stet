@@ -1,7 +1,7 @@
 // Reads the millimeters that the family types, such as "60", "62.5" or "60 mm".
 import unicode
-import ./insulation { Spare }
 import ./layers { Thickness }
+import ./space { Spare }
 
 // A space is rounded down, so that what fits it fits the real one too.
 pub fn read_space(typed: Str) -> Spare? { Spare.of((try read_tenths(typed)) / 10) }

@@ -1,12 +1,13 @@
 // The README's rules for what's recommended, written plainly on top of the model's estimate. It
 // judges four years, where the real advice looks at two. Never merge the two.
 import ./advice { Verdict }
-import ./insulation { Choice, Space, System }
+import ./insulation { Choice, System }
 import ./layers { Layer }
 import ./materials { Material }
 import ./model {
   exact_resistance, face_percent, is_stone_brick_or_earth, months_of, u_value, weather,
 }
+import ./space { Space }
 import ./survey { Survey }
 
 const years = 4

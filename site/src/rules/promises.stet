@@ -2,8 +2,8 @@
 import ./advice { Candidate, Comparison, Trial }
 import ./drying { is_never_wet_for_a_year }
 import ./estimate { estimate, heat_loss, is_warmer }
-import ./insulation { Choice, Side, System, goes_outside, sizes, suits }
-import ./layers { Layer, is_masonry, total_mm }
+import ./insulation { Choice, System, goes_outside, sizes, suits }
+import ./layers { Layer, Side, is_masonry, total_mm }
 import ./mold { room_face }
 import ./stripping { finish_count }
 import ./survey { Survey }

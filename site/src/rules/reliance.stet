@@ -1,6 +1,7 @@
 // Whether a choice depends on an old finish that isn't ticked, and would fail if that came off.
 import ./advice { Verdict, try_choice }
-import ./insulation { Choice, Objection, Side }
+import ./insulation { Choice, Objection }
+import ./layers { Side }
 import ./materials { Material }
 import ./promises { is_safe, is_suitable }
 import ./stripping { at_depth, finish_count }

@@ -3,8 +3,10 @@
 import ./advice { advise }
 import ./conditions { Setting }
 import ./damp { rules_out_leak_and_rising_damp }
-import ./insulation { Choice, Side, Space, Spare, max_spare_mm }
+import ./insulation { Choice }
+import ./layers { Side }
 import ./promises { has_safe_choice, is_safe, is_solid, is_space_given, is_suitable }
+import ./space { Space, Spare, max_spare_mm }
 import ./stripping { can_strip }
 import ./survey { Survey }
 

@@ -1,8 +1,8 @@
 import ./conditions { Setting }
-import ./insulation { Side, Space }
-import ./layers { Layer }
+import ./layers { Layer, Side }
 import ./model_advice { plain_advice }
 import ./samples { living_room, sample_survey, stripped_granite, stripped_survey }
+import ./space { Space }
 import ./wall { Preset }
 
 fn found(survey: Survey) -> List<Remedy> { remedies(survey).map(((remedy, _)) => remedy) }

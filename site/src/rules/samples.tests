@@ -2,9 +2,9 @@
 import random
 import ./conditions { Airing, Climate, Exposure, Heating, Room, Setting }
 import ./damp { Signs }
-import ./insulation { Side, Space, Spare }
-import ./layers { Layer, Thickness, max_thickness }
+import ./layers { Layer, Side, Thickness, max_thickness }
 import ./materials { Material }
+import ./space { Space, Spare }
 import ./stripping { Stripping }
 import ./survey { Survey }
 import ./wall { Preset, Wall, max_layers }

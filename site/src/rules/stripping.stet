@@ -1,8 +1,7 @@
 // Which old finishes can come off a wall. They come off from a face inward, so what's stripped is
 // just a count for each face, and no layer can be taken from under one that stays.
 import json { Json }
-import ./insulation { Side }
-import ./layers { Layer, is_masonry, masonry_end }
+import ./layers { Layer, Side, is_masonry, masonry_end }
 
 pub data Stripping { outside: Size = 0, inside: Size = 0 }
 pub Stripping is Json

@@ -2,7 +2,8 @@
 import json { Json }
 import ./conditions { Conditions, Setting }
 import ./damp { Signs, shows_condensation }
-import ./insulation { Choice, Space, Spare }
+import ./insulation { Choice }
+import ./space { Space, Spare }
 import ./wall { Preset, Wall }
 
 // `choice` is what the family would go with. It's kept even while their other answers rule it out.

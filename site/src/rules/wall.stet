@@ -1,9 +1,8 @@
 // The wall as it stands, which the family describes a layer at a time, and what will come off it.
 import json { Json }
-import ./insulation { Side }
-import ./layers { Layer, is_masonry, total_mm }
+import ./layers { Layer, Side, is_masonry, total_mm }
 import ./materials { Material }
-import ./stripping { Stripping, at_depth, can_strip, finish_count }
+import ./stripping { Stripping, at_depth, can_strip }
 
 pub const max_layers = 8
 

@@ -8,7 +8,8 @@ import ../parts/explorer { Explorer }
 import ../parts/task_list { TaskList }
 import ../rules/advice { Comparison, Trial, least_masonry_mm, target_heat_loss }
 import ../rules/estimate { heat_loss }
-import ../rules/insulation { Choice, Side }
+import ../rules/insulation { Choice }
+import ../rules/layers { Side }
 import ../rules/remedies { remedies, with_remedy }
 import ../words/choices {
   describe_drying, describe_space_taken, explain_set_aside, name_choice, name_other_favorite,

@@ -4,10 +4,10 @@ import ../helpers {
 }
 import ../rules/conditions { Setting }
 import ../rules/damp { Signs }
-import ../rules/insulation { Space }
 import ../rules/layers { Layer }
 import ../rules/model_advice { plain_advice }
 import ../rules/samples { living_room, sound_signs, stripped_granite }
+import ../rules/space { Space }
 import ../rules/survey { Survey }
 import ../rules/wall { Wall }
 

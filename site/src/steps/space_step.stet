@@ -3,8 +3,9 @@ import ../answers
 import ../parts/millimeter_field { MillimeterField }
 import ../parts/refusal
 import ../parts/space_slider { SpaceSlider }
-import ../rules/insulation { Side, Spare, max_spare_mm }
+import ../rules/layers { Side }
 import ../rules/measurements { read_space }
+import ../rules/space { Spare, max_spare_mm }
 import ../rules/stripping { at_depth, finish_count }
 
 live space = answers.survey.space

@@ -2,8 +2,8 @@ import test_tabs { BrowserTab, css, open_tab }
 import ../helpers { choose, open_with, read_and_copy_sheet, read_sheet, rule_out_damp }
 import ../rules/conditions { Setting }
 import ../rules/damp { Signs }
-import ../rules/insulation { Space, Spare }
 import ../rules/samples { layers_of, lined_rubble, living_room, wall_of }
+import ../rules/space { Space, Spare }
 import ../rules/survey { Survey }
 import ../rules/wall { Preset }
 

@@ -1,8 +1,8 @@
 // A summary of the answers and the advice, for someone who hasn't seen the page.
 import ../rules/advice { Advice }
 import ../rules/damp { Reply, Signs }
-import ../rules/insulation { Space }
 import ../rules/layers { Layer }
+import ../rules/space { Space }
 import ../rules/survey { Survey }
 import ../rules/wall { Wall }
 import ./choices {

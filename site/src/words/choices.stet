@@ -3,11 +3,12 @@ import ../rules/advice { Comparison, Trial, Verdict }
 import ../rules/conditions { Month }
 import ../rules/drying { History }
 import ../rules/estimate { Estimate, heat_loss }
-import ../rules/insulation { Choice, Objection, Side, Space, System }
-import ../rules/layers { Layer, bands }
+import ../rules/insulation { Choice, Objection, System }
+import ../rules/layers { Layer, Side, bands }
 import ../rules/mold { MoldRisk }
 import ../rules/reliance { Failure }
 import ../rules/remedies { Remedy }
+import ../rules/space { Space }
 import ../rules/survey { Survey }
 import ../rules/wall { Wall }
 import ./finishes { name_new_ticks }

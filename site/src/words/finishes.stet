@@ -1,5 +1,5 @@
 // What the page says about stripping old finishes.
-import ../rules/insulation { Side }
+import ../rules/layers { Side }
 import ../rules/stripping { at_depth }
 import ../rules/wall { Wall }
 import ./choices { listed }
