@@ -7,7 +7,7 @@ import ./rules/damp { Signs }
 import ./rules/insulation { Choice }
 import ./rules/layers { Layer, Side }
 import ./rules/materials { Material }
-import ./rules/model { is_stone_brick_or_earth }
+import ./rules/model { is_stone_brick_or_cob }
 import ./rules/model_advice { plain_verdict, take_apart }
 import ./rules/samples {
   coated_survey, layers_of, living_room, stripped_granite, stripped_survey, wall_of,
@@ -98,7 +98,7 @@ fn counts_off(survey: Survey, side: Side, finish: Material) -> List<Size> {
   layers = if side == :outside { survey.wall.layers() } else { survey.wall.layers().reversed() }
   var counts: List<Size> = [survey.wall.stripping.on(side)]
   for depth in counts[0]..layers.size {
-    if is_stone_brick_or_earth(layers[depth]) { break }
+    if is_stone_brick_or_cob(layers[depth]) { break }
     if layers[depth].material != finish { continue }
     var count = depth + 1
     while layers[count].material == :air_gap { count += 1 }
@@ -185,7 +185,7 @@ test "whatever the advice, the sheet warns just when the work would newly leave 
   for seed in 0..200 {
     var survey = stripped_survey(u32(seed))
     layers = survey.wall.layers().map(layer => {
-      if is_stone_brick_or_earth(layer) and seed % 7 > 0 {
+      if is_stone_brick_or_cob(layer) and seed % 7 > 0 {
         Layer { ..layer, material: :cob }
       } else {
         layer

@@ -3,9 +3,10 @@
 import ./damp { Check, Repair, rules_out_leak_and_rising_damp, shows_leak_or_rising_damp }
 import ./drying { History }
 import ./estimate { estimate, heat_loss, is_warmer }
-import ./insulation { Choice, Objection, System, sizes }
+import ./insulation { Choice, System, sizes }
 import ./layers { Side, is_masonry, masonry_mm, total_mm }
 import ./mold { Face, room_face }
+import ./objections { Objection, objection_to }
 import ./promises {
   accounts_for_every_system, cover, has_fair_favorite, has_safe_choice, has_safe_size,
   is_fairly_tried, is_faithful, is_fit_to_use, is_safe, is_solid, is_space_given, is_suitable,
@@ -181,8 +182,9 @@ fn compare(survey: Survey) -> Comparison {
   claim (result.best is not none) == has_safe_choice(survey)
 
   wall = survey.wall
-  ruled_out = System.all.filter_map(system => (system, try system.objection(wall, survey.space)))
-  suitable = System.all.filter(system => system.objection(wall, survey.space) is none)
+  ruled_out =
+    System.all.filter_map(system => (system, try objection_to(system, wall, survey.space)))
+  suitable = System.all.filter(system => objection_to(system, wall, survey.space) is none)
   candidates = suitable.map(system => try_system(system, survey))
   favorite = candidates.filter_map(candidate => candidate.pick).min_by(pick => rank(pick, wall))
 

@@ -124,7 +124,7 @@ pub fn weather(setting: Setting, has_condensation: Bool, month: Int) -> Weather 
   }
 }
 
-pub fn is_stone_brick_or_earth(layer: Layer) -> Bool {
+pub fn is_stone_brick_or_cob(layer: Layer) -> Bool {
   layer.material is :sandstone | :limestone | :granite | :rubble | :brick | :cob
 }
 
@@ -178,10 +178,10 @@ fn nodes_of(layers: [Layer]) -> List<Node> {
       })
     }
 
-    if is_stone_brick_or_earth(layer) { masonry_face = nodes.size - 1 }
+    if is_stone_brick_or_cob(layer) { masonry_face = nodes.size - 1 }
   }
 
-  masonry = layers.filter(is_stone_brick_or_earth).sum(layer => layer.mm)
+  masonry = layers.filter(is_stone_brick_or_cob).sum(layer => layer.mm)
   nodes[masonry_face].seepage = figures(layers[0].material).2 * 0.002 * 500.0 / F64(masonry)
   nodes
 }

@@ -5,7 +5,7 @@ import ./insulation { Choice, System }
 import ./layers { Layer }
 import ./materials { Material }
 import ./model {
-  exact_resistance, face_percent, is_stone_brick_or_earth, months_of, u_value, weather,
+  exact_resistance, face_percent, is_stone_brick_or_cob, months_of, u_value, weather,
 }
 import ./space { Space }
 import ./survey { Survey }
@@ -43,27 +43,27 @@ fn is_outside(system: System) -> Bool { system is :outer_wood_fiber | :outer_pol
 pub fn is_sealed(system: System) -> Bool { system is :mineral_wool | :foam | :outer_polystyrene }
 
 fn may_use(system: System, parts: Parts, space: Space) -> Bool {
-  wall = parts.left
-  if is_sealed(system) and wall.any(layer => layer.material == :cob) { return false }
+  layers = parts.left
+  if is_sealed(system) and layers.any(layer => layer.material == :cob) { return false }
   if is_outside(system) {
     var is_past_gap = false
-    for layer in wall {
+    for layer in layers {
       if layer.material == :air_gap { is_past_gap = true }
-      if is_past_gap and is_stone_brick_or_earth(layer) { return false }
+      if is_past_gap and is_stone_brick_or_cob(layer) { return false }
     }
 
     return space.may_change_outside
   }
 
-  if not parts.outer.is_empty() and wall[0].material == :cob { return false }
-  for layer in reverse wall {
-    if is_stone_brick_or_earth(layer) { break }
+  if not parts.outer.is_empty() and layers[0].material == :cob { return false }
+  for layer in reverse layers {
+    if is_stone_brick_or_cob(layer) { break }
     if layer.material == :air_gap { return false }
   }
 
   var is_past_masonry = false
-  for layer in wall {
-    if is_stone_brick_or_earth(layer) { is_past_masonry = true }
+  for layer in layers {
+    if is_stone_brick_or_cob(layer) { is_past_masonry = true }
     if not is_past_masonry { continue }
     if layer.material is :paint | :vinyl | :tiles | :boards { return false }
     if layer.material is :gypsum_plaster | :plasterboard { return false }

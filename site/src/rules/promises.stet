@@ -2,10 +2,12 @@
 import ./advice { Candidate, Comparison, Trial }
 import ./drying { is_never_wet_for_a_year }
 import ./estimate { estimate, heat_loss, is_warmer }
-import ./insulation { Choice, System, goes_outside, sizes, suits }
+import ./insulation { Choice, System, goes_outside, sizes }
 import ./layers { Layer, Side, is_masonry, total_mm }
 import ./mold { room_face }
+import ./objections { objection_to }
 import ./stripping { finish_count }
+import ./suitability { suits }
 import ./survey { Survey }
 
 // What comes off the far side thins the wall, but makes no room on this one.
@@ -156,7 +158,7 @@ pub spec fn accounts_for_every_system(comparison: Comparison, survey: Survey) ->
   }
 
   is_each_listed and every entry in comparison.ruled_out {
-    entry.0.objection(survey.wall, survey.space) == entry.1
+    objection_to(entry.0, survey.wall, survey.space) == entry.1
   }
 }
 

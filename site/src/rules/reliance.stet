@@ -1,8 +1,9 @@
 // Whether a choice depends on an old finish that isn't ticked, and would fail if that came off.
 import ./advice { Verdict, try_choice }
-import ./insulation { Choice, Objection }
+import ./insulation { Choice }
 import ./layers { Side }
 import ./materials { Material }
+import ./objections { Objection, objection_to }
 import ./promises { is_safe, is_suitable }
 import ./stripping { at_depth, finish_count }
 import ./survey { Survey }
@@ -51,7 +52,7 @@ fn with_tick(take wall: Wall, side: Side, depth: Size) -> Wall {
 fn failure(choice: Choice, survey: Survey) -> Failure? {
   claim (result is none) == passes(choice, survey)
 
-  if choice.system.objection(survey.wall, survey.space) is some(objection) {
+  if objection_to(choice.system, survey.wall, survey.space) is some(objection) {
     return :unsuitable(objection)
   }
 

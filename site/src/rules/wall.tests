@@ -1,4 +1,4 @@
-import ./model { is_stone_brick_or_earth }
+import ./model { is_stone_brick_or_cob }
 import ./samples { layers_of, lined_rubble, wall_of }
 
 fn thicknesses(wall: Wall) -> List<Int> { wall.rows.map(row => row.layer.mm) }
@@ -52,7 +52,7 @@ test "what's stripped and what's kept make up today's wall" {
 
 // The README's rules for one click, with a box for each layer. Both lists run from the face inward.
 fn plain_click(edit boxes: List<Bool>, layers: [Layer], depth: Int) {
-  masonry = layers.find_where(is_stone_brick_or_earth) else return
+  masonry = layers.find_where(is_stone_brick_or_cob) else return
   if depth >= masonry { return }
   var at = depth
   if boxes[depth] {

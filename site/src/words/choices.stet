@@ -3,9 +3,10 @@ import ../rules/advice { Comparison, Trial, Verdict }
 import ../rules/conditions { Month }
 import ../rules/drying { History }
 import ../rules/estimate { Estimate, heat_loss }
-import ../rules/insulation { Choice, Objection, System }
+import ../rules/insulation { Choice, System }
 import ../rules/layers { Layer, Side, bands }
 import ../rules/mold { MoldRisk }
+import ../rules/objections { Objection, objection_to }
 import ../rules/reliance { Failure }
 import ../rules/remedies { Remedy }
 import ../rules/space { Space }
@@ -78,8 +79,8 @@ pub fn explain_ruled_out(ruled_out: [(System, Objection)]) -> List<Text> {
 fn explain_objection(objection: Objection) -> Text {
   match objection {
     :keeps_outside => "the outside won't be covered"
-    :seals_earth => "an earth wall must never be sealed"
-    :bares_earth => "stripping would leave the cob bare, and earth can't stand in the rain"
+    :seals_cob => "an earth wall must never be sealed"
+    :bares_cob => "stripping would leave the cob bare, and earth can't stand in the rain"
     :over_gap => "outdoor air could get behind it, through the gap in the wall"
     :covers(material) => "the {material.label.lower_ascii()} would have to go first"
   }
@@ -124,7 +125,7 @@ pub fn name_other_favorite(comparison: Comparison) -> Text? {
 // none.
 pub fn explain_set_aside(whose: Str, comparison: Comparison, survey: Survey) -> Text? {
   choice = try survey.choice
-  why: Text = if choice.system.objection(survey.wall, survey.space) is some(objection) {
+  why: Text = if objection_to(choice.system, survey.wall, survey.space) is some(objection) {
     explain_objection(objection)
   } else if comparison.trial(choice) is some(trial) {
     try explain_failure(trial.verdict)
