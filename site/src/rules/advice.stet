@@ -8,9 +8,9 @@ import ./layers { Side, is_masonry, masonry_mm, total_mm }
 import ./mold { Face, room_face }
 import ./objections { Objection, objection_to }
 import ./promises {
-  accounts_for_every_system, cover, has_fair_favorite, has_safe_choice, has_safe_size,
-  is_fairly_tried, is_faithful, is_fit_to_use, is_safe, is_solid, is_space_given, is_suitable,
-  respects_choice, would_pass,
+  accounts_for_every_system, cover, fits_dries_and_warms, has_fair_favorite, has_passing_choice,
+  has_passing_size, is_fairly_tried, is_faithful, is_faithful_pass, is_ready_to_compare, is_solid,
+  is_suitable, passes, respects_choice,
 }
 import ./space { Space }
 import ./stripping { finish_count }
@@ -92,10 +92,7 @@ pub fn advise(survey: Survey) -> Advice {
     == rules_out_leak_and_rising_damp(survey.signs)
   claim (result is :needs_space(_) | :compare(_))
     == (rules_out_leak_and_rising_damp(survey.signs) and is_solid(survey))
-  claim (result is :compare(_))
-    == (rules_out_leak_and_rising_damp(survey.signs)
-      and is_solid(survey)
-      and is_space_given(survey))
+  claim (result is :compare(_)) == is_ready_to_compare(survey)
   claim if result is :repair_first(repairs) { repairs == survey.signs.repairs() }
   claim if result is :look_further(checks) { checks == survey.signs.open_checks() }
   claim if result is :needs_space(sides) { sides == survey.space.missing() }
@@ -105,7 +102,7 @@ pub fn advise(survey: Survey) -> Advice {
   }
 
   claim if result is :compare(comparison) and comparison.best is some(best) {
-    is_fit_to_use(best, survey) and is_suitable(best.choice.system, survey)
+    is_faithful_pass(best, survey)
   }
 
   claim if result is :compare(comparison) { has_fair_favorite(comparison, survey) }
@@ -113,7 +110,7 @@ pub fn advise(survey: Survey) -> Advice {
 
   // Refusing everything would be safe too, so nothing is recommended only when nothing would do.
   claim if result is :compare(comparison) {
-    (comparison.best is not none) == has_safe_choice(survey)
+    (comparison.best is not none) == has_passing_choice(survey)
   }
 
   repairs = survey.signs.repairs()
@@ -151,7 +148,7 @@ pub proof fn no_worse_than_today(survey: Survey, choice: Choice) {
   }
 
   prove today.any(is_masonry)
-  prove is_safe(choice, survey)
+  prove fits_dries_and_warms(choice, survey)
   prove choice.fits(survey.wall, survey.space)
   face_moves(choice, survey.wall, :inside)
   face_moves(choice, survey.wall, :outside)
@@ -173,13 +170,11 @@ pub proof fn choosing_unlocks_nothing(survey: Survey, choice: Choice?) {
 fn compare(survey: Survey) -> Comparison {
   claim accounts_for_every_system(result, survey)
   claim every candidate in result.candidates { is_fairly_tried(candidate, survey) }
-  claim if result.best is some(best) {
-    is_fit_to_use(best, survey) and is_suitable(best.choice.system, survey)
-  }
+  claim if result.best is some(best) { is_faithful_pass(best, survey) }
 
   claim has_fair_favorite(result, survey)
   claim respects_choice(result, survey)
-  claim (result.best is not none) == has_safe_choice(survey)
+  claim (result.best is not none) == has_passing_choice(survey)
 
   wall = survey.wall
   ruled_out =
@@ -209,9 +204,9 @@ fn chosen_trial(candidates: [Candidate], survey: Survey) -> Trial? {
     (any candidate in candidates { candidate.system == system }) == is_suitable(system, survey)
   }
 
-  claim (result is not none) == (survey.choice is some(wanted) and would_pass(wanted, survey))
+  claim (result is not none) == (survey.choice is some(wanted) and passes(wanted, survey))
   claim if result is some(trial) {
-    trial.choice == survey.choice and is_fit_to_use(trial, survey)
+    trial.choice == survey.choice and is_faithful_pass(trial, survey)
   }
 
   choice = try survey.choice
@@ -220,22 +215,24 @@ fn chosen_trial(candidates: [Candidate], survey: Survey) -> Trial? {
 }
 
 fn try_system(system: System, survey: Survey) -> Candidate {
+  proved require is_suitable(system, survey)
+
   claim result.system == system
   claim is_fairly_tried(result, survey)
-  claim (result.pick is none) == not has_safe_size(system, survey)
+  claim (result.pick is none) == not has_passing_size(system, survey)
   claim if result.pick is some(pick) {
-    pick.choice.system == system and is_fit_to_use(pick, survey)
+    pick.choice.system == system and is_faithful_pass(pick, survey)
   }
 
   trials = sizes(system).map(mm => try_choice(Choice { system, mm }, survey))
-  passes = trials.filter(trial => trial.verdict == :dries_out)
-  enough = passes.first_where(trial => trial.heat_loss <= target_heat_loss)
-  Candidate { system, trials, pick: if enough is none { passes.last() } else { enough } }
+  passing = trials.filter(trial => trial.verdict == :dries_out)
+  enough = passing.first_where(trial => trial.heat_loss <= target_heat_loss)
+  Candidate { system, trials, pick: if enough is none { passing.last() } else { enough } }
 }
 
 pub fn try_choice(choice: Choice, survey: Survey) -> Trial {
   claim result.choice == choice
-  claim (result.verdict == :dries_out) == is_safe(choice, survey)
+  claim (result.verdict == :dries_out) == fits_dries_and_warms(choice, survey)
   claim is_faithful(result, survey)
 
   layers = choice.finished(survey.wall)

@@ -1,5 +1,7 @@
-// What the advice promises, for the claims in advice.stet and remedies.stet. None of this runs.
+// What the advice promises, for the claims in advice.stet, remedies.stet and reliance.stet. None of
+// this runs.
 import ./advice { Candidate, Comparison, Trial }
+import ./damp { rules_out_leak_and_rising_damp }
 import ./drying { is_never_wet_for_a_year }
 import ./estimate { estimate, heat_loss, is_warmer }
 import ./insulation { Choice, System, goes_outside, sizes }
@@ -9,6 +11,32 @@ import ./objections { objection_to }
 import ./stripping { finish_count }
 import ./suitability { suits }
 import ./survey { Survey }
+
+// Whether the answers get as far as comparing insulation at all.
+pub spec fn is_ready_to_compare(survey: Survey) -> Bool {
+  rules_out_leak_and_rising_damp(survey.signs) and is_solid(survey) and is_space_given(survey)
+}
+
+// The limit is written out again here, to check `least_masonry_mm`.
+pub spec fn is_solid(survey: Survey) -> Bool {
+  survey.wall.layers().filter(is_masonry).sum(layer => layer.mm) >= 100
+}
+
+spec fn is_space_given(survey: Survey) -> Bool {
+  space = survey.space
+  space.inside_mm is not none and (space.outside_mm is not none or not space.may_change_outside)
+}
+
+// All that has to be true of a choice that's recommended, in terms of the survey alone.
+pub spec fn passes(choice: Choice, survey: Survey) -> Bool {
+  is_suitable(choice.system, survey)
+    and sizes(choice.system).has(choice.mm)
+    and fits_dries_and_warms(choice, survey)
+}
+
+pub spec fn is_suitable(system: System, survey: Survey) -> Bool {
+  suits(system, survey.wall, survey.space)
+}
 
 // What comes off the far side thins the wall, but makes no room on this one.
 spec fn has_room(choice: Choice, survey: Survey) -> Bool {
@@ -22,19 +50,8 @@ spec fn has_room(choice: Choice, survey: Survey) -> Bool {
   }
 }
 
-// The layers between a face and the masonry, which never moves.
-pub spec fn cover(layers: [Layer], side: Side) -> [Layer] {
-  count = finish_count(layers, side)
-  if side == :outside { layers[..count] } else { layers[layers.size - count..] }
-}
-
-pub spec fn is_space_given(survey: Survey) -> Bool {
-  space = survey.space
-  space.inside_mm is not none and (space.outside_mm is not none or not space.may_change_outside)
-}
-
-// What has to be true of anything that's recommended, in terms of the survey alone.
-pub spec fn is_safe(choice: Choice, survey: Survey) -> Bool {
+// The part of passing that depends on the thickness, which is what a trial finds out.
+pub spec fn fits_dries_and_warms(choice: Choice, survey: Survey) -> Bool {
   opaque
 
   history = estimate(choice.finished(survey.wall), survey.year()).history
@@ -54,18 +71,12 @@ spec fn water_limit(system: System) -> Int {
   }
 }
 
-pub spec fn is_suitable(system: System, survey: Survey) -> Bool {
-  suits(system, survey.wall, survey.space)
+pub spec fn has_passing_size(system: System, survey: Survey) -> Bool {
+  any mm in sizes(system) { passes(Choice { system, mm }, survey) }
 }
 
-pub spec fn has_safe_size(system: System, survey: Survey) -> Bool {
-  any mm in sizes(system) { is_safe(Choice { system, mm }, survey) }
-}
-
-pub spec fn has_safe_choice(survey: Survey) -> Bool {
-  any system in System.all {
-    is_suitable(system, survey) and has_safe_size(system, survey)
-  }
+pub spec fn has_passing_choice(survey: Survey) -> Bool {
+  any system in System.all { has_passing_size(system, survey) }
 }
 
 // A trial's figures are those of its own choice on this wall, and its verdict is true of them.
@@ -76,7 +87,7 @@ pub spec fn is_faithful(trial: Trial, survey: Survey) -> Bool {
   layers = choice.finished(survey.wall)
   found = estimate(layers, survey.year())
   is_verdict_true = match trial.verdict {
-    :dries_out => is_safe(choice, survey)
+    :dries_out => fits_dries_and_warms(choice, survey)
     :no_warmer => has_room(choice, survey)
       and history.dries_out()
       and history.peak() <= water_limit(choice.system)
@@ -93,11 +104,12 @@ pub spec fn is_faithful(trial: Trial, survey: Survey) -> Bool {
     and is_verdict_true
 }
 
-pub spec fn is_fit_to_use(trial: Trial, survey: Survey) -> Bool {
-  is_safe(trial.choice, survey) and is_faithful(trial, survey) and trial.verdict == :dries_out
+// The choice passes, and its trial says so, with the right figures.
+pub spec fn is_faithful_pass(trial: Trial, survey: Survey) -> Bool {
+  passes(trial.choice, survey) and is_faithful(trial, survey) and trial.verdict == :dries_out
 }
 
-// The thinnest safe size that reaches the aim is picked, or else the thickest safe one.
+// Of the sizes that pass, the thinnest that reaches the aim is picked, or else the thickest.
 pub spec fn is_size_preferred(pick: Trial, other: Trial) -> Bool {
   if other.verdict != :dries_out { return true }
   if other.heat_loss <= 0.45 {
@@ -107,7 +119,7 @@ pub spec fn is_size_preferred(pick: Trial, other: Trial) -> Bool {
   }
 }
 
-// Every size is tried, and one is picked unless none is safe.
+// Every size is tried, and one is picked unless none passes.
 pub spec fn is_fairly_tried(candidate: Candidate, survey: Survey) -> Bool {
   opaque
 
@@ -119,30 +131,22 @@ pub spec fn is_fairly_tried(candidate: Candidate, survey: Survey) -> Bool {
 
   are_all_tried and match candidate.pick {
     some(pick) => pick.choice.system == system
-      and sizes(system).has(pick.choice.mm)
-      and is_fit_to_use(pick, survey)
+      and is_faithful_pass(pick, survey)
       and (every trial in candidate.trials { is_size_preferred(pick, trial) })
-    none => not has_safe_size(system, survey)
+    none => not has_passing_size(system, survey)
   }
 }
 
 // The favorite is one material's pick, and there's none only if nothing would do.
 pub spec fn has_fair_favorite(comparison: Comparison, survey: Survey) -> Bool {
-  favorite = comparison.favorite else return not has_safe_choice(survey)
-  is_fit_to_use(favorite, survey)
-    and is_suitable(favorite.choice.system, survey)
+  favorite = comparison.favorite else return not has_passing_choice(survey)
+  is_faithful_pass(favorite, survey)
     and any candidate in comparison.candidates { identical(candidate.pick, some(favorite)) }
-}
-
-pub spec fn would_pass(choice: Choice, survey: Survey) -> Bool {
-  is_suitable(choice.system, survey)
-    and sizes(choice.system).has(choice.mm)
-    and is_safe(choice, survey)
 }
 
 // The family's choice is recommended whenever it may be, and the favorite otherwise.
 pub spec fn respects_choice(comparison: Comparison, survey: Survey) -> Bool {
-  if survey.choice is some(choice) and would_pass(choice, survey) {
+  if survey.choice is some(choice) and passes(choice, survey) {
     comparison.best?.choice == choice
   } else {
     identical(comparison.best, comparison.favorite)
@@ -162,7 +166,8 @@ pub spec fn accounts_for_every_system(comparison: Comparison, survey: Survey) ->
   }
 }
 
-// The limit is written out again here, to check `least_masonry_mm`.
-pub spec fn is_solid(survey: Survey) -> Bool {
-  survey.wall.layers().filter(is_masonry).sum(layer => layer.mm) >= 100
+// The layers between a face and the masonry, which never moves.
+pub spec fn cover(layers: [Layer], side: Side) -> [Layer] {
+  count = finish_count(layers, side)
+  if side == :outside { layers[..count] } else { layers[layers.size - count..] }
 }

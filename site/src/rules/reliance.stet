@@ -1,15 +1,15 @@
 // Whether a choice depends on an old finish that isn't ticked, and would fail if that came off.
 import ./advice { Verdict, try_choice }
-import ./insulation { Choice }
+import ./insulation { Choice, sizes }
 import ./layers { Side }
 import ./materials { Material }
 import ./objections { Objection, objection_to }
-import ./promises { is_safe, is_suitable }
+import ./promises { passes }
 import ./stripping { at_depth, finish_count }
 import ./survey { Survey }
 import ./wall { Wall }
 
-pub type Failure = unsuitable(Objection) | judged(Verdict)
+pub type Failure = unsuitable(Objection) | no_such_size | judged(Verdict)
 
 // Returns why the choice would fail without this finish, or none if it wouldn't.
 pub fn failure_without(finish: Material, choice: Choice, survey: Survey) -> Failure? {
@@ -56,12 +56,9 @@ fn failure(choice: Choice, survey: Survey) -> Failure? {
     return :unsuitable(objection)
   }
 
+  if not sizes(choice.system).has(choice.mm) { return :no_such_size }
   verdict = try_choice(choice, survey).verdict
   if verdict == :dries_out { none } else { :judged(verdict) }
-}
-
-spec fn passes(choice: Choice, survey: Survey) -> Bool {
-  is_suitable(choice.system, survey) and is_safe(choice, survey)
 }
 
 // The harm, whichever layer the surveyor points to: the family ticks it, with no warning, and the

@@ -2,10 +2,9 @@
 // so none is suggested on a hunch.
 import ./advice { advise }
 import ./conditions { Setting }
-import ./damp { rules_out_leak_and_rising_damp }
 import ./insulation { Choice }
 import ./layers { Side }
-import ./promises { has_safe_choice, is_safe, is_solid, is_space_given, is_suitable }
+import ./promises { fits_dries_and_warms, has_passing_choice, is_ready_to_compare, passes }
 import ./space { Space, Spare, max_spare_mm }
 import ./stripping { can_strip }
 import ./survey { Survey }
@@ -17,7 +16,11 @@ const other_than_stripping: List<Remedy> = [:add_fan, :heat_more, :spare_more, :
 
 // Returns each change that would be enough by itself, with what would then be recommended.
 pub fn remedies(survey: Survey) -> List<(Remedy, Choice)> {
-  claim every entry in result { would_do(entry.1, with_remedy(survey, entry.0)) }
+  claim every entry in result {
+    changed = with_remedy(survey, entry.0)
+    is_ready_to_compare(changed) and passes(entry.1, changed)
+  }
+
   claim every entry in result { recommendation(with_remedy(survey, entry.0)) == entry.1 }
   claim every remedy: Remedy {
     (any entry in result { entry.0 == remedy }) == is_worth_listing(remedy, survey)
@@ -93,27 +96,16 @@ proof fn more_space_does_too(survey: Survey, space: Space) {
   claim can_be_insulated(roomier)
 
   prove every choice: Choice {
-    if is_safe(choice, survey) { is_safe(choice, roomier) }
+    if fits_dries_and_warms(choice, survey) { fits_dries_and_warms(choice, roomier) }
   }
 }
 
-spec fn would_do(choice: Choice, survey: Survey) -> Bool {
-  rules_out_leak_and_rising_damp(survey.signs)
-    and is_solid(survey)
-    and is_space_given(survey)
-    and is_suitable(choice.system, survey)
-    and is_safe(choice, survey)
-}
-
 spec fn can_be_insulated(survey: Survey) -> Bool {
-  rules_out_leak_and_rising_damp(survey.signs)
-    and is_solid(survey)
-    and is_space_given(survey)
-    and has_safe_choice(survey)
+  is_ready_to_compare(survey) and has_passing_choice(survey)
 }
 
 fn recommendation(survey: Survey) -> Choice? {
-  claim if result is some(choice) { would_do(choice, survey) }
+  claim if result is some(choice) { is_ready_to_compare(survey) and passes(choice, survey) }
   claim (result is not none) == can_be_insulated(survey)
   claim if advise(survey) is :compare(comparison) { result == comparison.best?.choice }
 

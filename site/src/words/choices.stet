@@ -108,6 +108,7 @@ pub table explain_failure(verdict: Verdict) -> Str? {
 pub fn warn_of_reliance(finish: Str, failure: Failure) -> Text {
   why: Text = match failure {
     :unsuitable(objection) => explain_objection(objection)
+    :no_such_size => "it doesn't come in that thickness"
     :judged(verdict) => explain_failure(verdict) else panic("a choice that passes has no failure")
   }
 
