@@ -24,6 +24,16 @@ fn takes(outcome: Outcome) -> Text {
   "{if outcome.taken_mm < 0 { "gives back" } else { "takes" }} {outcome.taken_mm.abs()} mm"
 }
 
+fn verdict_label(outcome: Outcome) -> Str {
+  match outcome.shortfall {
+    none => "Dries out"
+    some(:no_warmer) => "No warmer"
+    some(:too_wet) => "Gets too wet"
+    some(:stays_wet) => "Never dries"
+    some(:too_thick) => "Doesn't fit"
+  }
+}
+
 fn grams(amount: Int) -> Text { "{amount.with_commas()} g/m²" }
 
 fn drying(outcome: Outcome) -> Text {
@@ -139,7 +149,7 @@ fn expect_recommendation(survey: Survey) {
 // Returns a sample in which the family has gone with one of the choices that pass, if any does.
 fn with_a_choice(seed: Size) -> Survey {
   survey = sample_survey(u32(seed), has_ticks: seed % 2 == 1)
-  passing = plain_advice(survey).tried.filter(outcome => outcome.verdict == :dries_out)
+  passing = plain_advice(survey).tried.filter(outcome => outcome.shortfall is none)
   if passing.is_empty() { return survey }
   Survey { ..survey, choice: passing[seed % passing.size].choice }
 }
@@ -174,7 +184,7 @@ fn expect_rows(survey: Survey) {
     expect cells[3].starts_with("{grams(row.grams[..24].max() else 0)} limit")
     expect cells[4] == (row.wettest_mm.map(mm => describe_place(row.layers, mm)) else "nowhere")
     expect cells[6]
-      == if plain.best?.choice == row.choice { "Recommended" } else { row.verdict.label }
+      == if plain.best?.choice == row.choice { "Recommended" } else { verdict_label(row) }
   }
 }
 

@@ -8,7 +8,7 @@ import ./rules/insulation { Choice }
 import ./rules/layers { Layer, Side }
 import ./rules/materials { Material }
 import ./rules/model { is_stone_brick_or_cob }
-import ./rules/model_advice { plain_verdict, take_apart }
+import ./rules/model_advice { plain_outcome, take_apart }
 import ./rules/samples {
   coated_survey, layers_of, living_room, stripped_granite, stripped_survey, wall_of,
 }
@@ -77,7 +77,8 @@ test "a render on both faces is warned of, even if either coat could come off by
   cork = Choice { system: :cork, mm: 80 }
   for (outside, inside) in [(0, 1), (1, 0), (1, 1)] {
     survey = Survey { ..bathroom, wall: wall_of(layers, outside: outside, inside: inside) }
-    expect (plain_verdict(cork, survey) == :dries_out) == (outside + inside == 1)
+    outcome = plain_outcome(cork, survey) else panic("cork suits the wall")
+    expect (outcome.shortfall is none) == (outside + inside == 1)
   }
 
   sheet = read_and_copy_sheet(open_with(Survey { ..bathroom, wall: wall_of(layers) }, "surveyor"))
@@ -114,13 +115,17 @@ fn failures_without(finish: Material, choice: Choice, survey: Survey) -> List<St
   for outside in counts_off(survey, :outside, finish) {
     for inside in counts_off(survey, :inside, finish) {
       wall = wall_of(survey.wall.layers(), outside: outside, inside: inside)
-      match plain_verdict(choice, Survey { ..survey, wall }) {
-        some(:dries_out) => {}
+      outcome = plain_outcome(choice, Survey { ..survey, wall }) else {
+        reasons.push(bares_cob)
+        continue
+      }
+
+      match outcome.shortfall {
+        none => {}
         some(:stays_wet) => reasons.push(never_dries)
         some(:too_wet) => reasons.push(too_wet)
         some(:no_warmer) => reasons.push("it would be no warmer than today's wall")
         some(:too_thick) => panic("stripping only makes more room")
-        none => reasons.push(bares_cob)
       }
     }
   }
@@ -152,7 +157,7 @@ test "on any wall, a finish is warned of just when the model's choice fails with
   for seed in 0..500 {
     survey = coated_survey(u32(seed))
     :compare(comparison) = advise(survey) else panic("expected a comparison")
-    passing = comparison.candidates.flat_map(it => it.trials).filter(it => it.verdict == :dries_out)
+    passing = comparison.candidates.flat_map(it => it.trials).filter(it => it.shortfall is none)
     choice = if seed % 2 == 0 { none } else { passing.get(seed % (passing.size + 1))?.choice }
     for reason in expect_warnings(Survey { ..survey, choice }) { given.add(reason) }
   }

@@ -29,9 +29,9 @@
 .sparkline .area { fill: var(--water); opacity: 0.2 }
 .sparkline .line { fill: none; stroke: var(--water); stroke-width: 1.5; stroke-linejoin: round }
 
-[data-verdict] { --tone: var(--bad) }
-[data-verdict="dries_out"] { --tone: var(--good) }
-[data-verdict="too_thick"], [data-verdict="no_warmer"] { --tone: var(--muted-foreground) }
+:where(.stamp, .outcome, .sizes button) { --tone: var(--good) }
+[data-shortfall] { --tone: var(--bad) }
+[data-shortfall="too_thick"], [data-shortfall="no_warmer"] { --tone: var(--muted-foreground) }
 
 .stamp {
   padding: 0.2rem 0.6rem;

@@ -3,9 +3,12 @@ import fields
 import extra/data_table { column }
 import ../answers
 import ../drawing/sparkline { Sparkline }
-import ../rules/advice { Comparison, Trial }
+import ../rules/advice { Comparison }
 import ../rules/insulation { Choice }
-import ../words/choices { describe_place, describe_space_taken, explain_ruled_out, grams }
+import ../rules/trial { Trial }
+import ../words/choices {
+  describe_place, describe_space_taken, explain_ruled_out, grams, name_verdict,
+}
 
 // What the table sorts by. `position` is the candidate's place in the comparison.
 data Line { position: Int, name: Text, mm: Int, heat_loss: F64, peak: Int }
@@ -91,8 +94,8 @@ view Cell(trial: Trial, field: Str, most: Int, is_best: Bool, on.examine) {
     }
     "years" => <Sparkline history={trial.history} most={most}/>
     else => {
-      <span class="stamp" class.best={is_best} data-verdict={trial.verdict}>
-        if is_best { "Recommended" } else { {trial.verdict.label} }
+      <span class="stamp" class.best={is_best} data-shortfall={trial.shortfall}>
+        if is_best { "Recommended" } else { {name_verdict(trial.shortfall)} }
       </span>
     }
   }

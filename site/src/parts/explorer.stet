@@ -4,11 +4,12 @@ import extra/zoomable { Zoomable }
 import ../answers
 import ../drawing/plot { Plot }
 import ../drawing/profile { Profile }
-import ../rules/advice { Comparison, Trial }
+import ../rules/advice { Comparison }
 import ../rules/conditions { Month }
 import ../rules/estimate { estimate }
 import ../rules/insulation { Choice, System }
-import ../words/choices { describe_month, explain_failure, explain_verdict }
+import ../rules/trial { Trial }
+import ../words/choices { describe_month, explain_shortfall, explain_verdict, name_verdict }
 import ./layer_list { LayerList }
 import ./method { Method }
 import ./month_bars { MonthBars }
@@ -42,11 +43,11 @@ pub view Explorer(comparison: Comparison, trial: Trial, on.examine: Choice, on.c
     </hgroup>
     <Picker comparison={comparison} choice={trial.choice} on.examine={on.examine(value)}/>
     <div class="row go-with">
-      <button class="primary" disabled={trial.verdict != :dries_out} on.click={on.choose()}>
+      <button class="primary" disabled={trial.shortfall is not none} on.click={on.choose()}>
         "Go with this one"
       </button>
-      if explain_failure(trial.verdict) is some(why) {
-        <p>"This one can't be recommended, as {why}."</p>
+      if trial.shortfall is some(shortfall) {
+        <p>"This one can't be recommended, as {explain_shortfall(shortfall)}."</p>
       } else if trial.choice == answers.survey.choice {
         <p>"This is your choice."</p>
       }
@@ -102,8 +103,8 @@ pub view Explorer(comparison: Comparison, trial: Trial, on.examine: Choice, on.c
           on.choose={show_month(value)}
         />
         <p class="month-note">{describe_month(@layers, @found, @month)}</p>
-        <p class="outcome" role="status" data-verdict={trial.verdict}>
-          <strong>"{trial.verdict.label}. "</strong>
+        <p class="outcome" role="status" data-shortfall={trial.shortfall}>
+          <strong>"{name_verdict(trial.shortfall)}. "</strong>
           {explain_verdict(trial, answers.survey)}
         </p>
       </div>
@@ -131,12 +132,12 @@ view Picker(comparison: Comparison, choice: Choice, on.examine: Choice) {
         for trial in candidate.trials key trial.choice.mm {
           <button
             class="plain"
-            data-verdict={trial.verdict}
+            data-shortfall={trial.shortfall}
             aria-pressed={trial.choice == choice}
             on.click={on.examine(trial.choice)}
           >
             "{trial.choice.mm} mm"
-            <small>{trial.verdict.label}</small>
+            <small>{name_verdict(trial.shortfall)}</small>
           </button>
         }
       </div>

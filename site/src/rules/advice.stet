@@ -1,20 +1,19 @@
 // Turns a survey into advice: repairs first, then whatever is still in doubt or unanswered, and
 // only then insulation.
 import ./damp { Check, Repair, rules_out_leak_and_rising_damp, shows_leak_or_rising_damp }
-import ./drying { History }
-import ./estimate { estimate, heat_loss, is_warmer }
+import ./estimate { heat_loss }
 import ./insulation { Choice, System, sizes }
 import ./layers { Side, is_masonry, masonry_mm, total_mm }
-import ./mold { Face, room_face }
 import ./objections { Objection, objection_to }
 import ./promises {
   accounts_for_every_system, cover, fits_dries_and_warms, has_fair_favorite, has_passing_choice,
-  has_passing_size, is_fairly_tried, is_faithful, is_faithful_pass, is_ready_to_compare, is_solid,
-  is_suitable, passes, respects_choice,
+  has_passing_size, is_fairly_tried, is_faithful_pass, is_ready_to_compare, is_solid, is_suitable,
+  passes, respects_choice,
 }
 import ./space { Space }
 import ./stripping { finish_count }
 import ./survey { Survey }
+import ./trial { Failure, Trial, failure, try_choice }
 import ./wall { Wall }
 
 part proofs/advice
@@ -25,35 +24,17 @@ pub const target_heat_loss = 0.45
 // The estimate is made for solid walls, and not for a frame or a sheet of plaster.
 pub const least_masonry_mm = 100
 
-pub table Verdict | label: Str {
-  dries_out       | "Dries out"
-  no_warmer       | "No warmer"
-  too_wet         | "Gets too wet"
-  stays_wet       | "Never dries"
-  too_thick       | "Doesn't fit"
-}
-
-// One thickness of one system, tried on the wall that's left. `wettest_mm` is the depth where the
-// most water collects. `heat_loss` is rounded as it's shown, so that 0.45 never misses the target.
-pub data Trial {
-  choice: Choice,
-  heat_loss: F64,
-  history: History,
-  wettest_mm: Int?,
-  face: Face,
-  verdict: Verdict,
-}
-
 // `pick` is the thickness to use, if there's one that passes.
 pub data Candidate { system: System, trials: List<Trial>, pick: Trial? }
 
 // `favorite` is what the page would choose. `best` is what's recommended: the family's choice if it
-// passes, and otherwise the favorite.
+// passes, and otherwise the favorite. `set_aside` is why their choice doesn't pass.
 pub data Comparison {
   candidates: List<Candidate>,
   ruled_out: List<(System, Objection)>,
   favorite: Trial?,
   best: Trial?,
+  set_aside: Failure?,
 }
 
 pub fn Comparison.is_best_chosen(self, survey: Survey) -> Bool {
@@ -70,8 +51,11 @@ pub fn Comparison.leading(self, candidate: Candidate) -> Trial {
   candidate.pick else candidate.trials[0]
 }
 
-pub fn Comparison.trial(self, choice: Choice) -> Trial? {
-  (try @candidate(choice.system)).trials.first_where(trial => trial.choice == choice)
+pub fn Comparison.trial(self, choice: Choice) -> Trial? { find_trial(@candidates, choice) }
+
+fn find_trial(candidates: [Candidate], choice: Choice) -> Trial? {
+  candidate = try candidates.first_where(it => it.system == choice.system)
+  candidate.trials.first_where(trial => trial.choice == choice)
 }
 
 pub type Advice =
@@ -188,30 +172,33 @@ fn compare(survey: Survey) -> Comparison {
     any candidate in candidates { identical(candidate.pick, some(pick)) }
   }
 
-  chosen = chosen_trial(candidates, survey)
+  (chosen, set_aside) = judge_own_choice(candidates, survey)
   Comparison {
     candidates,
     ruled_out,
     favorite,
     best: if chosen is none { favorite } else { chosen },
+    set_aside,
   }
 }
 
-// Returns the trial of the family's choice, if they have one and it passes.
-fn chosen_trial(candidates: [Candidate], survey: Survey) -> Trial? {
+// Returns the trial of the family's choice if it passes, or else why not. With no choice, there's
+// neither.
+fn judge_own_choice(candidates: [Candidate], survey: Survey) -> (Trial?, Failure?) {
   proved require every candidate in candidates { is_fairly_tried(candidate, survey) }
   proved require every system in System.all {
     (any candidate in candidates { candidate.system == system }) == is_suitable(system, survey)
   }
 
-  claim (result is not none) == (survey.choice is some(wanted) and passes(wanted, survey))
-  claim if result is some(trial) {
+  claim (result.0 is not none) == (survey.choice is some(wanted) and passes(wanted, survey))
+  claim (result.1 is not none) == (survey.choice is some(wanted) and not passes(wanted, survey))
+  claim if result.0 is some(trial) {
     trial.choice == survey.choice and is_faithful_pass(trial, survey)
   }
 
-  choice = try survey.choice
-  candidate = try candidates.first_where(it => it.system == choice.system)
-  candidate.trials.first_where(trial => trial.choice == choice and trial.verdict == :dries_out)
+  choice = survey.choice else return (none, none)
+  trial = find_trial(candidates, choice)
+  if failure(choice, survey, known: trial) is some(why) { (none, why) } else { (trial, none) }
 }
 
 fn try_system(system: System, survey: Survey) -> Candidate {
@@ -225,39 +212,9 @@ fn try_system(system: System, survey: Survey) -> Candidate {
   }
 
   trials = sizes(system).map(mm => try_choice(Choice { system, mm }, survey))
-  passing = trials.filter(trial => trial.verdict == :dries_out)
+  passing = trials.filter(trial => trial.shortfall is none)
   enough = passing.first_where(trial => trial.heat_loss <= target_heat_loss)
   Candidate { system, trials, pick: if enough is none { passing.last() } else { enough } }
-}
-
-pub fn try_choice(choice: Choice, survey: Survey) -> Trial {
-  claim result.choice == choice
-  claim (result.verdict == :dries_out) == fits_dries_and_warms(choice, survey)
-  claim is_faithful(result, survey)
-
-  layers = choice.finished(survey.wall)
-  found = estimate(layers, survey.year())
-  history = found.history
-  verdict: Verdict = if not choice.fits(survey.wall, survey.space) {
-    :too_thick
-  } else if not history.dries_out() {
-    :stays_wet
-  } else if history.peak() > choice.system.most_grams {
-    :too_wet
-  } else if not is_warmer(layers, survey.wall.layers()) {
-    :no_warmer
-  } else {
-    :dries_out
-  }
-
-  Trial {
-    choice,
-    heat_loss: heat_loss(layers).round_to(2),
-    history,
-    wettest_mm: found.wettest_mm(),
-    face: room_face(found),
-    verdict,
-  }
 }
 
 // The warmest comes first. Among those that reach the target, one that lets the wall dry both ways

@@ -7,6 +7,7 @@ import ./samples {
   stripped_survey, wall_of,
 }
 import ./space { Space, Spare }
+import ./trial { Shortfall }
 import ./wall { Preset, Wall }
 
 fn compared(survey: Survey) -> Comparison {
@@ -135,9 +136,9 @@ fn expect_plain_advice(survey: Survey) {
     expect trial.choice.space_mm(survey.wall) == outcome.taken_mm
     expect trial.heat_loss == F64(outcome.hundredths) / 100.0
     expect trial.history.grams[..] == outcome.grams[..24]
-    expect trial.wettest_mm == outcome.wettest_mm and trial.verdict == outcome.verdict
+    expect trial.wettest_mm == outcome.wettest_mm and trial.shortfall == outcome.shortfall
     expect trial.face.percents[..] == outcome.face_percents[..]
-    if trial.verdict == :dries_out { expect trial.history.peak() == outcome.peak() }
+    if trial.shortfall is none { expect trial.history.peak() == outcome.peak() }
   }
 
   expect comparison.candidates.filter_map(candidate => candidate.pick?.choice)
@@ -170,7 +171,7 @@ test "so does a family with any choice, which alters nothing but what's recommen
 
   expect_plain_advice(choosing)
   after = compared(choosing)
-  expect after == Comparison { ..before, best: after.best }
+  expect after == Comparison { ..before, best: after.best, set_aside: after.set_aside }
   if after.best is some(best) { expect before.trial(best.choice) == best }
 }
 
@@ -184,26 +185,29 @@ test "so does each common wall, in each climate and room" {
 
 // 90 mm of hemp-lime resists heat just as 130 mm of boards does, and each has 5 mm of plaster.
 test "a choice that exactly ties with today's wall is no warmer, but a little better passes" {
-  (boards_mm, verdict) = each((130, Verdict.no_warmer), (129, Verdict.dries_out))
+  (boards_mm, shortfall) = each<(Int, Shortfall?)>((130, :no_warmer), (129, none))
   top_mm = each(20..40)
   boards = layers_of([(:boards, boards_mm - top_mm), (:boards, top_mm)])
   layers = layers_of([(:brick, 330), (:lime_plaster, 5)]) + boards
   survey = Survey { ..living_room(0), wall: wall_of(layers, inside: 3) }
-  expect compared(survey).trial(Choice { system: :hemp_lime, mm: 90 })?.verdict == verdict
+  trial =
+    compared(survey).trial(Choice { system: :hemp_lime, mm: 90 }) else panic("it suits the wall")
+  expect trial.shortfall == shortfall
 }
 
 test "the family's choice is recommended only if it passes" {
-  (system, mm, verdict) = each<(System, Thickness, Verdict?)>(
-    (:hemp_lime, 70, :dries_out),
-    (:cork, 40, :dries_out),
-    (:cork, 100, :too_thick),
-    (:wood_fiber, 60, :too_wet),
-    (:outer_wood_fiber, 80, none),
-    (:cork, 33, none),
+  (system, mm, why) = each<(System, Thickness, Failure?)>(
+    (:hemp_lime, 70, none),
+    (:cork, 40, none),
+    (:cork, 100, :falls_short(:too_thick)),
+    (:wood_fiber, 60, :falls_short(:too_wet)),
+    (:outer_wood_fiber, 80, :unsuitable(:keeps_outside)),
+    (:cork, 33, :no_such_size),
   )
 
   (choice, cork) = (Choice { system, mm }, Choice { system: :cork, mm: 80 })
   comparison = compared(Survey { ..Survey.example(), choice })
-  expect comparison.trial(choice)?.verdict == verdict and comparison.favorite?.choice == cork
-  expect comparison.best?.choice == if verdict == :dries_out { choice } else { cork }
+  expect comparison.set_aside == why and comparison.favorite?.choice == cork
+  expect (comparison.trial(choice) is none) == (why is some(:unsuitable(_) | :no_such_size))
+  expect comparison.best?.choice == if why is none { choice } else { cork }
 }

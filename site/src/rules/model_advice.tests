@@ -1,6 +1,5 @@
 // The README's rules for what's recommended, written plainly on top of the model's estimate. It
 // judges four years, where the real advice looks at two. Never merge the two.
-import ./advice { Verdict }
 import ./insulation { Choice, System }
 import ./layers { Layer }
 import ./materials { Material }
@@ -9,6 +8,7 @@ import ./model {
 }
 import ./space { Space }
 import ./survey { Survey }
+import ./trial { Shortfall }
 
 const years = 4
 
@@ -82,7 +82,7 @@ pub data Outcome {
   grams: List<Int>,
   wettest_mm: Int?,
   face_percents: List<Int>,
-  verdict: Verdict,
+  shortfall: Shortfall?,
 }
 
 pub fn Outcome.peak(self) -> Int { @grams.max() else 0 }
@@ -110,7 +110,7 @@ fn outcome_of(choice: Choice, survey: Survey, has_condensation: Bool) -> Outcome
 
   months = months_of(layers, survey.setting, has_condensation, years)
   grams = months.map(nodes => nodes.sum(node => node.water).ceil().to_int_clamped())
-  verdict: Verdict = if taken_mm > (spare else panic("no space was given")) {
+  shortfall: Shortfall? = if taken_mm > (spare else panic("no space was given")) {
     :too_thick
   } else if grams.chunks(12).any(year => not year.has(0)) {
     :stays_wet
@@ -119,7 +119,7 @@ fn outcome_of(choice: Choice, survey: Survey, has_condensation: Bool) -> Outcome
   } else if added.sum(exact_resistance) <= (parts.outer + parts.inner).sum(exact_resistance) {
     :no_warmer
   } else {
-    :dries_out
+    none
   }
 
   wettest = List.filled_by(12, i => 12 + i).max_by(month => grams[month]) else 12
@@ -134,7 +134,7 @@ fn outcome_of(choice: Choice, survey: Survey, has_condensation: Bool) -> Outcome
       12,
       month => face_percent(layers, weather(survey.setting, has_condensation, month)),
     ),
-    verdict,
+    shortfall,
   }
 }
 
@@ -161,9 +161,9 @@ fn is_condensing(survey: Survey) -> Bool {
 }
 
 // Returns none for a choice that doesn't suit the wall.
-pub fn plain_verdict(choice: Choice, survey: Survey) -> Verdict? {
+pub fn plain_outcome(choice: Choice, survey: Survey) -> Outcome? {
   if not may_use(choice.system, take_apart(survey), survey.space) { return none }
-  outcome_of(choice, survey, is_condensing(survey)).verdict
+  outcome_of(choice, survey, is_condensing(survey))
 }
 
 pub fn plain_advice(survey: Survey) -> PlainAdvice {
@@ -176,7 +176,7 @@ pub fn plain_advice(survey: Survey) -> PlainAdvice {
       outcome = outcome_of(Choice { system, mm }, survey, has_condensation)
       advice.tried.push(outcome)
       has_enough = pick is some(thinner) and thinner.hundredths <= 45
-      if outcome.verdict == :dries_out and not has_enough { pick = outcome }
+      if outcome.shortfall is none and not has_enough { pick = outcome }
     }
 
     picked = pick else continue
@@ -186,7 +186,7 @@ pub fn plain_advice(survey: Survey) -> PlainAdvice {
 
   advice.best = advice.favorite
   for outcome in advice.tried {
-    if outcome.choice == survey.choice and outcome.verdict == :dries_out { advice.best = outcome }
+    if outcome.choice == survey.choice and outcome.shortfall is none { advice.best = outcome }
   }
 
   advice

@@ -1,6 +1,6 @@
 // What the advice promises, for the claims in advice.stet, remedies.stet and reliance.stet. None of
 // this runs.
-import ./advice { Candidate, Comparison, Trial }
+import ./advice { Candidate, Comparison }
 import ./damp { rules_out_leak_and_rising_damp }
 import ./drying { is_never_wet_for_a_year }
 import ./estimate { estimate, heat_loss, is_warmer }
@@ -11,6 +11,7 @@ import ./objections { objection_to }
 import ./stripping { finish_count }
 import ./suitability { suits }
 import ./survey { Survey }
+import ./trial { Trial }
 
 // Whether the answers get as far as comparing insulation at all.
 pub spec fn is_ready_to_compare(survey: Survey) -> Bool {
@@ -79,39 +80,39 @@ pub spec fn has_passing_choice(survey: Survey) -> Bool {
   any system in System.all { has_passing_size(system, survey) }
 }
 
-// A trial's figures are those of its own choice on this wall, and its verdict is true of them.
+// A trial's figures are those of its own choice on this wall, and its shortfall is true of them.
 pub spec fn is_faithful(trial: Trial, survey: Survey) -> Bool {
   opaque
 
   (choice, history) = (trial.choice, trial.history)
   layers = choice.finished(survey.wall)
   found = estimate(layers, survey.year())
-  is_verdict_true = match trial.verdict {
-    :dries_out => fits_dries_and_warms(choice, survey)
-    :no_warmer => has_room(choice, survey)
+  is_shortfall_true = match trial.shortfall {
+    none => fits_dries_and_warms(choice, survey)
+    some(:no_warmer) => has_room(choice, survey)
       and history.dries_out()
       and history.peak() <= water_limit(choice.system)
       and not is_warmer(layers, survey.wall.layers())
-    :too_wet => history.dries_out() and history.peak() > water_limit(choice.system)
-    :stays_wet => not history.dries_out()
-    :too_thick => not has_room(choice, survey)
+    some(:too_wet) => history.dries_out() and history.peak() > water_limit(choice.system)
+    some(:stays_wet) => not history.dries_out()
+    some(:too_thick) => not has_room(choice, survey)
   }
 
   history == found.history
     and trial.wettest_mm == found.wettest_mm()
     and trial.face == room_face(found)
     and identical(trial.heat_loss, heat_loss(layers).round_to(2))
-    and is_verdict_true
+    and is_shortfall_true
 }
 
 // The choice passes, and its trial says so, with the right figures.
 pub spec fn is_faithful_pass(trial: Trial, survey: Survey) -> Bool {
-  passes(trial.choice, survey) and is_faithful(trial, survey) and trial.verdict == :dries_out
+  passes(trial.choice, survey) and is_faithful(trial, survey) and trial.shortfall is none
 }
 
 // Of the sizes that pass, the thinnest that reaches the aim is picked, or else the thickest.
 pub spec fn is_size_preferred(pick: Trial, other: Trial) -> Bool {
-  if other.verdict != :dries_out { return true }
+  if other.shortfall is not none { return true }
   if other.heat_loss <= 0.45 {
     pick.heat_loss <= 0.45 and pick.choice.mm <= other.choice.mm
   } else {
@@ -144,12 +145,14 @@ pub spec fn has_fair_favorite(comparison: Comparison, survey: Survey) -> Bool {
     and any candidate in comparison.candidates { identical(candidate.pick, some(favorite)) }
 }
 
-// The family's choice is recommended whenever it may be, and the favorite otherwise.
+// The family's choice is recommended whenever it passes. Otherwise the favorite is, and any choice
+// of theirs is set aside.
 pub spec fn respects_choice(comparison: Comparison, survey: Survey) -> Bool {
   if survey.choice is some(choice) and passes(choice, survey) {
-    comparison.best?.choice == choice
+    comparison.best?.choice == choice and comparison.set_aside is none
   } else {
     identical(comparison.best, comparison.favorite)
+      and (comparison.set_aside is none) == (survey.choice is none)
   }
 }
 

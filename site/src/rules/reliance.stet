@@ -1,15 +1,12 @@
 // Whether a choice depends on an old finish that isn't ticked, and would fail if that came off.
-import ./advice { Verdict, try_choice }
-import ./insulation { Choice, sizes }
+import ./insulation { Choice }
 import ./layers { Side }
 import ./materials { Material }
-import ./objections { Objection, objection_to }
 import ./promises { passes }
 import ./stripping { at_depth, finish_count }
 import ./survey { Survey }
+import ./trial { Failure, failure }
 import ./wall { Wall }
-
-pub type Failure = unsuitable(Objection) | no_such_size | judged(Verdict)
 
 // Returns why the choice would fail without this finish, or none if it wouldn't.
 pub fn failure_without(finish: Material, choice: Choice, survey: Survey) -> Failure? {
@@ -47,18 +44,6 @@ fn ways_on_face(finish: Material, wall: Wall, side: Side) -> List<Wall> {
 fn with_tick(take wall: Wall, side: Side, depth: Size) -> Wall {
   wall.tick(side, depth, true)
   wall
-}
-
-fn failure(choice: Choice, survey: Survey) -> Failure? {
-  claim (result is none) == passes(choice, survey)
-
-  if objection_to(choice.system, survey.wall, survey.space) is some(objection) {
-    return :unsuitable(objection)
-  }
-
-  if not sizes(choice.system).has(choice.mm) { return :no_such_size }
-  verdict = try_choice(choice, survey).verdict
-  if verdict == :dries_out { none } else { :judged(verdict) }
 }
 
 // The harm, whichever layer the surveyor points to: the family ticks it, with no warning, and the

@@ -6,11 +6,12 @@ import ../parts/build_up { BuildUp }
 import ../parts/comparison_table { ComparisonTable, RuledOut }
 import ../parts/explorer { Explorer }
 import ../parts/task_list { TaskList }
-import ../rules/advice { Comparison, Trial, least_masonry_mm, target_heat_loss }
+import ../rules/advice { Comparison, least_masonry_mm, target_heat_loss }
 import ../rules/estimate { heat_loss }
 import ../rules/insulation { Choice }
 import ../rules/layers { Side }
 import ../rules/remedies { remedies, with_remedy }
+import ../rules/trial { Trial }
 import ../words/choices {
   describe_drying, describe_space_taken, explain_set_aside, name_choice, name_other_favorite,
   name_remedy, name_sides, spare_for, warn_of_mold,

@@ -1,16 +1,16 @@
 // What the page says about insulation.
-import ../rules/advice { Comparison, Trial, Verdict }
+import ../rules/advice { Comparison }
 import ../rules/conditions { Month }
 import ../rules/drying { History }
 import ../rules/estimate { Estimate, heat_loss }
 import ../rules/insulation { Choice, System }
 import ../rules/layers { Layer, Side, bands }
 import ../rules/mold { MoldRisk }
-import ../rules/objections { Objection, objection_to }
-import ../rules/reliance { Failure }
+import ../rules/objections { Objection }
 import ../rules/remedies { Remedy }
 import ../rules/space { Space }
 import ../rules/survey { Survey }
+import ../rules/trial { Failure, Shortfall, Trial }
 import ../rules/wall { Wall }
 import ./finishes { name_new_ticks }
 
@@ -96,23 +96,39 @@ pub fn describe_space_taken(choice: Choice, wall: Wall) -> Text {
   if mm < 0 { "gives back {-mm} mm" } else { "takes {mm} mm" }
 }
 
+pub table name_verdict(shortfall: Shortfall?) -> Str {
+  none             => "Dries out"
+  some(:too_thick) => "Doesn't fit"
+  some(:stays_wet) => "Never dries"
+  some(:too_wet)   => "Gets too wet"
+  some(:no_warmer) => "No warmer"
+}
+
 // These have no figures, so that they can stand beside another choice's.
-pub table explain_failure(verdict: Verdict) -> Str? {
-  :dries_out => none
-  :no_warmer => "it would be no warmer than today's wall"
-  :too_wet   => "the wall would get too wet"
-  :stays_wet => "the wall would never dry out"
+pub table explain_shortfall(shortfall: Shortfall) -> Str {
   :too_thick => "it doesn't fit the space"
+  :stays_wet => "the wall would never dry out"
+  :too_wet   => "the wall would get too wet"
+  :no_warmer => "it would be no warmer than today's wall"
+}
+
+fn explain_failure(failure: Failure) -> Text {
+  match failure {
+    :unsuitable(objection) => explain_objection(objection)
+    :no_such_size => "it doesn't come in that thickness"
+    :falls_short(shortfall) => explain_shortfall(shortfall)
+  }
 }
 
 pub fn warn_of_reliance(finish: Str, failure: Failure) -> Text {
-  why: Text = match failure {
-    :unsuitable(objection) => explain_objection(objection)
-    :no_such_size => "it doesn't come in that thickness"
-    :judged(verdict) => explain_failure(verdict) else panic("a choice that passes has no failure")
-  }
-
+  why = explain_failure(failure)
   "Warning: the advice depends on {finish} staying. Without it, this choice would fail, as {why}."
+}
+
+// Returns none if the family's choice is what's recommended, or they have none.
+pub fn explain_set_aside(whose: Str, comparison: Comparison, survey: Survey) -> Text? {
+  (choice, failure) = (try survey.choice, try comparison.set_aside)
+  "{whose} choice of {name_choice(choice)}, is set aside, as {explain_failure(failure)}."
 }
 
 // Returns none if the favorite is what's recommended.
@@ -122,25 +138,10 @@ pub fn name_other_favorite(comparison: Comparison) -> Text? {
   "The page's favorite is {name_choice(favorite.choice)}."
 }
 
-// Says why the family's choice isn't the recommendation, or returns none if it is or they have
-// none.
-pub fn explain_set_aside(whose: Str, comparison: Comparison, survey: Survey) -> Text? {
-  choice = try survey.choice
-  why: Text = if objection_to(choice.system, survey.wall, survey.space) is some(objection) {
-    explain_objection(objection)
-  } else if comparison.trial(choice) is some(trial) {
-    try explain_failure(trial.verdict)
-  } else {
-    "it doesn't come in that thickness"
-  }
-
-  "{whose} choice of {name_choice(choice)}, is set aside, as {why}."
-}
-
 pub fn explain_verdict(trial: Trial, survey: Survey) -> Text {
   (choice, history) = (trial.choice, trial.history)
-  match trial.verdict {
-    :dries_out => describe_drying(history)
+  shortfall = trial.shortfall else return describe_drying(history)
+  match shortfall {
     :no_warmer => "It fits and dries out, but loses {trial.heat_loss.to_fixed(2)} W/m²K against today's {heat_loss(survey.wall.layers()).to_fixed(2)}."
     :too_wet => "It does dry, but its peak of {grams(history.peak())} is past the limit of {grams(choice.system.most_grams)}."
     :stays_wet if history.yearly_gain() == 0 => "Water is left over at the end of both summers."

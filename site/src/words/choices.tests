@@ -18,6 +18,6 @@ test "a wall that gains less than a gram a year isn't said to gain 0 g" {
   survey = Survey { ..Survey.example(), wall, setting }
   :compare(comparison) = advise(survey) else panic("expected a comparison")
   trial = comparison.trial(Choice { system: :cork, mm: 80 }) else panic("cork suits the wall")
-  expect trial.verdict == :stays_wet and trial.history.held(:september) == 1
+  expect trial.shortfall == :stays_wet and trial.history.held(:september) == 1
   expect explain_verdict(trial, survey) == "Water is left over at the end of both summers."
 }

@@ -1,11 +1,12 @@
 // The questions to take to a building surveyor, which follow from the answers and the advice.
-import ../rules/advice { Advice, Trial }
+import ../rules/advice { Advice }
 import ../rules/damp { Check, Repair }
 import ../rules/insulation { Choice }
 import ../rules/layers { total_mm }
 import ../rules/materials { Material }
 import ../rules/reliance { failure_without }
 import ../rules/survey { Survey }
+import ../rules/trial { Trial }
 import ./choices { describe_place, name_choice, name_sides, warn_of_reliance }
 
 // The most pressing come first.
