@@ -66,18 +66,18 @@ fn comes_off(survey: Survey) -> List<Text> {
   ["Comes off: Outside: {name_layers(parts.outer)}. Inside: {name_layers(parts.inner)}."]
 }
 
-fn expect_layers(tab: BrowserTab, best: Outcome, survey: Survey) {
+fn expect_layers(tab: BrowserTab, recommended: Outcome, survey: Survey) {
   parts = take_apart(survey)
   stripped = parts.outer + parts.inner
   (left_mm, stripped_mm) = (parts.left.sum(layer => layer.mm), stripped.sum(layer => layer.mm))
-  total = best.layers.sum(layer => layer.mm)
+  total = recommended.layers.sum(layer => layer.mm)
   lines = tab.texts(css(".build-up li"))
   expect lines.filter(line => line.contains("comes off"))
     == stripped.map(layer => "{layer.material.label} comes off {layer.mm} mm")
   expect lines
       .filter(line => not line.contains("comes off"))
       .map(line => line.replace(" new ", " "))
-    == best.layers.map(layer => "{layer.material.label} {layer.mm} mm")
+    == recommended.layers.map(layer => "{layer.material.label} {layer.mm} mm")
   less = if stripped.is_empty() { "" } else { " − {stripped_mm} mm stripped" }
   expect tab.texts(css(".sum"))
     == ["{left_mm + stripped_mm} mm old{less} + {total - left_mm} mm new = {total} mm"]
@@ -85,7 +85,7 @@ fn expect_layers(tab: BrowserTab, best: Outcome, survey: Survey) {
 
 fn expect_recommendation(survey: Survey) {
   (tab, plain) = (open_with(survey, "advice"), plain_advice(survey))
-  best = plain.best else {
+  recommended = plain.recommended else {
     expect verdict(tab) == "Leave this wall as it is, for now"
     expect tab.count(css(".build-up")) == 0 and not tab.is_visible("Recommended")
     expect not tab.is_visible(css(".mold"))
@@ -93,27 +93,27 @@ fn expect_recommendation(survey: Survey) {
   }
 
   before = u_value(survey.wall.layers())
-  is_outside = best.choice.system.side == :outside
+  is_outside = recommended.choice.system.side == :outside
   spare = if is_outside { survey.space.outside_mm } else { survey.space.inside_mm }
-  expect verdict(tab) == name(best) and tab.is_visible("Recommended")
-  expect tab.texts(css(".verdict .drying")) == [drying(best)]
-  expect tab.texts(css(".verdict .mold")) == mold_warnings(best)
+  expect verdict(tab) == name(recommended) and tab.is_visible("Recommended")
+  expect tab.texts(css(".verdict .drying")) == [drying(recommended)]
+  expect tab.texts(css(".verdict .mold")) == mold_warnings(recommended)
   expect tab.texts(css(".verdict dd")) == [
-    "{(100.0 * (1.0 - u_value(best.layers) / before)).to_fixed(0)}% less",
-    "From {before.to_fixed(2)} to {heat(best)}",
-    "{best.taken_mm.abs()} mm",
-    if best.taken_mm < 0 {
+    "{(100.0 * (1.0 - u_value(recommended.layers) / before)).to_fixed(0)}% less",
+    "From {before.to_fixed(2)} to {heat(recommended)}",
+    "{recommended.taken_mm.abs()} mm",
+    if recommended.taken_mm < 0 {
       "It's thinner than what comes off"
     } else {
       "Of the {spare else panic("no space was given")} mm you can spare"
     },
   ]
-  expect tab.texts(css(".figures > div > *"))[3..5].join(" ") == "Space it {takes(best)}"
+  expect tab.texts(css(".figures > div > *"))[3..5].join(" ") == "Space it {takes(recommended)}"
   first = tab.texts(css(".strip-first")).map(sentence => "{sentence} Then add ").join("")
   expect first.is_empty() == (take_apart(survey).left == survey.wall.layers())
-  is_chosen = survey.choice == best.choice
+  is_chosen = survey.choice == recommended.choice
   favorite = plain.favorite else panic("something passes")
-  other = if favorite.choice == best.choice {
+  other = if favorite.choice == recommended.choice {
     ""
   } else {
     " The page's favorite is {name(favorite)}."
@@ -122,28 +122,30 @@ fn expect_recommendation(survey: Survey) {
   expect tab.has_text(css(".reason"), "You chose this.") == is_chosen
   expect tab.texts(css(".reason"))[0].ends_with(other)
   expect tab.has_text(css(".reason"), "favorite") == (other != "")
-  expect tab.has_text(css(".reason"), "misses the aim") == (best.hundredths > 45 and not is_chosen)
-  expect tab.has_text(css(".reason"), "seals the wall") == is_sealed(best.choice.system)
-  expect_layers(tab, best, survey)
+  expect tab.has_text(css(".reason"), "misses the aim")
+    == (recommended.hundredths > 45 and not is_chosen)
+  expect tab.has_text(css(".reason"), "seals the wall") == is_sealed(recommended.choice.system)
+  expect_layers(tab, recommended, survey)
   for i, month in Month.all {
-    expect tab.is_visible("{month.label}: {grams(best.grams[12 + i])}")
+    expect tab.is_visible("{month.label}: {grams(recommended.grams[12 + i])}")
   }
 
   // The month view and its table come from an estimate of their own.
-  tab.click("January: {grams(best.grams[15])}")
-  held = if best.grams[15] == 0 { "is dry" } else { "holds {grams(best.grams[15])}" }
+  tab.click("January: {grams(recommended.grams[15])}")
+  held = if recommended.grams[15] == 0 { "is dry" } else { "holds {grams(recommended.grams[15])}" }
   expect tab.has_text(css(".month-note"), "At the end of January, the wall {held}.")
   tab.click("The year in figures")
   expect tab.texts(css("#months tbody td:last-child"))
-    == best.grams[12..24].map(it => it.with_commas())
+    == recommended.grams[12..24].map(it => it.with_commas())
 
   tab.click("Surveyor")
   sheet = read_sheet(tab)
-  expect sheet.fact("Advice") == "{first}{name(best)}. {drying(best)}"
+  expect sheet.fact("Advice") == "{first}{name(recommended)}. {drying(recommended)}"
   credit: List<Text> = if is_chosen { ["Choice: The family chose this.{other}"] } else { [] }
-  expect sheet.extras() == comes_off(survey) + credit + mold_warnings(best).map(it => "Mold: {it}")
-  expect sheet.questions[0].ends_with("support {name(best)}?")
-  expect_layers(tab, best, survey)
+  expect sheet.extras()
+    == comes_off(survey) + credit + mold_warnings(recommended).map(it => "Mold: {it}")
+  expect sheet.questions[0].ends_with("support {name(recommended)}?")
+  expect_layers(tab, recommended, survey)
 }
 
 // Returns a sample in which the family has gone with one of the choices that pass, if any does.
@@ -167,13 +169,14 @@ test "or those of the family's choice" {
 fn expect_rows(survey: Survey) {
   plain = plain_advice(survey)
   rows = plain.tried.filter(outcome => {
-    if plain.best is some(best) and best.choice.system == outcome.choice.system {
-      return outcome.choice == best.choice
+    if plain.recommended is some(recommended)
+        and recommended.choice.system == outcome.choice.system {
+      return outcome.choice == recommended.choice
     }
 
     is_alike = plain.tried.filter(other => other.choice.system == outcome.choice.system)
-    pick = plain.picks.first_where(other => other.choice.system == outcome.choice.system)
-    outcome.choice == (pick?.choice else is_alike[0].choice)
+    best = plain.best_thicknesses.first_where(other => other.choice.system == outcome.choice.system)
+    outcome.choice == (best?.choice else is_alike[0].choice)
   })
 
   tab = open_with(survey, "advice")
@@ -184,7 +187,7 @@ fn expect_rows(survey: Survey) {
     expect cells[3].starts_with("{grams(row.grams[..24].max() else 0)} limit")
     expect cells[4] == (row.wettest_mm.map(mm => describe_place(row.layers, mm)) else "nowhere")
     expect cells[6]
-      == if plain.best?.choice == row.choice { "Recommended" } else { verdict_label(row) }
+      == if plain.recommended?.choice == row.choice { "Recommended" } else { verdict_label(row) }
   }
 }
 
@@ -202,11 +205,15 @@ test "and so has the row of the family's choice" {
 test "each remedy names its choice, and the space that it takes" {
   set_time_limit(120s)
   survey = sample_survey(u32(each(0..24)), has_ticks: each(false, true))
-  if plain_advice(survey).best is not none { return }
+  if plain_advice(survey).recommended is not none { return }
   expect open_with(survey, "advice").texts(css(".tasks p"))
     == remedies(survey).flat_map(((remedy, _)) => {
-      best = plain_advice(with_remedy(survey, remedy)).best else panic("the change isn't enough")
-      ["The advice would then be {name(best)}.", "With its finishes, that {takes(best)}."]
+      recommended =
+        plain_advice(with_remedy(survey, remedy)).recommended else panic("the change isn't enough")
+      [
+        "The advice would then be {name(recommended)}.",
+        "With its finishes, that {takes(recommended)}.",
+      ]
     })
 }
 

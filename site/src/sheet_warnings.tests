@@ -142,7 +142,9 @@ fn expect_warnings(survey: Survey) -> List<Str> {
   for finish in [Material.cement_render, Material.paint, Material.vinyl, Material.tiles] {
     if survey.wall.kept().all(layer => layer.material != finish) { continue }
     name = "the {finish.label.lower_ascii()}"
-    reasons = comparison.best.map(best => failures_without(finish, best.choice, survey)) else []
+    reasons = comparison.recommended.map(
+      recommended => failures_without(finish, recommended.choice, survey)
+    ) else []
     why = reasons.first_where(reason => asked.has(about_finish(name, reason)))
     expect (why is none) == reasons.is_empty() and asked.has(about_finish(name, why))
     if why is some(reason) { given.push(reason) }

@@ -17,7 +17,7 @@
 }
 
 #comparison td { padding-block: 0.45rem }
-#comparison tr:has(.best) { --row-background: color-mix(in srgb, var(--good) 10%, var(--sheet)) }
+#comparison tr:has(.is-recommended) { --row-background: color-mix(in srgb, var(--good) 10%, var(--sheet)) }
 
 .system { display: flex; gap: 0.5rem; align-items: center; font-weight: 600 }
 .system button { flex: 0 1 auto; height: auto; white-space: normal; text-align: start }
@@ -43,7 +43,7 @@
   white-space: nowrap;
 }
 
-.stamp.best { background: var(--tone); color: var(--sheet) }
+.stamp.is-recommended { background: var(--tone); color: var(--sheet) }
 
 .ruled-out {
   margin: 0;

@@ -16,7 +16,7 @@ Line is fields.Fields
 
 pub view ComparisonTable(comparison: Comparison, on.examine: Choice) {
   live trials = comparison.candidates.map(candidate => comparison.leading(candidate))
-  live is_chosen = comparison.is_best_chosen(answers.survey)
+  live is_chosen = comparison.recommends_own_choice(answers.survey)
   live most = @trials.map(trial => trial.history.peak()).max() else 0
   live lines = List.filled_by(@trials.size, i => Line {
     position: i,
@@ -54,7 +54,7 @@ pub view ComparisonTable(comparison: Comparison, on.examine: Choice) {
               trial={trial}
               field={field}
               most={@most}
-              is_best={comparison.best?.choice == trial.choice}
+              is_recommended={comparison.recommended?.choice == trial.choice}
               on.examine={on.examine(trial.choice)}
             />
           }
@@ -65,7 +65,7 @@ pub view ComparisonTable(comparison: Comparison, on.examine: Choice) {
   </section>
 }
 
-view Cell(trial: Trial, field: Str, most: Int, is_best: Bool, on.examine) {
+view Cell(trial: Trial, field: Str, most: Int, is_recommended: Bool, on.examine) {
   live system = trial.choice.system
 
   match field {
@@ -94,8 +94,8 @@ view Cell(trial: Trial, field: Str, most: Int, is_best: Bool, on.examine) {
     }
     "years" => <Sparkline history={trial.history} most={most}/>
     else => {
-      <span class="stamp" class.best={is_best} data-shortfall={trial.shortfall}>
-        if is_best { "Recommended" } else { {name_verdict(trial.shortfall)} }
+      <span class="stamp" class.is-recommended={is_recommended} data-shortfall={trial.shortfall}>
+        if is_recommended { "Recommended" } else { {name_verdict(trial.shortfall)} }
       </span>
     }
   }

@@ -56,7 +56,7 @@ test "water in an outer jacket is placed in the jacket, and not in the wall behi
   (survey.wall, survey.space.may_change_outside) = (Preset.brick.wall(), true)
 
   // The model finds the polystyrene's water just behind its 8 mm of render.
-  jacket = plain_advice(survey).picks.last() else panic("polystyrene passes")
+  jacket = plain_advice(survey).best_thicknesses.last() else panic("polystyrene passes")
   expect jacket.choice.system == :outer_polystyrene and jacket.wettest_mm == 8
   expect cells(open_with(survey, "advice"), 5)[6..]
     == ["nowhere", "between the acrylic render and the polystyrene"]

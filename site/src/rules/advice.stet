@@ -24,21 +24,21 @@ pub const target_heat_loss = 0.45
 // The estimate is made for solid walls, and not for a frame or a sheet of plaster.
 pub const least_masonry_mm = 100
 
-// `pick` is the thickness to use, if there's one that passes.
-pub data Candidate { system: System, trials: List<Trial>, pick: Trial? }
+// A material has a `best_thickness` if any of its thicknesses passes.
+pub data Candidate { system: System, trials: List<Trial>, best_thickness: Trial? }
 
-// `favorite` is what the page would choose. `best` is what's recommended: the family's choice if it
-// passes, and otherwise the favorite. `set_aside` is why their choice doesn't pass.
+// `favorite` is what the page would choose. `recommended` is the family's choice if it passes, and
+// otherwise the favorite. `set_aside` is why their choice doesn't pass.
 pub data Comparison {
   candidates: List<Candidate>,
   ruled_out: List<(System, Objection)>,
   favorite: Trial?,
-  best: Trial?,
+  recommended: Trial?,
   set_aside: Failure?,
 }
 
-pub fn Comparison.is_best_chosen(self, survey: Survey) -> Bool {
-  @best is some(best) and best.choice == survey.choice
+pub fn Comparison.recommends_own_choice(self, survey: Survey) -> Bool {
+  @recommended is some(trial) and trial.choice == survey.choice
 }
 
 pub fn Comparison.candidate(self, system: System) -> read Candidate? {
@@ -47,8 +47,8 @@ pub fn Comparison.candidate(self, system: System) -> read Candidate? {
 
 // Returns the thickness that stands for a material. Where none passes, the thinnest shows why.
 pub fn Comparison.leading(self, candidate: Candidate) -> Trial {
-  if @best is some(best) and best.choice.system == candidate.system { return best }
-  candidate.pick else candidate.trials[0]
+  if @recommended is some(trial) and trial.choice.system == candidate.system { return trial }
+  candidate.best_thickness else candidate.trials[0]
 }
 
 pub fn Comparison.trial(self, choice: Choice) -> Trial? { find_trial(@candidates, choice) }
@@ -67,7 +67,7 @@ pub type Advice =
 
 pub fn Advice.recommended(self) -> Choice? {
   :compare(comparison) = self else return none
-  comparison.best?.choice
+  comparison.recommended?.choice
 }
 
 pub fn advise(survey: Survey) -> Advice {
@@ -85,8 +85,8 @@ pub fn advise(survey: Survey) -> Advice {
       and every candidate in comparison.candidates { is_fairly_tried(candidate, survey) }
   }
 
-  claim if result is :compare(comparison) and comparison.best is some(best) {
-    is_faithful_pass(best, survey)
+  claim if result is :compare(comparison) and comparison.recommended is some(trial) {
+    is_faithful_pass(trial, survey)
   }
 
   claim if result is :compare(comparison) { has_fair_favorite(comparison, survey) }
@@ -94,7 +94,7 @@ pub fn advise(survey: Survey) -> Advice {
 
   // Refusing everything would be safe too, so nothing is recommended only when nothing would do.
   claim if result is :compare(comparison) {
-    (comparison.best is not none) == has_passing_choice(survey)
+    (comparison.recommended is not none) == has_passing_choice(survey)
   }
 
   repairs = survey.signs.repairs()
@@ -121,7 +121,7 @@ pub proof fn no_space_is_assumed(given: Survey) {
 // a face that has moved further than they can spare.
 pub proof fn no_worse_than_today(survey: Survey, choice: Choice) {
   require advise(survey) returns _
-  require advise(survey) is :compare(comparison) and comparison.best?.choice == choice
+  require advise(survey) is :compare(comparison) and comparison.recommended?.choice == choice
 
   spec today = survey.wall.layers()
   spec finished = choice.finished(survey.wall)
@@ -145,31 +145,36 @@ pub proof fn choosing_unlocks_nothing(survey: Survey, choice: Choice?) {
   spec before = advise(survey)
   spec after = advise(Survey { ..survey, choice })
   claim if before is :compare(one) {
-    after is :compare(other) and (other.best is none) == (one.best is none)
+    after is :compare(other) and (other.recommended is none) == (one.recommended is none)
   } else {
     identical(after, before)
+  }
+
+  // What passes doesn't depend on what the family has chosen.
+  prove every it: Choice {
+    passes(it, Survey { ..survey, choice }) == passes(it, survey)
   }
 }
 
 fn compare(survey: Survey) -> Comparison {
   claim accounts_for_every_system(result, survey)
   claim every candidate in result.candidates { is_fairly_tried(candidate, survey) }
-  claim if result.best is some(best) { is_faithful_pass(best, survey) }
-
+  claim if result.recommended is some(trial) { is_faithful_pass(trial, survey) }
   claim has_fair_favorite(result, survey)
   claim respects_choice(result, survey)
-  claim (result.best is not none) == has_passing_choice(survey)
+  claim (result.recommended is not none) == has_passing_choice(survey)
 
   wall = survey.wall
   ruled_out =
     System.all.filter_map(system => (system, try objection_to(system, wall, survey.space)))
   suitable = System.all.filter(system => objection_to(system, wall, survey.space) is none)
   candidates = suitable.map(system => try_system(system, survey))
-  favorite = candidates.filter_map(candidate => candidate.pick).min_by(pick => rank(pick, wall))
+  favorite =
+    candidates.filter_map(candidate => candidate.best_thickness).min_by(best => rank(best, wall))
 
   // Without this step, the claim about the favorite takes a long search.
-  prove if favorite is some(pick) {
-    any candidate in candidates { identical(candidate.pick, some(pick)) }
+  prove if favorite is some(best) {
+    any candidate in candidates { identical(candidate.best_thickness, some(best)) }
   }
 
   (chosen, set_aside) = judge_own_choice(candidates, survey)
@@ -177,7 +182,7 @@ fn compare(survey: Survey) -> Comparison {
     candidates,
     ruled_out,
     favorite,
-    best: if chosen is none { favorite } else { chosen },
+    recommended: if chosen is none { favorite } else { chosen },
     set_aside,
   }
 }
@@ -206,15 +211,15 @@ fn try_system(system: System, survey: Survey) -> Candidate {
 
   claim result.system == system
   claim is_fairly_tried(result, survey)
-  claim (result.pick is none) == not has_passing_size(system, survey)
-  claim if result.pick is some(pick) {
-    pick.choice.system == system and is_faithful_pass(pick, survey)
+  claim (result.best_thickness is none) == not has_passing_size(system, survey)
+  claim if result.best_thickness is some(best) {
+    best.choice.system == system and is_faithful_pass(best, survey)
   }
 
   trials = sizes(system).map(mm => try_choice(Choice { system, mm }, survey))
   passing = trials.filter(trial => trial.shortfall is none)
   enough = passing.first_where(trial => trial.heat_loss <= target_heat_loss)
-  Candidate { system, trials, pick: if enough is none { passing.last() } else { enough } }
+  Candidate { system, trials, best_thickness: if enough is none { passing.last() } else { enough } }
 }
 
 // The warmest comes first. Among those that reach the target, one that lets the wall dry both ways

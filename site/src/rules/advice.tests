@@ -15,8 +15,8 @@ fn compared(survey: Survey) -> Comparison {
   comparison
 }
 
-fn picks(survey: Survey) -> List<Int?> {
-  compared(survey).candidates.map(candidate => candidate.pick?.choice.mm)
+fn best_thicknesses(survey: Survey) -> List<Int?> {
+  compared(survey).candidates.map(candidate => candidate.best_thickness?.choice.mm)
 }
 
 // These figures came from a third program, which was written before model.tests.
@@ -26,42 +26,43 @@ test "the example's water matches an independent calculation" {
     [73, 801, 1089, 1154, 1132], [49, 299, 375, 395, 388], [0, 126, 362, 489],
     [72, 668, 1057, 1116], [103, 144, 169], [60, 88, 100, 116],
   ]
-  best = comparison.best else panic("something suits the example")
-  expect Month.all.map(month => best.history.held(month))
+  recommended = comparison.recommended else panic("something suits the example")
+  expect Month.all.map(month => recommended.history.held(month))
     == [13, 84, 186, 297, 370, 395, 367, 281, 160, 0, 0, 0]
 }
 
-test "a pick is the thinnest that reaches the target, or else the thickest that passes" {
+test "the best thickness is the thinnest that reaches the target, or else the thickest that passes" {
   // Wood fiber and calcium silicate get too wet, and foam reaches the target at 40 mm.
-  expect picks(Survey.example()) == [40, 80, 90, 50, 75, 40]
+  expect best_thicknesses(Survey.example()) == [40, 80, 90, 50, 75, 40]
 }
 
 test "among those that reach the target, a breathable one wins, and then the driest" {
-  expect compared(Survey.example()).best?.choice == Choice { system: :cork, mm: 80 }
+  expect compared(Survey.example()).recommended?.choice == Choice { system: :cork, mm: 80 }
   roomy = Survey {
     ..Survey.example(),
     space: Space { inside_mm: 100, outside_mm: 120, may_change_outside: true },
   }
 
-  expect compared(roomy).best?.choice.system == :outer_wood_fiber
+  expect compared(roomy).recommended?.choice.system == :outer_wood_fiber
 }
 
 test "a millimeter less room changes the advice" {
   tight = Survey { ..Survey.example(), space: Space { inside_mm: 99 } }
-  expect picks(tight) == [40, 60, 90, 50, 75, 40]
-  expect compared(tight).best?.choice == Choice { system: :foam, mm: 40 }
+  expect best_thicknesses(tight) == [40, 60, 90, 50, 75, 40]
+  expect compared(tight).recommended?.choice == Choice { system: :foam, mm: 40 }
 }
 
 test "a heat loss that's shown as the target reaches it" {
   // 100 mm of calcium silicate gives this wall 0.4546 W/m²K.
   survey = Survey { ..Survey.blank(), signs: sound_signs, space: Space { inside_mm: 110 } }
-  expect compared(survey).candidate(:calcium_silicate)?.pick?.heat_loss == target_heat_loss
+  expect compared(survey).candidate(:calcium_silicate)?.best_thickness?.heat_loss
+    == target_heat_loss
 }
 
 test "sealed linings trap the rain in an exposed wall" {
   setting = Setting { climate: :upland, exposure: :exposed }
   for candidate in compared(Survey { ..Survey.example(), setting, signs: sound_signs }).candidates {
-    expect (candidate.pick is not none) == candidate.system.is_breathable
+    expect (candidate.best_thickness is not none) == candidate.system.is_breathable
   }
 }
 
@@ -73,8 +74,8 @@ test "nothing is recommended for a wet room behind granite, or with no room to s
     space: Space { inside_mm: 100 },
   }
 
-  expect compared(bathroom).best is none
-  expect compared(Survey { ..Survey.example(), space: Space { inside_mm: 0 } }).best is none
+  expect compared(bathroom).recommended is none
+  expect compared(Survey { ..Survey.example(), space: Space { inside_mm: 0 } }).recommended is none
 }
 
 test "repairs come first, then open questions, then the wall's layers, and then the space" {
@@ -109,9 +110,9 @@ test "a solid wall has 100 mm of masonry, over all of its layers" {
   expect advise(Survey { ..Survey.example(), wall }) is :compare(_)
 }
 
-// The advice looks at two years. This checks that a pick is no wetter when its second year ends
-// than when its first did, so that the years after it bring no surprise.
-test "no pick gains water from year to year" (
+// The advice looks at two years. This checks that a best thickness is no wetter when its second
+// year ends than when its first did, so that the years after it bring no surprise.
+test "no best thickness gains water from year to year" (
   preset: Preset,
   setting: Setting,
   inside_mm: Spare,
@@ -121,7 +122,7 @@ test "no pick gains water from year to year" (
   space = Space { inside_mm, outside_mm, may_change_outside }
   for wall in [preset.wall(), wall_of(preset.wall().layers(), inside: 1)] {
     for candidate in compared(Survey { wall, setting, signs: sound_signs, space }).candidates {
-      if candidate.pick is some(pick) { expect pick.history.yearly_gain() == 0 }
+      if candidate.best_thickness is some(best) { expect best.history.yearly_gain() == 0 }
     }
   }
 }
@@ -141,10 +142,10 @@ fn expect_plain_advice(survey: Survey) {
     if trial.shortfall is none { expect trial.history.peak() == outcome.peak() }
   }
 
-  expect comparison.candidates.filter_map(candidate => candidate.pick?.choice)
-    == plain.picks.map(outcome => outcome.choice)
+  expect comparison.candidates.filter_map(candidate => candidate.best_thickness?.choice)
+    == plain.best_thicknesses.map(outcome => outcome.choice)
   expect comparison.favorite?.choice == plain.favorite?.choice
-  expect comparison.best?.choice == plain.best?.choice
+  expect comparison.recommended?.choice == plain.recommended?.choice
 }
 
 test "any solid wall gets the model's figures, verdicts and recommendation" (seed: u32) {
@@ -163,7 +164,7 @@ test "so does a family with any choice, which alters nothing but what's recommen
   set_time_limit(120s)
   survey = sample_survey(seed, has_ticks: has_ticks)
   before = compared(survey)
-  expect before.best == before.favorite
+  expect before.recommended == before.favorite
   choosing = Survey {
     ..survey,
     choice: Choice { system, mm: sizes(system)[Int(seed) % sizes(system).size] },
@@ -171,8 +172,11 @@ test "so does a family with any choice, which alters nothing but what's recommen
 
   expect_plain_advice(choosing)
   after = compared(choosing)
-  expect after == Comparison { ..before, best: after.best, set_aside: after.set_aside }
-  if after.best is some(best) { expect before.trial(best.choice) == best }
+  expect after
+    == Comparison { ..before, recommended: after.recommended, set_aside: after.set_aside }
+  if after.recommended is some(recommended) {
+    expect before.trial(recommended.choice) == recommended
+  }
 }
 
 test "so does each common wall, in each climate and room" {
@@ -209,5 +213,5 @@ test "the family's choice is recommended only if it passes" {
   comparison = compared(Survey { ..Survey.example(), choice })
   expect comparison.set_aside == why and comparison.favorite?.choice == cork
   expect (comparison.trial(choice) is none) == (why is some(:unsuitable(_) | :no_such_size))
-  expect comparison.best?.choice == if why is none { choice } else { cork }
+  expect comparison.recommended?.choice == if why is none { choice } else { cork }
 }

@@ -150,9 +150,9 @@ fn beats(a: Outcome, b: Outcome) -> Bool {
 
 pub data PlainAdvice {
   tried: List<Outcome> = [],
-  picks: List<Outcome> = [],
+  best_thicknesses: List<Outcome> = [],
   favorite: Outcome? = none,
-  best: Outcome? = none,
+  recommended: Outcome? = none,
 }
 
 // Of the stains that the samples have, only the one that never changes isn't condensation.
@@ -171,22 +171,24 @@ pub fn plain_advice(survey: Survey) -> PlainAdvice {
   var advice = PlainAdvice {}
   for system in System.all {
     if not may_use(system, take_apart(survey), survey.space) { continue }
-    var pick: Outcome? = none
+    var best: Outcome? = none
     for mm in thicknesses(system) {
       outcome = outcome_of(Choice { system, mm }, survey, has_condensation)
       advice.tried.push(outcome)
-      has_enough = pick is some(thinner) and thinner.hundredths <= 45
-      if outcome.shortfall is none and not has_enough { pick = outcome }
+      has_enough = best is some(thinner) and thinner.hundredths <= 45
+      if outcome.shortfall is none and not has_enough { best = outcome }
     }
 
-    picked = pick else continue
-    advice.picks.push(picked)
-    if advice.favorite is not some(other) or beats(picked, other) { advice.favorite = picked }
+    found = best else continue
+    advice.best_thicknesses.push(found)
+    if advice.favorite is not some(other) or beats(found, other) { advice.favorite = found }
   }
 
-  advice.best = advice.favorite
+  advice.recommended = advice.favorite
   for outcome in advice.tried {
-    if outcome.choice == survey.choice and outcome.shortfall is none { advice.best = outcome }
+    if outcome.choice == survey.choice and outcome.shortfall is none {
+      advice.recommended = outcome
+    }
   }
 
   advice

@@ -110,17 +110,17 @@ pub spec fn is_faithful_pass(trial: Trial, survey: Survey) -> Bool {
   passes(trial.choice, survey) and is_faithful(trial, survey) and trial.shortfall is none
 }
 
-// Of the sizes that pass, the thinnest that reaches the aim is picked, or else the thickest.
-pub spec fn is_size_preferred(pick: Trial, other: Trial) -> Bool {
+// Of the sizes that pass, the thinnest that reaches the aim is best, or else the thickest.
+pub spec fn is_size_preferred(best: Trial, other: Trial) -> Bool {
   if other.shortfall is not none { return true }
   if other.heat_loss <= 0.45 {
-    pick.heat_loss <= 0.45 and pick.choice.mm <= other.choice.mm
+    best.heat_loss <= 0.45 and best.choice.mm <= other.choice.mm
   } else {
-    pick.heat_loss <= 0.45 or pick.choice.mm >= other.choice.mm
+    best.heat_loss <= 0.45 or best.choice.mm >= other.choice.mm
   }
 }
 
-// Every size is tried, and one is picked unless none passes.
+// Every size is tried, and one is best unless none passes.
 pub spec fn is_fairly_tried(candidate: Candidate, survey: Survey) -> Bool {
   opaque
 
@@ -130,28 +130,29 @@ pub spec fn is_fairly_tried(candidate: Candidate, survey: Survey) -> Bool {
       trial.choice == Choice { system, mm: sizes(system)[i] } and is_faithful(trial, survey)
     }
 
-  are_all_tried and match candidate.pick {
-    some(pick) => pick.choice.system == system
-      and is_faithful_pass(pick, survey)
-      and (every trial in candidate.trials { is_size_preferred(pick, trial) })
+  are_all_tried and match candidate.best_thickness {
+    some(best) => best.choice.system == system
+      and is_faithful_pass(best, survey)
+      and (every trial in candidate.trials { is_size_preferred(best, trial) })
     none => not has_passing_size(system, survey)
   }
 }
 
-// The favorite is one material's pick, and there's none only if nothing would do.
+// The favorite is one material's best thickness, and there's none only if nothing would do.
 pub spec fn has_fair_favorite(comparison: Comparison, survey: Survey) -> Bool {
   favorite = comparison.favorite else return not has_passing_choice(survey)
-  is_faithful_pass(favorite, survey)
-    and any candidate in comparison.candidates { identical(candidate.pick, some(favorite)) }
+  is_faithful_pass(favorite, survey) and any candidate in comparison.candidates {
+    identical(candidate.best_thickness, some(favorite))
+  }
 }
 
 // The family's choice is recommended whenever it passes. Otherwise the favorite is, and any choice
 // of theirs is set aside.
 pub spec fn respects_choice(comparison: Comparison, survey: Survey) -> Bool {
   if survey.choice is some(choice) and passes(choice, survey) {
-    comparison.best?.choice == choice and comparison.set_aside is none
+    comparison.recommended?.choice == choice and comparison.set_aside is none
   } else {
-    identical(comparison.best, comparison.favorite)
+    identical(comparison.recommended, comparison.favorite)
       and (comparison.set_aside is none) == (survey.choice is none)
   }
 }

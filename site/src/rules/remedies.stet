@@ -107,7 +107,7 @@ spec fn can_be_insulated(survey: Survey) -> Bool {
 fn recommendation(survey: Survey) -> Choice? {
   claim if result is some(choice) { is_ready_to_compare(survey) and passes(choice, survey) }
   claim (result is not none) == can_be_insulated(survey)
-  claim if advise(survey) is :compare(comparison) { result == comparison.best?.choice }
+  claim if advise(survey) is :compare(comparison) { result == comparison.recommended?.choice }
 
   advise(survey).recommended()
 }

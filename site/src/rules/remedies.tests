@@ -51,7 +51,7 @@ test "each face gets the fewest layers that the model finds enough" (seed: u32, 
   enough = survey.wall.ways_to_strip(side).filter_map(count => {
     var changed = copy survey
     changed.wall.strip(side, count)
-    (Remedy.strip(side, count), try plain_advice(changed).best?.choice)
+    (Remedy.strip(side, count), try plain_advice(changed).recommended?.choice)
   })
 
   listed = remedies(survey).filter(entry => entry.0 is :strip(face, _) and face == side)

@@ -91,8 +91,8 @@ view Results(comparison: Comparison) {
     Window.scroll_to("explorer")
   }
 
-  if comparison.best is some(best) {
-    <Recommendation comparison={comparison} best={best}/>
+  if comparison.recommended is some(recommended) {
+    <Recommendation comparison={comparison} recommended={recommended}/>
   } else {
     <NoRecommendation comparison={comparison}/>
   }
@@ -116,7 +116,7 @@ view Results(comparison: Comparison) {
 
 fn shown_trial(comparison: Comparison, examined: Choice?) -> Trial? {
   if examined is some(choice) and comparison.trial(choice) is some(trial) { return trial }
-  comparison.best else comparison.leading(try comparison.candidates.first())
+  comparison.recommended else comparison.leading(try comparison.candidates.first())
 }
 
 // With none, the page chooses. Either way the family is taken up to the recommendation.
@@ -125,29 +125,29 @@ fn go_with(choice: Choice?) {
   navigation.go_to(:advice)
 }
 
-view Recommendation(comparison: Comparison, best: Trial) {
+view Recommendation(comparison: Comparison, recommended: Trial) {
   live wall = answers.survey.wall
   live before = heat_loss(@wall.layers())
 
   // The trial's own heat loss is rounded, which could make a thick wall's saving negative.
-  live percent_saved = 100.0 - 100.0 * heat_loss(best.choice.finished(@wall)) / @before
-  live taken = best.choice.space_mm(@wall)
-  live spare = spare_for(best.choice, answers.survey.space)
+  live percent_saved = 100.0 - 100.0 * heat_loss(recommended.choice.finished(@wall)) / @before
+  live taken = recommended.choice.space_mm(@wall)
+  live spare = spare_for(recommended.choice, answers.survey.space)
 
   <section class="verdict recommended">
     <div>
       <p class="eyebrow">"Recommended"</p>
       if describe_stripping(@wall) is some(sentence) { <p class="strip-first">{sentence}</p> }
-      <h2>{name_choice(best.choice)}</h2>
-      <p class="drying">{describe_drying(best.history)}</p>
-      if best.face.mold_risk() is some(risk) {
+      <h2>{name_choice(recommended.choice)}</h2>
+      <p class="drying">{describe_drying(recommended.history)}</p>
+      if recommended.face.mold_risk() is some(risk) {
         <p class="alert warning mold">{warn_of_mold(risk)}</p>
       }
       <dl class="figures">
         <div>
           <dt>"Heat lost through the wall"</dt>
           <dd>"{@percent_saved.to_fixed(0)}% less"</dd>
-          <dd>"From {@before.to_fixed(2)} to {best.heat_loss.to_fixed(2)} W/m²K"</dd>
+          <dd>"From {@before.to_fixed(2)} to {recommended.heat_loss.to_fixed(2)} W/m²K"</dd>
         </div>
         <div>
           if @taken < 0 {
@@ -162,16 +162,16 @@ view Recommendation(comparison: Comparison, best: Trial) {
         </div>
       </dl>
       <p class="reason">
-        if comparison.is_best_chosen(answers.survey) {
+        if comparison.recommends_own_choice(answers.survey) {
           "You chose this."
-        } else if best.heat_loss <= target_heat_loss {
+        } else if recommended.heat_loss <= target_heat_loss {
           // Once the wall is stripped, a thinner size can reach the aim and still be no warmer.
           saves = if @wall.has_ticks() { ", saves heat" } else { "" }
           "It's the thinnest of its kind that stays dry enough{saves} and reaches {target_heat_loss} W/m²K, a sensible aim for an old wall."
         } else {
           "It's the warmest choice that fits and stays dry enough, though it misses the aim of {target_heat_loss} W/m²K."
         }
-        if not best.choice.system.is_breathable {
+        if not recommended.choice.system.is_breathable {
           " It seals the wall, so a torn joint or a new leak would be slow to dry."
         }
         if answers.survey.has_condensation() {
@@ -182,7 +182,7 @@ view Recommendation(comparison: Comparison, best: Trial) {
       </p>
       <OwnChoice comparison={comparison}/>
     </div>
-    <BuildUp wall={@wall} choice={best.choice}/>
+    <BuildUp wall={@wall} choice={recommended.choice}/>
   </section>
 }
 

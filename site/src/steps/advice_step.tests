@@ -257,8 +257,8 @@ test "the recommendation, the sheet and its copy warn of mold when the face reac
   )
 
   survey = Survey { ..living_room(100), setting }
-  best = plain_advice(survey).best else panic("something suits the wall")
-  expect best.face_percents.max() == highest
+  recommended = plain_advice(survey).recommended else panic("something suits the wall")
+  expect recommended.face_percents.max() == highest
   var warnings = List<Text>()
   if months is some(named) {
     warnings.push(

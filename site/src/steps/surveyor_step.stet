@@ -40,8 +40,8 @@ pub view SurveyorStep() {
           <dd>{fact.text}</dd>
         }
       </dl>
-      if answers.advice is :compare(comparison) and comparison.best is some(best) {
-        <BuildUp wall={answers.survey.wall} choice={best.choice}/>
+      if answers.advice is :compare(comparison) and comparison.recommended is some(recommended) {
+        <BuildUp wall={answers.survey.wall} choice={recommended.choice}/>
       } else {
         <Scene survey={answers.survey}/>
       }

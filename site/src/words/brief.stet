@@ -44,14 +44,14 @@ pub fn facts(survey: Survey, advice: Advice) -> List<Fact> {
   }
 
   :compare(comparison) = advice else return found
-  if comparison.is_best_chosen(survey) {
+  if comparison.recommends_own_choice(survey) {
     other = name_other_favorite(comparison).map(sentence => " {sentence}") else ""
     found.push(Fact { topic: "Choice", text: "The family chose this.{other}" })
   } else if explain_set_aside("The family's", comparison, survey) is some(text) {
     found.push(Fact { topic: "Choice", text })
   }
 
-  if comparison.best?.face.mold_risk() is some(risk) {
+  if comparison.recommended?.face.mold_risk() is some(risk) {
     found.push(Fact { topic: "Mold", text: warn_of_mold(risk) })
   }
 
@@ -88,12 +88,13 @@ fn summarize(advice: Advice, wall: Wall) -> Text {
     :look_further(_) => "No insulation until a leak and rising damp have been ruled out."
     :no_masonry => "None, as these layers don't make a solid wall."
     :needs_space(sides) => "None until the space {name_sides(sides)} has been given."
-    :compare(comparison) if comparison.best is none and wall.has_ticks() => {
+    :compare(comparison) if comparison.recommended is none and wall.has_ticks() => {
       "No insulation suits the wall that's left, fits, stays dry enough and loses less heat than today."
     }
     :compare(comparison) => {
-      best = comparison.best else return "No insulation suits the wall, fits and stays dry enough."
-      choice = "{name_choice(best.choice)}. {describe_drying(best.history)}"
+      recommended = comparison.recommended
+        else return "No insulation suits the wall, fits and stays dry enough."
+      choice = "{name_choice(recommended.choice)}. {describe_drying(recommended.history)}"
       if describe_stripping(wall) is some(first) { "{first} Then add {choice}" } else { choice }
     }
   }

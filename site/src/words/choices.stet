@@ -134,7 +134,7 @@ pub fn explain_set_aside(whose: Str, comparison: Comparison, survey: Survey) -> 
 // Returns none if the favorite is what's recommended.
 pub fn name_other_favorite(comparison: Comparison) -> Text? {
   favorite = try comparison.favorite
-  if favorite.choice == comparison.best?.choice { return none }
+  if favorite.choice == comparison.recommended?.choice { return none }
   "The page's favorite is {name_choice(favorite.choice)}."
 }
 

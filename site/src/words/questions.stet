@@ -18,9 +18,12 @@ pub fn surveyor_questions(survey: Survey, advice: Advice) -> List<Text> {
     :look_further(checks) => checks.map(about_check)
     :no_masonry => ["Is this a solid wall, or is there a frame in it?"]
     :needs_space(sides) => ["How much space could we spare {name_sides(sides)}?"]
-    :compare(comparison) => comparison.best.map(best => about_choice(best, survey)) else [
-      "Would we do better to insulate the roof and stop the drafts, and leave this wall alone?",
-    ]
+    :compare(comparison) => comparison.recommended.map(
+      recommended => about_choice(recommended, survey)
+    )
+      else [
+        "Would we do better to insulate the roof and stop the drafts, and leave this wall alone?",
+      ]
   }
 
   first + about_room(survey) + about_wall(survey, advice.recommended())
@@ -41,13 +44,13 @@ table about_check(check: Check) -> Text {
   :stain     => "Is any stain on this wall from a leak, or from condensation?"
 }
 
-fn about_choice(best: Trial, survey: Survey) -> List<Text> {
-  system = best.choice.system
+fn about_choice(recommended: Trial, survey: Survey) -> List<Text> {
+  system = recommended.choice.system
   var questions: List<Text> = [
-    "Would a full moisture simulation, with our own wall and weather, support {name_choice(best.choice)}?",
+    "Would a full moisture simulation, with our own wall and weather, support {name_choice(recommended.choice)}?",
   ]
-  if best.wettest_mm is some(mm) {
-    place = describe_place(best.choice.finished(survey.wall), mm)
+  if recommended.wettest_mm is some(mm) {
+    place = describe_place(recommended.choice.finished(survey.wall), mm)
     questions.push("The estimate finds water {place}. Could we leave a moisture sensor there?")
   }
 
