@@ -6,7 +6,7 @@
 @import "./styles/advice.css";
 @import "./styles/comparison.css";
 @import "./styles/explorer.css";
-@import "./styles/brief.css";
+@import "./styles/sheet.css";
 
 @palette { color: #2f6152; gray: warm }
 
@@ -15,7 +15,7 @@
   --font-size: 16px;
   --radius: 10px;
   --paper: light-dark(#f7f3ea, #191816);
-  --sheet: light-dark(#fffdf9, #232220);
+  --panel: light-dark(#fffdf9, #232220);
   --rule: light-dark(#ddd5c4, #413e38);
   --ink: light-dark(#2c2822, #ece7dc);
   --water: light-dark(#1769aa, #6db7f2);

@@ -11,7 +11,7 @@ import ./steps/setting_steps { RoomStep, WeatherStep }
 import ./steps/space_step { SpaceStep }
 import ./steps/surveyor_step { SurveyorStep }
 import ./steps/wall_step { WallStep }
-import ./words/brief { caveat, example_note }
+import ./words/sheet { caveat, example_note }
 
 view Page() {
   <div class="page">

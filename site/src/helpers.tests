@@ -3,7 +3,7 @@ import json
 import test_tabs { BrowserTab, css, open_tab }
 import ./rules/layers { Side }
 import ./rules/survey { Survey }
-import ./words/brief { caveat }
+import ./words/sheet as wording { caveat }
 
 pub fn text(tab: BrowserTab, selector: Str) -> Text { tab.texts(css(selector)).join(" ") }
 

@@ -15,7 +15,7 @@ import ./rules/samples {
 import ./rules/space { Space }
 import ./rules/survey { Survey }
 import ./rules/wall { Preset }
-import ./words/brief { as_plain_text }
+import ./words/sheet { as_plain_text }
 import ./words/questions { surveyor_questions }
 
 with test_tabs

@@ -8,7 +8,7 @@
   border: 1px solid var(--rule);
   border-top: 4px solid var(--tone);
   border-radius: 14px;
-  background: var(--sheet);
+  background: var(--panel);
 }
 
 .verdict h2 { margin: 0; font-size: clamp(1.6rem, 3vw, 2.1rem) }

@@ -1,13 +1,13 @@
 #comparison { display: grid; grid-template-columns: minmax(0, 1fr); gap: 0.9rem }
 
-.sheet {
+.panel {
   padding: 0.4rem 1.5rem 0.6rem;
   border: 1px solid var(--rule);
   border-radius: 14px;
-  background: var(--sheet);
+  background: var(--panel);
 }
 
-.results table { --row-background: var(--sheet); font-size: 0.92rem }
+.results table { --row-background: var(--panel); font-size: 0.92rem }
 
 .results td small {
   display: block;
@@ -17,7 +17,7 @@
 }
 
 #comparison td { padding-block: 0.45rem }
-#comparison tr:has(.is-recommended) { --row-background: color-mix(in srgb, var(--good) 10%, var(--sheet)) }
+#comparison tr:has(.is-recommended) { --row-background: color-mix(in srgb, var(--good) 10%, var(--panel)) }
 
 .system { display: flex; gap: 0.5rem; align-items: center; font-weight: 600 }
 .system button { flex: 0 1 auto; height: auto; white-space: normal; text-align: start }
@@ -36,14 +36,14 @@
 .stamp {
   padding: 0.2rem 0.6rem;
   border-radius: 1rem;
-  background: color-mix(in srgb, var(--tone) 13%, var(--sheet));
+  background: color-mix(in srgb, var(--tone) 13%, var(--panel));
   color: var(--tone);
   font-size: 0.82rem;
   font-weight: 600;
   white-space: nowrap;
 }
 
-.stamp.is-recommended { background: var(--tone); color: var(--sheet) }
+.stamp.is-recommended { background: var(--tone); color: var(--panel) }
 
 .ruled-out {
   margin: 0;
@@ -53,10 +53,10 @@
   list-style: none;
 }
 
-details.sheet { padding-block: 0.2rem }
-details.sheet summary { padding-block: 0.6rem; font-weight: 600 }
+details.panel { padding-block: 0.2rem }
+details.panel summary { padding-block: 0.6rem; font-weight: 600 }
 .method p { max-width: 46rem; margin-bottom: 0.8rem }
 
 @media (max-width: 600px) {
-  .sheet { padding-inline: 0.9rem }
+  .panel { padding-inline: 0.9rem }
 }

@@ -17,7 +17,7 @@
   padding: 0.35rem 0.8rem;
   border: 1px solid var(--rule);
   border-radius: var(--radius);
-  background: var(--sheet);
+  background: var(--panel);
   font-weight: 600;
   line-height: 1.3;
   text-align: center;
@@ -28,7 +28,7 @@
 .sizes [aria-pressed="true"] {
   border-color: var(--tone);
   box-shadow: 0 0 0 1px var(--tone);
-  background: color-mix(in srgb, var(--tone) 10%, var(--sheet));
+  background: color-mix(in srgb, var(--tone) 10%, var(--panel));
 }
 
 .go-with p { margin: 0; color: var(--muted-foreground); font-size: 0.92rem }
@@ -40,7 +40,7 @@
   padding: 1.25rem 1.5rem;
   border: 1px solid var(--rule);
   border-radius: 14px;
-  background: var(--sheet);
+  background: var(--panel);
 }
 
 .viewer > * {
@@ -53,7 +53,7 @@
 .outcome {
   padding: 0.7rem 0.9rem;
   border-radius: var(--radius);
-  background: color-mix(in srgb, var(--tone) 11%, var(--sheet));
+  background: color-mix(in srgb, var(--tone) 11%, var(--panel));
   font-size: 0.92rem;
 }
 
@@ -64,15 +64,15 @@
 .profile { box-sizing: content-box; padding-bottom: 1.25rem }
 .profile .outdoors { fill: light-dark(#e6eff2, #24323c) }
 .profile .indoors { fill: light-dark(#fbf0da, #3d3222) }
-.profile .veil { fill: var(--sheet); opacity: 0.5 }
+.profile .veil { fill: var(--panel); opacity: 0.5 }
 .profile .grid path { stroke: var(--ink); opacity: 0.12 }
 .profile .grid text { fill: var(--muted-foreground); font-size: 0.9em; text-anchor: end }
 .profile > path { fill: none; stroke-width: 3; stroke-linejoin: round }
-.profile > .halo { stroke: var(--sheet); stroke-width: 7; opacity: 0.8 }
+.profile > .halo { stroke: var(--panel); stroke-width: 7; opacity: 0.8 }
 .profile > .upper { stroke: var(--heat) }
 .profile > .lower { stroke: var(--water); stroke-dasharray: 8 4 }
 .profile .water rect { fill: var(--water); opacity: 0.4 }
-.profile .water path { fill: var(--water); stroke: var(--sheet); stroke-width: 1.2 }
+.profile .water path { fill: var(--water); stroke: var(--panel); stroke-width: 1.2 }
 .profile .air text { text-anchor: middle }
 .profile .air .upper { fill: var(--heat); font-weight: 700 }
 .profile .air .lower { fill: var(--water); font-weight: 700; dominant-baseline: hanging }
@@ -160,7 +160,7 @@
   pointer-events: none;
 }
 
-.month-bars .limit span { padding-inline: 0.25rem; border-radius: 4px; background: var(--sheet) }
+.month-bars .limit span { padding-inline: 0.25rem; border-radius: 4px; background: var(--panel) }
 
 @media (prefers-reduced-motion: no-preference) {
   .profile > path { transition: d 0.35s }

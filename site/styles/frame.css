@@ -51,7 +51,7 @@ figure { margin: 0 }
   height: 1.6rem;
   border: 1px solid var(--rule);
   border-radius: 50%;
-  background: var(--sheet);
+  background: var(--panel);
   font-size: 0.8rem;
 }
 

@@ -15,7 +15,7 @@
   padding: 0.6rem 0.75rem;
   border: 1px solid var(--rule);
   border-radius: var(--radius);
-  background: var(--sheet);
+  background: var(--panel);
 }
 
 .layers .side {
@@ -26,7 +26,7 @@
   text-transform: uppercase;
 }
 
-.layers li { padding: 0.25rem 0; border: 0; background: var(--sheet); box-shadow: none }
+.layers li { padding: 0.25rem 0; border: 0; background: var(--panel); box-shadow: none }
 
 .layer {
   display: grid;
@@ -70,7 +70,7 @@
   padding: 0.55rem 0.8rem;
   border: 1px solid var(--rule);
   border-radius: var(--radius);
-  background: var(--sheet);
+  background: var(--panel);
   cursor: pointer;
 }
 
@@ -79,7 +79,7 @@
 
 .options label:has(:checked) {
   border-color: var(--primary);
-  background: color-mix(in srgb, var(--primary) 9%, var(--sheet));
+  background: color-mix(in srgb, var(--primary) 9%, var(--panel));
 }
 
 .follow-up {
@@ -94,7 +94,7 @@
   --tone: var(--muted-foreground);
   padding: 0.7rem 0.9rem;
   border-radius: var(--radius);
-  background: color-mix(in srgb, var(--tone) 12%, var(--sheet));
+  background: color-mix(in srgb, var(--tone) 12%, var(--panel));
   font-weight: 500;
 }
 

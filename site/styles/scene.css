@@ -56,7 +56,7 @@
 .scene .stripped text { fill: var(--bad) }
 
 :is(.marks, .zone, .stripped) text {
-  stroke: var(--sheet);
+  stroke: var(--panel);
   stroke-width: 5;
   stroke-linejoin: round;
   paint-order: stroke;

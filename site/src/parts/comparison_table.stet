@@ -46,7 +46,7 @@ pub view ComparisonTable(comparison: Comparison, on.examine: Choice) {
         "1,000 g/m² is a liter of water in each square meter of wall."
       </p>
     </hgroup>
-    <div class="sheet">
+    <div class="panel">
       <data_table.Table table={@table} label="Insulation choices">
         view cell(line, field) {
           if @trials.get(line.position) is some(trial) {

@@ -2,7 +2,7 @@ import ../rules/advice { target_heat_loss }
 import ../rules/mold { least_humidity }
 
 pub view Method() {
-  <details class="sheet method">
+  <details class="panel method">
     <summary>"How the estimate works, and what it leaves out"</summary>
     <p>
       "It uses Glaser's method. Heat and vapor flow steadily through the layers in each month's "

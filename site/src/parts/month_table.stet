@@ -46,7 +46,7 @@ pub view MonthTable(layers: [Layer], estimate: Estimate) {
   ]
   live table = data_table.table(@lines, line => line.month, @columns)
 
-  <details id="months" class="sheet">
+  <details id="months" class="panel">
     <summary>"The year in figures"</summary>
     <data_table.Table
       table={@table}

@@ -4,10 +4,10 @@ import widgets/toasts
 import ../answers
 import ../drawing/scene { Scene }
 import ../parts/build_up { BuildUp }
-import ../words/brief { as_plain_text, example_note, facts }
+import ../words/sheet { as_plain_text, example_note, facts }
 import ../words/questions { surveyor_questions }
 
-action copy_brief() {
+action copy_sheet() {
   skip if running
 
   sheet = as_plain_text(answers.survey, answers.advice)
@@ -19,11 +19,11 @@ action copy_brief() {
 }
 
 pub view SurveyorStep() {
-  <article class="brief">
+  <article class="sheet">
     <header>
       <h2>"Questions for your building surveyor"</h2>
       <div class="row">
-        <button on.click={copy_brief()}><Icon name={icons.clipboard}/>"Copy as text"</button>
+        <button on.click={copy_sheet()}><Icon name={icons.clipboard}/>"Copy as text"</button>
         <button class="primary" on.click={Window.print()}>
           <Icon name={icons.printer}/>"Print"
         </button>

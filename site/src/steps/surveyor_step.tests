@@ -9,7 +9,7 @@ import ../rules/wall { Preset }
 
 with test_tabs
 
-const sheet_styles: [u8] = embed "../../styles/brief.css"
+const sheet_styles: [u8] = embed "../../styles/sheet.css"
 
 fn questions(tab: BrowserTab) -> List<Text> { read_sheet(tab).questions }
 

@@ -1,4 +1,4 @@
-// A summary of the answers and the advice, for someone who hasn't seen the page.
+// The sheet's summary of the answers and the advice, for someone who hasn't seen the page.
 import ../rules/advice { Advice }
 import ../rules/damp { Reply, Signs }
 import ../rules/layers { Layer }

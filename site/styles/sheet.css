@@ -1,14 +1,14 @@
-.brief {
+.sheet {
   display: grid;
   grid-template-columns: minmax(0, 1fr) minmax(0, 1.1fr);
   gap: 1.25rem 3rem;
   padding: 1.75rem 2rem;
   border: 1px solid var(--rule);
   border-radius: 14px;
-  background: var(--sheet);
+  background: var(--panel);
 }
 
-.brief > header {
+.sheet > header {
   display: flex;
   flex-wrap: wrap;
   grid-column: 1 / -1;
@@ -17,16 +17,16 @@
   justify-content: space-between;
 }
 
-.brief :is(h2, h3) { margin: 0 }
+.sheet :is(h2, h3) { margin: 0 }
 
-.brief aside {
+.sheet aside {
   display: grid;
   grid-template-columns: minmax(0, 1fr);
   gap: 1rem;
   align-content: start;
 }
 
-.brief .scene { max-width: 26rem }
+.sheet .scene { max-width: 26rem }
 
 .to-ask {
   margin: 0;
@@ -57,17 +57,17 @@
 .facts dd { margin: 0 }
 
 @media screen and (max-width: 1000px) {
-  .brief { grid-template-columns: minmax(0, 1fr); padding: 1.1rem 1rem }
+  .sheet { grid-template-columns: minmax(0, 1fr); padding: 1.1rem 1rem }
 }
 
 @media print {
-  html, body, .brief { background: none }
+  html, body, .sheet { background: none }
   .page { padding: 0 }
-  .masthead p, .masthead button, [role="tablist"], .step-buttons, .brief button { display: none }
+  .masthead p, .masthead button, [role="tablist"], .step-buttons, .sheet button { display: none }
   .page .notices { display: none }
-  .brief { display: block; padding: 0; border: 0 }
-  .brief aside { break-inside: avoid }
-  .brief .scene { max-width: 18rem }
+  .sheet { display: block; padding: 0; border: 0 }
+  .sheet aside { break-inside: avoid }
+  .sheet .scene { max-width: 18rem }
 
   /* This leaves room to write each answer. */
   .to-ask { margin-top: 1rem; font-size: 1rem }
