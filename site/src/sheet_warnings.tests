@@ -211,7 +211,7 @@ test "whatever the advice, the sheet warns just when the work would newly leave 
 
     advice = advise(survey)
     left = take_apart(survey).left
-    finished = advice.recommended().map(choice => choice.on(left)) else left
+    finished = advice.recommended().map(trial => trial.choice.on(left)) else left
     is_bared = finished[0].material == :cob and layers[0].material != :cob
     expect as_plain_text(survey, advice).contains(bare_cob) == is_bared
     if is_bared { warned += 1 }

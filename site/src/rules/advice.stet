@@ -65,9 +65,14 @@ pub type Advice =
   | needs_space(List<Side>)
   | compare(Comparison)
 
-pub fn Advice.recommended(self) -> Choice? {
+pub fn Advice.recommended(self) -> Trial? {
   :compare(comparison) = self else return none
-  comparison.recommended?.choice
+  comparison.recommended
+}
+
+// Only a jacket would cover cob again once it's stripped.
+pub fn Advice.leaves_cob_bare(self, wall: Wall) -> Bool {
+  wall.is_cob_bared() and @recommended()?.choice.system.side != :outside
 }
 
 pub fn advise(survey: Survey) -> Advice {

@@ -43,6 +43,9 @@ pub table Material | label: Str | kind: Kind | conductivity: F64 | vapor_factor:
 
 pub Material is Json
 
+// Whether an old finish of this would keep a wall from drying.
+pub fn Material.holds_moisture_in(self) -> Bool { @kind == :sealed or self == :cement_render }
+
 // Air circulates in a gap, so widening one soon stops adding to its resistance to heat.
 const most_gap_resistance = 0.18
 
@@ -55,6 +58,7 @@ pub fn Material.heat_resistance(self, mm: Int) -> F64 {
 // Returns the meters of still air that would resist vapor as much as this many millimeters do.
 pub fn Material.vapor_resistance(self, mm: Int) -> F64 { F64(mm) / 1000.0 * @vapor_factor }
 
+expect Material.all.filter(it => it.holds_moisture_in()) == [:cement_render, :paint, :vinyl, :tiles]
 expect Material.sandstone.heat_resistance(450).is_near(0.3, 1e-9)
 expect Material.air_gap.heat_resistance(200) == 0.18
 expect Material.sandstone.vapor_resistance(500).is_near(9.0, 1e-9)

@@ -8,6 +8,12 @@ import ./survey { Survey }
 import ./trial { Failure, failure }
 import ./wall { Wall }
 
+// Returns each finish that stays on the wall and holds moisture in, once.
+pub fn moisture_barriers(wall: Wall) -> List<Material> {
+  kept = wall.kept()
+  Material.all.filter(it => it.holds_moisture_in() and kept.any(layer => layer.material == it))
+}
+
 // Returns why the choice would fail without this finish, or none if it wouldn't.
 pub fn failure_without(finish: Material, choice: Choice, survey: Survey) -> Failure? {
   claim (result is none)

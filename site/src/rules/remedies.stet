@@ -109,7 +109,7 @@ fn recommendation(survey: Survey) -> Choice? {
   claim (result is not none) == can_be_insulated(survey)
   claim if advise(survey) is :compare(comparison) { result == comparison.recommended?.choice }
 
-  advise(survey).recommended()
+  advise(survey).recommended()?.choice
 }
 
 pub fn with_remedy(survey: Survey, remedy: Remedy) -> Survey {

@@ -40,7 +40,7 @@ pub view SurveyorStep() {
           <dd>{fact.text}</dd>
         }
       </dl>
-      if answers.advice is :compare(comparison) and comparison.recommended is some(recommended) {
+      if answers.advice.recommended() is some(recommended) {
         <BuildUp wall={answers.survey.wall} choice={recommended.choice}/>
       } else {
         <Scene survey={answers.survey}/>

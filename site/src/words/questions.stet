@@ -1,12 +1,14 @@
 // The questions to take to a building surveyor, which follow from the answers and the advice.
 import ../rules/advice { Advice }
+import ../rules/conditions { Setting }
 import ../rules/damp { Check, Repair }
 import ../rules/insulation { Choice }
 import ../rules/layers { total_mm }
 import ../rules/materials { Material }
-import ../rules/reliance { failure_without }
+import ../rules/reliance { failure_without, moisture_barriers }
 import ../rules/survey { Survey }
 import ../rules/trial { Trial }
+import ../rules/wall { Wall }
 import ./choices { describe_place, name_choice, name_sides, warn_of_reliance }
 
 // The most pressing come first.
@@ -18,15 +20,18 @@ pub fn surveyor_questions(survey: Survey, advice: Advice) -> List<Text> {
     :look_further(checks) => checks.map(about_check)
     :no_masonry => ["Is this a solid wall, or is there a frame in it?"]
     :needs_space(sides) => ["How much space could we spare {name_sides(sides)}?"]
-    :compare(comparison) => comparison.recommended.map(
-      recommended => about_choice(recommended, survey)
-    )
-      else [
-        "Would we do better to insulate the roof and stop the drafts, and leave this wall alone?",
-      ]
+    :compare(comparison) => comparison.recommended.map(trial => about_choice(trial, survey)) else [
+      "Would we do better to insulate the roof and stop the drafts, and leave this wall alone?",
+    ]
   }
 
-  first + about_room(survey) + about_wall(survey, advice.recommended())
+  first
+    + about_room(survey)
+    + about_stripping(survey.wall)
+    + about_finishes(survey, advice.recommended()?.choice)
+    + about_gap(survey.wall)
+    + about_exposure(survey.setting)
+    + [about_layers(survey.wall)]
 }
 
 table about_repair(repair: Repair) -> Text {
@@ -44,13 +49,13 @@ table about_check(check: Check) -> Text {
   :stain     => "Is any stain on this wall from a leak, or from condensation?"
 }
 
-fn about_choice(recommended: Trial, survey: Survey) -> List<Text> {
-  system = recommended.choice.system
+fn about_choice(trial: Trial, survey: Survey) -> List<Text> {
+  system = trial.choice.system
   var questions: List<Text> = [
-    "Would a full moisture simulation, with our own wall and weather, support {name_choice(recommended.choice)}?",
+    "Would a full moisture simulation, with our own wall and weather, support {name_choice(trial.choice)}?",
   ]
-  if recommended.wettest_mm is some(mm) {
-    place = describe_place(recommended.choice.finished(survey.wall), mm)
+  if trial.wettest_mm is some(mm) {
+    place = describe_place(trial.choice.finished(survey.wall), mm)
     questions.push("The estimate finds water {place}. Could we leave a moisture sensor there?")
   }
 
@@ -87,45 +92,39 @@ fn about_room(survey: Survey) -> List<Text> {
   }
 }
 
-fn about_wall(survey: Survey, recommended: Choice?) -> List<Text> {
-  wall = survey.wall
-  (kept, stripped) = (wall.kept(), wall.stripped(:outside) + wall.stripped(:inside))
-  var questions = List<Text>()
-  if wall.has_ticks() {
-    questions.push(
-      "Could what we're stripping have lead paint or asbestos in it, and who should test it first?"
-    )
-  }
+fn about_stripping(wall: Wall) -> List<Text> {
+  if not wall.has_ticks() { return [] }
+  ["Could what we're stripping have lead paint or asbestos in it, and who should test it first?"]
+}
 
-  for material in Material.all {
-    is_barrier = material.kind == :sealed or material == :cement_render
-    if is_barrier and kept.any(layer => layer.material == material) {
-      which = if stripped.any(layer => layer.material == material) {
-        "the rest of the"
-      } else {
-        "the"
-      }
-
-      name = "{which} {material.label.lower_ascii()}"
-      var question = "Should {name} come off, to let the wall dry?"
-      if recommended is some(choice) and failure_without(material, choice, survey) is some(why) {
-        question.add(" {warn_of_reliance(name, why)}")
-      }
-
-      questions.push(question)
+fn about_finishes(survey: Survey, recommended: Choice?) -> List<Text> {
+  moisture_barriers(survey.wall).map(finish => {
+    name = name_kept_finish(finish, survey.wall)
+    question = "Should {name} come off, to let the wall dry?"
+    if recommended is some(choice) and failure_without(finish, choice, survey) is some(failure) {
+      "{question} {warn_of_reliance(name, failure)}"
+    } else {
+      question
     }
-  }
+  })
+}
 
-  if kept.any(layer => layer.material == :air_gap) {
-    questions.push("Is the gap in the wall open to the outdoor air, and should it stay that way?")
-  }
+fn name_kept_finish(finish: Material, wall: Wall) -> Text {
+  stripped = wall.stripped(:outside) + wall.stripped(:inside)
+  which = if stripped.any(layer => layer.material == finish) { "the rest of the" } else { "the" }
+  "{which} {finish.label.lower_ascii()}"
+}
 
-  if survey.setting.exposure == :exposed {
-    questions.push(
-      "This wall takes the worst of the weather. Does it need more shelter from rain and frost?"
-    )
-  }
+fn about_gap(wall: Wall) -> List<Text> {
+  if not wall.kept().any(layer => layer.material == :air_gap) { return [] }
+  ["Is the gap in the wall open to the outdoor air, and should it stay that way?"]
+}
 
-  mm = total_mm(wall.layers())
-  questions + ["Can you confirm what's inside the wall? We make it {mm} mm thick."]
+fn about_exposure(setting: Setting) -> List<Text> {
+  if setting.exposure != :exposed { return [] }
+  ["This wall takes the worst of the weather. Does it need more shelter from rain and frost?"]
+}
+
+fn about_layers(wall: Wall) -> Text {
+  "Can you confirm what's inside the wall? We make it {total_mm(wall.layers())} mm thick."
 }

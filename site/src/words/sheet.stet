@@ -1,5 +1,6 @@
 // The sheet's summary of the answers and the advice, for someone who hasn't seen the page.
-import ../rules/advice { Advice }
+import ../rules/advice { Advice, Comparison }
+import ../rules/conditions { Setting }
 import ../rules/damp { Reply, Signs }
 import ../rules/layers { Layer }
 import ../rules/space { Space }
@@ -16,51 +17,40 @@ pub const caveat = "This is a simple estimate from sample materials and weather,
 
 pub const example_note = "This is an example, which starts as a stone kitchen with a little mold in its corners. It isn't your wall, and changes to it aren't kept."
 
-const bare_cob_warning = "Stripping would leave the cob as the outer face. It can't stand bare in the rain, and needs a lime render."
-
 pub data Fact { topic: Str, text: Text }
 
 pub fn facts(survey: Survey, advice: Advice) -> List<Fact> {
-  setting = survey.setting
-  wall = survey.wall
-  var found: List<Fact> = [
-    Fact { topic: "Wall", text: "From the outside in: {name_layers(wall.layers())}." },
-    Fact {
-      topic: "Room",
-      text: "{setting.room.label}, at {setting.heating.celsius.to_fixed(0)} °C, aired {setting.airing.label.lower_ascii()}.",
-    },
-    Fact { topic: "Weather", text: "{setting.climate.label}. Exposure: {setting.exposure.name}." },
-    Fact { topic: "Damp", text: describe_signs(survey.signs) },
-    Fact { topic: "Space", text: describe_space(survey.space) },
-    Fact { topic: "Advice", text: summarize(advice, wall) },
+  (wall, setting) = (survey.wall, survey.setting)
+
+  // A topic that has no text is left off the sheet.
+  topics: List<(Str, Text?)> = [
+    ("Wall", "From the outside in: {name_layers(wall.layers())}."),
+    ("Comes off", describe_ticks(wall)),
+    ("Room", describe_room(setting)),
+    ("Weather", "{setting.climate.label}. Exposure: {setting.exposure.name}."),
+    ("Damp", describe_signs(survey.signs)),
+    ("Space", describe_space(survey.space)),
+    ("Advice", summarize(advice, wall)),
+    ("Warning", warn_of_bare_cob(advice, wall)),
+    ("Choice", describe_own_choice(advice, survey)),
+    ("Mold", advice.recommended()?.face.mold_risk().map(warn_of_mold)),
   ]
-  if wall.has_ticks() {
-    (outer, inner) = (name_layers(wall.stripped(:outside)), name_layers(wall.stripped(:inside)))
-    found.insert(1, Fact { topic: "Comes off", text: "Outside: {outer}. Inside: {inner}." })
-  }
+  topics.filter_map(((topic, text)) => Fact { topic, text: try text })
+}
 
-  if wall.is_cob_bared() and advice.recommended()?.system.side != :outside {
-    found.push(Fact { topic: "Warning", text: bare_cob_warning })
-  }
-
-  :compare(comparison) = advice else return found
-  if comparison.recommends_own_choice(survey) {
-    other = name_other_favorite(comparison).map(sentence => " {sentence}") else ""
-    found.push(Fact { topic: "Choice", text: "The family chose this.{other}" })
-  } else if explain_set_aside("The family's", comparison, survey) is some(text) {
-    found.push(Fact { topic: "Choice", text })
-  }
-
-  if comparison.recommended?.face.mold_risk() is some(risk) {
-    found.push(Fact { topic: "Mold", text: warn_of_mold(risk) })
-  }
-
-  found
+fn describe_ticks(wall: Wall) -> Text? {
+  if not wall.has_ticks() { return none }
+  "Outside: {name_layers(wall.stripped(:outside))}. Inside: {name_layers(wall.stripped(:inside))}."
 }
 
 fn name_layers(layers: [Layer]) -> Text {
   if layers.is_empty() { return "nothing" }
   layers.map(layer => "{layer.material.label} {layer.mm} mm").join(", ").lower_ascii()
+}
+
+fn describe_room(setting: Setting) -> Text {
+  celsius = setting.heating.celsius.to_fixed(0)
+  "{setting.room.label}, at {celsius} °C, aired {setting.airing.label.lower_ascii()}."
 }
 
 fn describe_signs(signs: Signs) -> Text {
@@ -88,16 +78,36 @@ fn summarize(advice: Advice, wall: Wall) -> Text {
     :look_further(_) => "No insulation until a leak and rising damp have been ruled out."
     :no_masonry => "None, as these layers don't make a solid wall."
     :needs_space(sides) => "None until the space {name_sides(sides)} has been given."
-    :compare(comparison) if comparison.recommended is none and wall.has_ticks() => {
-      "No insulation suits the wall that's left, fits, stays dry enough and loses less heat than today."
-    }
-    :compare(comparison) => {
-      recommended = comparison.recommended
-        else return "No insulation suits the wall, fits and stays dry enough."
-      choice = "{name_choice(recommended.choice)}. {describe_drying(recommended.history)}"
-      if describe_stripping(wall) is some(first) { "{first} Then add {choice}" } else { choice }
-    }
+    :compare(comparison) => summarize_comparison(comparison, wall)
   }
+}
+
+fn summarize_comparison(comparison: Comparison, wall: Wall) -> Text {
+  trial = comparison.recommended else {
+    if not wall.has_ticks() {
+      return "No insulation suits the wall, fits and stays dry enough."
+    }
+
+    return "No insulation suits the wall that's left, fits, stays dry enough and loses less heat than today."
+  }
+
+  choice = "{name_choice(trial.choice)}. {describe_drying(trial.history)}"
+  if describe_stripping(wall) is some(first) { "{first} Then add {choice}" } else { choice }
+}
+
+fn warn_of_bare_cob(advice: Advice, wall: Wall) -> Text? {
+  if not advice.leaves_cob_bare(wall) { return none }
+  "Stripping would leave the cob as the outer face. It can't stand bare in the rain, and needs a lime render."
+}
+
+fn describe_own_choice(advice: Advice, survey: Survey) -> Text? {
+  :compare(comparison) = advice else return none
+  if not comparison.recommends_own_choice(survey) {
+    return explain_set_aside("The family's", comparison, survey)
+  }
+
+  other = name_other_favorite(comparison).map(sentence => " {sentence}") else ""
+  "The family chose this.{other}"
 }
 
 pub fn as_plain_text(survey: Survey, advice: Advice) -> Text {
