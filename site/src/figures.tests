@@ -9,7 +9,7 @@ import ./rules/model_advice { Outcome, is_sealed, plain_advice, take_apart }
 import ./rules/remedies { remedies, with_remedy }
 import ./rules/samples { sample_survey, sound_signs }
 import ./rules/survey { Survey }
-import ./words/choices { describe_place }
+import ./words/water { describe_place }
 
 with test_tabs
 

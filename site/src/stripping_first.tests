@@ -107,6 +107,14 @@ test "one coat of paint is all that has to go, and a button plans for it" {
   expect text(tab, ".sum") == "521 mm old − 1 mm stripped + 100 mm new = 620 mm"
 }
 
+test "after that button, it's the new recommendation that's being looked at" {
+  tab = open_advice(Preset.rubble_stone.wall(), 20)
+  tab.type("Insulation to look at", "Cork board")
+  tab.click("Change what comes off the inside")
+  expect verdict(tab) == "20 mm of wood fiber board, inside"
+  expect tab.value("Insulation to look at") == "wood_fiber"
+}
+
 test "cob keeps its render, or gets a jacket in its place" {
   tab = open_advice(wall_of(Preset.cob.wall().layers(), outside: 1), 100)
   expect offered_changes(tab) == [

@@ -6,9 +6,10 @@ import ../drawing/sparkline { Sparkline }
 import ../rules/advice { Comparison }
 import ../rules/insulation { Choice }
 import ../rules/trial { Trial }
-import ../words/choices {
-  describe_place, describe_space_taken, explain_ruled_out, grams, name_verdict,
-}
+import ../words/choices { describe_space_taken }
+import ../words/phrases { grams }
+import ../words/verdicts { explain_ruled_out, name_verdict }
+import ../words/water { describe_place }
 
 // What the table sorts by. `position` is the candidate's place in the comparison.
 data Line { position: Int, name: Text, mm: Int, heat_loss: F64, peak: Int }

@@ -9,7 +9,8 @@ import ../rules/conditions { Month }
 import ../rules/estimate { estimate }
 import ../rules/insulation { Choice, System }
 import ../rules/trial { Trial }
-import ../words/choices { describe_month, explain_shortfall, explain_verdict, name_verdict }
+import ../words/verdicts { explain_shortfall, explain_verdict, name_verdict }
+import ../words/water { describe_month }
 import ./layer_list { LayerList }
 import ./method { Method }
 import ./month_bars { MonthBars }

@@ -1,7 +1,7 @@
 // The water in the wall at the end of each month. Each bar is also the button for its month.
 import ../rules/conditions { Month }
 import ../rules/drying { History }
-import ../words/choices { grams }
+import ../words/phrases { grams }
 
 pub view MonthBars(history: History, limit: Int, chosen: Month, on.choose: Month) {
   live most = max(history.peak(), limit)

@@ -89,3 +89,8 @@ pub fn Choice.fits(self, wall: Wall, space: Space) -> Bool {
   if @system.side == :outside and not space.may_change_outside { return false }
   space.on(@system.side) is some(spare) and @space_mm(wall) <= spare
 }
+
+// Returns the space that can be spared on its side, for a choice that has been compared.
+pub fn Choice.spare_mm(self, space: Space) -> Int {
+  space.on(@system.side) else panic("nothing is compared until the space is given")
+}

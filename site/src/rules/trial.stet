@@ -6,6 +6,7 @@ import ./mold { Face, room_face }
 import ./objections { Objection, objection_to }
 import ./promises { fits_dries_and_warms, is_faithful, passes }
 import ./survey { Survey }
+import ./wall { Wall }
 
 // What a trial can find wrong with a thickness.
 pub type Shortfall = too_thick | stays_wet | too_wet | no_warmer
@@ -67,4 +68,13 @@ pub fn try_choice(choice: Choice, survey: Survey) -> Trial {
     face: room_face(found),
     shortfall,
   }
+}
+
+// Today's heat loss, and the share of it that a choice saves.
+pub data Saving { todays_loss: F64, percent: F64 }
+
+// The trial's own heat loss is rounded, which could make a thick wall's saving negative.
+pub fn Trial.saving(self, wall: Wall) -> Saving {
+  todays_loss = heat_loss(wall.layers())
+  Saving { todays_loss, percent: 100.0 - 100.0 * heat_loss(@choice.finished(wall)) / todays_loss }
 }

@@ -6,18 +6,19 @@ import ../parts/build_up { BuildUp }
 import ../parts/comparison_table { ComparisonTable, RuledOut }
 import ../parts/explorer { Explorer }
 import ../parts/task_list { TaskList }
-import ../rules/advice { Comparison, least_masonry_mm, target_heat_loss }
-import ../rules/estimate { heat_loss }
+import ../rules/advice { Comparison, least_masonry_mm }
 import ../rules/insulation { Choice }
 import ../rules/layers { Side }
 import ../rules/remedies { remedies, with_remedy }
 import ../rules/trial { Trial }
+import ../words/changes { name_remedy }
 import ../words/choices {
-  describe_drying, describe_space_taken, explain_set_aside, name_choice, name_other_favorite,
-  name_remedy, name_sides, spare_for, warn_of_mold,
+  describe_space_taken, explain_recommendation, explain_set_aside, name_choice,
 }
 import ../words/findings { describe_check, describe_repair }
 import ../words/finishes { describe_stripping }
+import ../words/phrases { name_sides }
+import ../words/water { describe_drying, warn_of_mold }
 
 pub view AdviceStep() {
   match answers.advice {
@@ -59,7 +60,11 @@ pub view AdviceStep() {
         </p>
       </Halt>
     }
-    :compare(comparison) => <Results key={answers.survey.wall.stripping} comparison={comparison}/>
+    :compare(comparison) => {
+      // A button on this step can change the ticks. The key then starts the results afresh, so that
+      // they open on the new recommendation, and not on what was being looked at.
+      <Results key={answers.survey.wall.stripping} comparison={comparison}/>
+    }
   }
 }
 
@@ -92,7 +97,7 @@ view Results(comparison: Comparison) {
   }
 
   if comparison.recommended is some(recommended) {
-    <Recommendation comparison={comparison} recommended={recommended}/>
+    <Recommendation comparison={comparison} trial={recommended}/>
   } else {
     <NoRecommendation comparison={comparison}/>
   }
@@ -125,29 +130,26 @@ fn go_with(choice: Choice?) {
   navigation.go_to(:advice)
 }
 
-view Recommendation(comparison: Comparison, recommended: Trial) {
+view Recommendation(comparison: Comparison, trial: Trial) {
   live wall = answers.survey.wall
-  live before = heat_loss(@wall.layers())
-
-  // The trial's own heat loss is rounded, which could make a thick wall's saving negative.
-  live percent_saved = 100.0 - 100.0 * heat_loss(recommended.choice.finished(@wall)) / @before
-  live taken = recommended.choice.space_mm(@wall)
-  live spare = spare_for(recommended.choice, answers.survey.space)
+  live saving = trial.saving(@wall)
+  live taken = trial.choice.space_mm(@wall)
+  live spare = trial.choice.spare_mm(answers.survey.space)
 
   <section class="verdict recommended">
     <div>
       <p class="eyebrow">"Recommended"</p>
       if describe_stripping(@wall) is some(sentence) { <p class="strip-first">{sentence}</p> }
-      <h2>{name_choice(recommended.choice)}</h2>
-      <p class="drying">{describe_drying(recommended.history)}</p>
-      if recommended.face.mold_risk() is some(risk) {
+      <h2>{name_choice(trial.choice)}</h2>
+      <p class="drying">{describe_drying(trial.history)}</p>
+      if trial.face.mold_risk() is some(risk) {
         <p class="alert warning mold">{warn_of_mold(risk)}</p>
       }
       <dl class="figures">
         <div>
           <dt>"Heat lost through the wall"</dt>
-          <dd>"{@percent_saved.to_fixed(0)}% less"</dd>
-          <dd>"From {@before.to_fixed(2)} to {recommended.heat_loss.to_fixed(2)} W/m²K"</dd>
+          <dd>"{@saving.percent.to_fixed(0)}% less"</dd>
+          <dd>"From {@saving.todays_loss.to_fixed(2)} to {trial.heat_loss.to_fixed(2)} W/m²K"</dd>
         </div>
         <div>
           if @taken < 0 {
@@ -161,28 +163,10 @@ view Recommendation(comparison: Comparison, recommended: Trial) {
           }
         </div>
       </dl>
-      <p class="reason">
-        if comparison.recommends_own_choice(answers.survey) {
-          "You chose this."
-        } else if recommended.heat_loss <= target_heat_loss {
-          // Once the wall is stripped, a thinner size can reach the aim and still be no warmer.
-          saves = if @wall.has_ticks() { ", saves heat" } else { "" }
-          "It's the thinnest of its kind that stays dry enough{saves} and reaches {target_heat_loss} W/m²K, a sensible aim for an old wall."
-        } else {
-          "It's the warmest choice that fits and stays dry enough, though it misses the aim of {target_heat_loss} W/m²K."
-        }
-        if not recommended.choice.system.is_breathable {
-          " It seals the wall, so a torn joint or a new leak would be slow to dry."
-        }
-        if answers.survey.has_condensation() {
-          " Your room already has condensation, so the estimate takes its air to be damper than usual. Air it more too."
-        }
-        // This comes last, so that no warning can be read as the favorite's.
-        if name_other_favorite(comparison) is some(sentence) { " {sentence}" }
-      </p>
+      <p class="reason">{explain_recommendation(trial, comparison, answers.survey)}</p>
       <OwnChoice comparison={comparison}/>
     </div>
-    <BuildUp wall={@wall} choice={recommended.choice}/>
+    <BuildUp wall={@wall} choice={trial.choice}/>
   </section>
 }
 

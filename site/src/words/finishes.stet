@@ -2,7 +2,7 @@
 import ../rules/layers { Side }
 import ../rules/stripping { at_depth }
 import ../rules/wall { Wall }
-import ./choices { listed }
+import ./phrases { listed }
 
 // Names the layers between these depths from a face, in the order that they'd come off.
 fn name_finishes(wall: Wall, side: Side, from: Size, to: Size) -> Text {

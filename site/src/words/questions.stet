@@ -7,9 +7,12 @@ import ../rules/layers { total_mm }
 import ../rules/materials { Material }
 import ../rules/reliance { failure_without, moisture_barriers }
 import ../rules/survey { Survey }
-import ../rules/trial { Trial }
+import ../rules/trial { Failure, Trial }
 import ../rules/wall { Wall }
-import ./choices { describe_place, name_choice, name_sides, warn_of_reliance }
+import ./choices { name_choice }
+import ./phrases { name_sides }
+import ./verdicts { explain_failure }
+import ./water { describe_place }
 
 // The most pressing come first.
 pub fn surveyor_questions(survey: Survey, advice: Advice) -> List<Text> {
@@ -113,6 +116,11 @@ fn name_kept_finish(finish: Material, wall: Wall) -> Text {
   stripped = wall.stripped(:outside) + wall.stripped(:inside)
   which = if stripped.any(layer => layer.material == finish) { "the rest of the" } else { "the" }
   "{which} {finish.label.lower_ascii()}"
+}
+
+fn warn_of_reliance(finish: Str, failure: Failure) -> Text {
+  why = explain_failure(failure)
+  "Warning: the advice depends on {finish} staying. Without it, this choice would fail, as {why}."
 }
 
 fn about_gap(wall: Wall) -> List<Text> {

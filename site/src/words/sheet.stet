@@ -6,12 +6,12 @@ import ../rules/layers { Layer }
 import ../rules/space { Space }
 import ../rules/survey { Survey }
 import ../rules/wall { Wall }
-import ./choices {
-  describe_drying, explain_set_aside, name_choice, name_other_favorite, name_sides, warn_of_mold,
-}
+import ./choices { explain_set_aside, name_choice, name_other_favorite }
 import ./findings { describe_repair, explain_cause }
 import ./finishes { describe_stripping }
+import ./phrases { name_sides }
 import ./questions { surveyor_questions }
+import ./water { describe_drying, warn_of_mold }
 
 pub const caveat = "This is a simple estimate from sample materials and weather, and not a survey."
 

@@ -1,15 +1,9 @@
 import ../rules/advice { advise }
 import ../rules/conditions { Setting }
+import ../rules/insulation { Choice }
+import ../rules/layers { Layer }
 import ../rules/survey { Survey }
 import ../rules/wall { Wall }
-
-test "a place is named by the layers that meet there" {
-  layers = [Layer { material: :granite, mm: 400 }, Layer { material: :cork, mm: 40 }]
-  expect [0, 399, 400, 401, 440].map(mm => describe_place(layers, mm)) == [
-    "on the outer face", "inside the granite", "between the granite and the cork",
-    "inside the cork", "on the room's face",
-  ]
-}
 
 test "a wall that gains less than a gram a year isn't said to gain 0 g" {
   var wall = Wall(Layer { material: :granite, mm: 903 })
