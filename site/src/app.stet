@@ -3,6 +3,7 @@ import icons { Icon }
 import widgets/tabs
 import widgets/toasts
 import ./answers
+import ./answers/example
 import ./drawing/scene { Scene }
 import ./navigation { Step }
 import ./steps/advice_step { AdviceStep }
@@ -28,7 +29,7 @@ view Page() {
       </tabs.Tabs>
       <tabs.Panel id="steps">
         <div id="content" tabindex="-1">
-          if answers.is_example { <p class="example-note">{example_note}</p> }
+          if example.is_showing { <p class="example-note">{example_note}</p> }
           match navigation.step {
             :wall => <Asking><WallStep/></Asking>
             :room => <Asking><RoomStep/></Asking>
@@ -48,12 +49,12 @@ view Page() {
 
 view Masthead() {
   fn show_example() {
-    answers.show_example()
+    example.show()
     navigation.go_to(:advice)
   }
 
   fn leave_example() {
-    answers.leave_example()
+    example.leave()
     navigation.go_to(:wall)
   }
 
@@ -71,7 +72,7 @@ view Masthead() {
     </hgroup>
     <div class="row">
       <button on.click={show_example()}>"See an example"</button>
-      if answers.is_example {
+      if example.is_showing {
         <button class="primary" on.click={leave_example()}>"Go to your own wall"</button>
       } else {
         <button class="ghost" on.click={start_over()}>"Start over"</button>

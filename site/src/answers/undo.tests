@@ -54,3 +54,17 @@ test "only the latest removal is offered back" {
   tab.click("Undo")
   expect wall_total(tab) == "500 mm" and not tab.is_visible("Undo")
 }
+
+test "Undo isn't offered for a fresh start's wall, in the example, or with nothing to bring back" {
+  (labels, is_offered) = each<(List<Str>, Bool)>(
+    (["Solid brick"], false),
+    (["Remove layer 2"], true),
+    (["Solid brick", "Rendered cob"], true),
+    (["Solid brick", "Rendered cob", "Solid brick"], false),
+    (["Solid brick", "See an example", "Wall", each("Rendered cob", "Remove layer 2")], false),
+  )
+
+  tab = open_tab("/")
+  for label in labels { tab.click(label) }
+  expect tab.is_visible("Undo") == is_offered
+}

@@ -2,16 +2,17 @@
 import icons { Icon }
 import widgets/toasts
 import ../answers
+import ../answers/example
 import ../drawing/scene { Scene }
 import ../parts/build_up { BuildUp }
-import ../words/sheet { as_plain_text, example_note, facts }
 import ../words/questions { surveyor_questions }
+import ../words/sheet { as_plain_text, example_note, facts }
 
 action copy_sheet() {
   skip if running
 
   sheet = as_plain_text(answers.survey, answers.advice)
-  if await Clipboard.write(if answers.is_example { "{example_note}\n\n{sheet}" } else { sheet }) {
+  if await Clipboard.write(if example.is_showing { "{example_note}\n\n{sheet}" } else { sheet }) {
     toasts.show("Copied, ready to paste into an email.", kind: :success)
   } else {
     toasts.show("This browser wouldn't copy it. You can print it instead.", kind: :error)
