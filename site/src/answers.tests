@@ -3,9 +3,10 @@ import ./helpers { choose, read_sheet, ticked, wall_total }
 
 with test_tabs
 
-test "saved answers that are damaged give a fresh start" {
+test "saved answers that are damaged or out of range give a fresh start" {
   tab = open_tab("/")
-  tab.store(:local, "survey", `{"wall":{"rows":[]}}`)
+  too_thick = `{"wall":{"rows":[{"id":0,"layer":{"material":"brick","mm":1501}}]}}`
+  tab.store(:local, "survey", each(`{"wall":{"rows":[]}}`, too_thick))
   tab.reload()
   expect wall_total(tab) == "520 mm"
 }

@@ -61,6 +61,13 @@ test "skipping to the advice gives none, until the damp questions are answered" 
   expect verdict(tab) == "80 mm of cork board, inside"
 }
 
+test "dry foil over a stain whose worst time isn't known leaves the family to watch it" {
+  signs = Signs { ..sound_signs, stain: :patch, timing: :unsure, has_wet_pipe: :no, foil: :dry }
+  tab = open_with(Survey { ..living_room(100), signs }, "advice")
+  expect verdict(tab) == "Rule out a leak first" and tasks(tab) == ["Settle the cause of any stain"]
+  expect tab.has_text(css(".tasks p"), "Note when it gets worse")
+}
+
 test "the advice asks for each space that it needs, but tells of repairs first" {
   tab = open_tab("/?step=damp")
   rule_out_damp(tab)
